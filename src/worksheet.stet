@@ -1,0 +1,10 @@
+// All that's saved about one pet.
+import json { Json }
+import ./invoice { Invoice }
+
+// The invoices are in the order that they were entered.
+pub data Worksheet { invoices: List<Invoice> = [] }
+
+pub Worksheet is Json { is_saved = true }
+
+pub fn Worksheet.decode(saved: [u8]) -> Worksheet { json.decode_saved<Worksheet>(saved) }

@@ -1,4 +1,18 @@
 {
+  "policy": {
+    "owner": "Dana Ortiz",
+    "pet": "Biscuit",
+    "start": "2026-03-01",
+    "deductible": 250.00,
+    "percent": 80,
+    "overall_limit": 5000.00,
+    "covers": [
+      {"category": "injury", "waiting_days": 3, "limit": 3000.00},
+      {"category": "illness", "waiting_days": 14},
+      {"category": "dental", "waiting_days": 180, "limit": 500.00},
+      {"category": "routine", "limit": 150.00}
+    ]
+  },
   "invoices": [
     {
       "title": "Maple Vet 1042",

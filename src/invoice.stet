@@ -20,6 +20,7 @@ pub data Line { number: LineNumber, item: Item }
 
 // The lines are in their order on the screen.
 pub type Invoice { pub title: Text, pub readonly lines: List<Line> = [] }
+  // allow(slow-guard): even a long hospital stay has only some hundreds of lines.
   claim every i in 0..@lines.size {
     every j in 0..i { @lines[i].number != @lines[j].number }
   },

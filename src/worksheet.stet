@@ -1,9 +1,10 @@
 // All that's saved about one pet.
 import json { Json }
 import ./invoice { Invoice }
+import ./policy { Policy }
 
 // The invoices are in the order that they were entered.
-pub data Worksheet { invoices: List<Invoice> = [] }
+pub data Worksheet { policy: Policy, invoices: List<Invoice> = [] }
 
 pub Worksheet is Json { is_saved = true }
 

@@ -1,0 +1,128 @@
+// Settles lines one after another, each against what the earlier ones have left of its policy year.
+import ./category { Category }
+import ./invoice { Line }
+import ./money { Usd }
+import ./policy { Cover, Policy, Standing, Year }
+import ./pricing { Allowance, Portions }
+
+// A settled line.
+pub data Entry {
+  line: Line,
+  year: Year?,
+  standing: Standing,
+  allowance: Allowance?,  // What was left just before this line, or none if it's excluded.
+  portions: Portions,
+}
+
+pub spec fn covered_in(entries: [Entry], year: Year) -> Usd {
+  entries.sum(entry => if entry.year == year and entry.standing is :covered(_, _) {
+    entry.line.item.charge
+  } else {
+    0
+  })
+}
+
+pub spec fn deducted_in(entries: [Entry], year: Year) -> Usd {
+  entries.sum(entry => if entry.year == year { entry.portions.deductible } else { 0 })
+}
+
+pub spec fn paid_in(entries: [Entry], year: Year) -> Usd {
+  entries.sum(entry => if entry.year == year { entry.portions.paid } else { 0 })
+}
+
+pub spec fn paid_for(entries: [Entry], year: Year, category: Category) -> Usd {
+  entries.sum(entry => if entry.year == year and entry.line.item.category == category {
+    entry.portions.paid
+  } else {
+    0
+  })
+}
+
+// Whether `left` is just what `spent` leaves of a limit.
+spec fn remains(left: Usd?, limit: Usd?, spent: Usd) -> Bool {
+  if limit is some(most) { left is some(rest) and rest == most - spent } else { left is none }
+}
+
+// Whether an entry is settled by the policy's terms, given the entries before it.
+spec fn is_right(terms: Policy, earlier: [Entry], entry: Entry) -> Bool {
+  item = entry.line.item
+  entry.year == terms.year_of(item.treated)
+    and entry.standing == terms.standing(item)
+    and match entry.standing {
+      :excluded(_) => entry.allowance is none
+        and entry.portions == Portions { excluded: item.charge }
+      :covered(cover, year) => entry.allowance is some(left)
+        and left.deductible == terms.deductible - deducted_in(earlier, year)
+        and remains(left.category, cover.limit, paid_for(earlier, year, cover.category))
+        and remains(left.overall, terms.overall_limit, paid_in(earlier, year))
+        and entry.portions == pricing.price(item.charge, terms.percent, left)
+    }
+}
+
+pub type Ledger {
+  pub readonly terms: Policy,
+  pub readonly entries: List<Entry> = [],
+  deducted: Map<Year, Usd> = Map(),
+  paid: Map<Year, Usd> = Map(),
+  paid_by_category: Map<(Year, Category), Usd> = Map(),
+}
+  // On every line, the paid and unpaid portions add up to the charge.
+  claim every entry in @entries {
+    entry.portions.paid + entry.portions.unpaid() == entry.line.item.charge
+  }
+  // Each policy year bears the deductible once, or as much of it as its covered charges reach.
+  claim every year: Year {
+    deducted_in(@entries, year) == min(@terms.deductible, covered_in(@entries, year))
+  }
+  // No year's payments pass a limit.
+  claim every year: Year {
+    if @terms.overall_limit is some(most) { paid_in(@entries, year) <= most }
+  }
+  claim every year: Year {
+    every cover in @terms.covers {
+      if cover.limit is some(most) { paid_for(@entries, year, cover.category) <= most }
+    }
+  }
+  // Every line gets just what the terms give it.
+  claim every at, entry in @entries { is_right(@terms, @entries[..at], entry) }
+  // The running totals agree with the entries.
+  claim every year: Year { (@deducted.get(year) else 0) == deducted_in(@entries, year) }
+  claim every year: Year { (@paid.get(year) else 0) == paid_in(@entries, year) }
+  claim every year: Year {
+    every category: Category {
+      (@paid_by_category.get((year, category)) else 0) == paid_for(@entries, year, category)
+    }
+  }
+
+pub fn Ledger.new(take terms: Policy) -> Ledger { Ledger { terms } }
+
+// What's left in a policy year for one category, after all the entries so far.
+pub fn Ledger.allowance(self, year: Year, cover: Cover) -> Allowance {
+  Allowance {
+    deductible: @terms.deductible - (@deducted.get(year) else 0),
+    category: cover.limit.map(
+      most => most - (@paid_by_category.get((year, cover.category)) else 0)
+    ),
+    overall: @terms.overall_limit.map(most => most - (@paid.get(year) else 0)),
+  }
+}
+
+pub fn Ledger.settle(edit self, line: Line) {
+  claim identical(@terms, old @terms)
+  claim @entries.size == old @entries.size + 1 and @entries[..old @entries.size] == old @entries
+  claim @entries[old @entries.size].line == line
+
+  standing = @terms.standing(line.item)
+  :covered(cover, year) = standing else {
+    portions = Portions { excluded: line.item.charge }
+    year_treated = @terms.year_of(line.item.treated)
+    return @entries.push(Entry { line, year: year_treated, standing, allowance: none, portions })
+  }
+
+  allowance = @allowance(year, cover)
+  portions = pricing.price(line.item.charge, @terms.percent, allowance)
+  @deducted.get_or_insert(year, 0) += portions.deductible
+  @paid.get_or_insert(year, 0) += portions.paid
+  @paid_by_category.get_or_insert((year, cover.category), 0) += portions.paid
+  @entries.push(Entry { line, year, standing, allowance, portions })
+}

@@ -29,3 +29,57 @@ pub type Invoice { pub title: Text, pub readonly lines: List<Line> = [] }
 pub Item is Json
 pub Line is Json
 pub Invoice is Json
+
+pub fn Invoice.new(take title: Text) -> Invoice { Invoice { title } }
+
+fn Invoice.unused_number(self) -> LineNumber {
+  claim every line in @lines { line.number != result }
+
+  var number: LineNumber = @lines.size + 1
+  while @lines.any(line => line.number == number) { number += 1 }
+  number
+}
+
+pub fn Invoice.add(edit self, take item: Item) {
+  number = @unused_number()
+  @lines.push(Line { number, item })
+}
+
+pub fn Invoice.swap_lines(edit self, a: Size, b: Size) {
+  require a < @lines.size, b < @lines.size
+  claim is_permutation(@lines, old @lines)
+
+  @lines.swap(a, b)
+}
+
+// Earlier treatments go first. On one day, lines go by category and then from the largest charge
+// down, so that not even the order in which they were typed affects the payment. The number only
+// decides between lines that would be settled alike.
+fn Line.rank(self) -> (Int, Int, Int, Int) {
+  category = if @item.category is some(chosen) { Int(chosen) } else { -1 }
+  (@item.treated.day_number(), category, -@item.charge.units, @number)
+}
+
+pub fn Invoice.in_settlement_order(self) -> List<Line> {
+  claim is_permutation(result, @lines)
+  claim result.sorted((a, b) => a.rank() < b.rank())
+  claim every i in 1..result.size {
+    result[i - 1].item.treated.day_number() <= result[i].item.treated.day_number()
+  }
+
+  var lines = copy @lines
+  lines.sort_with((a, b) => a.rank() < b.rank())
+  lines
+}
+
+pub proof fn settlement_order_ignores_arrangement(a: Invoice, b: Invoice) {
+  require is_permutation(a.lines, b.lines)
+  claim identical(a.in_settlement_order(), b.in_settlement_order())
+
+  spec first = a.in_settlement_order()
+  spec second = b.in_settlement_order()
+  permutation_transitive(first, a.lines, b.lines)
+  permutation_transitive(first, b.lines, second)
+  permutation_distinct(second, b.lines, line => line.number)
+  permutation_sorted(first, second, (x, y) => x.rank() < y.rank())
+}

@@ -1,0 +1,73 @@
+// What an invoice pays, given the invoices before it.
+import ./invoice { Invoice, Line }
+import ./ledger { Entry, Ledger }
+import ./money { Usd }
+import ./policy { Policy }
+import ./pricing { Portions }
+import ./worksheet { Worksheet }
+
+fn queue(invoices: [Invoice]) -> List<Line> {
+  invoices.flat_map(current => current.in_settlement_order())
+}
+
+fn settle_lines(terms: Policy, lines: [Line]) -> Ledger {
+  claim result.terms == terms
+  claim result.entries.size == lines.size
+  claim every at, entry in result.entries { entry.line == lines[at] }
+
+  var books = Ledger.new(terms)
+  for line in lines { books.settle(line) }
+  books
+}
+
+// Settles every line once, an invoice at a time.
+pub fn settle(terms: Policy, invoices: [Invoice]) -> Ledger {
+  claim result.terms == terms
+  claim result.entries.map(entry => entry.line) == queue(invoices)
+
+  settle_lines(terms, queue(invoices))
+}
+
+// Rearranging the lines of any invoices changes nothing about any line's settlement.
+pub proof fn arrangement_is_ignored(terms: Policy, a: [Invoice], b: [Invoice]) {
+  require a.size == b.size
+  require every at in 0..a.size { is_permutation(a[at].lines, b[at].lines) }
+  claim settle(terms, a).entries == settle(terms, b).entries
+
+  prove every at in 0..a.size {
+    identical(a[at].in_settlement_order(), b[at].in_settlement_order())
+  } by {
+    invoice.settlement_order_ignores_arrangement(a[at], b[at])
+  }
+}
+
+// `books` ends with this invoice, whose entries begin at `first`.
+pub type Statement { pub readonly books: Ledger, first: Size }
+
+pub fn Statement.of(sheet: Worksheet, at: Size) -> Statement {
+  require at < sheet.invoices.size
+
+  books = settle(sheet.policy, sheet.invoices[..at + 1])
+  Statement { first: books.entries.size - sheet.invoices[at].lines.size, books }
+}
+
+// The invoice's entries, in the order that they were settled.
+pub fn Statement.entries(self) -> [Entry] { @books.entries[@first..] }
+
+pub fn Statement.entry(self, line: Line) -> read Entry {
+  @entries().first_where(entry => entry.line.number == line.number)
+    else panic("every line of the invoice is settled")
+}
+
+pub fn Statement.total(self, part: fn(Portions) -> Usd) -> Usd {
+  @entries().sum(entry => part(entry.portions))
+}
+
+pub fn Statement.paid(self) -> Usd { @total(portions => portions.paid) }
+
+// Later invoices change nothing about this one.
+pub proof fn later_invoices_are_ignored(a: Worksheet, b: Worksheet, at: Size) {
+  require at < a.invoices.size, at < b.invoices.size
+  require identical(a.policy, b.policy), identical(a.invoices[..at + 1], b.invoices[..at + 1])
+  claim identical(Statement.of(a, at), Statement.of(b, at))
+}

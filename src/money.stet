@@ -10,5 +10,8 @@ pub type Amount = Usd where 0 <= it <= max_amount
 // As in 1,234.50, for a column.
 pub fn figure(amount: Usd) -> Text { amount.text().with_commas() }
 
+// As in $1,234.50, for a sentence.
+pub fn dollars(amount: Usd) -> Text { "${figure(amount)}" }
+
 expect figure(0) == "0.00"
 expect figure(1234.5) == "1,234.50"

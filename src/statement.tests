@@ -1,4 +1,3 @@
-import time { Date }
 import ./category { Category }
 import ./invoice { Item }
 import ./money { Amount }
@@ -44,6 +43,7 @@ test "an empty invoice pays nothing" {
 const days = ["2026-02-28", "2026-03-01", "2026-03-14", "2026-03-15", "2027-02-28", "2027-03-01"]
 type Small = Int where 0 <= it <= 3000
 data Drawn { day: u8, cents: Small, category: Category?, flaw: u8 }
+type Bills = List<List<Drawn>> where it.size > 0
 data Terms { deductible: Small, percent: Percent, limit: Small?, overall: Small? }
 
 fn cents(count: Small) -> Amount { Usd.units(count) }
@@ -102,7 +102,7 @@ fn model(terms: Terms, bills: [List<Drawn>]) -> List<Int> {
   payments
 }
 
-test "payments agree with a plain model" (terms: Terms, bills: List<List<Drawn>>) {
+test "payments agree with a plain model" (terms: Terms, bills: Bills) {
   invoices = bills.map(bill => invoice_of(bill.map(line => line.item())))
   sheet = Worksheet { policy: terms.policy(), invoices }
   for at, expected in model(terms, bills) {

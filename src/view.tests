@@ -1,7 +1,43 @@
 import ./samples
 
-test "the latest invoice is shown" {
-  var app = App.new(samples.biscuit()), session = ui.Session.new((80, 24))
-  frame = session.render((edit provider) => with ui.View = edit provider { show(edit app) })
-  expect frame.text().contains("Maple Vet 1187") and frame.text().contains("415.50")
+const left = "\x1b[D"
+const right = "\x1b[C"
+
+// The program without a terminal.
+type Desk { app: App, session: ui.Session }
+
+fn Desk.new(size: (Int, Int) = (80, 24)) -> Desk {
+  Desk { app: App.new(samples.biscuit()), session: ui.Session.new(size) }
+}
+
+// Returns the screen after these keys, with each run of spaces as one.
+fn Desk.press(edit self, keys: Str) -> Text {
+  @session.send_keys(keys)
+  frame = @session.render((edit provider) => with ui.View = edit provider { show(edit @app) })
+  frame.text().lines().map(line => line.words().list().join(" ")).join("\n")
+}
+
+fn screen_after(keys: Str, size: (Int, Int) = (80, 24)) -> Text {
+  var desk = Desk.new(size)
+  desk.press(keys)
+}
+
+test "the columns show each amount shrinking, and what's left for the year" {
+  screen = screen_after("")
+  expect screen.contains("1 Leg X-rays Injury 240.00 240.00 80.00 64.00 64.00 2,936.00\n")
+  expect screen.contains("4 Kibble, 12 lb Food 54.99 0.00 0.00 0.00 0.00 -\n")
+  expect screen.contains("Total 845.49 375.00 215.00 172.00 172.00\n")
+}
+
+test "a wide screen has more columns, and a narrow one keeps the charge and the payment" {
+  wide = screen_after("", (120, 24))
+  expect wide.contains(
+    "2026-06-12 Leg X-rays Injury 240.00 240.00 80.00 64.00 64.00 176.00 2,936.00"
+  )
+  expect screen_after("", (34, 24)).contains("1 Leg X-rays 240.00 64.00\n")
+}
+
+test "Left and Right turn to other invoices, and stop at the ends" {
+  expect screen_after(left + left).contains("Maple Vet 1042 ← invoice 1 of 2")
+  expect screen_after(left + right + right).contains("Maple Vet 1187 ← invoice 2 of 2")
 }

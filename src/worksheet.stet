@@ -4,7 +4,8 @@ import ./invoice { Invoice }
 import ./policy { Policy }
 
 // The invoices are in the order that they were entered.
-pub data Worksheet { policy: Policy, invoices: List<Invoice> = [] }
+pub data Worksheet { policy: Policy, invoices: List<Invoice> }
+  where invoices.size > 0, "has no invoices"
 
 pub Worksheet is Json { is_saved = true }
 

@@ -13,3 +13,8 @@ test "a file that breaks a rule is refused" {
   expect sample_with(`"percent": 80`, `"percent": 101`) fails json.Error { .. }
   expect sample_with(`"category"`, `"catgory"`) fails json.Error { .. }
 }
+
+test "a file with no invoices is refused" {
+  policy_only = json.object().put("policy", samples.biscuit().policy).put("invoices", List<Int>())
+  expect Worksheet.decode(policy_only.finish()) fails json.Error { .. }
+}

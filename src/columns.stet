@@ -1,0 +1,142 @@
+// The invoice table: its columns, what's in each cell, and which columns fit on the screen.
+import unicode
+import ./ledger { Entry }
+import ./money { Usd }
+import ./pricing { Portions }
+import ./statement { Statement }
+
+pub table Column   | is_amount: Bool | has_total: Bool {
+  number           | false           | false
+  treated          | false           | false
+  description      | false           | false
+  category         | false           | false
+  charge           | true            | true
+  covered          | true            | true
+  after_deductible | true            | true
+  after_percent    | true            | true
+  paid             | true            | true
+  unpaid           | true            | true
+  left             | true            | false
+}
+
+// A narrow screen loses columns, in this order, sooner than cut an amount short. The extras go as
+// soon as they crowd the description.
+const extras: [Column; 2] = [:unpaid, :treated]
+const expendable: [Column; 5] = [:after_percent, :after_deductible, :covered, :left, :category]
+const roomy_description_width = 20
+const min_description_width = 12
+const max_description_width = 48
+
+// A heading has two rows.
+pub fn Column.heading(self, statement: Statement) -> [Text; 2] {
+  match self {
+    :number => ["", "#"]
+    :treated => ["", "Treated"]
+    :description => ["", "Description"]
+    :category => ["", "Class"]
+    :charge => ["", "Charge"]
+    :covered => ["", "Covered"]
+    :after_deductible => ["After", "deduct."]
+    :after_percent => ["Repaid", "at {statement.books.terms.percent}%"]
+    :paid => ["", "Paid"]
+    :unpaid => ["", "Unpaid"]
+    :left => ["Left for", "the year"]
+  }
+}
+
+fn Column.amount(self, portions: Portions) -> Usd {
+  require @has_total
+
+  match self {
+    :charge => portions.paid + portions.unpaid()
+    :covered => portions.covered()
+    :after_deductible => portions.after_deductible()
+    :after_percent => portions.after_percent()
+    :paid => portions.paid
+    :unpaid => portions.unpaid()
+    :number | :treated | :description | :category | :left => never
+  }
+}
+
+// Whether the amount is less here than in the step before.
+pub fn Column.has_shrunk(self, portions: Portions) -> Bool {
+  match self {
+    :covered => portions.excluded > 0
+    :after_deductible => portions.deductible > 0
+    :after_percent => portions.owner_share > 0
+    :paid => portions.over_category + portions.over_overall > 0
+    else => false
+  }
+}
+
+// The most that could still be paid in this line's category and year, after the whole invoice.
+fn allowance_left(statement: Statement, entry: Entry) -> Text {
+  year = entry.year else return "-"
+  category = entry.line.item.category else return "-"
+  cover = statement.books.terms.cover(category) else return "-"
+  left = statement.books.allowance(year, cover)
+  lowest = [left.category, left.overall].filter_map(limit => limit).min() else return "no limit"
+  money.figure(lowest)
+}
+
+pub fn Column.cell(self, statement: Statement, entry: Entry) -> Text {
+  item = entry.line.item
+  match self {
+    :number => "{entry.line.number}"
+    :treated => "{item.treated}"
+    :description => item.description
+    :category if item.is_preexisting => "Pre-ex."
+    :category => item.category?.title else "?"
+    :left => allowance_left(statement, entry)
+    else => money.figure(@amount(entry.portions))
+  }
+}
+
+pub fn Column.total(self, statement: Statement) -> Text {
+  if self == :description { return "Total" }
+  if not @has_total { return "" }
+  money.figure(statement.total(portions => @amount(portions)))
+}
+
+fn Column.natural_width(self, statement: Statement) -> Size {
+  if self == :description { return min_description_width }
+  var width = @total(statement).size
+  for row in @heading(statement) { width = max(width, row.size) }
+
+  // No amount is wider than its total.
+  if not @has_total {
+    for entry in statement.entries() { width = max(width, @cell(statement, entry).size) }
+  }
+
+  // Leave room for any class, so that the table keeps still as lines are classified.
+  if self == :category { max(width, "Routine".size) } else { width }
+}
+
+pub data Placed { column: Column, width: Size }
+
+// With one space between columns.
+fn full_width(placed: [Placed]) -> Int { placed.sum(each_one => each_one.width + 1) - 1 }
+
+// Chooses the columns for a screen of this width. The description takes the spare room.
+pub fn layout(statement: Statement, screen_width: Int) -> List<Placed> {
+  var placed = Column.all.map(column => Placed { column, width: column.natural_width(statement) })
+  room = roomy_description_width - min_description_width
+  for column in extras {
+    if full_width(placed) + room > screen_width { placed.retain(kept => kept.column != column) }
+  }
+
+  for column in expendable {
+    if full_width(placed) > screen_width { placed.retain(kept => kept.column != column) }
+  }
+
+  spare = max(screen_width - full_width(placed), 0)
+  for edit slot in placed {
+    if slot.column == :description { slot.width = min(slot.width + spare, max_description_width) }
+  }
+
+  placed
+}
+
+pub fn Placed.fit(self, text: Str) -> Text {
+  if @column.is_amount { text.pad_start(@width) } else { unicode.fit(text, @width) }
+}

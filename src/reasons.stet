@@ -1,0 +1,81 @@
+// Why each unpaid amount wasn't paid, in words for the pet's owner.
+import time
+import ./invoice { Item }
+import ./ledger { Entry }
+import ./money { Amount, Usd, dollars }
+import ./policy { Exclusion, Policy }
+import ./pricing { Portions }
+
+// The steps at which an amount can be left unpaid, in the order that they apply.
+pub table Step  | title: Str {
+  excluded      | "Not covered"
+  deductible    | "Deductible"
+  owner_share   | "Your share"
+  over_category | "Over a category limit"
+  over_overall  | "Over the overall limit"
+}
+
+pub fn Step.amount(self, portions: Portions) -> Amount {
+  match self {
+    :excluded => portions.excluded
+    :deductible => portions.deductible
+    :owner_share => portions.owner_share
+    :over_category => portions.over_category
+    :over_overall => portions.over_overall
+  }
+}
+
+pub data Reason { step: Step, amount: Amount, why: Text }
+
+fn why_excluded(terms: Policy, item: Item, exclusion: Exclusion) -> Text {
+  match exclusion {
+    :before_start => "This was before the policy started on {terms.start}."
+    :preexisting => "The policy excludes pre-existing conditions."
+    :unclassified => "This line hasn't been reviewed yet."
+    :not_covered(category) => "The policy doesn't cover {category.phrase}."
+    :waiting(cover) => {
+      day = time.days_between(terms.start, item.treated) + 1
+      "This was day {day} of the {cover.waiting_days}-day waiting period for {cover.category.phrase}."
+    }
+  }
+}
+
+fn limit_reached(left: Usd?, limit: Usd?, name: Str) -> Text {
+  (some(rest), some(most)) = (left, limit) else panic("only a limit holds money back")
+  if rest == 0 {
+    return "The {dollars(most)} yearly {name} was already used up."
+  }
+
+  "{dollars(rest)} was left of the {dollars(most)} yearly {name}."
+}
+
+fn why(terms: Policy, entry: Entry, step: Step) -> Text {
+  cover = match entry.standing {
+    :excluded(exclusion) => return why_excluded(terms, entry.line.item, exclusion)
+    :covered(found, _) => found
+  }
+
+  left = entry.allowance else panic("a covered line has an allowance")
+  match step {
+    :excluded => panic("nothing is excluded from a covered line")
+    :deductible => "{dollars(left.deductible)} of the {dollars(terms.deductible)} yearly deductible was still due."
+    :owner_share => {
+      base = dollars(entry.portions.after_deductible())
+      "The policy repays {terms.percent}% of {base}, which is {dollars(entry.portions.after_percent())}."
+    }
+    :over_category => limit_reached(left.category, cover.limit, "limit for {cover.category.phrase}")
+    :over_overall => limit_reached(left.overall, terms.overall_limit, "limit for all claims")
+  }
+}
+
+// Gives a reason for every cent of a line that wasn't paid.
+pub fn of(terms: Policy, entry: Entry) -> List<Reason> {
+  claim result.sum(reason => reason.amount) == entry.portions.unpaid()
+  claim every reason in result {
+    reason.amount > 0 and reason.amount == reason.step.amount(entry.portions)
+  }
+
+  Step.all
+    .filter(step => step.amount(entry.portions) > 0)
+    .map(step => Reason { step, amount: step.amount(entry.portions), why: why(terms, entry, step) })
+}

@@ -1,0 +1,38 @@
+import ./invoice { Line }
+import ./ledger { Ledger }
+import ./samples { item }
+
+// The reasons for the last of these lines, under Biscuit's policy.
+fn explained(items: [Item]) -> List<Text> {
+  var books = Ledger.new(samples.biscuit().policy)
+  for at, each_item in items { books.settle(Line { number: at + 1, item: each_item }) }
+  of(books.terms, books.entries[items.size - 1]).map(reason => "{reason.amount} {reason.why}")
+}
+
+test "each exclusion has its own words" {
+  expect explained([item("2026-02-01", :injury, 10)])
+    == ["10.00 This was before the policy started on 2026-03-01."]
+  expect explained([Item { ..item("2026-06-01", :injury, 10), is_preexisting: true }])
+    == ["10.00 The policy excludes pre-existing conditions."]
+  expect explained([item("2026-06-01", none, 10)]) == ["10.00 This line hasn't been reviewed yet."]
+  expect explained([item("2026-06-01", :food, 10)]) == ["10.00 The policy doesn't cover food."]
+  expect explained([item("2026-03-14", :illness, 10)])
+    == ["10.00 This was day 14 of the 14-day waiting period for illness care."]
+}
+
+test "a line can lose something at every step" {
+  expect explained([item("2026-06-01", :illness, 100), item("2026-06-01", :routine, 400)]) == [
+    "150.00 $150.00 of the $250.00 yearly deductible was still due.",
+    "50.00 The policy repays 80% of $250.00, which is $200.00.",
+    "50.00 $150.00 was left of the $150.00 yearly limit for routine care.",
+  ]
+}
+
+test "a limit that's used up says so" {
+  expect explained([item("2026-06-01", :illness, 9000), item("2026-06-01", :injury, 10)]) == [
+    "2.00 The policy repays 80% of $10.00, which is $8.00.",
+    "8.00 The $5,000.00 yearly limit for all claims was already used up.",
+  ]
+}
+
+test "a free line needs no reason" { expect explained([item("2026-06-01", :food, 0)]).is_empty() }

@@ -1,7 +1,7 @@
 // Settles lines one after another, each against what the earlier ones have left of its policy year.
 import ./category { Category }
 import ./invoice { Line }
-import ./money { Usd }
+import ./money { Amount, Usd }
 import ./policy { Cover, Policy, Standing, Year }
 import ./pricing { Allowance, Portions }
 
@@ -96,14 +96,30 @@ pub type Ledger {
 
 pub fn Ledger.new(take terms: Policy) -> Ledger { Ledger { terms } }
 
-// What's left in a policy year for one category, after all the entries so far.
+// These say what's left in a policy year, after all the entries so far.
+pub fn Ledger.deductible_due(self, year: Year) -> Amount {
+  claim result == @terms.deductible - deducted_in(@entries, year)
+
+  @terms.deductible - (@deducted.get(year) else 0)
+}
+
+pub fn Ledger.overall_left(self, year: Year) -> Amount? {
+  claim remains(result, @terms.overall_limit, paid_in(@entries, year))
+
+  (try @terms.overall_limit) - (@paid.get(year) else 0)
+}
+
+pub fn Ledger.category_left(self, year: Year, cover: Cover) -> Amount? {
+  claim remains(result, cover.limit, paid_for(@entries, year, cover.category))
+
+  (try cover.limit) - (@paid_by_category.get((year, cover.category)) else 0)
+}
+
 pub fn Ledger.allowance(self, year: Year, cover: Cover) -> Allowance {
   Allowance {
-    deductible: @terms.deductible - (@deducted.get(year) else 0),
-    category: cover.limit.map(
-      most => most - (@paid_by_category.get((year, cover.category)) else 0)
-    ),
-    overall: @terms.overall_limit.map(most => most - (@paid.get(year) else 0)),
+    deductible: @deductible_due(year),
+    category: @category_left(year, cover),
+    overall: @overall_left(year),
   }
 }
 

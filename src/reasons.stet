@@ -11,8 +11,8 @@ pub table Step  | title: Str {
   excluded      | "Not covered"
   deductible    | "Deductible"
   owner_share   | "Your share"
-  over_category | "Over a category limit"
-  over_overall  | "Over the overall limit"
+  over_category | "Over limit"
+  over_overall  | "Over limit"
 }
 
 pub fn Step.amount(self, portions: Portions) -> Amount {
@@ -58,7 +58,8 @@ fn why(terms: Policy, entry: Entry, step: Step) -> Text {
   left = entry.allowance else panic("a covered line has an allowance")
   match step {
     :excluded => panic("nothing is excluded from a covered line")
-    :deductible => "{dollars(left.deductible)} of the {dollars(terms.deductible)} yearly deductible was still due."
+    :deductible =>
+      "{dollars(left.deductible)} of the {dollars(terms.deductible)} for the year was still due."
     :owner_share => {
       base = dollars(entry.portions.after_deductible())
       "The policy repays {terms.percent}% of {base}, which is {dollars(entry.portions.after_percent())}."

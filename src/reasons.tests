@@ -22,7 +22,7 @@ test "each exclusion has its own words" {
 
 test "a line can lose something at every step" {
   expect explained([item("2026-06-01", :illness, 100), item("2026-06-01", :routine, 400)]) == [
-    "150.00 $150.00 of the $250.00 yearly deductible was still due.",
+    "150.00 $150.00 of the $250.00 for the year was still due.",
     "50.00 The policy repays 80% of $250.00, which is $200.00.",
     "50.00 $150.00 was left of the $150.00 yearly limit for routine care.",
   ]

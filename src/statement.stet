@@ -1,8 +1,8 @@
 // What an invoice pays, given the invoices before it.
 import ./invoice { Invoice, Line }
 import ./ledger { Entry, Ledger }
-import ./money { Usd }
-import ./policy { Policy }
+import ./money { Amount, Usd }
+import ./policy { Policy, Year }
 import ./pricing { Portions }
 import ./worksheet { Worksheet }
 
@@ -64,6 +64,25 @@ pub fn Statement.total(self, part: fn(Portions) -> Usd) -> Usd {
 }
 
 pub fn Statement.paid(self) -> Usd { @total(portions => portions.paid) }
+
+// What's left of one yearly limit.
+pub data Balance { title: Text, limit: Amount, left: Amount }
+
+// Lists the policy's limits as they stand after this invoice.
+pub fn Statement.balances(self, year: Year) -> List<Balance> {
+  var balances = List<Balance>()
+  if @books.terms.overall_limit is some(limit) and @books.overall_left(year) is some(left) {
+    balances.push(Balance { title: "All claims", limit, left })
+  }
+
+  for cover in @books.terms.covers {
+    if cover.limit is some(limit) and @books.category_left(year, cover) is some(left) {
+      balances.push(Balance { title: cover.category.title, limit, left })
+    }
+  }
+
+  balances
+}
 
 // Later invoices change nothing about this one.
 pub proof fn later_invoices_are_ignored(a: Worksheet, b: Worksheet, at: Size) {

@@ -4,9 +4,12 @@ import extra/tui { Run, Style }
 import ./app { App }
 import ./columns { Column, Placed }
 import ./ledger { Entry }
+import ./money { Usd, dollars }
+import ./reasons
 import ./statement { Statement }
 
 const scrollbar_width = 1
+const max_panel_height = 9  // On a narrow screen, wrapped reasons mustn't crowd out the table.
 const bold = Style { bold: true }
 const dim = Style { dim: true }
 
@@ -16,6 +19,11 @@ pub fn show(edit app: App) {
   ui.with_size((width, _) => {
     invoice_table(edit app, statement, columns.layout(statement, width - scrollbar_width))
   })
+
+  if app.line() is some(line) {
+    line_panel(statement, statement.entry(line))
+    year_summary(statement, statement.entry(line))
+  }
 
   ui.key_help()
 
@@ -73,4 +81,45 @@ fn invoice_table(edit app: App, statement: Statement, layout: [Placed]) {
   })
 
   table_row(layout, column => Run { text: column.total(statement), style: bold })
+}
+
+// Accounts for the selected line's whole charge.
+fn line_panel(statement: Statement, entry: Entry) {
+  item = entry.line.item
+  title = "Line {entry.line.number} · {item.treated} · {dollars(item.charge)} · {item.description}"
+  width = dollars(item.charge).size
+
+  explained = reasons.of(statement.books.terms, entry)
+  ui.panel(title, height: :at_most(max_panel_height), padding: (1, 0), () => {
+    for reason in explained {
+      amount_row(reason.amount, width, Style { color: :yellow }, reason.step.title, reason.why)
+    }
+
+    amount_row(entry.portions.paid, width, Style { color: :green, bold: true }, "Paid", "")
+
+    // Few lines have more reasons than this, so the table above keeps still as the selection moves.
+    for _ in explained.size..3 { ui.label(" ") }
+  })
+}
+
+fn amount_row(amount: Usd, width: Size, style: Style, title: Str, why: Str) {
+  ui.row(gap: 2, () => {
+    ui.label(dollars(amount).pad_start(width), style: style)
+    ui.label(title, style: style, width: :fixed(11))
+    ui.text(why, width: :fill)
+  })
+}
+
+// What remains in the selected line's policy year.
+fn year_summary(statement: Statement, entry: Entry) {
+  terms = statement.books.terms
+  (some(year), some(start)) = (entry.year, terms.year_start(entry.line.item.treated))
+    else return ui.label("The policy started on {terms.start}.", style: dim)
+
+  due = dollars(statement.books.deductible_due(year))
+  ui.label(
+    "Policy year from {start} · {due} of the {dollars(terms.deductible)} deductible still due"
+  )
+  limits = statement.balances(year).map(balance => "{balance.title} {dollars(balance.left)}")
+  ui.text(if limits.is_empty() { "No limits" } else { "Left: {limits.join(" · ")}" })
 }

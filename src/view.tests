@@ -1,5 +1,6 @@
 import ./samples
 
+const down = "\x1b[B"
 const left = "\x1b[D"
 const right = "\x1b[C"
 
@@ -40,4 +41,21 @@ test "a wide screen has more columns, and a narrow one keeps the charge and the 
 test "Left and Right turn to other invoices, and stop at the ends" {
   expect screen_after(left + left).contains("Maple Vet 1042 ← invoice 1 of 2")
   expect screen_after(left + right + right).contains("Maple Vet 1187 ← invoice 2 of 2")
+}
+
+test "the selected line's unpaid amounts are explained" {
+  screen = screen_after("")
+  expect screen.contains("$160.00 Deductible $160.00 of the $250.00 for the year was still due.")
+  expect screen.contains("$16.00 Your share The policy repays 80% of $80.00, which is $64.00.")
+  expect screen.contains("$64.00 Paid")
+  expect screen_after(down + down + down)
+    .contains("$54.99 Not covered The policy doesn't cover food.")
+}
+
+test "the year's allowances are as they stand after the invoice that's shown" {
+  expect screen_after(left)
+    .contains("from 2026-03-01 · $160.00 of the $250.00 deductible still due")
+  expect screen_after("").contains("$0.00 of the $250.00 deductible still due")
+  expect screen_after("")
+    .contains("Left: All claims $4,828.00 · Injury $2,936.00 · Dental $500.00 · Routine $42.00")
 }

@@ -1,9 +1,23 @@
 // The state of the interface, and what the reviewer can do to it. There are no ports here.
-import ./invoice { Invoice, Line }
+import ./category { Category }
+import ./invoice { Invoice, Item, Line }
 import ./statement { Statement }
-import ./worksheet { Worksheet }
+import ./worksheet { Change, Worksheet }
 
-pub type App { pub readonly sheet: Worksheet, pub readonly invoice_at: Size, pub line_at: Size = 0 }
+data Selection { invoice_at: Size, line_at: Size }
+
+// A change, with where the selection belongs before and after it.
+data Edit { change: Change, before: Selection, after: Selection }
+
+pub type App {
+  pub readonly sheet: Worksheet,
+  pub readonly invoice_at: Size,
+  pub line_at: Size = 0,
+  pub notice: Text = "",  // It's shown until the next key.
+  // The whole state is copied for each event, so the history is shared.
+  past: List<Frozen<Edit>> = [],
+  future: List<Frozen<Edit>> = [],
+}
 
 // Opens at the latest invoice.
 pub fn App.new(take sheet: Worksheet) -> App { App { invoice_at: sheet.invoices.size - 1, sheet } }
@@ -18,4 +32,63 @@ pub fn App.statement(self) -> Statement { Statement.of(@sheet, @invoice_at) }
 // Does nothing if there's no invoice there.
 pub fn App.turn_to(edit self, at: Int) {
   if 0 <= at < @sheet.invoices.size { (@invoice_at, @line_at) = (at, 0) }
+}
+
+// Every change to the worksheet goes through here. It returns the edit that undoes this one.
+fn App.perform(edit self, step: Edit) -> Frozen<Edit> {
+  undoing = @sheet.apply(step.change)
+  (@invoice_at, @line_at) = (step.after.invoice_at, step.after.line_at)
+  Frozen.of(Edit { change: undoing, before: step.after, after: step.before })
+}
+
+fn App.change(edit self, take change: Change, after: Selection) {
+  before = Selection { invoice_at: @invoice_at, line_at: @line_at }
+  @past.push(@perform(Edit { change, before, after }))
+  @future.clear()
+}
+
+pub fn App.undo(edit self) {
+  back = @past.pop() else return @notice.add("There's nothing to undo.")
+  @future.push(@perform(back))
+}
+
+pub fn App.redo(edit self) {
+  forward = @future.pop() else return @notice.add("There's nothing to redo.")
+  @past.push(@perform(forward))
+}
+
+// Edits the invoice that's shown, and then selects a line of it.
+fn App.edit_invoice(edit self, line_at: Size, change: fn(edit Invoice)) {
+  var edited = copy @invoice()
+  change(edit edited)
+  if edited == @invoice() { return }
+  @change(:set_invoice(@invoice_at, edited), Selection { invoice_at: @invoice_at, line_at })
+}
+
+pub fn App.set_item(edit self, item: Item) {
+  at = @line_at
+  @edit_invoice(at, (edit edited) => edited.set_item(at, item))
+}
+
+pub fn App.classify(edit self, category: Category?) {
+  line = @line() else return
+  @set_item(Item { ..line.item, category })
+}
+
+pub fn App.toggle_preexisting(edit self) {
+  line = @line() else return
+  @set_item(Item { ..line.item, is_preexisting: not line.item.is_preexisting })
+}
+
+pub fn App.move_line(edit self, rows: Int) {
+  (from, to) = (@line_at, @line_at + rows)
+  if not 0 <= to < @invoice().lines.size { return }
+  @edit_invoice(to, (edit edited) => edited.swap_lines(from, to))
+}
+
+pub fn App.remove_line(edit self) {
+  number = @line()?.number else return
+  at = @line_at
+  @notice.add("Deleted line {number}. Press u to undo.")
+  @edit_invoice(max(min(at, @invoice().lines.size - 2), 0), (edit edited) => edited.remove_line(at))
 }

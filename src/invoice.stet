@@ -45,6 +45,10 @@ pub fn Invoice.add(edit self, take item: Item) {
   @lines.push(Line { number, item })
 }
 
+pub fn Invoice.set_item(edit self, at: Size, take item: Item) { @lines[at].item = item }
+
+pub fn Invoice.remove_line(edit self, at: Size) { _ = @lines.remove(at) }
+
 pub fn Invoice.swap_lines(edit self, a: Size, b: Size) {
   require a < @lines.size, b < @lines.size
   claim is_permutation(@lines, old @lines)

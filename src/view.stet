@@ -2,6 +2,7 @@
 import extra/term_ui as ui
 import extra/tui { Run, Style }
 import ./app { App }
+import ./category { Category }
 import ./columns { Column, Placed }
 import ./ledger { Entry }
 import ./money { Usd, dollars }
@@ -25,11 +26,53 @@ pub fn show(edit app: App) {
     year_summary(statement, statement.entry(line))
   }
 
-  ui.key_help()
+  footer(app)
+  handle_keys(edit app)
+}
 
+fn is_typed(key: Char) -> Bool { ui.is_pressed(:char(key)) }
+
+fn handle_keys(edit app: App) {
+  ui.intercept_keys(_ => {
+    app.notice.clear()
+    false
+  })
+
+  for at, category in Category.all {
+    if is_typed(Char(u8('1' + at))) { app.classify(category) }
+  }
+
+  if is_typed('0') { app.classify(none) }
+  if is_typed('x') { app.toggle_preexisting() }
+  if is_typed('K') or ui.is_pressed(:up, mods: :shift) { app.move_line(-1) }
+  if is_typed('J') or ui.is_pressed(:down, mods: :shift) { app.move_line(1) }
+  if is_typed('d') or ui.is_pressed(:delete) { app.remove_line() }
+  if is_typed('u') { app.undo() }
+  if is_typed('U') { app.redo() }
   if ui.is_pressed(:left) { app.turn_to(app.invoice_at - 1) }
   if ui.is_pressed(:right) { app.turn_to(app.invoice_at + 1) }
-  if ui.is_pressed(:char('q'), help: "quit") { ui.quit() }
+  if is_typed('q') { ui.quit() }
+}
+
+fn footer(app: App) {
+  if app.notice.is_empty() {
+    classes = Category.all.map(category => (Text("{Int(category) + 1}"), Text(category.name)))
+    key_hints(classes + [("x", "pre-existing")])
+  } else {
+    ui.text(app.notice, style: Style { color: :yellow, bold: true })
+  }
+
+  key_hints([("d", "delete"), ("J/K", "move"), ("u", "undo"), ("q", "quit")])
+}
+
+fn key_hints(hints: [(Text, Text)]) {
+  var runs = List<Run>()
+  for (key, action) in hints {
+    runs.push(Run { text: key, style: Style { color: :cyan, bold: true } })
+    runs.push(Run { text: " {action}  " })
+  }
+
+  ui.styled_text(runs, wraps: false)
 }
 
 fn title_bar(app: App) {

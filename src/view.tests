@@ -59,3 +59,35 @@ test "the year's allowances are as they stand after the invoice that's shown" {
   expect screen_after("")
     .contains("Left: All claims $4,828.00 · Injury $2,936.00 · Dental $500.00 · Routine $42.00")
 }
+
+test "a digit classifies the selected line, and the payment follows" {
+  expect screen_after(down + "1").contains("Total 845.49 790.50 630.50 504.40 504.40\n")
+  expect screen_after("0").contains("1 Leg X-rays ? 240.00 0.00")
+  expect screen_after("x").contains("$240.00 Not covered The policy excludes pre-existing")
+  expect screen_after("xx") == screen_after("")
+}
+
+test "moving a line changes the order on the screen, and no amount" {
+  var desk = Desk.new()
+  before = desk.press("")
+  after = desk.press("KJJJJ")
+  expect desk.app.invoice().lines.map(line => line.number) == [2, 3, 4, 1]
+  expect after != before and after.lines().sorted() == before.lines().sorted()
+}
+
+test "undo goes back to the invoice and the line that were changed" {
+  var desk = Desk.new()
+  expect desk.press(down + "d").contains("Deleted line 2.")
+  expect desk.press(left + "u") == screen_after(down)
+  expect not desk.press("U").contains("Stitches")
+  expect desk.press("u3U").contains("nothing to redo")
+  expect desk.press("uu").contains("nothing to undo")
+  expect not desk.press(down).contains("nothing to undo")
+}
+
+test "keys for a line do nothing in an empty invoice" {
+  var desk = Desk.new()
+  _ = desk.press("dddd")
+  expect desk.press("d1xJK").contains("Total 0.00")
+  expect desk.press("uuuu") == screen_after("")
+}

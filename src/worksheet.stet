@@ -10,3 +10,22 @@ pub data Worksheet { policy: Policy, invoices: List<Invoice> }
 pub Worksheet is Json { is_saved = true }
 
 pub fn Worksheet.decode(saved: [u8]) -> Worksheet { json.decode_saved<Worksheet>(saved) }
+
+pub type Change =
+  | set_policy(Policy)
+  | set_invoice(Size, Invoice)
+  | insert_invoice(Size, Invoice)
+  | remove_invoice(Size)
+
+// Makes a change, and returns the one that undoes it.
+pub fn Worksheet.apply(edit self, take change: Change) -> Change {
+  match take change {
+    :set_policy(terms) => :set_policy(replace(edit @policy, terms))
+    :set_invoice(at, edited) => :set_invoice(at, replace(edit @invoices[at], edited))
+    :insert_invoice(at, added) => {
+      @invoices.insert(at, added)
+      :remove_invoice(at)
+    }
+    :remove_invoice(at) => :insert_invoice(at, @invoices.remove(at))
+  }
+}

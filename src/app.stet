@@ -9,11 +9,16 @@ data Selection { invoice_at: Size, line_at: Size }
 // A change, with where the selection belongs before and after it.
 data Edit { change: Change, before: Selection, after: Selection }
 
+pub type Dialog = quit_unsaved
+
 pub type App {
   pub readonly sheet: Worksheet,
   pub readonly invoice_at: Size,
   pub line_at: Size = 0,
   pub notice: Text = "",  // It's shown until the next key.
+  pub readonly is_unsaved: Bool = false,
+  pub readonly save_problem: Text? = none,
+  pub dialog: Dialog? = none,
   // The whole state is copied for each event, so the history is shared.
   past: List<Frozen<Edit>> = [],
   future: List<Frozen<Edit>> = [],
@@ -34,9 +39,14 @@ pub fn App.turn_to(edit self, at: Int) {
   if 0 <= at < @sheet.invoices.size { (@invoice_at, @line_at) = (at, 0) }
 }
 
+pub fn App.mark_saved(edit self) { (@is_unsaved, @save_problem) = (false, none) }
+
+pub fn App.mark_not_saved(edit self, take problem: Text) { @save_problem = problem }
+
 // Every change to the worksheet goes through here. It returns the edit that undoes this one.
 fn App.perform(edit self, step: Edit) -> Frozen<Edit> {
   undoing = @sheet.apply(step.change)
+  (@is_unsaved, @save_problem) = (true, none)
   (@invoice_at, @line_at) = (step.after.invoice_at, step.after.line_at)
   Frozen.of(Edit { change: undoing, before: step.after, after: step.before })
 }

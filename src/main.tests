@@ -1,7 +1,9 @@
 // These tests run the real main on a fake terminal. Time is simulated, so waiting takes no time.
 import sockets { FakeSignals }
 import system { FakeDisk, FakeEnv, FakeLog, FakeStdin, FakeStdout }
+import tasks
 import unix { FakeTerminal }
+import ./money
 import ./samples
 
 fn disk_with_sample() -> FakeDisk {
@@ -42,4 +44,59 @@ test "the terminal is put back after SIGTERM" {
 test "it says so if there's no terminal" {
   Terminal.attached = false
   expect main() == 1 and Log.lines.any(line => line.contains("can't use the terminal"))
+}
+
+fn saved_charges() -> List<money.Usd> {
+  sheet = storage.open("biscuit.json").1 else panic("there's no file")
+  sheet.invoices[1].lines.map(line => line.item.charge)
+}
+
+// Runs main, and does something else two seconds in.
+fn main_while(meanwhile: concurrent fn()) -> u8 {
+  tasks.all(
+    () => main(),
+    () => {
+      _ = tasks.sleep(2s)
+      meanwhile()
+    },
+  ).0
+}
+
+test "a change is saved at once, even with more keys right behind it" {
+  run_as_written()
+  Stdin.after(1s, "dd")
+  Stdin.after(3s, "uq")
+  expect main_while(() => { expect saved_charges() == [135, 54.99] }) == 0
+  expect saved_charges() == [415.5, 135, 54.99]
+}
+
+test "looking at a worksheet doesn't rewrite it" {
+  run_as_written()
+  Stdin.after(1s, "\x1b[B\x1b[Dq")
+  expect main() == 0 and Fs.files["biscuit.json"] == samples.biscuit_json
+}
+
+test "a full disk is reported, and the save is tried again" {
+  run_as_written()
+  Fs.free_bytes = 0
+  Stdin.after(1s, "d")
+  Stdin.after(10s, "q")
+  expect main_while(() => Fs.free_bytes = 1 << 20) == 0
+  expect Stdout.out.contains("NOT SAVED") and saved_charges() == [415.5, 135, 54.99]
+}
+
+test "someone else's change isn't overwritten, and the unsaved work is printed" {
+  run_as_written()
+  Stdin.after(3s, "x")
+  Stdin.after(4s, "q")
+  Stdin.after(5s, "y")
+  expect main_while(() => Fs.files["biscuit.json"] = copy "theirs".bytes) == 1
+  expect Fs.files["biscuit.json"] == "theirs" and Stdout.out.contains(`"is_preexisting": true`)
+}
+
+test "a file that isn't a worksheet is left alone" {
+  run_as_written()
+  Fs.files["biscuit.json"] = copy "shopping list".bytes
+  expect main() == 1 and Fs.files["biscuit.json"] == "shopping list"
+  expect Log.lines.any(line => line.contains("can't read the worksheet"))
 }

@@ -4,6 +4,7 @@ import extra/tui { Run, Style }
 import ./app { App }
 import ./category { Category }
 import ./columns { Column, Placed }
+import ./dialogs
 import ./ledger { Entry }
 import ./money { Usd, dollars }
 import ./reasons
@@ -28,6 +29,7 @@ pub fn show(edit app: App) {
 
   footer(app)
   handle_keys(edit app)
+  dialogs.show(edit app)
 }
 
 fn is_typed(key: Char) -> Bool { ui.is_pressed(:char(key)) }
@@ -51,10 +53,16 @@ fn handle_keys(edit app: App) {
   if is_typed('U') { app.redo() }
   if ui.is_pressed(:left) { app.turn_to(app.invoice_at - 1) }
   if ui.is_pressed(:right) { app.turn_to(app.invoice_at + 1) }
-  if is_typed('q') { ui.quit() }
+  if is_typed('q') {
+    if app.is_unsaved { app.dialog = :quit_unsaved } else { ui.quit() }
+  }
 }
 
 fn footer(app: App) {
+  if app.save_problem is some(problem) {
+    ui.text("NOT SAVED: {problem}", style: Style { color: :red, bold: true })
+  }
+
   if app.notice.is_empty() {
     classes = Category.all.map(category => (Text("{Int(category) + 1}"), Text(category.name)))
     key_hints(classes + [("x", "pre-existing")])

@@ -11,6 +11,8 @@ pub Worksheet is Json { is_saved = true }
 
 pub fn Worksheet.decode(saved: [u8]) -> Worksheet { json.decode_saved<Worksheet>(saved) }
 
+pub fn Worksheet.encode(self) -> Text { json.pretty(json.encode(self)) + "\n" }
+
 pub type Change =
   | set_policy(Policy)
   | set_invoice(Size, Invoice)

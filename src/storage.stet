@@ -1,0 +1,35 @@
+// Keeps a worksheet in its file, without overwriting what anyone else has put there.
+import io
+import sha256
+import ./worksheet { Worksheet }
+
+// Identifies a file's contents, and is none for a missing file.
+type Digest = [u8; 32]?
+
+fn digest(contents: [u8]?) -> Digest { contents.map(found => sha256.sha256(found)) }
+
+// `expected` is what the file may hold if nobody else has changed it. A save that failed may still
+// have replaced the file, so there can be several.
+pub type Storage { expected: List<Digest> }
+
+// Returns no worksheet if there's no file yet.
+pub fn open(path: Path) -> (Storage, Worksheet?) {
+  contents = io.read(path) catch io.Error { reason: :missing, .. } {
+    return (Storage { expected: [none] }, none)
+  }
+
+  (Storage { expected: [digest(contents)] }, Worksheet.decode(contents))
+}
+
+pub fn Storage.save(edit self, path: Path, sheet: Worksheet) {
+  contents = sheet.encode().into_bytes()
+  @expected.push_unique(digest(contents))
+
+  // The screen is frozen during the wait, so it's short.
+  io.update(path, wait: 2s, found => {
+    if not @expected.has(digest(found)) { fail io.error(path, :changed) }
+    copy contents
+  })
+
+  @expected = [digest(contents)]
+}

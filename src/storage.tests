@@ -1,0 +1,49 @@
+import system { FakeDisk }
+import tasks
+import ./samples
+
+with Fs, Disk, FileInfo, FileControl = FakeDisk.new()
+
+const path: Path = "pet.json"
+
+fn named(pet: Str) -> Worksheet {
+  var sheet = samples.biscuit()
+  sheet.policy.pet = pet
+  sheet
+}
+
+fn saved_name() -> Text? { open(path).1?.policy.pet }
+
+test "any worksheet reads back as it was saved" (sheet: Worksheet) {
+  expect Worksheet.decode(sheet.encode()) == sheet
+}
+
+test "of two reviewers who save at once, one succeeds and the other is told" {
+  results = tasks.map([("Ann", open(path).0), ("Bob", open(path).0)], ((name, opened)) => {
+    var storage = copy opened
+    storage.save(path, named(name)) catch io.Error { reason: :changed, .. } { return none }
+    some(Text(name))
+  })
+
+  winners = results.filter_map(name => name)
+  expect winners.size == 1 and saved_name() == winners[0]
+}
+
+test "saving works again after a failure at any step" {
+  var storage = open(path).0
+  storage.save(path, named("First"))
+  Fs.failing_changes = [each(0..10)]
+  storage.save(path, named("Second")) catch _ {}
+  Fs.failing_changes = []
+  storage.save(path, named("Third"))
+  expect saved_name() == "Third"
+}
+
+test "a power cut leaves the old worksheet or the new one" {
+  var storage = open(path).0, is_saved = true
+  storage.save(path, named("First"))
+  Disk.power_loss_after = each(0..10)
+  storage.save(path, named("Second")) catch _ { is_saved = false }
+  Disk.restart(each(0..10))
+  expect saved_name() == "Second" or (not is_saved and saved_name() == "First")
+}

@@ -1,5 +1,6 @@
 // The state of the interface, and what the reviewer can do to it. There are no ports here.
 import ./category { Category }
+import ./forms { LineForm }
 import ./invoice { Invoice, Item, Line }
 import ./statement { Statement }
 import ./worksheet { Change, Worksheet }
@@ -9,7 +10,7 @@ data Selection { invoice_at: Size, line_at: Size }
 // A change, with where the selection belongs before and after it.
 data Edit { change: Change, before: Selection, after: Selection }
 
-pub type Dialog = quit_unsaved
+pub type Dialog = line(LineForm) | quit_unsaved
 
 pub type App {
   pub readonly sheet: Worksheet,
@@ -73,6 +74,10 @@ fn App.edit_invoice(edit self, line_at: Size, change: fn(edit Invoice)) {
   change(edit edited)
   if edited == @invoice() { return }
   @change(:set_invoice(@invoice_at, edited), Selection { invoice_at: @invoice_at, line_at })
+}
+
+pub fn App.add_line(edit self, item: Item) {
+  @edit_invoice(@invoice().lines.size, (edit edited) => edited.add(item))
 }
 
 pub fn App.set_item(edit self, item: Item) {

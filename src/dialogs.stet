@@ -1,21 +1,103 @@
 // The boxes that open over the worksheet.
+import bytes { Bytes }
 import extra/term_ui as ui
+import extra/tui { Style }
 import ./app { App }
+import ./forms { LineForm, Problem }
+
+const label_width = 14
 
 pub fn show(edit app: App) {
-  open = app.dialog else return
-  match open {
-    :quit_unsaved => quit_unsaved(edit app)
+  // The dialog is taken out while it's drawn, so that it can change the rest of the app.
+  var open = app.dialog.take() else return
+  is_finished = match edit open {
+    :line(form) => line_dialog(edit app, edit form)
+    :quit_unsaved => quit_dialog()
   }
+
+  if not is_finished { app.dialog = open }
 }
 
-fn is_dismissed() -> Bool { ui.is_pressed(:escape, help: "cancel") }
+// Why a form was last refused.
+data Complaint is Bytes { message: Text = "" }
 
-fn quit_unsaved(edit app: App) {
+// Draws a form, and returns true once it's been accepted or canceled. `fields` returns true if
+// Enter was pressed in its last input.
+fn form_dialog<F>(
+  title: Str,
+  edit form: F,
+  fields: fn(edit F) -> Bool,
+  accept: fn(F) fails Problem,
+) -> Bool {
+  var is_finished = false
+  ui.dialog("form", title, width: :fixed(64), () => {
+    ui.with_state(
+      "form",
+      title,
+      Complaint {},
+      bytes.try_decode<Complaint>,
+      bytes.encode_to<Complaint>,
+      (edit complaint) => {
+        is_entered = fields(edit form)
+        if ui.is_pressed(:char('s'), mods: :ctrl) or is_entered {
+          {
+            accept(form)
+            is_finished = true
+          } catch problem {
+            complaint.message = "{problem.field} {problem.message}"
+            ui.focus(problem.field)
+          }
+        }
+
+        if ui.is_pressed(:escape) { is_finished = true }
+        ui.text(
+          if complaint.message.is_empty() { " " } else { complaint.message },
+          style: ui.theme().error,
+        )
+        ui.label(
+          "Enter next, then save · Ctrl-S save · Ctrl-U clear · Esc cancel",
+          style: ui.theme().muted,
+        )
+      },
+    )
+  })
+
+  is_finished
+}
+
+// Returns true at Enter.
+fn input(label: Str, edit value: Text, hint: Str = "") -> Bool {
+  var is_entered = false
+  ui.row(() => {
+    ui.label(label, style: Style { bold: ui.has_focus(label) }, width: :fixed(label_width))
+    is_entered = ui.text_input(label, edit value, placeholder: hint)
+  })
+
+  is_entered
+}
+
+fn line_dialog(edit app: App, edit form: LineForm) -> Bool {
+  is_new = form.original is none
+  form_dialog(
+    if is_new { "Add a line" } else { "Edit the line" },
+    edit form,
+    (edit typed) => {
+      if input("Description", edit typed.description) { ui.focus("Charge") }
+      if input("Charge", edit typed.charge) { ui.focus("Treated on") }
+      input("Treated on", edit typed.treated, "YYYY-MM-DD")
+    },
+    typed => if is_new { app.add_line(typed.read()) } else { app.set_item(typed.read()) },
+  )
+}
+
+fn quit_dialog() -> Bool {
+  var is_finished = false
   ui.dialog("quit", "Your changes aren't saved", () => {
     ui.text("If you quit and they still can't be saved, the worksheet is printed for you to keep.")
     if ui.is_pressed(:char('y'), help: "quit anyway") { ui.quit() }
-    if is_dismissed() { app.dialog = none }
+    is_finished = ui.is_pressed(:escape, help: "cancel")
     ui.key_help()
   })
+
+  is_finished
 }

@@ -1,4 +1,4 @@
-// Exact amounts of money, and how people read them.
+// Exact amounts of money, as people read and type them.
 
 pub type Usd = Decimal(2)
 
@@ -13,5 +13,24 @@ pub fn figure(amount: Usd) -> Text { amount.text().with_commas() }
 // As in $1,234.50, for a sentence.
 pub fn dollars(amount: Usd) -> Text { "${figure(amount)}" }
 
+// Reads an amount such as 12, 12.5 or $1,234.50. A comma that's out of place is refused, since
+// 12,50 could mean two very different amounts.
+pub fn parse(typed: Str) -> Amount? {
+  number = typed.trim().trim_prefix("$")
+  plain = number.replace(",", "")
+  if not plain.bytes.all(byte => byte.is_digit() or byte == '.') { return none }
+  if number != plain and number != plain.with_commas() { return none }
+  if plain.cut('.').1 is some(cents) and cents.size > 2 { return none }
+  Amount.of(try Usd.read(plain))
+}
+
 expect figure(0) == "0.00"
 expect figure(1234.5) == "1,234.50"
+expect parse(" $1,234.5 ") == 1234.5 and parse("0") == 0 and parse(".99") == 0.99
+
+expect parse(each("", ".", "$", "-5", "12,50", "1.000", "1.2.3", "1e3", ",100", "1000000000"))
+  is none
+
+test "an amount reads back as it's shown" (amount: Amount) {
+  expect parse(dollars(amount)) == amount
+}

@@ -5,6 +5,7 @@ import ./app { App }
 import ./category { Category }
 import ./columns { Column, Placed }
 import ./dialogs
+import ./forms { LineForm }
 import ./ledger { Entry }
 import ./money { Usd, dollars }
 import ./reasons
@@ -44,6 +45,11 @@ fn handle_keys(edit app: App) {
     if is_typed(Char(u8('1' + at))) { app.classify(category) }
   }
 
+  if is_typed('a') { app.dialog = :line(LineForm.blank(app.line()?.item)) }
+  if app.line() is some(line) and (is_typed('e') or ui.is_pressed(:enter)) {
+    app.dialog = :line(LineForm.of(line.item))
+  }
+
   if is_typed('0') { app.classify(none) }
   if is_typed('x') { app.toggle_preexisting() }
   if is_typed('K') or ui.is_pressed(:up, mods: :shift) { app.move_line(-1) }
@@ -70,7 +76,14 @@ fn footer(app: App) {
     ui.text(app.notice, style: Style { color: :yellow, bold: true })
   }
 
-  key_hints([("d", "delete"), ("J/K", "move"), ("u", "undo"), ("q", "quit")])
+  key_hints([
+    ("a", "add"),
+    ("e", "edit"),
+    ("d", "delete"),
+    ("J/K", "move"),
+    ("u", "undo"),
+    ("q", "quit"),
+  ])
 }
 
 fn key_hints(hints: [(Text, Text)]) {
@@ -123,6 +136,10 @@ fn invoice_table(edit app: App, statement: Statement, layout: [Placed]) {
   }
 
   lines = app.invoice().lines
+  if lines.is_empty() {
+    ui.label("This invoice has no lines yet. Press a to add one.", style: dim)
+  }
+
   app.line_at = ui.list("lines", lines.size, app.line_at, at => {
     entry = statement.entry(lines[at])
     table_row(layout, column => Run {

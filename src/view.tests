@@ -1,6 +1,9 @@
 import ./samples
 
 const down = "\x1b[B"
+const escape = "\x1b"
+const clear = "\x15"
+const save = "\x13"
 const left = "\x1b[D"
 const right = "\x1b[C"
 
@@ -90,4 +93,26 @@ test "keys for a line do nothing in an empty invoice" {
   _ = desk.press("dddd")
   expect desk.press("d1xJK").contains("Total 0.00")
   expect desk.press("uuuu") == screen_after("")
+}
+
+test "a new line goes last, unclassified, with its neighbor's date" {
+  var desk = Desk.new((120, 24))
+  expect desk.press("aQuick exam\r$1,020.5\r\r").contains("5 2026-06-12 Quick exam ? 1,020.50 0.00")
+  expect desk.press("2").contains("Quick exam Illness 1,020.50 1,020.50 1,020.50 816.40")
+}
+
+test "editing a line keeps its class, and a new date can move it to another policy year" {
+  screen = screen_after("e\r\r{clear}2027-03-01\r")
+  expect screen.contains("1 Leg X-rays Injury 240.00 240.00 0.00 0.00 0.00")
+  expect screen.contains("Policy year from 2027-03-01 · $10.00 of the $250.00 deductible")
+}
+
+test "a form that's refused says why, and goes to the input to mend" {
+  var desk = Desk.new()
+  expect desk.press("a{save}").contains("Description can't be blank.")
+  expect desk.press("Exam\r12,50\r\r").contains("Charge must be an amount")
+  expect desk.session.focused_name() == "Charge"
+  expect desk.press("{clear}12.50\r{clear}2026-02-30\r").contains("Treated on must be a date")
+  expect desk.press(escape) == screen_after("")
+  expect not desk.press("a").contains("must be")
 }

@@ -1,7 +1,7 @@
 // The state of the interface, and what the reviewer can do to it. There are no ports here.
 import ./category { Category }
-import ./forms { LineForm }
-import ./invoice { Invoice, Item, Line }
+import ./forms { LineForm, SplitForm }
+import ./invoice { Invoice, Item, Line, Split }
 import ./statement { Statement }
 import ./worksheet { Change, Worksheet }
 
@@ -10,7 +10,7 @@ data Selection { invoice_at: Size, line_at: Size }
 // A change, with where the selection belongs before and after it.
 data Edit { change: Change, before: Selection, after: Selection }
 
-pub type Dialog = line(LineForm) | quit_unsaved
+pub type Dialog = line(LineForm) | split(SplitForm) | quit_unsaved
 
 pub type App {
   pub readonly sheet: Worksheet,
@@ -83,6 +83,12 @@ pub fn App.add_line(edit self, item: Item) {
 pub fn App.set_item(edit self, item: Item) {
   at = @line_at
   @edit_invoice(at, (edit edited) => edited.set_item(at, item))
+}
+
+// Selects the new part, ready to be classified.
+pub fn App.split_line(edit self, split: Split) {
+  at = @line_at
+  @edit_invoice(at + 1, (edit edited) => edited.split_line(at, split))
 }
 
 pub fn App.classify(edit self, category: Category?) {

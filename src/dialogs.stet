@@ -3,7 +3,8 @@ import bytes { Bytes }
 import extra/term_ui as ui
 import extra/tui { Style }
 import ./app { App }
-import ./forms { LineForm, Problem }
+import ./forms { LineForm, Problem, SplitForm }
+import ./money
 
 const label_width = 14
 
@@ -12,6 +13,7 @@ pub fn show(edit app: App) {
   var open = app.dialog.take() else return
   is_finished = match edit open {
     :line(form) => line_dialog(edit app, edit form)
+    :split(form) => split_dialog(edit app, edit form)
     :quit_unsaved => quit_dialog()
   }
 
@@ -87,6 +89,31 @@ fn line_dialog(edit app: App, edit form: LineForm) -> Bool {
       input("Treated on", edit typed.treated, "YYYY-MM-DD")
     },
     typed => if is_new { app.add_line(typed.read()) } else { app.set_item(typed.read()) },
+  )
+}
+
+fn split_dialog(edit app: App, edit form: SplitForm) -> Bool {
+  form_dialog(
+    "Split a charge of {money.dollars(form.whole)}",
+    edit form,
+    (edit typed) => {
+      if input("Split off", edit typed.amount, "an amount") { ui.focus("That part is") }
+      if input("That part is", edit typed.new_description, "a description") {
+        ui.focus("The rest is")
+      }
+
+      is_entered = input("The rest is", edit typed.rest_description)
+      rest = money.parse(typed.amount).map(part => typed.whole - part) else typed.whole
+      ui.label(
+        if rest >= 0 {
+          "That leaves {money.dollars(rest)}."
+        } else {
+          "That's more than the charge."
+        }
+      )
+      is_entered
+    },
+    typed => app.split_line(typed.read()),
   )
 }
 

@@ -1,7 +1,7 @@
 // What the reviewer types into a dialog, and how it's checked.
 import time { Date }
 import unicode
-import ./invoice { Item }
+import ./invoice { Item, Split }
 import ./money { Amount }
 
 // `field` is the label of the input that needs mending.
@@ -53,4 +53,33 @@ pub fn LineForm.read(self) -> Item {
   treated = read_date("Treated on", @treated)
   original = @original else return Item { treated, description, charge }
   Item { ..original, treated, description, charge }
+}
+
+pub data SplitForm {
+  whole: Amount,
+  amount: Text = "",
+  new_description: Text = "",
+  rest_description: Text,
+}
+
+pub fn SplitForm.of(item: Item) -> SplitForm {
+  SplitForm { whole: item.charge, rest_description: item.description }
+}
+
+pub fn SplitForm.read(self) -> Split {
+  claim if succeeds { 0 < result.amount < @whole }
+
+  amount = read_amount("Split off", @amount)
+  if not 0 < amount < @whole {
+    fail Problem {
+      field: "Split off",
+      message: "must be more than 0 and less than {money.dollars(@whole)}.",
+    }
+  }
+
+  Split {
+    amount,
+    new_description: read_text("That part is", @new_description),
+    rest_description: read_text("The rest is", @rest_description),
+  }
 }

@@ -11,6 +11,7 @@ pub data Item {
   charge: Amount,
   category: Category? = none,  // It's none until the line is classified.
   is_preexisting: Bool = false,
+  split_from: Text? = none,  // What the vet's invoice calls the line that this is a part of.
 }
 
 pub type LineNumber = Int where it >= 1
@@ -48,6 +49,25 @@ pub fn Invoice.add(edit self, take item: Item) {
 pub fn Invoice.set_item(edit self, at: Size, take item: Item) { @lines[at].item = item }
 
 pub fn Invoice.remove_line(edit self, at: Size) { _ = @lines.remove(at) }
+
+// How to divide a line: `amount` goes to a new line, and the rest stays.
+pub data Split { amount: Amount, new_description: Text, rest_description: Text }
+
+// The new line goes just below. It keeps the date and the class until the reviewer changes them.
+pub fn Invoice.split_line(edit self, at: Size, split: Split) {
+  require at < @lines.size, split.amount <= @lines[at].item.charge
+  claim @lines.sum(line => line.item.charge) == (old @lines).sum(line => line.item.charge)
+  claim @lines.size == old @lines.size + 1 and @lines[at + 1].item.charge == split.amount
+  claim @lines[..at] == (old @lines)[..at] and @lines[at + 2..] == (old @lines)[at + 1..]
+
+  whole = copy @lines[at].item
+  split_from = whole.split_from else whole.description
+  rest = whole.charge - split.amount
+  part = Item { ..whole, description: split.new_description, charge: split.amount, split_from }
+  number = @unused_number()
+  @lines[at].item = Item { ..whole, description: split.rest_description, charge: rest, split_from }
+  @lines.insert(at + 1, Line { number, item: part })
+}
 
 pub fn Invoice.swap_lines(edit self, a: Size, b: Size) {
   require a < @lines.size, b < @lines.size

@@ -5,7 +5,7 @@ import ./app { App }
 import ./category { Category }
 import ./columns { Column, Placed }
 import ./dialogs
-import ./forms { LineForm }
+import ./forms { LineForm, SplitForm }
 import ./ledger { Entry }
 import ./money { Usd, dollars }
 import ./reasons
@@ -46,8 +46,9 @@ fn handle_keys(edit app: App) {
   }
 
   if is_typed('a') { app.dialog = :line(LineForm.blank(app.line()?.item)) }
-  if app.line() is some(line) and (is_typed('e') or ui.is_pressed(:enter)) {
-    app.dialog = :line(LineForm.of(line.item))
+  if (copy app.line()?.item) is some(item) {
+    if is_typed('e') or ui.is_pressed(:enter) { app.dialog = :line(LineForm.of(item)) }
+    if is_typed('s') { app.dialog = :split(SplitForm.of(item)) }
   }
 
   if is_typed('0') { app.classify(none) }
@@ -79,6 +80,7 @@ fn footer(app: App) {
   key_hints([
     ("a", "add"),
     ("e", "edit"),
+    ("s", "split"),
     ("d", "delete"),
     ("J/K", "move"),
     ("u", "undo"),

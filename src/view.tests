@@ -116,3 +116,23 @@ test "a form that's refused says why, and goes to the input to mend" {
   expect desk.press(escape) == screen_after("")
   expect not desk.press("a").contains("must be")
 }
+
+test "a mixed line is split, and each part gets its own class" {
+  var desk = Desk.new()
+  expect desk.press(down + "1s65").contains("That leaves $350.50.")
+  screen = desk.press("\rCheckup\r{clear}Stitches\r4")
+  expect screen.contains("2 Stitches Injury 350.50 350.50 190.50 152.40 152.40")
+  expect screen.contains("5 Checkup Routine 65.00 65.00 65.00 52.00 42.00 0.00\n3 Vaccinations")
+  expect screen.contains("Total 845.49 790.50 630.50 504.40 494.40")
+}
+
+test "a split has to leave something on both lines" {
+  expect screen_after("s{each("0", "240", "240.01")}\rPart{save}")
+    .contains("Split off must be more than 0 and less than $240.00.")
+}
+
+test "a part of a part still names the vet's own line" {
+  var desk = Desk.new()
+  _ = desk.press("s100\rSedation\r\rs10\rSyringe\r\r")
+  expect desk.app.invoice().lines[..3].all(line => line.item.split_from == "Leg X-rays")
+}

@@ -1,7 +1,8 @@
 // The state of the interface, and what the reviewer can do to it. There are no ports here.
 import ./category { Category }
-import ./forms { LineForm, SplitForm }
+import ./forms { LineForm, SplitForm, TitleForm }
 import ./invoice { Invoice, Item, Line, Split }
+import ./money { Usd, dollars }
 import ./statement { Statement }
 import ./worksheet { Change, Worksheet }
 
@@ -10,7 +11,7 @@ data Selection { invoice_at: Size, line_at: Size }
 // A change, with where the selection belongs before and after it.
 data Edit { change: Change, before: Selection, after: Selection }
 
-pub type Dialog = line(LineForm) | split(SplitForm) | quit_unsaved
+pub type Dialog = line(LineForm) | split(SplitForm) | title(TitleForm) | quit_unsaved
 
 pub type App {
   pub readonly sheet: Worksheet,
@@ -46,10 +47,34 @@ pub fn App.mark_not_saved(edit self, take problem: Text) { @save_problem = probl
 
 // Every change to the worksheet goes through here. It returns the edit that undoes this one.
 fn App.perform(edit self, step: Edit) -> Frozen<Edit> {
+  downstream = statement.payments(@sheet).last_items(@sheet.count_downstream(step.change))
   undoing = @sheet.apply(step.change)
+  @report_changed_payments(downstream)
   (@is_unsaved, @save_problem) = (true, none)
   (@invoice_at, @line_at) = (step.after.invoice_at, step.after.line_at)
   Frozen.of(Edit { change: undoing, before: step.after, after: step.before })
+}
+
+// A change can alter payments that aren't on the screen, and that the owner may have been told of.
+// `before` is what the last few invoices used to pay.
+fn App.report_changed_payments(edit self, before: [Usd]) {
+  after = statement.payments(@sheet)
+  first = after.size - before.size
+  var changed = List<Size>()
+  for at in first..after.size {
+    if after[at] != before[at - first] { changed.push(at) }
+  }
+
+  at = changed.first() else return
+  @tell(
+    "{@sheet.invoices[at].title} now pays {dollars(after[at])}, not {dollars(before[at - first])}."
+  )
+  if changed.size > 1 { @tell("{changed.size - 1} more changed too.") }
+}
+
+pub fn App.tell(edit self, sentence: Str) {
+  if not @notice.is_empty() { @notice.push('\n') }
+  @notice.add(sentence)
 }
 
 fn App.change(edit self, take change: Change, after: Selection) {
@@ -59,12 +84,12 @@ fn App.change(edit self, take change: Change, after: Selection) {
 }
 
 pub fn App.undo(edit self) {
-  back = @past.pop() else return @notice.add("There's nothing to undo.")
+  back = @past.pop() else return @tell("There's nothing to undo.")
   @future.push(@perform(back))
 }
 
 pub fn App.redo(edit self) {
-  forward = @future.pop() else return @notice.add("There's nothing to redo.")
+  forward = @future.pop() else return @tell("There's nothing to redo.")
   @past.push(@perform(forward))
 }
 
@@ -110,6 +135,22 @@ pub fn App.move_line(edit self, rows: Int) {
 pub fn App.remove_line(edit self) {
   number = @line()?.number else return
   at = @line_at
-  @notice.add("Deleted line {number}. Press u to undo.")
+  @tell("Deleted line {number}. Press u to undo.")
   @edit_invoice(max(min(at, @invoice().lines.size - 2), 0), (edit edited) => edited.remove_line(at))
+}
+
+pub fn App.add_invoice(edit self, title: Str) {
+  at = @sheet.invoices.size
+  @change(:insert_invoice(at, Invoice.new(title)), Selection { invoice_at: at, line_at: 0 })
+}
+
+pub fn App.rename_invoice(edit self, title: Str) {
+  @edit_invoice(@line_at, (edit edited) => edited.title = title)
+}
+
+pub fn App.remove_invoice(edit self) {
+  if @sheet.invoices.size == 1 { return @tell("The only invoice can't be deleted.") }
+  @tell("Deleted {@invoice().title}. Press u to undo.")
+  neighbor = min(@invoice_at, @sheet.invoices.size - 2)
+  @change(:remove_invoice(@invoice_at), Selection { invoice_at: neighbor, line_at: 0 })
 }

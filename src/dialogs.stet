@@ -3,7 +3,7 @@ import bytes { Bytes }
 import extra/term_ui as ui
 import extra/tui { Style }
 import ./app { App }
-import ./forms { LineForm, Problem, SplitForm }
+import ./forms { LineForm, Problem, SplitForm, TitleForm }
 import ./money
 
 const label_width = 14
@@ -14,6 +14,7 @@ pub fn show(edit app: App) {
   is_finished = match edit open {
     :line(form) => line_dialog(edit app, edit form)
     :split(form) => split_dialog(edit app, edit form)
+    :title(form) => title_dialog(edit app, edit form)
     :quit_unsaved => quit_dialog()
   }
 
@@ -114,6 +115,19 @@ fn split_dialog(edit app: App, edit form: SplitForm) -> Bool {
       is_entered
     },
     typed => app.split_line(typed.read()),
+  )
+}
+
+fn title_dialog(edit app: App, edit form: TitleForm) -> Bool {
+  form_dialog(
+    if form.is_new { "Add an invoice" } else { "Rename the invoice" },
+    edit form,
+    (edit typed) => input("Title", edit typed.title, "the clinic and its invoice number"),
+    typed => if typed.is_new {
+      app.add_invoice(typed.read())
+    } else {
+      app.rename_invoice(typed.read())
+    },
   )
 }
 

@@ -83,3 +83,7 @@ pub fn SplitForm.read(self) -> Split {
     rest_description: read_text("The rest is", @rest_description),
   }
 }
+
+pub data TitleForm { is_new: Bool, title: Text = "" }
+
+pub fn TitleForm.read(self) -> Text { read_text("Title", @title) }

@@ -41,6 +41,19 @@ pub proof fn arrangement_is_ignored(terms: Policy, a: [Invoice], b: [Invoice]) {
   }
 }
 
+// What each invoice pays.
+pub fn payments(sheet: Worksheet) -> List<Usd> {
+  entries = settle(sheet.policy, sheet.invoices).entries
+  var amounts = List<Usd>(), first = 0
+  for current in sheet.invoices {
+    end = first + current.lines.size
+    amounts.push(entries[first..end].sum(entry => entry.portions.paid))
+    first = end
+  }
+
+  amounts
+}
+
 // `books` ends with this invoice, whose entries begin at `first`.
 pub type Statement { pub readonly books: Ledger, first: Size }
 

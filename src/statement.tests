@@ -105,6 +105,7 @@ fn model(terms: Terms, bills: [List<Drawn>]) -> List<Int> {
 test "payments agree with a plain model" (terms: Terms, bills: Bills) {
   invoices = bills.map(bill => invoice_of(bill.map(line => line.item())))
   sheet = Worksheet { policy: terms.policy(), invoices }
+  expect payments(sheet).map(paid => paid.units) == model(terms, bills)
   for at, expected in model(terms, bills) {
     statement = Statement.of(sheet, at)
     expect statement.paid().units == expected

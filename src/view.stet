@@ -5,7 +5,7 @@ import ./app { App }
 import ./category { Category }
 import ./columns { Column, Placed }
 import ./dialogs
-import ./forms { LineForm, SplitForm }
+import ./forms { LineForm, SplitForm, TitleForm }
 import ./ledger { Entry }
 import ./money { Usd, dollars }
 import ./reasons
@@ -56,6 +56,12 @@ fn handle_keys(edit app: App) {
   if is_typed('K') or ui.is_pressed(:up, mods: :shift) { app.move_line(-1) }
   if is_typed('J') or ui.is_pressed(:down, mods: :shift) { app.move_line(1) }
   if is_typed('d') or ui.is_pressed(:delete) { app.remove_line() }
+  if is_typed('n') { app.dialog = :title(TitleForm { is_new: true }) }
+  if is_typed('r') {
+    app.dialog = :title(TitleForm { is_new: false, title: app.invoice().title })
+  }
+
+  if is_typed('D') { app.remove_invoice() }
   if is_typed('u') { app.undo() }
   if is_typed('U') { app.redo() }
   if ui.is_pressed(:left) { app.turn_to(app.invoice_at - 1) }

@@ -136,3 +136,23 @@ test "a part of a part still names the vet's own line" {
   _ = desk.press("s100\rSedation\r\rs10\rSyringe\r\r")
   expect desk.app.invoice().lines[..3].all(line => line.item.split_from == "Leg X-rays")
 }
+
+test "a new invoice carries on from the year's earlier ones" {
+  var desk = Desk.new()
+  expect desk.press("nOak Vet 7\r").contains("Oak Vet 7 ← invoice 3 of 3")
+  expect desk.press("aBooster\r100\r2026-04-01\r4")
+    .contains("Routine 100.00 100.00 100.00 80.00 42.00")
+  expect desk.press("r{clear}Oak Vet 8\r").contains("Oak Vet 8 ← invoice 3 of 3")
+}
+
+test "a change to an earlier invoice says what it did to later payments" {
+  expect screen_after(left + "1").contains("Maple Vet 1187 now pays $226.40, not $172.00.")
+  expect screen_after(left + "1u").contains("Maple Vet 1187 now pays $172.00, not $226.40.")
+  expect screen_after(left + "D").contains("Maple Vet 1187 now pays $100.00, not $172.00.")
+  expect not screen_after(left + "J").contains("now pays")
+}
+
+test "an invoice can be deleted and brought back, unless it's the only one" {
+  expect screen_after("DD").contains("The only invoice can't be deleted.")
+  expect screen_after("DDu") == screen_after("")
+}

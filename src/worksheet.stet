@@ -19,6 +19,15 @@ pub type Change =
   | insert_invoice(Size, Invoice)
   | remove_invoice(Size)
 
+// How many invoices, counted from the end, a change leaves as they are but may settle differently.
+pub fn Worksheet.count_downstream(self, change: Change) -> Size {
+  match change {
+    :set_policy(_) => @invoices.size
+    :set_invoice(at, _) | :remove_invoice(at) => @invoices.size - at - 1
+    :insert_invoice(at, _) => @invoices.size - at
+  }
+}
+
 // Makes a change, and returns the one that undoes it.
 pub fn Worksheet.apply(edit self, take change: Change) -> Change {
   match take change {

@@ -1,8 +1,9 @@
 // The state of the interface, and what the reviewer can do to it. There are no ports here.
 import ./category { Category }
-import ./forms { LineForm, SplitForm, TitleForm }
+import ./forms { LineForm, PolicyForm, SplitForm, TitleForm }
 import ./invoice { Invoice, Item, Line, Split }
 import ./money { Usd, dollars }
+import ./policy { Policy }
 import ./statement { Statement }
 import ./worksheet { Change, Worksheet }
 
@@ -11,7 +12,12 @@ data Selection { invoice_at: Size, line_at: Size }
 // A change, with where the selection belongs before and after it.
 data Edit { change: Change, before: Selection, after: Selection }
 
-pub type Dialog = line(LineForm) | split(SplitForm) | title(TitleForm) | quit_unsaved
+pub type Dialog =
+  | line(LineForm)
+  | split(SplitForm)
+  | title(TitleForm)
+  | policy(PolicyForm)
+  | quit_unsaved
 
 pub type App {
   pub readonly sheet: Worksheet,
@@ -28,6 +34,12 @@ pub type App {
 
 // Opens at the latest invoice.
 pub fn App.new(take sheet: Worksheet) -> App { App { invoice_at: sheet.invoices.size - 1, sheet } }
+
+// Begins a worksheet that has no file yet.
+pub fn App.start(take policy: Policy) -> App {
+  sheet = Worksheet { policy, invoices: [Invoice.new("First invoice")] }
+  App { sheet, invoice_at: 0, is_unsaved: true }
+}
 
 pub fn App.invoice(self) -> read Invoice { @sheet.invoices[@invoice_at] }
 
@@ -153,4 +165,9 @@ pub fn App.remove_invoice(edit self) {
   @tell("Deleted {@invoice().title}. Press u to undo.")
   neighbor = min(@invoice_at, @sheet.invoices.size - 2)
   @change(:remove_invoice(@invoice_at), Selection { invoice_at: neighbor, line_at: 0 })
+}
+
+pub fn App.set_policy(edit self, terms: Policy) {
+  if terms == @sheet.policy { return }
+  @change(:set_policy(terms), Selection { invoice_at: @invoice_at, line_at: @line_at })
 }

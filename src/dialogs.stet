@@ -3,10 +3,12 @@ import bytes { Bytes }
 import extra/term_ui as ui
 import extra/tui { Style }
 import ./app { App }
-import ./forms { LineForm, Problem, SplitForm, TitleForm }
+import ./category { Category }
+import ./forms { CoverForm, LineForm, PolicyForm, Problem, SplitForm, TitleForm }
 import ./money
+import ./policy { Policy }
 
-const label_width = 14
+const label_width = 16
 
 pub fn show(edit app: App) {
   // The dialog is taken out while it's drawn, so that it can change the rest of the app.
@@ -15,6 +17,7 @@ pub fn show(edit app: App) {
     :line(form) => line_dialog(edit app, edit form)
     :split(form) => split_dialog(edit app, edit form)
     :title(form) => title_dialog(edit app, edit form)
+    :policy(form) => policy_dialog("Policy", edit form, terms => app.set_policy(terms))
     :quit_unsaved => quit_dialog()
   }
 
@@ -22,7 +25,9 @@ pub fn show(edit app: App) {
 }
 
 // Why a form was last refused.
-data Complaint is Bytes { message: Text = "" }
+data Complaint { message: Text = "" }
+
+Complaint is Bytes { is_saved = false }
 
 // Draws a form, and returns true once it's been accepted or canceled. `fields` returns true if
 // Enter was pressed in its last input.
@@ -33,7 +38,7 @@ fn form_dialog<F>(
   accept: fn(F) fails Problem,
 ) -> Bool {
   var is_finished = false
-  ui.dialog("form", title, width: :fixed(64), () => {
+  ui.dialog("form", title, width: :fixed(68), () => {
     ui.with_state(
       "form",
       title,
@@ -129,6 +134,64 @@ fn title_dialog(edit app: App, edit form: TitleForm) -> Bool {
       app.rename_invoice(typed.read())
     },
   )
+}
+
+pub fn policy_dialog(title: Str, edit form: PolicyForm, accept: fn(Policy)) -> Bool {
+  form_dialog(
+    title,
+    edit form,
+    (edit typed) => policy_inputs(edit typed),
+    typed => accept(typed.read()),
+  )
+}
+
+fn policy_inputs(edit form: PolicyForm) -> Bool {
+  if input("Owner", edit form.owner) { ui.focus("Pet") }
+  if input("Pet", edit form.pet) { ui.focus("Start date") }
+  if input("Start date", edit form.start, "YYYY-MM-DD") { ui.focus("Deductible") }
+  if input("Deductible", edit form.deductible, "for each policy year") {
+    ui.focus("Percent repaid")
+  }
+
+  if input("Percent repaid", edit form.percent, "0 to 100") { ui.focus("Overall limit") }
+  if input("Overall limit", edit form.overall_limit, "no limit") { ui.focus(Category.all[0].title) }
+
+  ui.separator()
+  ui.row(style: ui.theme().muted, () => {
+    ui.label("Space to cover", width: :fixed(label_width))
+    ui.label("Days to wait", width: :fixed(label_width))
+    ui.label("Limit for each policy year")
+  })
+
+  var is_entered = false
+  for at, edit cover in form.covers {
+    if cover_inputs(edit cover) {
+      if Category.all.get(at + 1) is some(next) { ui.focus(next.title) } else { is_entered = true }
+    }
+  }
+
+  is_entered
+}
+
+// Returns true at Enter in the row's last control.
+fn cover_inputs(edit cover: CoverForm) -> Bool {
+  (title, wait, limit) = (cover.category.title, cover.wait_field(), cover.limit_field())
+  var is_entered = false
+  ui.row(() => {
+    ui.row(width: :fixed(label_width), () => ui.checkbox(title, title, edit cover.is_covered))
+    if ui.has_focus(title) and ui.is_pressed(:enter) {
+      if cover.is_covered { ui.focus(wait) } else { is_entered = true }
+    }
+
+    if not cover.is_covered { return ui.label("excluded", style: ui.theme().muted) }
+    if ui.text_input(wait, edit cover.wait, placeholder: "0", width: :fixed(label_width)) {
+      ui.focus(limit)
+    }
+
+    if ui.text_input(limit, edit cover.limit, placeholder: "no limit") { is_entered = true }
+  })
+
+  is_entered
 }
 
 fn quit_dialog() -> Bool {

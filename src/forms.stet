@@ -1,8 +1,10 @@
 // What the reviewer types into a dialog, and how it's checked.
 import time { Date }
 import unicode
+import ./category { Category }
 import ./invoice { Item, Split }
 import ./money { Amount }
+import ./policy { Cover, Days, Percent, Policy }
 
 // `field` is the label of the input that needs mending.
 pub data Problem { field: Text, message: Text }
@@ -87,3 +89,92 @@ pub fn SplitForm.read(self) -> Split {
 pub data TitleForm { is_new: Bool, title: Text = "" }
 
 pub fn TitleForm.read(self) -> Text { read_text("Title", @title) }
+
+fn limit_text(limit: Amount?) -> Text { limit.map(most => money.figure(most)) else "" }
+
+fn read_limit(field: Str, typed: Str) -> Amount? {
+  if typed.is_blank() { none } else { read_amount(field, typed) }
+}
+
+fn read_percent(field: Str, typed: Str) -> Percent {
+  if typed.trim().trim_suffix("%").to_int() is some(number)
+      and Percent.of(number) is some(percent) {
+    return percent
+  }
+
+  fail Problem { field, message: "must be a whole number from 0 to 100." }
+}
+
+fn read_days(field: Str, typed: Str) -> Days {
+  if typed.is_blank() { return 0 }
+  if typed.trim().to_int() is some(number) and Days.of(number) is some(days) { return days }
+  fail Problem { field, message: "must be a whole number of days." }
+}
+
+pub data CoverForm { category: Category, is_covered: Bool, wait: Text = "", limit: Text = "" }
+
+pub fn CoverForm.wait_field(self) -> Text { "{@category.title} wait" }
+pub fn CoverForm.limit_field(self) -> Text { "{@category.title} limit" }
+
+fn CoverForm.read(self) -> Cover? {
+  if not @is_covered { return none }
+  Cover {
+    category: @category,
+    waiting_days: read_days(@wait_field(), @wait),
+    limit: read_limit(@limit_field(), @limit),
+  }
+}
+
+pub data PolicyForm {
+  owner: Text = "",
+  pet: Text = "",
+  start: Text = "",
+  deductible: Text = "",
+  percent: Text = "",
+  overall_limit: Text = "",
+  covers: List<CoverForm>,
+}
+
+// Injuries and illness start out covered, as they are by nearly every policy.
+pub fn PolicyForm.blank() -> PolicyForm {
+  PolicyForm {
+    covers: Category.all.map(category => CoverForm {
+      category,
+      is_covered: category is :injury | :illness,
+    }),
+  }
+}
+
+pub fn PolicyForm.of(terms: Policy) -> PolicyForm {
+  covers = Category.all.map(category => {
+    cover = terms.cover(category) else return CoverForm { category, is_covered: false }
+    CoverForm {
+      category,
+      is_covered: true,
+      wait: "{cover.waiting_days}",
+      limit: limit_text(cover.limit),
+    }
+  })
+
+  PolicyForm {
+    owner: terms.owner,
+    pet: terms.pet,
+    start: "{terms.start}",
+    deductible: money.figure(terms.deductible),
+    percent: "{terms.percent}",
+    overall_limit: limit_text(terms.overall_limit),
+    covers,
+  }
+}
+
+pub fn PolicyForm.read(self) -> Policy {
+  Policy {
+    owner: read_text("Owner", @owner),
+    pet: read_text("Pet", @pet),
+    start: read_date("Start date", @start),
+    deductible: read_amount("Deductible", @deductible),
+    percent: read_percent("Percent repaid", @percent),
+    overall_limit: read_limit("Overall limit", @overall_limit),
+    covers: @covers.filter_map(cover => cover.read()),
+  }
+}

@@ -7,10 +7,11 @@ import screen_io { ScreenIo }
 import terminal
 import extra/term_ui as ui
 import ./app { App }
+import ./forms { PolicyForm }
 import ./storage { Storage }
-import ./view
+import ./view { Screen }
 
-// Reviews the pet insurance claims in FILE.
+// Reviews the pet insurance claims in FILE, or starts a worksheet there.
 data Options { file: cli.File }
 
 Options is cli.Cli { file as "FILE" }
@@ -19,28 +20,23 @@ Options is cli.Cli { file as "FILE" }
 const time_to_stop = 5s
 const retry_interval = 5s
 
-type State { app: App, storage: Storage }
+type State { screen: Screen, file: Storage }
 
 type Failure { message: LogLine }
 
-fn State.save(edit self, path: Path) {
-  if @app.is_unsaved {
-    @storage.save(path, @app.sheet)
-    @app.mark_saved()
+fn save(edit app: App, edit file: Storage, path: Path) {
+  if app.is_unsaved {
+    file.save(path, app.sheet)
+    app.mark_saved()
   }
 }
 
 // Saves each change at once. After a failure, it tries again now and then.
-fn State.autosave(edit self, path: Path) {
-  if @app.save_problem is none or ui.every("retry", retry_interval) {
-    @save(path) catch e {
-      @app.mark_not_saved(
-        if e.reason is :changed {
-          "something else has changed the file since it was opened."
-        } else {
-          "{e}"
-        }
-      )
+fn autosave(edit app: App, edit file: Storage, path: Path) {
+  if app.save_problem is none or ui.every("retry", retry_interval) {
+    save(edit app, edit file, path) catch e {
+      is_conflict = e.reason is :changed
+      app.mark_not_saved(if is_conflict { "something else has changed the file." } else { "{e}" })
     }
   }
 }
@@ -50,12 +46,17 @@ fn review(path: Path) -> ui.Ending {
     fail Failure { message: "can't read the worksheet: {e}" }
   }
 
-  sheet = found else fail Failure { message: "there's no such file" }
-  var state = State { app: App.new(sheet), storage: opened }
+  first: Screen = if found is some(sheet) {
+    :worksheet(App.new(sheet))
+  } else {
+    :setup(PolicyForm.blank())
+  }
+
+  var state = State { screen: first, file: opened }
   (ending, received) = terminal.full_screen(time_to_stop, screen => with ScreenIo = screen.io() {
     ui.run(edit state, (edit draft, edit provider) => with ui.View = edit provider {
-      view.show(edit draft.app)
-      draft.autosave(path)
+      view.show_screen(edit draft.screen)
+      if edit draft.screen is :worksheet(app) { autosave(edit app, edit draft.file, path) }
     })
   }) catch e {
     fail Failure { message: "can't use the terminal: {e}" }
@@ -64,9 +65,11 @@ fn review(path: Path) -> ui.Ending {
   // If a signal stopped the program, it exits by that signal once main has returned.
   if received is some(signal) { Signals.exit_with_signal(signal) }
 
-  state.save(path) catch e {
-    Console.print(state.app.sheet.encode())
-    fail Failure { message: "can't save the worksheet, so it's printed above: {e}" }
+  if edit state.screen is :worksheet(app) {
+    save(edit app, edit state.file, path) catch e {
+      Console.print(app.sheet.encode())
+      fail Failure { message: "can't save the worksheet, so it's printed above: {e}" }
+    }
   }
 
   ending

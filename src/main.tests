@@ -5,6 +5,7 @@ import tasks
 import unix { FakeTerminal }
 import ./money
 import ./samples
+import ./statement
 
 fn disk_with_sample() -> FakeDisk {
   var disk = FakeDisk.new()
@@ -99,4 +100,25 @@ test "a file that isn't a worksheet is left alone" {
   Fs.files["biscuit.json"] = copy "shopping list".bytes
   expect main() == 1 and Fs.files["biscuit.json"] == "shopping list"
   expect Log.lines.any(line => line.contains("can't read the worksheet"))
+}
+
+test "a new worksheet asks for its policy, and is saved once it has one" {
+  run_as_written()
+  io.remove("biscuit.json")
+  Stdin.after(1s, "Lee\rMiso\r2026-01-01\r100\r90\r\r")
+  Stdin.after(2s, "\r\r\r\r14\r\r\r \r\r200\r\r\r")
+  Stdin.after(3s, "aShots\r500\r2026-02-01\r4q")
+  expect main() == 0
+
+  sheet = storage.open("biscuit.json").1 else panic("there's no file")
+  expect sheet.policy.covers.map(cover => (cover.category, cover.waiting_days, cover.limit))
+    == [(:injury, 0, none), (:illness, 14, none), (:routine, 0, 200)]
+  expect statement.payments(sheet) == [200]
+}
+
+test "leaving a new worksheet's policy unfinished makes no file" {
+  run_as_written()
+  io.remove("biscuit.json")
+  Stdin.after(1s, "Lee\x1b")
+  expect main() == 0 and not Fs.files.has("biscuit.json")
 }

@@ -5,9 +5,10 @@ import ./app { App }
 import ./category { Category }
 import ./columns { Column, Placed }
 import ./dialogs
-import ./forms { LineForm, SplitForm, TitleForm }
+import ./forms { LineForm, PolicyForm, SplitForm, TitleForm }
 import ./ledger { Entry }
 import ./money { Usd, dollars }
+import ./policy { Policy }
 import ./reasons
 import ./statement { Statement }
 
@@ -16,7 +17,22 @@ const max_panel_height = 9  // On a narrow screen, wrapped reasons mustn't crowd
 const bold = Style { bold: true }
 const dim = Style { dim: true }
 
-pub fn show(edit app: App) {
+// A new worksheet begins with its policy.
+pub type Screen = setup(PolicyForm) | worksheet(App)
+
+pub fn show_screen(edit screen: Screen) {
+  match edit screen {
+    :worksheet(app) => show(edit app)
+    :setup(form) => {
+      var accepted: Policy? = none
+      if dialogs.policy_dialog("A new worksheet's policy", edit form, terms => accepted = terms) {
+        if accepted is some(terms) { screen = :worksheet(App.start(terms)) } else { ui.quit() }
+      }
+    }
+  }
+}
+
+fn show(edit app: App) {
   statement = app.statement()
   title_bar(app)
   ui.with_size((width, _) => {
@@ -62,6 +78,7 @@ fn handle_keys(edit app: App) {
   }
 
   if is_typed('D') { app.remove_invoice() }
+  if is_typed('p') { app.dialog = :policy(PolicyForm.of(app.sheet.policy)) }
   if is_typed('u') { app.undo() }
   if is_typed('U') { app.redo() }
   if ui.is_pressed(:left) { app.turn_to(app.invoice_at - 1) }

@@ -156,3 +156,10 @@ test "an invoice can be deleted and brought back, unless it's the only one" {
   expect screen_after("DD").contains("The only invoice can't be deleted.")
   expect screen_after("DDu") == screen_after("")
 }
+
+test "new terms settle every invoice again" {
+  screen = screen_after("p\r\r\r{clear}0\r{clear}100%{save}")
+  expect screen.contains("at 100%") and screen.contains("Total 845.49 375.00 375.00 375.00 375.00")
+  expect screen.contains("Maple Vet 1042 now pays $90.00, not $0.00.\n1 more changed too.")
+  expect screen_after("p{save}u").contains("nothing to undo")
+}

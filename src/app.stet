@@ -17,6 +17,7 @@ pub type Dialog =
   | split(SplitForm)
   | title(TitleForm)
   | policy(PolicyForm)
+  | letter(Frozen<List<Text>>)
   | quit_unsaved
 
 pub type App {

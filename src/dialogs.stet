@@ -18,6 +18,7 @@ pub fn show(edit app: App) {
     :split(form) => split_dialog(edit app, edit form)
     :title(form) => title_dialog(edit app, edit form)
     :policy(form) => policy_dialog("Policy", edit form, terms => app.set_policy(terms))
+    :letter(rows) => letter_dialog(rows)
     :quit_unsaved => quit_dialog()
   }
 
@@ -192,6 +193,17 @@ fn cover_inputs(edit cover: CoverForm) -> Bool {
   })
 
   is_entered
+}
+
+fn letter_dialog(rows: [Text]) -> Bool {
+  var is_finished = false
+  ui.dialog("letter", "For the owner", width: :fixed(78), height: :fill, () => {
+    ui.scroll_list("rows", rows.size, at => ui.label(rows[at]))
+    ui.label("↑ ↓ PgUp PgDn scroll · Esc close", style: ui.theme().muted)
+    is_finished = ui.is_pressed(:escape) or ui.is_pressed(:char('v')) or ui.is_pressed(:char('q'))
+  })
+
+  is_finished
 }
 
 fn quit_dialog() -> Bool {

@@ -7,12 +7,12 @@ import ./policy { Exclusion, Policy }
 import ./pricing { Portions }
 
 // The steps at which an amount can be left unpaid, in the order that they apply.
-pub table Step  | title: Str {
-  excluded      | "Not covered"
-  deductible    | "Deductible"
-  owner_share   | "Your share"
-  over_category | "Over limit"
-  over_overall  | "Over limit"
+pub table Step  | title: Str    | total_title: Str {
+  excluded      | "Not covered" | "Not covered"
+  deductible    | "Deductible"  | "Deductible"
+  owner_share   | "Your share"  | "Your share"
+  over_category | "Over limit"  | "Over a category's limit"
+  over_overall  | "Over limit"  | "Over the limit for all claims"
 }
 
 pub fn Step.amount(self, portions: Portions) -> Amount {

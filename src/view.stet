@@ -7,6 +7,7 @@ import ./columns { Column, Placed }
 import ./dialogs
 import ./forms { LineForm, PolicyForm, SplitForm, TitleForm }
 import ./ledger { Entry }
+import ./letter
 import ./money { Usd, dollars }
 import ./policy { Policy }
 import ./reasons
@@ -79,6 +80,11 @@ fn handle_keys(edit app: App) {
 
   if is_typed('D') { app.remove_invoice() }
   if is_typed('p') { app.dialog = :policy(PolicyForm.of(app.sheet.policy)) }
+  if is_typed('v') {
+    rows = letter.write(app.sheet, app.invoice_at).lines().map(row => Text(row))
+    app.dialog = :letter(Frozen.of(rows))
+  }
+
   if is_typed('u') { app.undo() }
   if is_typed('U') { app.redo() }
   if ui.is_pressed(:left) { app.turn_to(app.invoice_at - 1) }
@@ -106,6 +112,7 @@ fn footer(app: App) {
     ("s", "split"),
     ("d", "delete"),
     ("J/K", "move"),
+    ("v", "explain"),
     ("u", "undo"),
     ("q", "quit"),
   ])

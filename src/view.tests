@@ -163,3 +163,8 @@ test "new terms settle every invoice again" {
   expect screen.contains("Maple Vet 1042 now pays $90.00, not $0.00.\n1 more changed too.")
   expect screen_after("p{save}u").contains("nothing to undo")
 }
+
+test "v shows the owner's explanation, and changes nothing" {
+  expect screen_after("v").contains("the policy pays $172.00 and leaves $673.49")
+  expect screen_after("vd1{escape}") == screen_after("")
+}

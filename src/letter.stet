@@ -1,0 +1,120 @@
+// The itemized explanation of one invoice, for the pet's owner.
+import printf
+import unicode
+import unicode/wrapping
+import ./ledger { Entry }
+import ./money { Usd, dollars }
+import ./policy { Policy }
+import ./reasons { Step }
+import ./statement { Statement }
+import ./worksheet { Worksheet }
+
+const width = 72
+
+type Page { text: Text = "" }
+
+fn Page.paragraph(edit self, text: Str, indent: Size = 0) {
+  safe = printf.replace_control_chars(text)
+  for row in wrapping.at_spaces(
+    safe,
+    F64(width - indent),
+    word => F64(unicode.display_width(word)),
+  ) {
+    @text.add("{" ".repeat(indent)}{row}\n")
+  }
+}
+
+fn Page.blank(edit self) {
+  if not @text.ends_with("\n\n") { @text.push('\n') }
+}
+
+fn Page.heading(edit self, title: Str) {
+  @blank()
+  @text.add("{title}\n{"-".repeat(width)}\n")
+}
+
+fn Page.amount(edit self, label: Str, amount: Usd, sign: Str = "") {
+  figure = " {sign}{dollars(amount)}"
+  @text.add("{"  {label} ".pad_end(width - figure.size, '.')}{figure}\n")
+}
+
+pub fn write(sheet: Worksheet, at: Size) -> Text {
+  settled = Statement.of(sheet, at)
+  var page = Page { text: "EXPLANATION OF PAYMENT\n\n" }
+  page.paragraph("For {sheet.policy.owner}, about {sheet.policy.pet}")
+  page.paragraph("Invoice: {sheet.invoices[at].title}")
+  page.summary(settled)
+  page.heading("Each charge, in the order that it was settled")
+  for entry in settled.entries() { page.itemize(sheet.policy, entry) }
+  page.totals(settled)
+  page.allowances(settled)
+  page.text
+}
+
+fn Page.summary(edit self, settled: Statement) {
+  @blank()
+  pending = settled.entries().count(entry => entry.standing == :excluded(:unclassified))
+  if pending > 0 {
+    @paragraph(
+      "DRAFT: with {pending.with_noun("line", "lines")} still to review, the amounts may change."
+    )
+    @blank()
+  }
+
+  (paid, unpaid) = (settled.paid(), settled.total(portions => portions.unpaid()))
+  @paragraph(
+    "Of the {dollars(paid + unpaid)} charged, the policy pays {dollars(paid)} and leaves {dollars(unpaid)} unpaid."
+  )
+
+  terms = settled.books.terms
+  @blank()
+  @paragraph(
+    "Anything that isn't covered is set aside first. You pay the first {dollars(terms.deductible)} "
+      + "of covered charges in each policy year, which is the deductible. The policy then repays "
+      + "{terms.percent}% of the rest, up to any yearly limits."
+  )
+}
+
+fn Page.itemize(edit self, terms: Policy, entry: Entry) {
+  item = entry.line.item
+  kind = item.category.map(category => ", {category.phrase}") else ""
+  @paragraph("{item.description} ({item.treated}{kind})")
+  if item.split_from is some(whole) { @paragraph("Billed as part of \"{whole}\".", indent: 2) }
+  @amount("Charged", item.charge)
+  for reason in reasons.of(terms, entry) {
+    @amount(reason.step.title, reason.amount, "-")
+    @paragraph(reason.why, indent: 4)
+  }
+
+  @amount("Paid", entry.portions.paid)
+  @blank()
+}
+
+fn Page.totals(edit self, settled: Statement) {
+  @heading("The whole invoice")
+  @amount("Charged", settled.entries().sum(entry => entry.line.item.charge))
+  for step in Step.all {
+    amount = settled.total(portions => step.amount(portions))
+    if amount > 0 { @amount(step.total_title, amount, "-") }
+  }
+
+  @amount("Paid", settled.paid())
+}
+
+// Covers each policy year in which the invoice has a treatment.
+fn Page.allowances(edit self, settled: Statement) {
+  terms = settled.books.terms
+  for entries in settled.entries().chunks_by(entry => entry.year) {
+    first = entries[0]
+    (some(year), some(start)) =
+      (first.year, terms.year_start(first.line.item.treated)) else continue
+    @heading("What remains for the policy year from {start}")
+    @amount(
+      "Deductible still due, of {dollars(terms.deductible)}",
+      settled.books.deductible_due(year),
+    )
+    for balance in settled.balances(year) {
+      @amount("{balance.title}, of a limit of {dollars(balance.limit)}", balance.left)
+    }
+  }
+}

@@ -27,6 +27,7 @@ pub type App {
   pub notice: Text = "",  // It's shown until the next key.
   pub readonly is_unsaved: Bool = false,
   pub readonly save_problem: Text? = none,
+  pub wants_explanation_file: Bool = false,
   pub dialog: Dialog? = none,
   // The whole state is copied for each event, so the history is shared.
   past: List<Frozen<Edit>> = [],

@@ -18,7 +18,7 @@ pub fn show(edit app: App) {
     :split(form) => split_dialog(edit app, edit form)
     :title(form) => title_dialog(edit app, edit form)
     :policy(form) => policy_dialog("Policy", edit form, terms => app.set_policy(terms))
-    :letter(rows) => letter_dialog(rows)
+    :letter(rows) => letter_dialog(edit app, rows)
     :quit_unsaved => quit_dialog()
   }
 
@@ -195,12 +195,13 @@ fn cover_inputs(edit cover: CoverForm) -> Bool {
   is_entered
 }
 
-fn letter_dialog(rows: [Text]) -> Bool {
+fn letter_dialog(edit app: App, rows: [Text]) -> Bool {
   var is_finished = false
   ui.dialog("letter", "For the owner", width: :fixed(78), height: :fill, () => {
     ui.scroll_list("rows", rows.size, at => ui.label(rows[at]))
-    ui.label("↑ ↓ PgUp PgDn scroll · Esc close", style: ui.theme().muted)
+    ui.label("↑ ↓ PgUp PgDn scroll · w write to a file · Esc close", style: ui.theme().muted)
     is_finished = ui.is_pressed(:escape) or ui.is_pressed(:char('v')) or ui.is_pressed(:char('q'))
+    if ui.is_pressed(:char('w')) { (app.wants_explanation_file, is_finished) = (true, true) }
   })
 
   is_finished

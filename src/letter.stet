@@ -10,6 +10,7 @@ import ./statement { Statement }
 import ./worksheet { Worksheet }
 
 const width = 72
+const max_name_bytes = 100  // Well within what file systems allow.
 
 type Page { text: Text = "" }
 
@@ -49,6 +50,13 @@ pub fn write(sheet: Worksheet, at: Size) -> Text {
   page.totals(settled)
   page.allowances(settled)
   page.text
+}
+
+// Such as "biscuit-maple-vet-1187", to go in a file's name.
+pub fn name(sheet: Worksheet, at: Size) -> Text {
+  subject = unicode.lower("{sheet.policy.pet} {sheet.invoices[at].title}")
+  words = unicode.split_where(subject, char => not unicode.is_letter(char) and not char.is_digit())
+  words.filter(word => not word.is_empty()).join("-").first_bytes(max_name_bytes)
 }
 
 fn Page.summary(edit self, settled: Statement) {

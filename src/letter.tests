@@ -66,3 +66,9 @@ test "the printed amounts add up, however the lines are arranged" (
   for at in 0..items.size { bill.swap_lines(at, rng.below(at + 1)) }
   expect write(Worksheet { policy, invoices: [bill] }, 0) == text
 }
+
+test "a name is safe for a file" {
+  var sheet = samples.biscuit()
+  sheet.invoices[0].title = "../Café Vet #12/b"
+  expect name(sheet, 0) == "biscuit-café-vet-12-b"
+}

@@ -8,6 +8,7 @@ import terminal
 import extra/term_ui as ui
 import ./app { App }
 import ./forms { PolicyForm }
+import ./letter
 import ./storage { Storage }
 import ./view { Screen }
 
@@ -41,6 +42,16 @@ fn autosave(edit app: App, edit file: Storage, path: Path) {
   }
 }
 
+fn write_explanation_if_asked(edit app: App) {
+  if not replace(edit app.wants_explanation_file, false) { return }
+  text = letter.write(app.sheet, app.invoice_at)
+  file_name = storage.save_explanation(letter.name(app.sheet, app.invoice_at), text) catch e {
+    return app.tell("Couldn't write the explanation: {e}")
+  }
+
+  app.tell("Wrote {file_name}")
+}
+
 fn review(path: Path) -> ui.Ending {
   (opened, found) = storage.open(path) catch e {
     fail Failure { message: "can't read the worksheet: {e}" }
@@ -56,7 +67,10 @@ fn review(path: Path) -> ui.Ending {
   (ending, received) = terminal.full_screen(time_to_stop, screen => with ScreenIo = screen.io() {
     ui.run(edit state, (edit draft, edit provider) => with ui.View = edit provider {
       view.show_screen(edit draft.screen)
-      if edit draft.screen is :worksheet(app) { autosave(edit app, edit draft.file, path) }
+      if edit draft.screen is :worksheet(app) {
+        autosave(edit app, edit draft.file, path)
+        write_explanation_if_asked(edit app)
+      }
     })
   }) catch e {
     fail Failure { message: "can't use the terminal: {e}" }

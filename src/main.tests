@@ -122,3 +122,19 @@ test "leaving a new worksheet's policy unfinished makes no file" {
   Stdin.after(1s, "Lee\x1b")
   expect main() == 0 and not Fs.files.has("biscuit.json")
 }
+
+test "an explanation is written to a file, and never over an earlier one" {
+  run_as_written()
+  Stdin.after(1s, "wxvwq")
+  expect main() == 0
+  expect io.read_text("explanation-biscuit-maple-vet-1187.txt").contains("pays $172.00")
+  expect io.read_text("explanation-biscuit-maple-vet-1187.2.txt").contains("pays $0.00")
+}
+
+test "an explanation that can't be written is reported" {
+  run_as_written()
+  Fs.free_bytes = 0
+  Stdin.after(1s, "w")
+  Stdin.after(2s, "q")
+  expect main() == 0 and Stdout.out.contains("Couldn't write the explanation")
+}

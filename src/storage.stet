@@ -33,3 +33,23 @@ pub fn Storage.save(edit self, path: Path, sheet: Worksheet) {
 
   @expected = [digest(contents)]
 }
+
+// Saves an explanation in the working folder, and returns the file's name. It never replaces a
+// file, since that may be the only record of what the owner was sent.
+pub fn save_explanation(name: Str, text: Str) -> Text {
+  var version = 1
+  loop {
+    file_name = if version == 1 {
+      "explanation-{name}.txt"
+    } else {
+      "explanation-{name}.{version}.txt"
+    }
+
+    io.save_new("./{file_name}", text) catch io.Error { reason: :exists, .. } {
+      version += 1
+      continue
+    }
+
+    return file_name
+  }
+}

@@ -85,6 +85,7 @@ fn handle_keys(edit app: App) {
     app.dialog = :letter(Frozen.of(rows))
   }
 
+  if is_typed('w') { app.wants_explanation_file = true }
   if is_typed('u') { app.undo() }
   if is_typed('U') { app.redo() }
   if ui.is_pressed(:left) { app.turn_to(app.invoice_at - 1) }

@@ -61,10 +61,11 @@ pub fn name(sheet: Worksheet, at: Size) -> Text {
 
 fn Page.summary(edit self, settled: Statement) {
   @blank()
-  pending = settled.entries().count(entry => entry.standing == :excluded(:unclassified))
+  pending = settled.pending_count()
   if pending > 0 {
+    lines = pending.with_noun("line", "lines")
     @paragraph(
-      "DRAFT: with {pending.with_noun("line", "lines")} still to review, the amounts may change."
+      "DRAFT: with {lines} still to review on this invoice or an earlier one, the amounts may change."
     )
     @blank()
   }

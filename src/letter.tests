@@ -18,6 +18,10 @@ test "the sample's explanation" { expect write(reviewed(), 1) == expected.utf8_l
 
 test "it's marked as a draft while a line is unclassified" {
   expect write(samples.biscuit(), 1).contains("DRAFT: with 1 line still to review")
+
+  var sheet = reviewed()
+  sheet.invoices[0].add(item("2026-05-01", none, 100))
+  expect write(sheet, 1).contains("DRAFT")
 }
 
 test "an invoice that spans a renewal shows both years" {

@@ -78,6 +78,12 @@ pub fn Statement.total(self, part: fn(Portions) -> Usd) -> Usd {
 
 pub fn Statement.paid(self) -> Usd { @total(portions => portions.paid) }
 
+// The lines that still need a class. Those on earlier invoices count, since classifying one can use
+// up a deductible or a limit before this invoice gets to it.
+pub fn Statement.pending_count(self) -> Size {
+  @books.entries.count(entry => entry.standing == :excluded(:unclassified))
+}
+
 // What's left of one yearly limit.
 pub data Balance { title: Text, limit: Amount, left: Amount }
 

@@ -35,7 +35,7 @@ pub fn show_screen(edit screen: Screen) {
 
 fn show(edit app: App) {
   statement = app.statement()
-  title_bar(app)
+  title_bar(app, statement.pending_count())
   ui.with_size((width, _) => {
     invoice_table(edit app, statement, columns.layout(statement, width - scrollbar_width))
   })
@@ -129,7 +129,7 @@ fn key_hints(hints: [(Text, Text)]) {
   ui.styled_text(runs, wraps: false)
 }
 
-fn title_bar(app: App) {
+fn title_bar(app: App, pending: Size) {
   policy = app.sheet.policy
   ui.row(
     gap: 2,
@@ -137,6 +137,7 @@ fn title_bar(app: App) {
     style: Style { background: :blue, color: :white, bold: true },
     () => {
       ui.label("{policy.pet} ({policy.owner}) · {app.invoice().title}", width: :fill)
+      if pending > 0 { ui.label("{pending} to classify") }
       ui.label("← invoice {app.invoice_at + 1} of {app.sheet.invoices.size} →")
     },
   )

@@ -43,7 +43,8 @@ test "a wide screen has more columns, and a narrow one keeps the charge and the 
 
 test "Left and Right turn to other invoices, and stop at the ends" {
   expect screen_after(left + left).contains("Maple Vet 1042 ← invoice 1 of 2")
-  expect screen_after(left + right + right).contains("Maple Vet 1187 ← invoice 2 of 2")
+  expect screen_after(left + right + right)
+    .contains("Maple Vet 1187 1 to classify ← invoice 2 of 2")
 }
 
 test "the selected line's unpaid amounts are explained" {
@@ -139,10 +140,10 @@ test "a part of a part still names the vet's own line" {
 
 test "a new invoice carries on from the year's earlier ones" {
   var desk = Desk.new()
-  expect desk.press("nOak Vet 7\r").contains("Oak Vet 7 ← invoice 3 of 3")
+  expect desk.press("nOak Vet 7\r").contains("Oak Vet 7 1 to classify ← invoice 3 of 3")
   expect desk.press("aBooster\r100\r2026-04-01\r4")
     .contains("Routine 100.00 100.00 100.00 80.00 42.00")
-  expect desk.press("r{clear}Oak Vet 8\r").contains("Oak Vet 8 ← invoice 3 of 3")
+  expect desk.press("r{clear}Oak Vet 8\r").contains("Oak Vet 8 1 to classify ← invoice 3 of 3")
 }
 
 test "a change to an earlier invoice says what it did to later payments" {

@@ -1,5 +1,4 @@
 // The boxes that open over the worksheet.
-import bytes { Bytes }
 import extra/term_ui as ui
 import extra/tui { Style }
 import ./app { App }
@@ -25,10 +24,10 @@ pub fn show(edit app: App) {
   if not is_finished { app.dialog = open }
 }
 
-// Why a form was last refused.
-data Complaint { message: Text = "" }
+const form_keys = "Enter next, then save · Ctrl-S save · Ctrl-U clear · Esc cancel"
 
-Complaint is Bytes { is_saved = false }
+fn decode_text(kept: [u8]) -> Text? { kept.utf8() }
+fn encode_text(text: Text, edit kept: List<u8>) { kept.extend(text) }
 
 // Draws a form, and returns true once it's been accepted or canceled. `fields` returns true if
 // Enter was pressed in its last input.
@@ -40,35 +39,20 @@ fn form_dialog<F>(
 ) -> Bool {
   var is_finished = false
   ui.dialog("form", title, width: :fixed(68), () => {
-    ui.with_state(
-      "form",
-      title,
-      Complaint {},
-      bytes.try_decode<Complaint>,
-      bytes.encode_to<Complaint>,
-      (edit complaint) => {
-        is_entered = fields(edit form)
-        if ui.is_pressed(:char('s'), mods: :ctrl) or is_entered {
-          {
-            accept(form)
-            is_finished = true
-          } catch problem {
-            complaint.message = "{problem.field} {problem.message}"
-            ui.focus(problem.field)
-          }
+    ui.with_state("complaint", title, Text(" "), decode_text, encode_text, (edit complaint) => {
+      if fields(edit form) or ui.is_pressed(:char('s'), mods: :ctrl) {
+        accept(form) catch problem {
+          complaint = "{problem.field} {problem.message}"
+          return ui.focus(problem.field)
         }
 
-        if ui.is_pressed(:escape) { is_finished = true }
-        ui.text(
-          if complaint.message.is_empty() { " " } else { complaint.message },
-          style: ui.theme().error,
-        )
-        ui.label(
-          "Enter next, then save · Ctrl-S save · Ctrl-U clear · Esc cancel",
-          style: ui.theme().muted,
-        )
-      },
-    )
+        is_finished = true
+      }
+
+      if ui.is_pressed(:escape) { is_finished = true }
+      ui.text(complaint, style: ui.theme().error)
+      ui.label(form_keys, style: ui.theme().muted)
+    })
   })
 
   is_finished

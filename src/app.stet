@@ -18,6 +18,7 @@ pub type Dialog =
   | title(TitleForm)
   | policy(PolicyForm)
   | letter(Frozen<List<Text>>)
+  | help
   | quit_unsaved
 
 pub type App {

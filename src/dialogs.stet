@@ -18,6 +18,7 @@ pub fn show(edit app: App) {
     :title(form) => title_dialog(edit app, edit form)
     :policy(form) => policy_dialog("Policy", edit form, terms => app.set_policy(terms))
     :letter(rows) => letter_dialog(edit app, rows)
+    :help => help_dialog()
     :quit_unsaved => quit_dialog()
   }
 
@@ -181,11 +182,46 @@ fn cover_inputs(edit cover: CoverForm) -> Bool {
 
 fn letter_dialog(edit app: App, rows: [Text]) -> Bool {
   var is_finished = false
-  ui.dialog("letter", "For the owner", width: :fixed(78), height: :fill, () => {
+  ui.dialog("letter", "For the owner", width: :fixed(80), height: :fill, () => {
     ui.scroll_list("rows", rows.size, at => ui.label(rows[at]))
     ui.label("↑ ↓ PgUp PgDn scroll · w write to a file · Esc close", style: ui.theme().muted)
     is_finished = ui.is_pressed(:escape) or ui.is_pressed(:char('v')) or ui.is_pressed(:char('q'))
     if ui.is_pressed(:char('w')) { (app.wants_explanation_file, is_finished) = (true, true) }
+  })
+
+  is_finished
+}
+
+const key_guide: [(Str, Str); 16] = [
+  ("↑ ↓  k j", "Select a line"),
+  ("1 to 6", "Classify it, or 0 to take its class away"),
+  ("x", "Mark it as a pre-existing condition, or unmark it"),
+  ("s", "Split it in two"),
+  ("a", "Add a line"),
+  ("e  Enter", "Edit the line"),
+  ("d  Delete", "Delete the line"),
+  ("K J", "Move the line up or down, which changes no amount"),
+  ("← →", "Turn to an earlier or a later invoice"),
+  ("n  r  D", "Add, rename or delete an invoice"),
+  ("p", "Edit the policy"),
+  ("v", "View the explanation for the owner"),
+  ("w", "Write the explanation to a file"),
+  ("u  U", "Undo or redo"),
+  ("q", "Quit. Each change is saved as it's made"),
+  ("Esc", "Close this"),
+]
+
+fn help_dialog() -> Bool {
+  var is_finished = false
+  ui.dialog("help", "Keys", width: :fixed(68), () => {
+    for (keys, action) in key_guide {
+      ui.row(() => {
+        ui.label(keys, style: ui.theme().focus, width: :fixed(12))
+        ui.label(action)
+      })
+    }
+
+    is_finished = ui.is_pressed(:escape) or ui.is_pressed(:char('?')) or ui.is_pressed(:char('q'))
   })
 
   is_finished

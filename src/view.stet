@@ -58,40 +58,49 @@ fn handle_keys(edit app: App) {
     false
   })
 
+  line_keys(edit app)
+  invoice_keys(edit app)
+  if is_typed('p') { app.dialog = :policy(PolicyForm.of(app.sheet.policy)) }
+  if is_typed('u') { app.undo() }
+  if is_typed('U') { app.redo() }
+  if is_typed('?') { app.dialog = :help }
+  if is_typed('q') {
+    if app.is_unsaved { app.dialog = :quit_unsaved } else { ui.quit() }
+  }
+}
+
+fn line_keys(edit app: App) {
+  if is_typed('a') { app.dialog = :line(LineForm.blank(app.line()?.item)) }
+  item = (copy app.line()?.item) else return
+  if is_typed('e') or ui.is_pressed(:enter) { app.dialog = :line(LineForm.of(item)) }
+  if is_typed('s') { app.dialog = :split(SplitForm.of(item)) }
+
   for at, category in Category.all {
     if is_typed(Char(u8('1' + at))) { app.classify(category) }
   }
 
-  if is_typed('a') { app.dialog = :line(LineForm.blank(app.line()?.item)) }
-  if (copy app.line()?.item) is some(item) {
-    if is_typed('e') or ui.is_pressed(:enter) { app.dialog = :line(LineForm.of(item)) }
-    if is_typed('s') { app.dialog = :split(SplitForm.of(item)) }
-  }
-
   if is_typed('0') { app.classify(none) }
   if is_typed('x') { app.toggle_preexisting() }
+  if is_typed('k') and app.line_at > 0 { app.line_at -= 1 }
+  if is_typed('j') and app.line_at + 1 < app.invoice().lines.size { app.line_at += 1 }
   if is_typed('K') or ui.is_pressed(:up, mods: :shift) { app.move_line(-1) }
   if is_typed('J') or ui.is_pressed(:down, mods: :shift) { app.move_line(1) }
   if is_typed('d') or ui.is_pressed(:delete) { app.remove_line() }
+}
+
+fn invoice_keys(edit app: App) {
+  if ui.is_pressed(:left) { app.turn_to(app.invoice_at - 1) }
+  if ui.is_pressed(:right) { app.turn_to(app.invoice_at + 1) }
   if is_typed('n') { app.dialog = :title(TitleForm { is_new: true }) }
   if is_typed('r') {
     app.dialog = :title(TitleForm { is_new: false, title: app.invoice().title })
   }
 
   if is_typed('D') { app.remove_invoice() }
-  if is_typed('p') { app.dialog = :policy(PolicyForm.of(app.sheet.policy)) }
+  if is_typed('w') { app.wants_explanation_file = true }
   if is_typed('v') {
     rows = letter.write(app.sheet, app.invoice_at).lines().map(row => Text(row))
     app.dialog = :letter(Frozen.of(rows))
-  }
-
-  if is_typed('w') { app.wants_explanation_file = true }
-  if is_typed('u') { app.undo() }
-  if is_typed('U') { app.redo() }
-  if ui.is_pressed(:left) { app.turn_to(app.invoice_at - 1) }
-  if ui.is_pressed(:right) { app.turn_to(app.invoice_at + 1) }
-  if is_typed('q') {
-    if app.is_unsaved { app.dialog = :quit_unsaved } else { ui.quit() }
   }
 }
 
@@ -108,13 +117,13 @@ fn footer(app: App) {
   }
 
   key_hints([
+    ("?", "keys"),
     ("a", "add"),
     ("e", "edit"),
     ("s", "split"),
-    ("d", "delete"),
-    ("J/K", "move"),
+    ("n", "new invoice"),
+    ("p", "policy"),
     ("v", "explain"),
-    ("u", "undo"),
     ("q", "quit"),
   ])
 }

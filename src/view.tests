@@ -169,3 +169,37 @@ test "v shows the owner's explanation, and changes nothing" {
   expect screen_after("v").contains("the policy pays $172.00 and leaves $673.49")
   expect screen_after("vd1{escape}") == screen_after("")
 }
+
+test "? lists the keys, and j and k move the selection" {
+  expect screen_after("?").contains("Move the line up or down")
+  expect screen_after("??jjjjjk") == screen_after(down + down)
+}
+
+// Whole actions, since single random keys would seldom get a form accepted.
+const actions = [
+  "aExam\r99.99\r{clear}2026-03-10\r",
+  "aSurgery\r999999999.99\r{clear}2027-03-01\r",
+  "s0.01\rPart\r\r",
+  "nVet\r",
+  "p\r\r{clear}2026-06-12{save}",
+]
+
+test "no keys break the screen, and undo takes them all back" (choices: List<u8>, columns: u8) {
+  var desk = Desk.new((columns + 1, 24))
+  _ = desk.press("")
+  for choice in choices.first_items(40) {
+    if choice % 4 == 0 {
+      _ = desk.press(actions[choice / 4 % actions.size])
+    } else {
+      events = desk.session.active_events()
+      desk.session.send_event(events[choice % events.size])
+      _ = desk.press("")
+    }
+
+    if desk.session.has_quit() { break }
+    expect desk.app.line() is not none or desk.app.invoice().lines.is_empty()
+  }
+
+  while not desk.app.notice.contains("nothing to undo") { desk.app.undo() }
+  expect desk.app.sheet == samples.biscuit()
+}

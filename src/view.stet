@@ -14,9 +14,12 @@ import ./reasons
 import ./statement { Statement }
 
 const scrollbar_width = 1
-const max_panel_height = 9  // On a narrow screen, wrapped reasons mustn't crowd out the table.
 const bold = Style { bold: true }
 const dim = Style { dim: true }
+
+// On a small screen, the reasons mustn't crowd out the table.
+const max_panel_height = 9
+const min_height_for_panel = 16
 
 // A new worksheet begins with its policy.
 pub type Screen = setup(PolicyForm) | worksheet(App)
@@ -36,14 +39,13 @@ pub fn show_screen(edit screen: Screen) {
 fn show(edit app: App) {
   statement = app.statement()
   title_bar(app, statement.pending_count())
-  ui.with_size((width, _) => {
+  ui.with_size((width, height) => {
     invoice_table(edit app, statement, columns.layout(statement, width - scrollbar_width))
+    if app.line() is some(line) {
+      if height >= min_height_for_panel { line_panel(statement, statement.entry(line)) }
+      year_summary(statement, statement.entry(line))
+    }
   })
-
-  if app.line() is some(line) {
-    line_panel(statement, statement.entry(line))
-    year_summary(statement, statement.entry(line))
-  }
 
   footer(app)
   handle_keys(edit app)

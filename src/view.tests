@@ -41,6 +41,10 @@ test "a wide screen has more columns, and a narrow one keeps the charge and the 
   expect screen_after("", (34, 24)).contains("1 Leg X-rays 240.00 64.00\n")
 }
 
+test "a short screen keeps the table" {
+  expect screen_after("", (60, each(10..24))).contains("1 Leg X-rays")
+}
+
 test "Left and Right turn to other invoices, and stop at the ends" {
   expect screen_after(left + left).contains("Maple Vet 1042 ← invoice 1 of 2")
   expect screen_after(left + right + right)

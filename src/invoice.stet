@@ -102,8 +102,9 @@ pub proof fn settlement_order_ignores_arrangement(a: Invoice, b: Invoice) {
 
   spec first = a.in_settlement_order()
   spec second = b.in_settlement_order()
-  permutation_transitive(first, a.lines, b.lines)
   permutation_transitive(first, b.lines, second)
   permutation_distinct(second, b.lines, line => line.number)
+
+  // No two lines have the same number, so none tie, and there's only one sorted order.
   permutation_sorted(first, second, (x, y) => x.rank() < y.rank())
 }

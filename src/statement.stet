@@ -37,9 +37,11 @@ pub proof fn arrangement_is_ignored(terms: Policy, a: [Invoice], b: [Invoice]) {
     if settle(terms, b) returns after { before.entries == after.entries }
   }
 
+  // Each invoice sorts its lines the same way, so the ledger is given the same queue.
   prove every at in 0..a.size {
     identical(a[at].in_settlement_order(), b[at].in_settlement_order())
   } by {
+    // This is the same rule for a single invoice.
     invoice.settlement_order_ignores_arrangement(a[at], b[at])
   }
 

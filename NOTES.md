@@ -22,3 +22,31 @@
 5. Splitting a line never adds to the bill or takes from it.
 6. A new invoice never changes what an earlier one paid.
 7. The reviewer's work is never lost or overwritten without a warning.
+
+## Other rules
+- On one day, an invoice's lines are settled by category (injury, illness, dental, routine, food,
+  other), and then from the largest charge down. The explanation lists them in that order, so moving
+  lines doesn't change it either.
+- Each line's repayment is rounded by itself, and half a cent goes to the owner. So a split can move
+  the payment by a cent, even if both parts keep one class.
+- A policy year runs from the start date to the day before its anniversary. A policy from February
+  29 renews on March 1 in years without one.
+- A waiting period of 14 days excludes the start date and the 13 days after it, and isn't repeated
+  at renewal.
+- An excluded line doesn't count toward the deductible. A covered one does, even if its limit is
+  used up. Every category shares the one deductible and percentage.
+- An unclassified line pays nothing. The explanation is marked DRAFT while its invoice or an earlier
+  one has a line that needs a class.
+- Amounts are in dollars, from 0 to 999,999,999.99. There are no negative lines, so enter a
+  discounted charge at its net price. The percentage is a whole number.
+- Both parts of a split line keep its date, its class and its pre-existing mark, and the explanation
+  says what the vet billed them as.
+- "Left for the year" is the lower of the line's category limit and the overall limit, after the
+  whole invoice. The allowances that are shown leave out later invoices.
+- Invoices are never locked. If an edit changes a later invoice's payment, or new terms change any
+  invoice's, a notice says so.
+- A worksheet always has at least one invoice. Undo goes back as far as the start of the session.
+- A narrow screen drops columns sooner than cut an amount, and a short one drops the line's reasons.
+- If a save fails, or something else has changed the file, the screen says NOT SAVED and the save is
+  tried again. If it still fails on exit, the worksheet is printed, and the exit code is 1.
+- Writing an explanation never replaces a file. A second one gets a number, as in `….2.txt`.

@@ -1,3 +1,76 @@
 # Pet Claim Line Worksheet
 
-A full-screen terminal worksheet for pet insurance reviewers.
+A full-screen terminal worksheet for pet insurance reviewers. It takes each line of a vet's invoice
+through the policy's exclusions, deductible, repayment percentage and limits, in that order, and
+explains every amount left unpaid.
+
+     Biscuit (Dana Ortiz) · Maple Vet 1187                       ← invoice 2 of 2 →
+                                                       After Repaid        Left for
+    # Description             Class   Charge Covered deduct. at 80%   Paid the year
+    1 Leg X-rays              Injury  240.00  240.00  240.00 192.00 192.00 2,655.60
+    2 Stitches                Injury  350.50  350.50  190.50 152.40 152.40 2,655.60
+    5 Checkup                 Routine  65.00   65.00   65.00  52.00  42.00     0.00
+    3 Vaccinations            Routine 135.00  135.00  135.00 108.00 108.00     0.00
+    4 Kibble, 12 lb           Food     54.99    0.00    0.00   0.00   0.00        -
+      Total                           845.49  790.50  630.50 504.40 494.40
+    ╭ Line 5 · 2026-06-12 · $65.00 · Checkup ──────────────────────────────────────╮
+    │ $13.00  Your share   The policy repays 80% of $65.00, which is $52.00.       │
+    │ $10.00  Over limit   $42.00 was left of the $150.00 yearly limit for routine │
+    │                      care.                                                   │
+    │ $42.00  Paid                                                                 │
+    ╰──────────────────────────────────────────────────────────────────────────────╯
+
+## Running it
+
+    stet build
+    cp examples/biscuit.json tmp/
+    tmp/main tmp/biscuit.json
+
+A file holds one pet's policy and all of its invoices, and is saved after every change. Name a file
+that doesn't exist to start a new one. The program is best at 80 by 24 or larger.
+
+To finish the sample as above, press Down and `1` to call the second line an injury. Press `s`, and
+split off `65` as `Checkup`, leaving `Stitches`. Press `4` to call the new line routine care. Then
+`v` shows [the owner's explanation](examples/biscuit-explanation.txt), and `w` writes it to
+explanation-biscuit-maple-vet-1187.txt in the working folder.
+
+| Keys | What they do |
+|-|-|
+| Up, Down, `k`, `j` | Select a line |
+| `1` to `6`, `0` | Classify it as injury, illness, dental, routine, food or other, or take its class away |
+| `x` | Mark it as a pre-existing condition, or unmark it |
+| `a`, `e`, `s`, `d` | Add, edit, split or delete a line |
+| `K`, `J` | Move the line up or down |
+| Left, Right | Turn to another invoice |
+| `n`, `r`, `D` | Add, rename or delete an invoice |
+| `p` | Edit the policy |
+| `v`, `w` | View the owner's explanation, or write it to a file |
+| `u`, `U` | Undo or redo |
+| `?`, `q` | List the keys, or quit |
+
+[NOTES.md](NOTES.md) has the rules in detail, and the open questions about them.
+
+## What's proved
+
+These hold for every policy and invoice, whenever the calculation returns an answer.
+
+- On every line, the paid and unpaid portions add up to the charge, and the amounts that are given
+  reasons add up to the unpaid portion.
+- A line's treatment date chooses its policy year. Each year bears the deductible exactly once, or
+  as much of it as that year's covered charges reach.
+- Rearranging an invoice's lines changes no line's settlement, and later invoices change nothing
+  about an earlier one's.
+- A line is covered just when its category is, its waiting period is over and it isn't marked as
+  pre-existing. Any other line pays nothing.
+- After the deductible, the percentage is right to the nearest cent. No year's payments pass a
+  limit, and a limit only holds money back once it's reached.
+- Splitting a line keeps the invoice's total charge, and leaves the other lines alone.
+
+## What's only tested
+
+- The screen, the keys, the forms, undo, and the wording and totals of the explanation. Payments are
+  also compared with a separate, plain model.
+- Saving, including a full disk, a power cut and two copies of the program on one file.
+- That the program doesn't crash, by random keys and on a worksheet of 10,000 lines.
+
+A file's dates, amounts and line numbers are checked when it's opened, and a bad file is left alone.

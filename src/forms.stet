@@ -41,6 +41,8 @@ pub fn LineForm.blank(neighbor: Item?) -> LineForm {
 }
 
 pub fn LineForm.of(item: Item) -> LineForm {
+  claim result.original == item
+
   LineForm {
     original: item,
     description: item.description,
@@ -50,6 +52,19 @@ pub fn LineForm.of(item: Item) -> LineForm {
 }
 
 pub fn LineForm.read(self) -> Item {
+  // An edit keeps whatever the form doesn't show, such as the class and the pre-existing mark.
+  claim if succeeds and @original is some(before) {
+    before == Item {
+      ..result,
+      treated: before.treated,
+      description: before.description,
+      charge: before.charge,
+    }
+  }
+
+  // Nothing is paid for a new line until it's been reviewed.
+  claim if succeeds and @original is none { result.category is none }
+
   description = read_text("Description", @description)
   charge = read_amount("Charge", @charge)
   treated = read_date("Treated on", @treated)

@@ -1,5 +1,10 @@
 import ./samples
 
+test "a line comes back from its form as it was" (drawn: Item) {
+  item = Item { ..drawn, description: "Exam" }
+  expect LineForm.of(item).read() == item
+}
+
 test "a policy comes back from its form with the same terms" (drawn: Policy) {
   terms = Policy { ..drawn, owner: "Dana", pet: "Biscuit" }
   back = PolicyForm.of(terms).read()

@@ -14,6 +14,11 @@ pub data Item {
   split_from: Text? = none,  // What the vet's invoice calls the line that this is a part of.
 }
 
+// Whether two items agree on all that decides if they're covered, and in which policy year.
+pub spec fn is_treated_alike(a: Item, b: Item) -> Bool {
+  a.treated == b.treated and a.category == b.category and a.is_preexisting == b.is_preexisting
+}
+
 pub type LineNumber = Int where it >= 1
 
 // A line keeps its number wherever it's moved.
@@ -59,6 +64,10 @@ pub fn Invoice.split_line(edit self, at: Size, split: Split) {
   claim @lines.sum(line => line.item.charge) == (old @lines).sum(line => line.item.charge)
   claim @lines.size == old @lines.size + 1 and @lines[at + 1].item.charge == split.amount
   claim @lines[..at] == (old @lines)[..at] and @lines[at + 2..] == (old @lines)[at + 1..]
+
+  // A split can't get an excluded charge paid, or move one to another policy year.
+  claim is_treated_alike(@lines[at].item, (old @lines)[at].item)
+  claim is_treated_alike(@lines[at + 1].item, (old @lines)[at].item)
 
   whole = copy @lines[at].item
   split_from = whole.split_from else whole.description

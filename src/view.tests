@@ -112,6 +112,11 @@ test "editing a line keeps its class, and a new date can move it to another poli
   expect screen.contains("Policy year from 2027-03-01 · $10.00 of the $250.00 deductible")
 }
 
+test "a pre-existing line still pays nothing once it's edited" {
+  expect screen_after("xe\r{clear}300\r\r")
+    .contains("1 Leg X-rays Pre-ex. 300.00 0.00 0.00 0.00 0.00")
+}
+
 test "a form that's refused says why, and goes to the input to mend" {
   var desk = Desk.new()
   expect desk.press("a{save}").contains("Description can't be blank.")
@@ -129,6 +134,12 @@ test "a mixed line is split, and each part gets its own class" {
   expect screen.contains("2 Stitches Injury 350.50 350.50 190.50 152.40 152.40")
   expect screen.contains("5 Checkup Routine 65.00 65.00 65.00 52.00 42.00 0.00\n3 Vaccinations")
   expect screen.contains("Total 845.49 790.50 630.50 504.40 494.40")
+}
+
+test "neither part of a pre-existing line is paid" {
+  screen = screen_after("xs100\rSedation\r\r")
+  expect screen.contains("1 Leg X-rays Pre-ex. 140.00 0.00 0.00 0.00 0.00")
+  expect screen.contains("5 Sedation Pre-ex. 100.00 0.00 0.00 0.00 0.00")
 }
 
 test "a split has to leave something on both lines" {

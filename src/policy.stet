@@ -62,7 +62,15 @@ pub fn Policy.year_start(self, date: Date) -> Date? {
 }
 
 pub fn Policy.cover(self, category: Category) -> Cover? {
+  claim (result is not none) == any cover in @covers { cover.category == category }
+  claim if result is some(cover) { @covers.has(cover) and cover.category == category }
+
   @covers.first_where(cover => cover.category == category)
+}
+
+// Whether it's the line's class that decides if it's covered.
+pub spec fn Policy.depends_on_class(self, item: Item) -> Bool {
+  item.treated >= @start and not item.is_preexisting
 }
 
 // If several exclusions apply, this gives the first in the order of `Exclusion`.
@@ -76,6 +84,25 @@ pub fn Policy.standing(self, item: Item) -> Standing {
   claim if result is :covered(cover, year) {
     @covers.has(cover) and item.category == cover.category and @year_of(item.treated) == year
   }
+
+  // The exclusion that's named is true of the line, and no earlier one is.
+  claim if result is :excluded(exclusion) {
+    match exclusion {
+      :before_start => item.treated < @start
+      :preexisting => item.treated >= @start and item.is_preexisting
+      :unclassified => @depends_on_class(item) and item.category is none
+      :not_covered(category) => @depends_on_class(item)
+        and item.category == category
+        and every cover in @covers { cover.category != category }
+      :waiting(cover) => @depends_on_class(item)
+        and item.category == cover.category
+        and @covers.has(cover)
+        and time.days_between(@start, item.treated) < cover.waiting_days
+    }
+  }
+
+  // A line is left for review just when it has no class and nothing else rules it out.
+  claim (result == :excluded(:unclassified)) == (@depends_on_class(item) and item.category is none)
 
   year = @year_of(item.treated) else return :excluded(:before_start)
   if item.is_preexisting { return :excluded(:preexisting) }

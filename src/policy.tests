@@ -49,3 +49,11 @@ test "each exclusion is named" {
   expect policy.standing(item("2026-06-01", none, 1)) == :excluded(:unclassified)
   expect policy.standing(item("2026-06-01", :food, 1)) == :excluded(:not_covered(:food))
 }
+
+test "of several exclusions, the first is named" {
+  policy = starting("2026-03-01")
+  category: Category? = each(none, :food, :illness)
+  marked = Item { ..item("2026-03-01", category, 1), is_preexisting: true }
+  expect policy.standing(marked) == :excluded(:preexisting)
+  expect policy.standing(Item { ..marked, treated: day("2026-02-28") }) == :excluded(:before_start)
+}

@@ -67,9 +67,7 @@ pub type Ledger {
   paid_by_category: Map<(Year, Category), Usd> = Map(),
 }
   // On every line, the paid and unpaid portions add up to the charge.
-  claim every entry in @entries {
-    entry.portions.paid + entry.portions.unpaid() == entry.line.item.charge
-  }
+  claim every entry in @entries { entry.portions.whole() == entry.line.item.charge }
   // Each policy year bears the deductible once, or as much of it as its covered charges reach.
   claim every year: Year {
     deducted_in(@entries, year) == min(@terms.deductible, covered_in(@entries, year))

@@ -16,14 +16,36 @@ pub data Portions {
   paid: Amount = 0,
 }
 
+// Every cent that the portions account for. Claims use this and the fields, and not the helpers
+// below, so that a slip in a helper can't change the screen and the claim alike.
+pub spec fn Portions.whole(self) -> Usd {
+  @excluded + @deductible + @owner_share + @over_category + @over_overall + @paid
+}
+
 pub fn Portions.unpaid(self) -> Usd {
+  claim result == @whole() - @paid
+
   @excluded + @deductible + @owner_share + @over_category + @over_overall
 }
 
 // What's left before the limits, before the percentage and before the deductible.
-pub fn Portions.after_percent(self) -> Usd { @paid + @over_overall + @over_category }
-pub fn Portions.after_deductible(self) -> Usd { @after_percent() + @owner_share }
-pub fn Portions.covered(self) -> Usd { @after_deductible() + @deductible }
+pub fn Portions.after_percent(self) -> Usd {
+  claim result == @whole() - @excluded - @deductible - @owner_share
+
+  @paid + @over_overall + @over_category
+}
+
+pub fn Portions.after_deductible(self) -> Usd {
+  claim result == @whole() - @excluded - @deductible
+
+  @after_percent() + @owner_share
+}
+
+pub fn Portions.covered(self) -> Usd {
+  claim result == @whole() - @excluded
+
+  @after_deductible() + @deductible
+}
 
 fn capped(amount: Amount, limit: Amount?) -> Amount {
   if limit is some(most) { min(amount, most) } else { amount }
@@ -31,16 +53,19 @@ fn capped(amount: Amount, limit: Amount?) -> Amount {
 
 // Divides up a charge that the policy covers.
 pub fn price(charge: Amount, percent: Percent, left: Allowance) -> Portions {
-  claim result.paid + result.unpaid() == charge and result.excluded == 0
+  claim never panics
+  claim result.whole() == charge and result.excluded == 0
   claim result.deductible == min(charge, left.deductible)
 
   // The repayment is right to the nearest cent, and half a cent goes to the owner.
   claim -50
-    < result.after_percent().units * 100 - (charge - result.deductible).units * percent
+    < (charge - result.deductible - result.owner_share).units * 100
+      - (charge - result.deductible).units * percent
     <= 50
 
-  // No limit is passed, and a limit only holds money back once it's reached.
-  claim if left.category is some(most) { result.paid <= most }
+  // No limit is passed, and a limit only holds money back once it's reached. The overall limit only
+  // gets what the category's has let through.
+  claim if left.category is some(most) { result.paid + result.over_overall <= most }
   claim if left.overall is some(most) { result.paid <= most }
   claim if result.over_category > 0 { left.category == result.paid + result.over_overall }
   claim if result.over_overall > 0 { left.overall == result.paid }

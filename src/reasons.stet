@@ -25,6 +25,18 @@ pub fn Step.amount(self, portions: Portions) -> Amount {
   }
 }
 
+// No amount is put down to another step.
+pub proof fn steps_match_portions(portions: Portions) {
+  claim portions == Portions {
+    excluded: Step.excluded.amount(portions),
+    deductible: Step.deductible.amount(portions),
+    owner_share: Step.owner_share.amount(portions),
+    over_category: Step.over_category.amount(portions),
+    over_overall: Step.over_overall.amount(portions),
+    paid: portions.paid,
+  }
+}
+
 pub data Reason { step: Step, amount: Amount, why: Text }
 
 fn why_excluded(terms: Policy, item: Item, exclusion: Exclusion) -> Text {
@@ -71,7 +83,7 @@ fn why(terms: Policy, entry: Entry, step: Step) -> Text {
 
 // Gives a reason for every cent of a line that wasn't paid.
 pub fn of(terms: Policy, entry: Entry) -> List<Reason> {
-  claim result.sum(reason => reason.amount) == entry.portions.unpaid()
+  claim result.sum(reason => reason.amount) == entry.portions.whole() - entry.portions.paid
   claim every reason in result {
     reason.amount > 0 and reason.amount == reason.step.amount(entry.portions)
   }

@@ -44,11 +44,12 @@ pub fn Column.heading(self, statement: Statement) -> [Text; 2] {
   }
 }
 
-fn Column.amount(self, portions: Portions) -> Usd {
+fn Column.amount(self, entry: Entry) -> Usd {
   require @has_total
 
+  portions = entry.portions
   match self {
-    :charge => portions.paid + portions.unpaid()
+    :charge => entry.line.item.charge
     :covered => portions.covered()
     :after_deductible => portions.after_deductible()
     :after_percent => portions.after_percent()
@@ -88,14 +89,14 @@ pub fn Column.cell(self, statement: Statement, entry: Entry) -> Text {
     :category if item.is_preexisting => "Pre-ex."
     :category => item.category?.title else "?"
     :left => allowance_left(statement, entry)
-    else => money.figure(@amount(entry.portions))
+    else => money.figure(@amount(entry))
   }
 }
 
 pub fn Column.total(self, statement: Statement) -> Text {
   if self == :description { return "Total" }
   if not @has_total { return "" }
-  money.figure(statement.total(portions => @amount(portions)))
+  money.figure(statement.total(entry => @amount(entry)))
 }
 
 fn Column.natural_width(self, statement: Statement) -> Size {

@@ -70,9 +70,9 @@ fn Page.summary(edit self, settled: Statement) {
     @blank()
   }
 
-  (paid, unpaid) = (settled.paid(), settled.total(portions => portions.unpaid()))
+  (charged, paid, unpaid) = (settled.charged(), settled.paid(), settled.unpaid())
   @paragraph(
-    "Of the {dollars(paid + unpaid)} charged, the policy pays {dollars(paid)} and leaves {dollars(unpaid)} unpaid."
+    "Of the {dollars(charged)} charged, the policy pays {dollars(paid)} and leaves {dollars(unpaid)} unpaid."
   )
 
   terms = settled.books.terms
@@ -101,9 +101,9 @@ fn Page.itemize(edit self, terms: Policy, entry: Entry) {
 
 fn Page.totals(edit self, settled: Statement) {
   @heading("The whole invoice")
-  @amount("Charged", settled.entries().sum(entry => entry.line.item.charge))
+  @amount("Charged", settled.charged())
   for step in Step.all {
-    amount = settled.total(portions => step.amount(portions))
+    amount = settled.total(entry => step.amount(entry.portions))
     if amount > 0 { @amount(step.total_title, amount, "-") }
   }
 

@@ -3,7 +3,6 @@ import ./invoice { Invoice, Line }
 import ./ledger { Entry, Ledger }
 import ./money { Amount, Usd }
 import ./policy { Policy, Year }
-import ./pricing { Portions }
 import ./worksheet { Worksheet }
 
 fn queue(invoices: [Invoice]) -> List<Line> {
@@ -63,6 +62,7 @@ pub fn payments(sheet: Worksheet) -> List<Usd> {
 
 // `books` ends with this invoice, whose entries begin at `first`.
 pub type Statement { pub readonly books: Ledger, first: Size }
+  claim @first <= @books.entries.size
 
 pub fn Statement.of(sheet: Worksheet, at: Size) -> Statement {
   require at < sheet.invoices.size
@@ -77,15 +77,56 @@ pub fn Statement.of(sheet: Worksheet, at: Size) -> Statement {
 pub fn Statement.entries(self) -> [Entry] { @books.entries[@first..] }
 
 pub fn Statement.entry(self, line: Line) -> read Entry {
+  claim @entries().has(result) and result.line.number == line.number
+
   @entries().first_where(entry => entry.line.number == line.number)
     else panic("every line of the invoice is settled")
 }
 
-pub fn Statement.total(self, part: fn(Portions) -> Usd) -> Usd {
-  @entries().sum(entry => part(entry.portions))
+// A row of the table never shows another line's settlement.
+pub proof fn each_line_finds_its_entry(sheet: Worksheet, at: Size, line: Line) {
+  require at < sheet.invoices.size, sheet.invoices[at].lines.has(line)
+  claim if Statement.of(sheet, at) returns settled {
+    settled.entry(line) returns _ and settled.entry(line).line == line
+  }
 }
 
-pub fn Statement.paid(self) -> Usd { @total(portions => portions.paid) }
+pub fn Statement.total(self, part: fn(Entry) -> Usd) -> Usd { @entries().sum(entry => part(entry)) }
+
+pub fn Statement.charged(self) -> Usd {
+  claim result == @entries().sum(entry => entry.line.item.charge)
+
+  @total(entry => entry.line.item.charge)
+}
+
+// The total that's shown as charged is the invoice's own.
+pub proof fn whole_invoice_is_charged(sheet: Worksheet, at: Size) {
+  require at < sheet.invoices.size
+  claim if Statement.of(sheet, at) returns settled {
+    settled.charged() == sheet.invoices[at].lines.sum(line => line.item.charge)
+  }
+
+  if Statement.of(sheet, at) returns settled {
+    spec lines = settled.entries().map(entry => entry.line)
+    permutation_sum(lines, sheet.invoices[at].lines, line => line.item.charge.units)
+    prove lines.sum(line => line.item.charge)
+      == settled.entries().sum(entry => entry.line.item.charge)
+  }
+}
+
+pub fn Statement.paid(self) -> Usd {
+  claim result == @entries().sum(entry => entry.portions.paid)
+
+  @total(entry => entry.portions.paid)
+}
+
+pub fn Statement.unpaid(self) -> Usd {
+  claim result
+    == @entries().sum(entry => entry.line.item.charge)
+      - @entries().sum(entry => entry.portions.paid)
+
+  @total(entry => entry.portions.unpaid())
+}
 
 // The lines that still need a class. Those on earlier invoices count, since classifying one can use
 // up a deductible or a limit before this invoice gets to it.

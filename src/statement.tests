@@ -109,7 +109,7 @@ test "payments agree with a plain model" (terms: Terms, bills: Bills) {
   for at, expected in model(terms, bills) {
     statement = Statement.of(sheet, at)
     expect statement.paid().units == expected
-    expect statement.paid() + statement.total(portions => portions.unpaid())
-      == invoices[at].lines.sum(line => line.item.charge)
+    expect statement.charged() == invoices[at].lines.sum(line => line.item.charge)
+    expect statement.paid() + statement.unpaid() == statement.charged()
   }
 }

@@ -140,3 +140,17 @@ pub fn Ledger.settle(edit self, line: Line) {
   @paid_by_category.get_or_insert((year, cover.category), 0) += portions.paid
   @entries.push(Entry { line, year, standing, allowance, portions })
 }
+
+// How a line is settled depends only on the terms and on the lines before it.
+pub proof fn later_lines_are_ignored(a: Ledger, b: Ledger, count: Int) {
+  require identical(a.terms, b.terms), 0 <= count <= a.entries.size, count <= b.entries.size
+  require every at in 0..count { a.entries[at].line == b.entries[at].line }
+  claim a.entries[..count] == b.entries[..count]
+
+  if count > 0 {
+    later_lines_are_ignored(a, b, count - 1)
+    prove is_right(a.terms, a.entries[..count - 1], a.entries[count - 1])
+    prove is_right(a.terms, a.entries[..count - 1], b.entries[count - 1])
+    prove a.entries[count - 1] == b.entries[count - 1]
+  }
+}

@@ -1,4 +1,6 @@
 // What an invoice pays, given the invoices before it.
+part proofs/statement
+
 import ./invoice { Invoice, Line }
 import ./ledger { Entry, Ledger }
 import ./money { Amount, Usd }
@@ -47,13 +49,28 @@ pub proof fn arrangement_is_ignored(terms: Policy, a: [Invoice], b: [Invoice]) {
   prove identical(queue(a), queue(b))
 }
 
-// What each invoice pays.
+// What each invoice pays, as its own statement would say, but in one pass.
 pub fn payments(sheet: Worksheet) -> List<Usd> {
-  entries = settle(sheet.policy, sheet.invoices).entries
+  claim result.size == sheet.invoices.size
+  claim every at, amount in result {
+    if Statement.of(sheet, at) returns settled {
+      amount == settled.entries().sum(entry => entry.portions.paid)
+    }
+  }
+
+  books = settle(sheet.policy, sheet.invoices)
   var amounts = List<Usd>(), first = 0
-  for current in sheet.invoices {
+  for at, current in sheet.invoices {
+    invariant amounts.size == at and first == first_entry(sheet.invoices, at)
+    invariant every earlier, amount in amounts {
+      if Statement.of(sheet, earlier) returns settled {
+        amount == settled.entries().sum(entry => entry.portions.paid)
+      }
+    }
+
     end = first + current.lines.size
-    amounts.push(entries[first..end].sum(entry => entry.portions.paid))
+    proof statement_is_part_of_ledger(sheet, at, books)
+    amounts.push(books.entries[first..end].sum(entry => entry.portions.paid))
     first = end
   }
 

@@ -1,0 +1,41 @@
+// Lemmas that only the proofs in statement.stet use.
+part of statement
+
+// Where an invoice's entries begin in the ledger.
+spec fn first_entry(invoices: [Invoice], at: Int) -> Int {
+  require 0 <= at <= invoices.size
+
+  invoices[..at].sum(current => current.lines.size)
+}
+
+proof fn queue_has_every_line(invoices: [Invoice]) {
+  require every current in invoices { current.in_settlement_order() returns _ }
+  claim invoices.flat_map(current => current.in_settlement_order()).size
+    == invoices.sum(current => current.lines.size)
+
+  if invoices.size > 0 { queue_has_every_line(invoices[..invoices.size - 1]) }
+}
+
+// An invoice's own statement agrees with its part of the whole worksheet's ledger.
+proof fn statement_is_part_of_ledger(sheet: Worksheet, at: Size, books: Ledger) {
+  require at < sheet.invoices.size, identical(books.terms, sheet.policy)
+  require every current in sheet.invoices { current.in_settlement_order() returns _ }
+  require books.entries.map(entry => entry.line)
+    == sheet.invoices.flat_map(current => current.in_settlement_order())
+  claim first_entry(sheet.invoices, at + 1) <= books.entries.size
+  claim if Statement.of(sheet, at) returns settled {
+    settled.entries()
+      == books.entries[first_entry(sheet.invoices, at)..first_entry(sheet.invoices, at + 1)]
+  }
+
+  spec done = sheet.invoices[..at + 1].flat_map(current => current.in_settlement_order())
+  spec rest = sheet.invoices[at + 1..].flat_map(current => current.in_settlement_order())
+  prove sheet.invoices == sheet.invoices[..at + 1] + sheet.invoices[at + 1..]
+  prove books.entries.map(entry => entry.line) == done + rest
+  queue_has_every_line(sheet.invoices[..at + 1])
+  prove done.size == first_entry(sheet.invoices, at + 1)
+  if Statement.of(sheet, at) returns settled {
+    prove settled.books.entries.map(entry => entry.line) == done
+    ledger.later_lines_are_ignored(settled.books, books, done.size)
+  }
+}

@@ -46,6 +46,21 @@ pub fn Column.heading(self, statement: Statement) -> [Text; 2] {
 
 fn Column.amount(self, entry: Entry) -> Usd {
   require @has_total
+  spec charge = entry.line.item.charge
+  spec parts = entry.portions
+
+  // Each column starts from the line's real charge, and takes off one more step.
+  claim if parts.whole() == charge {
+    match self {
+      :charge => result == charge
+      :covered => result == charge - parts.excluded
+      :after_deductible => result == charge - parts.excluded - parts.deductible
+      :after_percent => result == charge - parts.excluded - parts.deductible - parts.owner_share
+      :paid => result == parts.paid
+      :unpaid => result == charge - parts.paid
+      :number | :treated | :description | :category | :left => false
+    }
+  }
 
   portions = entry.portions
   match self {
@@ -75,12 +90,24 @@ fn allowance_left(statement: Statement, entry: Entry) -> Text {
   year = entry.year else return "-"
   category = entry.line.item.category else return "-"
   cover = statement.books.terms.cover(category) else return "-"
-  left = statement.books.allowance(year, cover)
-  lowest = [left.category, left.overall].filter_map(limit => limit).min() else return "no limit"
-  money.figure(lowest)
+  money.figure(statement.left_for(year, cover) else return "no limit")
 }
 
 pub fn Column.cell(self, statement: Statement, entry: Entry) -> Text {
+  claim if self == :charge { result == money.figure(entry.line.item.charge) }
+  claim if @has_total { result == money.figure(@amount(entry)) }
+  claim if self == :left and entry.year is some(year) {
+    every cover in statement.books.terms.covers {
+      if entry.line.item.category == cover.category {
+        if statement.left_for(year, cover) is some(left) {
+          result == money.figure(left)
+        } else {
+          result == "no limit"
+        }
+      }
+    }
+  }
+
   item = entry.line.item
   match self {
     :number => "{entry.line.number}"
@@ -94,6 +121,12 @@ pub fn Column.cell(self, statement: Statement, entry: Entry) -> Text {
 }
 
 pub fn Column.total(self, statement: Statement) -> Text {
+  claim if @has_total {
+    any sum: Usd {
+      sum == statement.entries().sum(entry => @amount(entry)) and result == money.figure(sum)
+    }
+  }
+
   if self == :description { return "Total" }
   if not @has_total { return "" }
   money.figure(statement.total(entry => @amount(entry)))

@@ -4,7 +4,7 @@ part proofs/statement
 import ./invoice { Invoice, Line }
 import ./ledger { Entry, Ledger }
 import ./money { Amount, Usd }
-import ./policy { Policy, Year }
+import ./policy { Cover, Policy, Year }
 import ./worksheet { Worksheet }
 
 fn queue(invoices: [Invoice]) -> List<Line> {
@@ -151,11 +151,60 @@ pub fn Statement.pending_count(self) -> Size {
   @books.entries.count(entry => entry.standing == :excluded(:unclassified))
 }
 
+// The most that a category could still be paid in a year, after this invoice, or none if there's no
+// limit.
+pub fn Statement.left_for(self, year: Year, cover: Cover) -> Amount? {
+  spec overall = @books.terms.overall_limit
+  spec paid_for_category = ledger.paid_for(@books.entries, year, cover.category)
+  spec paid_for_all = ledger.paid_in(@books.entries, year)
+  claim (result is none) == (cover.limit is none and overall is none)
+
+  // The money is there, so paying it would pass neither limit.
+  claim if result is some(left) {
+    (if cover.limit is some(most) { paid_for_category + left <= most })
+      and (if overall is some(most) { paid_for_all + left <= most })
+  }
+
+  // A cent more would pass one.
+  claim if result is some(left) {
+    (cover.limit is some(most) and paid_for_category + left == most)
+      or (overall is some(most) and paid_for_all + left == most)
+  }
+
+  left = @books.allowance(year, cover)
+  [left.category, left.overall].filter_map(limit => limit).min()
+}
+
 // What's left of one yearly limit.
 pub data Balance { title: Text, limit: Amount, left: Amount }
 
+spec fn Balance.is_of(self, title: Str, limit: Usd, spent: Usd) -> Bool {
+  @title == title and @limit == limit and @left == limit - spent
+}
+
 // Lists the policy's limits as they stand after this invoice.
 pub fn Statement.balances(self, year: Year) -> List<Balance> {
+  spec terms = @books.terms
+  claim result.size
+    == Int(terms.overall_limit is not none) + terms.covers.count(cover => cover.limit is not none)
+  claim if terms.overall_limit is some(limit) {
+    any balance in result {
+      balance.is_of("All claims", limit, ledger.paid_in(@books.entries, year))
+    }
+  }
+
+  claim every cover in terms.covers {
+    if cover.limit is some(limit) {
+      any balance in result {
+        balance.is_of(
+          cover.category.title,
+          limit,
+          ledger.paid_for(@books.entries, year, cover.category),
+        )
+      }
+    }
+  }
+
   var balances = List<Balance>()
   if @books.terms.overall_limit is some(limit) and @books.overall_left(year) is some(left) {
     balances.push(Balance { title: "All claims", limit, left })

@@ -68,6 +68,19 @@ test "the year's allowances are as they stand after the invoice that's shown" {
     .contains("Left: All claims $4,828.00 · Injury $2,936.00 · Dental $500.00 · Routine $42.00")
 }
 
+test "what's left for the year is the lower of the two limits, if there's any" {
+  var desk = Desk.new()
+  overall_limit = "p\r\r\r\r\r{clear}"
+  screen = desk.press("{overall_limit}300{save}")
+  expect screen.contains("1 Leg X-rays Injury 240.00 240.00 80.00 64.00 64.00 128.00\n")
+  expect screen.contains("3 Vaccinations Routine 135.00 135.00 135.00 108.00 108.00 42.00\n")
+
+  // Illness has no limit of its own.
+  expect desk.press("2").contains("Illness 240.00 240.00 80.00 64.00 64.00 128.00\n")
+  expect desk.press("{overall_limit}{save}")
+    .contains("Illness 240.00 240.00 80.00 64.00 64.00 no limit\n")
+}
+
 test "a digit classifies the selected line, and the payment follows" {
   expect screen_after(down + "1").contains("Total 845.49 790.50 630.50 504.40 504.40\n")
   expect screen_after("0").contains("1 Leg X-rays ? 240.00 0.00")

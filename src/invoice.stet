@@ -93,11 +93,23 @@ fn Line.rank(self) -> (Int, Int, Int, Int) {
   (@item.treated.day_number(), category, -@item.charge.units, @number)
 }
 
+spec fn is_in_order(a: Item, b: Item) -> Bool {
+  (some(first), some(second)) = (a.category, b.category) else return true
+  Int(first) < Int(second) or (first == second and a.charge >= b.charge)
+}
+
 pub fn Invoice.in_settlement_order(self) -> List<Line> {
   claim is_permutation(result, @lines)
   claim result.sorted((a, b) => a.rank() < b.rank())
   claim every i in 1..result.size {
     result[i - 1].item.treated.day_number() <= result[i].item.treated.day_number()
+  }
+
+  // On one day, classified lines go by category, and then from the largest charge down.
+  claim every i in 1..result.size {
+    if result[i - 1].item.treated == result[i].item.treated {
+      is_in_order(result[i - 1].item, result[i].item)
+    }
   }
 
   var lines = copy @lines

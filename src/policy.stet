@@ -73,6 +73,10 @@ pub spec fn Policy.depends_on_class(self, item: Item) -> Bool {
   item.treated >= @start and not item.is_preexisting
 }
 
+pub spec fn Policy.needs_class(self, item: Item) -> Bool {
+  @depends_on_class(item) and item.category is none
+}
+
 // If several exclusions apply, this gives the first in the order of `Exclusion`.
 pub fn Policy.standing(self, item: Item) -> Standing {
   claim (result is :covered(_, _))
@@ -90,7 +94,7 @@ pub fn Policy.standing(self, item: Item) -> Standing {
     match exclusion {
       :before_start => item.treated < @start
       :preexisting => item.treated >= @start and item.is_preexisting
-      :unclassified => @depends_on_class(item) and item.category is none
+      :unclassified => @needs_class(item)
       :not_covered(category) => @depends_on_class(item)
         and item.category == category
         and every cover in @covers { cover.category != category }
@@ -102,7 +106,7 @@ pub fn Policy.standing(self, item: Item) -> Standing {
   }
 
   // A line is left for review just when it has no class and nothing else rules it out.
-  claim (result == :excluded(:unclassified)) == (@depends_on_class(item) and item.category is none)
+  claim (result == :excluded(:unclassified)) == @needs_class(item)
 
   year = @year_of(item.treated) else return :excluded(:before_start)
   if item.is_preexisting { return :excluded(:preexisting) }

@@ -148,7 +148,25 @@ pub fn Statement.unpaid(self) -> Usd {
 // The lines that still need a class. Those on earlier invoices count, since classifying one can use
 // up a deductible or a limit before this invoice gets to it.
 pub fn Statement.pending_count(self) -> Size {
+  claim result == @books.entries.count(entry => @books.terms.needs_class(entry.line.item))
+
   @books.entries.count(entry => entry.standing == :excluded(:unclassified))
+}
+
+// The DRAFT mark goes by this count.
+pub proof fn every_unreviewed_line_is_pending(sheet: Worksheet, at: Size) {
+  require at < sheet.invoices.size
+  claim if Statement.of(sheet, at) returns settled {
+    settled.pending_count() == sheet.invoices[..at + 1].sum(
+      current => current.lines.count(line => sheet.policy.needs_class(line.item))
+    )
+  }
+
+  if Statement.of(sheet, at) returns settled {
+    queue_keeps_count(sheet.invoices[..at + 1], line => sheet.policy.needs_class(line.item))
+    spec lines = settled.books.entries.map(entry => entry.line)
+    prove settled.pending_count() == lines.count(line => sheet.policy.needs_class(line.item))
+  }
 }
 
 // The most that a category could still be paid in a year, after this invoice, or none if there's no

@@ -16,6 +16,24 @@ proof fn queue_has_every_line(invoices: [Invoice]) {
   if invoices.size > 0 { queue_has_every_line(invoices[..invoices.size - 1]) }
 }
 
+proof fn queue_keeps_count(invoices: [Invoice], counts: fn(Line) -> Bool) {
+  require every current in invoices { current.in_settlement_order() returns _ }
+  claim invoices.flat_map(current => current.in_settlement_order()).count(counts)
+    == invoices.sum(current => current.lines.count(counts))
+
+  if invoices.last() is some(last) {
+    spec earlier = invoices[..invoices.size - 1]
+    spec queued = earlier.flat_map(current => current.in_settlement_order())
+    queue_keeps_count(earlier, counts)
+    prove invoices == earlier + [last]
+    prove invoices.flat_map(current => current.in_settlement_order())
+      == queued + last.in_settlement_order()
+    permutation_filter(last.in_settlement_order(), last.lines, counts)
+    prove last.in_settlement_order().count(counts) == last.lines.count(counts)
+    count_join(queued, last.in_settlement_order(), counts)
+  }
+}
+
 // An invoice's own statement agrees with its part of the whole worksheet's ledger.
 proof fn statement_is_part_of_ledger(sheet: Worksheet, at: Size, books: Ledger) {
   require at < sheet.invoices.size, identical(books.terms, sheet.policy)

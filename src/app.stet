@@ -34,6 +34,8 @@ pub type App {
   past: List<Frozen<Edit>> = [],
   future: List<Frozen<Edit>> = [],
 }
+  // No change escapes being saved.
+  claim every method { @sheet == old @sheet or @is_unsaved }
 
 // Opens at the latest invoice.
 pub fn App.new(take sheet: Worksheet) -> App { App { invoice_at: sheet.invoices.size - 1, sheet } }
@@ -62,6 +64,8 @@ pub fn App.mark_not_saved(edit self, take problem: Text) { @save_problem = probl
 
 // Every change to the worksheet goes through here. It returns the edit that undoes this one.
 fn App.perform(edit self, step: Edit) -> Frozen<Edit> {
+  claim step.change.leads(old @sheet, @sheet) and result.change.leads(@sheet, old @sheet)
+
   downstream = statement.payments(@sheet).last_items(@sheet.count_downstream(step.change))
   undoing = @sheet.apply(step.change)
   @report_changed_payments(downstream)
@@ -110,6 +114,12 @@ pub fn App.redo(edit self) {
 
 // Edits the invoice that's shown, and then selects a line of it.
 fn App.edit_invoice(edit self, line_at: Size, change: fn(edit Invoice)) {
+  claim @invoice_at == old @invoice_at and @sheet.policy == old @sheet.policy
+  claim @sheet.invoices.size == old @sheet.invoices.size
+  claim every at, other in @sheet.invoices {
+    at == @invoice_at or other == (old @sheet).invoices[at]
+  }
+
   var edited = copy @invoice()
   change(edit edited)
   if edited == @invoice() { return }
@@ -117,37 +127,76 @@ fn App.edit_invoice(edit self, line_at: Size, change: fn(edit Invoice)) {
 }
 
 pub fn App.add_line(edit self, item: Item) {
+  claim @line() is some(added)
+    and added.item == item
+    and @invoice().lines == (old self).invoice().lines + [added]
+
   @edit_invoice(@invoice().lines.size, (edit edited) => edited.add(item))
 }
 
+// Whether the line that was selected now has this item, and the invoice's other lines are as they
+// were.
+pub spec fn App.has_only_changed(self, before: App, item: Item) -> Bool {
+  (at, was, now) = (before.line_at, before.invoice().lines, @invoice().lines)
+  now.size == was.size and every i in 0..was.size {
+    now[i].item == if i == at { item } else { was[i].item }
+  }
+}
+
 pub fn App.set_item(edit self, item: Item) {
+  claim @has_only_changed(old self, item)
+
   at = @line_at
   @edit_invoice(at, (edit edited) => edited.set_item(at, item))
 }
 
 // Selects the new part, ready to be classified.
 pub fn App.split_line(edit self, split: Split) {
+  claim @invoice().lines.sum(line => line.item.charge)
+    == (old self).invoice().lines.sum(line => line.item.charge)
+
   at = @line_at
   @edit_invoice(at + 1, (edit edited) => edited.split_line(at, split))
 }
 
 pub fn App.classify(edit self, category: Category?) {
+  claim if (old self).line() is some(before) {
+    @has_only_changed(old self, Item { ..before.item, category })
+  }
+
   line = @line() else return
   @set_item(Item { ..line.item, category })
 }
 
 pub fn App.toggle_preexisting(edit self) {
+  claim if (old self).line() is some(before) {
+    @has_only_changed(old self, Item {
+      ..before.item,
+      is_preexisting: not before.item.is_preexisting,
+    })
+  }
+
   line = @line() else return
   @set_item(Item { ..line.item, is_preexisting: not line.item.is_preexisting })
 }
 
 pub fn App.move_line(edit self, rows: Int) {
+  // This is all that statement.arrangement_is_ignored asks for.
+  claim @sheet.policy == old @sheet.policy and @sheet.invoices.size == old @sheet.invoices.size
+  claim every at, moved in @sheet.invoices {
+    is_permutation(moved.lines, (old @sheet).invoices[at].lines)
+  }
+
   (from, to) = (@line_at, @line_at + rows)
   if not 0 <= to < @invoice().lines.size { return }
   @edit_invoice(to, (edit edited) => edited.swap_lines(from, to))
 }
 
 pub fn App.remove_line(edit self) {
+  claim if (old self).line() is not none {
+    @invoice().lines == (old self).invoice().lines.without(old @line_at)
+  }
+
   number = @line()?.number else return
   at = @line_at
   @tell("Deleted line {number}. Press u to undo.")
@@ -155,6 +204,10 @@ pub fn App.remove_line(edit self) {
 }
 
 pub fn App.add_invoice(edit self, title: Str) {
+  // It goes last, where it can't change what the others pay.
+  claim @sheet.policy == old @sheet.policy and @invoice_at == old @sheet.invoices.size
+  claim @sheet.invoices == old @sheet.invoices + [Invoice.new(title)]
+
   at = @sheet.invoices.size
   @change(:insert_invoice(at, Invoice.new(title)), Selection { invoice_at: at, line_at: 0 })
 }

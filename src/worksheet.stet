@@ -28,8 +28,26 @@ pub fn Worksheet.count_downstream(self, change: Change) -> Size {
   }
 }
 
+// Whether a change turns one worksheet into just the other.
+pub spec fn Change.leads(self, from: Worksheet, to: Worksheet) -> Bool {
+  (before, after) = (from.invoices, to.invoices)
+  match self {
+    :set_policy(terms) => to.policy == terms and after == before
+    :set_invoice(at, edited) => to.policy == from.policy
+      and at < before.size
+      and after == before[..at] + [edited] + before[at + 1..]
+    :insert_invoice(at, added) => to.policy == from.policy
+      and at <= before.size
+      and after == before[..at] + [added] + before[at..]
+    :remove_invoice(at) =>
+      to.policy == from.policy and at < before.size and after == before[..at] + before[at + 1..]
+  }
+}
+
 // Makes a change, and returns the one that undoes it.
 pub fn Worksheet.apply(edit self, take change: Change) -> Change {
+  claim (old change).leads(old self, self) and result.leads(self, old self)
+
   match take change {
     :set_policy(terms) => :set_policy(replace(edit @policy, terms))
     :set_invoice(at, edited) => :set_invoice(at, replace(edit @invoices[at], edited))

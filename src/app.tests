@@ -1,0 +1,89 @@
+import ./samples { item }
+
+type Action =
+  | add(Category)
+  | classify(Category?)
+  | mark
+  | split
+  | move(Bool)
+  | remove
+  | select(u8)
+  | turn(u8)
+  | add_invoice
+  | remove_invoice
+  | set_percent(policy.Percent)
+  | undo
+  | redo
+
+type Actions = List<Action> where it.size <= 40
+
+// `step` gives each new invoice a title of its own.
+fn App.act(edit self, step: Int, action: Action) {
+  @notice.clear()
+  match action {
+    :add(category) => @add_line(item("2026-06-01", category, 200))
+    :classify(category) => @classify(category)
+    :mark => @toggle_preexisting()
+    :split => if @line() is some(line) and line.item.charge > 10 {
+      @split_line(Split { amount: 10, new_description: "Part", rest_description: "Rest" })
+    }
+    :move(is_down) => @move_line(if is_down { 1 } else { -1 })
+    :remove => @remove_line()
+    :select(at) => if at < @invoice().lines.size { @line_at = at }
+    :turn(at) => @turn_to(at % 4)
+    :add_invoice => @add_invoice("Vet {step}")
+    :remove_invoice => @remove_invoice()
+    :set_percent(percent) => @set_policy(Policy { ..@sheet.policy, percent })
+    :undo => @undo()
+    :redo => @redo()
+  }
+}
+
+test "undo and redo agree with a plain list of versions" (actions: Actions) {
+  var app = App.new(samples.biscuit()), versions: List<Worksheet> = [samples.biscuit()], at = 0
+  for step, action in actions {
+    app.act(step, action)
+    if action == :undo {
+      at = max(at - 1, 0)
+    } else if action == :redo {
+      at = min(at + 1, versions.size - 1)
+    } else if app.sheet != versions[at] {
+      at += 1
+      versions.truncate(at)
+      versions.push(app.sheet)
+    }
+
+    expect app.sheet == versions[at]
+    expect app.line() is not none or app.invoice().lines.is_empty()
+  }
+}
+
+// What each invoice pays by its own statement, under its title.
+fn paid_by_title(sheet: Worksheet) -> Map<Text, Usd> {
+  var paid = Map<Text, Usd>()
+  for at, bill in sheet.invoices { paid[bill.title] = Statement.of(sheet, at).paid() }
+  paid
+}
+
+test "a notice tells of every payment that changes, but for the edited invoice's" (
+  actions: Actions,
+) {
+  var app = App.new(samples.biscuit())
+  for step, action in actions {
+    before = copy app.sheet
+    app.act(step, action)
+
+    (was, now) = (paid_by_title(before), paid_by_title(app.sheet))
+    moved = app.sheet.invoices.filter(
+      bill => before.invoices.has(bill) and was[bill.title] != now[bill.title]
+    )
+    if moved.first() is some(bill) {
+      expect app.notice.contains(
+        "{bill.title} now pays {dollars(now[bill.title])}, not {dollars(was[bill.title])}."
+      )
+      expect app.notice.contains("{moved.size - 1} more changed") == (moved.size > 1)
+    } else {
+      expect not app.notice.contains("now pays")
+    }
+  }
+}

@@ -12,6 +12,12 @@ import ./letter
 import ./storage { Storage }
 import ./view { Screen }
 
+// Only `save` can say that a change is safe.
+claim never uses App.mark_saved except [save]
+
+// There's no way to write a file that skips storage's checks against overwriting.
+claim never uses files except [storage.open, Storage.save, storage.save_explanation]
+
 // Reviews the pet insurance claims in FILE, or starts a worksheet there.
 data Options { file: cli.File }
 
@@ -26,6 +32,13 @@ type State { screen: Screen, file: Storage }
 type Failure { message: LogLine }
 
 fn save(edit app: App, edit file: Storage, path: Path) {
+  claim if succeeds { not app.is_unsaved }
+
+  // A change only counts as saved once just that worksheet has been written.
+  claim if old app.is_unsaved and not app.is_unsaved {
+    any Storage.save(_, _, written) returned _ { written == app.sheet }
+  }
+
   if app.is_unsaved {
     file.save(path, app.sheet)
     app.mark_saved()

@@ -1,4 +1,5 @@
 // These tests run the real main on a fake terminal. Time is simulated, so waiting takes no time.
+import sim
 import sockets { FakeSignals }
 import system { FakeDisk, FakeEnv, FakeLog, FakeStdin, FakeStdout }
 import tasks
@@ -137,4 +138,58 @@ test "an explanation that can't be written is reported" {
   Stdin.after(1s, "w")
   Stdin.after(2s, "q")
   expect main() == 0 and Stdout.out.contains("Couldn't write the explanation")
+}
+
+// The file that d makes of the sample.
+fn after_deletion() -> Text {
+  var sheet = samples.biscuit()
+  sheet.invoices[1].remove_line(0)
+  sheet.encode()
+}
+
+type Ending = quit | ctrl_c | terminate | hang_up | lost_terminal
+
+// Deletes a line while the disk is full, and ends the session before the save is tried again.
+fn main_with_unsaved_work(ending: Ending, is_disk_freed: Bool) -> u8 {
+  run_as_written()
+  Fs.free_bytes = 0
+  Stdin.after(1s, "d")
+  match ending {
+    :quit => Stdin.after(3s, "qy")
+    :ctrl_c | :lost_terminal => Stdin.after(3s, "\x03")
+    :terminate => Signals.after(3s, :term)
+    :hang_up => Signals.after(3s, :hup)
+  }
+
+  main_while(() => {
+    if is_disk_freed { Fs.free_bytes = 1 << 20 }
+    if ending == :lost_terminal { Terminal.attached = false }
+  })
+}
+
+test "however the session ends, unsaved work gets one more try" {
+  _ = main_with_unsaved_work(each(Ending.all), is_disk_freed: true)
+  expect saved_charges() == [415.5, 135, 54.99]
+}
+
+test "however the session ends, work that can't be saved is printed" {
+  expect main_with_unsaved_work(each(Ending.all), is_disk_freed: false) == 1
+  expect Stdout.out.contains(after_deletion()) and Fs.files["biscuit.json"] == samples.biscuit_json
+}
+
+test "whatever fails, a change that was shown is saved or printed" {
+  Stdin.stays_open = false
+  Stdin.after(1s, "d")
+  Stdin.after(2s, "qy")
+
+  // Disk errors get runs of their own, since they're few among all the faults that could be tried.
+  is_disk_only = each(true, false)
+  _ = if is_disk_only { simulate(only: [:error], () => main()) } else { simulate(() => main()) }
+
+  Disk.restart(Sim.below(9))
+  saved = Fs.files["biscuit.json"]
+  expect saved == samples.biscuit_json or saved == after_deletion()
+  if Stdout.out.contains("Deleted line 1.") {
+    expect saved == after_deletion() or Stdout.out.contains(after_deletion())
+  }
 }

@@ -14,6 +14,8 @@ pub type Storage { expected: List<Digest> }
 
 // Returns no worksheet if there's no file yet.
 pub fn open(path: Path) -> (Storage, Worksheet?) {
+  claim never uses files except [files.read]
+
   contents = io.read(path) catch io.Error { reason: :missing, .. } {
     return (Storage { expected: [none] }, none)
   }
@@ -22,6 +24,9 @@ pub fn open(path: Path) -> (Storage, Worksheet?) {
 }
 
 pub fn Storage.save(edit self, path: Path, sheet: Worksheet) {
+  claim never uses files except [io.update]
+  claim if succeeds { io.update returned _ }
+
   contents = sheet.encode().into_bytes()
   @expected.push_unique(digest(contents))
 
@@ -37,6 +42,11 @@ pub fn Storage.save(edit self, path: Path, sheet: Worksheet) {
 // Saves an explanation in the working folder, and returns the file's name. It never replaces a
 // file, since that may be the only record of what the owner was sent.
 pub fn save_explanation(name: Str, text: Str) -> Text {
+  claim never uses files except [io.save_new]
+  claim if succeeds {
+    any io.save_new(_, written, _) returned _ { written == text.bytes }
+  }
+
   var version = 1
   loop {
     file_name = if version == 1 {

@@ -1,5 +1,6 @@
 import random
 import ./invoice { Invoice, Item, Split }
+import ./model { Row, Terms, World, figure }
 import ./samples { item }
 
 // The sample, with its mixed line split and classified.
@@ -69,6 +70,70 @@ test "the printed amounts add up, however the lines are arranged" (
 
   for at in 0..items.size { bill.swap_lines(at, rng.below(at + 1)) }
   expect write(Worksheet { policy, invoices: [bill] }, 0) == text
+}
+
+// The page's words, without its line breaks, rules and dotted leaders.
+fn words_of(text: Str) -> Text {
+  text.words().filter(word => not word.trim_chars(ascii_set(".-")).is_empty()).join(" ")
+}
+
+fn expected_totals(rows: [Row]) -> Text {
+  var text = "The whole invoice Charged ${figure(rows.sum(row => row.line.cents))}"
+  for (title, amount) in [
+    ("Not covered", rows.sum(row => row.line.cents - row.covered)),
+    ("Deductible", rows.sum(row => row.taken)),
+    ("Your share", rows.sum(row => row.covered - row.taken - row.repaid)),
+    ("Over a category's limit", rows.sum(row => row.repaid - row.within_category)),
+    ("Over the limit for all claims", rows.sum(row => row.within_category - row.paid)),
+  ] {
+    if amount > 0 { text.add(" {title} -${figure(amount)}") }
+  }
+
+  text + " Paid ${figure(rows.sum(row => row.paid))}"
+}
+
+fn expected_allowances(terms: Terms, history: [Row], year: Int) -> Text {
+  var text = " What remains for the policy year from {2025 + year}-03-01"
+  due = terms.deductible_due(history, year)
+  text.add(" Deductible still due, of ${figure(terms.deductible)} ${figure(due)}")
+  if terms.overall is some(limit) and terms.overall_left(history, year) is some(left) {
+    text.add(" All claims, of a limit of ${figure(limit)} ${figure(left)}")
+  }
+
+  for category in model.covered {
+    if terms.limit is some(limit) and terms.category_left(history, year, category) is some(left) {
+      text.add(" {category.title}, of a limit of ${figure(limit)} ${figure(left)}")
+    }
+  }
+
+  text
+}
+
+test "the opening, the totals and what remains agree with a plain model" (world: World) {
+  sheet = world.sheet()
+  var history = List<Row>()
+  for at, rows in world.settled() {
+    history.extend(rows)
+    text = words_of(write(sheet, at))
+    (charged, paid) = (rows.sum(row => row.line.cents), rows.sum(row => row.paid))
+    expect text.contains(
+      "Of the ${figure(charged)} charged, the policy pays ${figure(paid)} and leaves ${figure(charged - paid)} unpaid."
+    )
+
+    is_draft = history.any(
+      row => row.line.category is none and row.line.year() > 0 and not row.line.is_preexisting()
+    )
+    expect text.contains("DRAFT") == is_draft
+
+    var ending = expected_totals(rows)
+    for year in 1..=2 {
+      if rows.any(row => row.line.year() == year) {
+        ending.add(expected_allowances(world.terms, history, year))
+      }
+    }
+
+    expect text.ends_with(ending)
+  }
 }
 
 test "a name is safe for a file" {

@@ -1,3 +1,4 @@
+import ./model { Row, Terms, World, figure }
 import ./samples
 
 const down = "\x1b[B"
@@ -39,6 +40,57 @@ test "a wide screen has more columns, and a narrow one keeps the charge and the 
     "2026-06-12 Leg X-rays Injury 240.00 240.00 80.00 64.00 64.00 176.00 2,936.00"
   )
   expect screen_after("", (34, 24)).contains("1 Leg X-rays 240.00 64.00\n")
+}
+
+test "a narrow screen never cuts an amount short" {
+  var desk = Desk.new((each(50..=150), 24))
+  _ = desk.press("e\r{clear}999999999.99\r\r")
+  rows = desk.press("").lines()
+  expect rows[3].contains(" 999,999,999.99 ") and rows[3].contains(" 3,000.00")
+  expect rows.any(row => row.starts_with("Total 1,000,000,605.48 ") and row.contains(" 3,108.00"))
+  expect rows[3].words().all(word => not word.contains("…"))
+}
+
+fn expected_left(terms: Terms, history: [Row], line: model.Drawn) -> Text {
+  category = line.category else return "-"
+  if line.year() == 0 or not model.covered.has(category) { return "-" }
+  match (
+    terms.category_left(history, line.year(), category),
+    terms.overall_left(history, line.year()),
+  ) {
+    (some(a), some(b)) => figure(min(a, b))
+    (some(only), none) | (none, some(only)) => figure(only)
+    (none, none) => "no limit"
+  }
+}
+
+// The columns from Charge to Unpaid, for one row or the total of several.
+fn expected_figures(rows: [Row]) -> Text {
+  [
+    rows.sum(row => row.line.cents),
+    rows.sum(row => row.covered),
+    rows.sum(row => row.covered - row.taken),
+    rows.sum(row => row.repaid),
+    rows.sum(row => row.paid),
+    rows.sum(row => row.line.cents - row.paid),
+  ]
+    .map(amount => figure(amount))
+    .join(" ")
+}
+
+test "every figure in the table agrees with a plain model" (world: World) {
+  settled = world.settled()
+  history = settled.flat_map(rows => rows)
+  rows = settled[settled.size - 1]
+  var desk = Desk { app: App.new(world.sheet()), session: ui.Session.new((140, rows.size + 24)) }
+  screen = desk.press("").lines()
+  for at, row in rows {
+    left_for_year = expected_left(world.terms, history, row.line)
+    expect screen[3 + at].starts_with("{at + 1} ")
+    expect screen[3 + at].ends_with(" {expected_figures([row])} {left_for_year}")
+  }
+
+  expect screen.has("Total {expected_figures(rows)}")
 }
 
 test "a short screen keeps the table" {

@@ -132,6 +132,11 @@ pub fn CoverForm.wait_field(self) -> Text { "{@category.title} wait" }
 pub fn CoverForm.limit_field(self) -> Text { "{@category.title} limit" }
 
 fn CoverForm.read(self) -> Cover? {
+  // The checkbox decides, whatever is still typed beside it.
+  claim if succeeds {
+    result?.category == if @is_covered { some(@category) } else { none }
+  }
+
   if not @is_covered { return none }
   Cover {
     category: @category,

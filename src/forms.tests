@@ -26,6 +26,12 @@ test "a bad term is refused by the name of its input" {
   expect CoverForm { ..dental, limit: "lots" }.read() fails Problem { field: "Dental limit", .. }
 }
 
+test "a category that's unchecked is excluded, though its terms are still typed in" {
+  var form = PolicyForm.of(samples.biscuit().policy)
+  form.covers[0].is_covered = false
+  expect form.read().covers.map(cover => cover.category) == [:illness, :dental, :routine]
+}
+
 test "a blank limit is no limit, and 0 pays nothing" {
   expect read_limit("Limit", " ") is none and read_limit("Limit", "0") == 0
 }

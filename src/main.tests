@@ -132,6 +132,13 @@ test "an explanation is written to a file, and never over an earlier one" {
   expect io.read_text("explanation-biscuit-maple-vet-1187.2.txt").contains("pays $0.00")
 }
 
+test "the explanation that's written is of the invoice that's shown" {
+  run_as_written()
+  Stdin.after(1s, "\x1b[Dwq")
+  expect main() == 0
+  expect io.read_text("explanation-biscuit-maple-vet-1042.txt").contains("Of the $158.00 charged")
+}
+
 test "an explanation that can't be written is reported" {
   run_as_written()
   Fs.free_bytes = 0

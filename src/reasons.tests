@@ -18,6 +18,8 @@ test "each exclusion has its own words" {
   expect explained([item("2026-06-01", :food, 10)]) == ["10.00 The policy doesn't cover food."]
   expect explained([item("2026-03-14", :illness, 10)])
     == ["10.00 This was day 14 of the 14-day waiting period for illness care."]
+  expect explained([item("2026-03-01", :dental, 10)])
+    == ["10.00 This was day 1 of the 180-day waiting period for dental care."]
 }
 
 test "a line can lose something at every step" {
@@ -32,6 +34,14 @@ test "a limit that's used up says so" {
   expect explained([item("2026-06-01", :illness, 9000), item("2026-06-01", :injury, 10)]) == [
     "2.00 The policy repays 80% of $10.00, which is $8.00.",
     "8.00 The $5,000.00 yearly limit for all claims was already used up.",
+  ]
+}
+
+test "when both limits hold money back, each says what was left of it" {
+  expect explained([item("2026-06-01", :illness, 6450), item("2026-06-01", :routine, 400)]) == [
+    "80.00 The policy repays 80% of $400.00, which is $320.00.",
+    "170.00 $150.00 was left of the $150.00 yearly limit for routine care.",
+    "110.00 $40.00 was left of the $5,000.00 yearly limit for all claims.",
   ]
 }
 

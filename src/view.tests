@@ -112,6 +112,27 @@ test "the selected line's unpaid amounts are explained" {
     .contains("$54.99 Not covered The policy doesn't cover food.")
 }
 
+test "the panel gives the line's whole charge, and its payment after the limits" {
+  expect screen_after(down + down + down).contains("Line 4 · 2026-06-12 · $54.99 · Kibble, 12 lb")
+  screen = screen_after("4" + down + down)
+  expect screen.contains("$22.00 Over limit $86.00 was left of the $150.00")
+  expect screen.contains("$86.00 Paid")
+}
+
+test "the allowances are those of the selected line's policy year" {
+  var desk = Desk.new()
+  expect desk.press("aBooster\r300\r{clear}2027-03-01\r4")
+    .contains("Left: All claims $4,960.00 · Injury $3,000.00 · Dental $500.00 · Routine $110.00")
+  expect desk.press("k")
+    .contains("Left: All claims $4,828.00 · Injury $2,936.00 · Dental $500.00 · Routine $42.00")
+}
+
+test "the title counts the lines to classify, with those on earlier invoices" {
+  expect screen_after("0").contains("2 to classify")
+  expect screen_after(left + "0" + right).contains("2 to classify")
+  expect not screen_after(down + "x").contains("to classify")
+}
+
 test "the year's allowances are as they stand after the invoice that's shown" {
   expect screen_after(left)
     .contains("from 2026-03-01 · $160.00 of the $250.00 deductible still due")
@@ -248,6 +269,11 @@ test "new terms settle every invoice again" {
 test "v shows the owner's explanation, and changes nothing" {
   expect screen_after("v").contains("the policy pays $172.00 and leaves $673.49")
   expect screen_after("vd1{escape}") == screen_after("")
+}
+
+test "v explains the invoice that's shown" {
+  screen = screen_after(left + "v")
+  expect screen.contains("Invoice: Maple Vet 1042") and screen.contains("Of the $158.00 charged")
 }
 
 test "? lists the keys, and j and k move the selection" {

@@ -42,6 +42,8 @@ pub fn App.new(take sheet: Worksheet) -> App { App { invoice_at: sheet.invoices.
 
 // Begins a worksheet that has no file yet.
 pub fn App.start(take policy: Policy) -> App {
+  claim result.is_unsaved
+
   sheet = Worksheet { policy, invoices: [Invoice.new("First invoice")] }
   App { sheet, invoice_at: 0, is_unsaved: true }
 }

@@ -87,6 +87,21 @@ test "a full disk is reported, and the save is tried again" {
   expect Stdout.out.contains("NOT SAVED") and saved_charges() == [415.5, 135, 54.99]
 }
 
+test "after a failed save, the next change is still saved at once" {
+  run_as_written()
+  Fs.free_bytes = 0
+  Stdin.after(1s, "d")
+  Stdin.after(3s, "d")
+  Stdin.after(5s, "q")
+  exit_code = main_while(() => {
+    Fs.free_bytes = 1 << 20
+    _ = tasks.sleep(2s)
+    expect saved_charges() == [135, 54.99]
+  })
+
+  expect exit_code == 0
+}
+
 test "someone else's change isn't overwritten, and the unsaved work is printed" {
   run_as_written()
   Stdin.after(3s, "x")
@@ -115,6 +130,14 @@ test "a new worksheet asks for its policy, and is saved once it has one" {
   expect sheet.policy.covers.map(cover => (cover.category, cover.waiting_days, cover.limit))
     == [(:injury, 0, none), (:illness, 14, none), (:routine, 0, 200)]
   expect statement.payments(sheet) == [200]
+}
+
+test "a new worksheet is kept, even with nothing but its policy" {
+  run_as_written()
+  io.remove("biscuit.json")
+  Stdin.after(1s, "Lee\rMiso\r2026-01-01\r100\r90\x13")
+  Stdin.after(2s, "q")
+  expect main() == 0 and storage.open("biscuit.json").1?.policy.pet == "Miso"
 }
 
 test "leaving a new worksheet's policy unfinished makes no file" {

@@ -29,6 +29,23 @@ test "of two reviewers who save at once, one succeeds and the other is told" {
   expect winners.size == 1 and saved_name() == winners[0]
 }
 
+test "putting back an earlier version, or deleting the file, counts as someone else's change" {
+  var storage = open(path).0
+  storage.save(path, named("First"))
+  storage.save(path, named("Second"))
+  is_deleted = each(true, false)
+  if is_deleted { io.remove(path) } else { io.save(path, named("First").encode()) }
+
+  expect storage.save(path, named("Third")) fails io.Error { reason: :changed, .. }
+  expect saved_name() == if is_deleted { none } else { some("First") }
+}
+
+test "a file that can't be read isn't taken for a missing one" {
+  io.save(path, named("First").encode())
+  Fs.denied = ["pet.json"]
+  expect open(path) fails io.Error { reason: :denied, .. }
+}
+
 test "saving works again after a failure at any step" {
   var storage = open(path).0
   storage.save(path, named("First"))

@@ -281,6 +281,14 @@ test "? lists the keys, and j and k move the selection" {
   expect screen_after("??jjjjjk") == screen_after(down + down)
 }
 
+test "q asks first while a change is unsaved" {
+  var desk = Desk.new()
+  expect desk.press("dq").contains("Your changes aren't saved") and not desk.session.has_quit()
+  expect not desk.press(escape).contains("aren't saved") and not desk.session.has_quit()
+  _ = desk.press("qy")
+  expect desk.session.has_quit()
+}
+
 // Whole actions, since single random keys would seldom get a form accepted.
 const actions = [
   "aExam\r99.99\r{clear}2026-03-10\r",

@@ -28,7 +28,7 @@
   other), and then from the largest charge down. The explanation lists them in that order, so moving
   lines doesn't change it either.
 - Each line's repayment is rounded by itself, and half a cent goes to the owner. So a split can move
-  the payment by a cent, even if both parts keep one class.
+  the payment by a cent or two, even if both parts keep one class.
 - A policy year runs from the start date to the day before its anniversary. A policy from February
   29 renews on March 1 in years without one.
 - A waiting period of 14 days excludes the start date and the 13 days after it, and isn't repeated

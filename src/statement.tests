@@ -1,4 +1,4 @@
-import ./invoice { Item }
+import ./invoice { Item, Split }
 import ./model { World }
 import ./samples { item }
 
@@ -31,6 +31,21 @@ test "the order of typing doesn't matter, even where a limit would swallow the d
   injury = item("2026-06-01", :injury, 400)
   expect Statement.of(sheet_of([invoice_of([routine, injury])]), 0).paid() == 270
   expect Statement.of(sheet_of([invoice_of([injury, routine])]), 0).paid() == 270
+}
+
+test "a split can move the payment by two cents, as the deductible shifts to other lines" {
+  charges: [Usd; 3] = [83.59, 73.73, 74.84]
+  bill = invoice_of(charges.map(charge => item("2026-06-01", :injury, charge)))
+  var sheet = sheet_of([bill])
+  sheet.policy.deductible = 100
+  before = Statement.of(sheet, 0).paid()
+  sheet.invoices[0].split_line(0, Split {
+    amount: 34.77,
+    new_description: "Part",
+    rest_description: "Rest",
+  })
+
+  expect before == 105.72 and Statement.of(sheet, 0).paid() == 105.74
 }
 
 test "an empty invoice pays nothing" {

@@ -203,6 +203,18 @@ test "a pre-existing line still pays nothing once it's edited" {
     .contains("1 Leg X-rays Pre-ex. 300.00 0.00 0.00 0.00 0.00")
 }
 
+test "a form stays with its line, though another is clicked behind it" {
+  click_on_line_2 = "\x1b[<0;2;5M\x1b[<0;2;5m"
+  expect screen_after(click_on_line_2).contains("Line 2 ·")
+
+  var desk = Desk.new()
+  _ = desk.press("e")
+  _ = desk.press(each(click_on_line_2, "\x1b[<65;2;5M", "\x1b[6~"))  // or the wheel, or Page Down
+  _ = desk.press("{clear}Scan{save}")
+  expect desk.app.invoice().lines[..2].map(line => line.item.description)
+    == ["Scan", "Stitches and checkup"]
+}
+
 test "a form that's refused says why, and goes to the input to mend" {
   var desk = Desk.new()
   expect desk.press("a{save}").contains("Description can't be blank.")

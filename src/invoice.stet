@@ -123,6 +123,8 @@ pub proof fn settlement_order_ignores_arrangement(a: Invoice, b: Invoice) {
 
   spec first = a.in_settlement_order()
   spec second = b.in_settlement_order()
+
+  // Both sorted lists hold the same lines.
   permutation_transitive(first, b.lines, second)
   permutation_distinct(second, b.lines, line => line.number)
 

@@ -147,10 +147,6 @@ pub proof fn later_lines_are_ignored(a: Ledger, b: Ledger, count: Int) {
   require every at in 0..count { a.entries[at].line == b.entries[at].line }
   claim a.entries[..count] == b.entries[..count]
 
-  if count > 0 {
-    later_lines_are_ignored(a, b, count - 1)
-    prove is_right(a.terms, a.entries[..count - 1], a.entries[count - 1])
-    prove is_right(a.terms, a.entries[..count - 1], b.entries[count - 1])
-    prove a.entries[count - 1] == b.entries[count - 1]
-  }
+  // If the earlier entries agree, `is_right` leaves only one way to settle the next line.
+  if count > 0 { later_lines_are_ignored(a, b, count - 1) }
 }

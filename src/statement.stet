@@ -126,8 +126,6 @@ pub proof fn whole_invoice_is_charged(sheet: Worksheet, at: Size) {
   if Statement.of(sheet, at) returns settled {
     spec lines = settled.entries().map(entry => entry.line)
     permutation_sum(lines, sheet.invoices[at].lines, line => line.item.charge.units)
-    prove lines.sum(line => line.item.charge)
-      == settled.entries().sum(entry => entry.line.item.charge)
   }
 }
 

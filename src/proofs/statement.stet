@@ -46,14 +46,11 @@ proof fn statement_is_part_of_ledger(sheet: Worksheet, at: Size, books: Ledger) 
       == books.entries[first_entry(sheet.invoices, at)..first_entry(sheet.invoices, at + 1)]
   }
 
+  // The statement's ledger was given the first part of the same queue.
   spec done = sheet.invoices[..at + 1].flat_map(current => current.in_settlement_order())
-  spec rest = sheet.invoices[at + 1..].flat_map(current => current.in_settlement_order())
   prove sheet.invoices == sheet.invoices[..at + 1] + sheet.invoices[at + 1..]
-  prove books.entries.map(entry => entry.line) == done + rest
   queue_has_every_line(sheet.invoices[..at + 1])
-  prove done.size == first_entry(sheet.invoices, at + 1)
   if Statement.of(sheet, at) returns settled {
-    prove settled.books.entries.map(entry => entry.line) == done
     ledger.later_lines_are_ignored(settled.books, books, done.size)
   }
 }

@@ -99,12 +99,16 @@ pub fn App.tell(edit self, sentence: Str) {
 }
 
 fn App.change(edit self, take change: Change, after: Selection) {
+  claim @past.last() is some(back) and back.change.leads(@sheet, old @sheet)
+
   before = Selection { invoice_at: @invoice_at, line_at: @line_at }
   @past.push(@perform(Edit { change, before, after }))
   @future.clear()
 }
 
 pub fn App.undo(edit self) {
+  claim if (old @past).last() is some(last) { last.change.leads(old @sheet, @sheet) }
+
   back = @past.pop() else return @tell("There's nothing to undo.")
   @future.push(@perform(back))
 }
@@ -141,7 +145,7 @@ pub fn App.add_line(edit self, item: Item) {
 pub spec fn App.has_only_changed(self, before: App, item: Item) -> Bool {
   (at, was, now) = (before.line_at, before.invoice().lines, @invoice().lines)
   now.size == was.size and every i in 0..was.size {
-    now[i].item == if i == at { item } else { was[i].item }
+    now[i] == if i == at { Line { ..was[i], item } } else { was[i] }
   }
 }
 
@@ -156,6 +160,11 @@ pub fn App.set_item(edit self, item: Item) {
 pub fn App.split_line(edit self, split: Split) {
   claim @invoice().lines.sum(line => line.item.charge)
     == (old self).invoice().lines.sum(line => line.item.charge)
+  claim if (old self).line() is some(whole) {
+    @line() is some(part)
+      and part.item.charge == split.amount
+      and invoice.is_treated_alike(part.item, whole.item)
+  }
 
   at = @line_at
   @edit_invoice(at + 1, (edit edited) => edited.split_line(at, split))

@@ -54,23 +54,57 @@ explanation-biscuit-maple-vet-1187.txt in the working folder.
 
 These hold for every policy and invoice, whenever the calculation returns an answer.
 
+**Settling**
 - On every line, the paid and unpaid portions add up to the charge, and the amounts that are given
   reasons add up to the unpaid portion.
 - A line's treatment date chooses its policy year. Each year bears the deductible exactly once, or
-  as much of it as that year's covered charges reach.
+  as much of it as that year's covered charges reach. An invoice's earliest treatment goes first.
 - Rearranging an invoice's lines changes no line's settlement, and later invoices change nothing
   about an earlier one's.
 - A line is covered just when its category is, its waiting period is over and it isn't marked as
-  pre-existing. Any other line pays nothing.
+  pre-existing. Any other line pays nothing, and is given the first exclusion that's true of it.
 - After the deductible, the percentage is right to the nearest cent. No year's payments pass a
   limit, and a limit only holds money back once it's reached.
-- Splitting a line keeps the invoice's total charge, and leaves the other lines alone.
+
+**The amounts that are shown.** The proofs stop at the amount. Printing it, under the right heading
+and on the right row, is only tested.
+- Each line of an invoice finds its own settlement. The Charge column is the line's own charge, each
+  later column takes off one more step, and a total is the sum of its column.
+- An invoice's total charge is the sum of its lines' charges, and its paid and unpaid totals add up
+  to that. The payments that a notice compares are those same paid totals.
+- "Left for the year" could be paid without passing either limit, and a cent more couldn't. The
+  year's list of allowances has every limit, less what's been paid against it.
+- The count behind the DRAFT mark is that of the lines that need a class, on this invoice and the
+  earlier ones.
+
+**Editing.** The proofs start at the edit. That a key or a dialog makes the right one is only
+tested.
+- Splitting a line keeps the invoice's total charge, and leaves the other lines alone. Both parts
+  keep the line's date, class and pre-existing mark.
+- A line's form changes only its description, charge and date, and a new line has no class.
+- Classifying, marking, adding or deleting a line leaves the invoice's other lines as they were.
+  Moving a line only rearranges them, and a new invoice goes last.
+- Undoing a change that was just made restores the worksheet exactly.
+
+**Saving**
+- Each change marks the worksheet as unsaved, and only a successful save of that worksheet clears
+  the mark.
+- An explanation is only ever written to a new file.
 
 ## What's only tested
 
-- The screen, the keys, the forms, undo, and the wording and totals of the explanation. Payments are
-  also compared with a separate, plain model.
-- Saving, including a full disk, a power cut and two copies of the program on one file.
+- The screen, the keys, the dialogs, reading what's typed, and the explanation's wording. The
+  payments, the table's figures, and the explanation's totals, allowances and DRAFT mark are
+  compared with a separate, plain model.
+- Longer runs of undo and redo, and which changed payments get a notice, by random edits.
+- That a save reads back, and doesn't overwrite someone else's change. That includes a full disk, a
+  power cut and two copies of the program on one file.
+- That unsaved work is saved or printed after a quit, Ctrl-C or a signal, and under simulated
+  faults.
 - That the program doesn't crash, by random keys and on a worksheet of 10,000 lines.
 
-A file's dates, amounts and line numbers are checked when it's opened, and a bad file is left alone.
+## What's checked as it runs
+
+- A file's dates, amounts and line numbers are checked when it's opened, and a bad file is left
+  alone.
+- A total that's too large to hold stops the calculation, and never wraps around.

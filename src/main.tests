@@ -4,6 +4,8 @@ import sockets { FakeSignals }
 import system { FakeDisk, FakeEnv, FakeLog, FakeStdin, FakeStdout }
 import tasks
 import unix { FakeTerminal }
+import ./category { Category }
+import ./invoice { Item }
 import ./money
 import ./samples
 import ./statement
@@ -109,6 +111,28 @@ test "someone else's change isn't overwritten, and the unsaved work is printed" 
   Stdin.after(5s, "y")
   expect main_while(() => Fs.files["biscuit.json"] = copy "theirs".bytes) == 1
   expect Fs.files["biscuit.json"] == "theirs" and Stdout.out.contains(`"is_preexisting": true`)
+}
+
+// Classifies the sample's mixed line, as another copy of the program would.
+fn classify_elsewhere(category: Category) {
+  var sheet = samples.biscuit()
+  sheet.invoices[1].set_item(1, Item { ..sheet.invoices[1].lines[1].item, category })
+  Fs.files["biscuit.json"] = sheet.encode().into_bytes()
+}
+
+test "a change that was refused here, and then made in another window, is kept" {
+  run_as_written()
+  Stdin.after(3s, "j2u")
+  Stdin.after(20s, "qy")
+  exit_code = main_while(() => {
+    classify_elsewhere(:injury)
+    _ = tasks.sleep(2s)
+    classify_elsewhere(:illness)
+  })
+
+  sheet = storage.open("biscuit.json").1 else panic("there's no file")
+  expect sheet.invoices[1].lines[1].item.category == :illness
+  expect exit_code == 1
 }
 
 test "a file that isn't a worksheet is left alone" {

@@ -29,6 +29,28 @@ test "of two reviewers who save at once, one succeeds and the other is told" {
   expect winners.size == 1 and saved_name() == winners[0]
 }
 
+// There are few versions, so that two reviewers often arrive at the same one.
+type Version = Int where 0 <= it <= 2
+data Turn { is_second: Bool, version: Version }
+type Turns = List<Turn> where it.size <= 12
+
+test "a save succeeds just when the file is as that reviewer left it" (turns: Turns) {
+  io.save(path, named("0").encode())
+  var storages = [open(path).0, open(path).0], left_at = [0, 0], in_file = 0
+  for turn in turns {
+    who = Int(turn.is_second)
+    sheet = named("{turn.version}")
+    if in_file == left_at[who] {
+      storages[who].save(path, sheet)
+      (in_file, left_at[who]) = (turn.version, turn.version)
+    } else {
+      expect storages[who].save(path, sheet) fails io.Error { reason: :changed, .. }
+    }
+
+    expect saved_name() == "{in_file}"
+  }
+}
+
 test "putting back an earlier version, or deleting the file, counts as someone else's change" {
   var storage = open(path).0
   storage.save(path, named("First"))

@@ -8,8 +8,8 @@ type Digest = [u8; 32]?
 
 fn digest(contents: [u8]?) -> Digest { contents.map(found => sha256.sha256(found)) }
 
-// `expected` is what the file may hold if nobody else has changed it. A save that failed may still
-// have replaced the file, so there can be several.
+// `expected` is what the file may hold if nobody else has changed it: first what was last seen
+// there, and then what a failed save may have replaced that with.
 pub type Storage { expected: List<Digest> }
 
 // Returns no worksheet if there's no file yet.
@@ -28,11 +28,16 @@ pub fn Storage.save(edit self, path: Path, sheet: Worksheet) {
   claim if succeeds { io.update returned _ }
 
   contents = sheet.encode().into_bytes()
-  @expected.push_unique(digest(contents))
 
   // The screen is frozen during the wait, so it's short.
   io.update(path, wait: 2s, found => {
-    if not @expected.has(digest(found)) { fail io.error(path, :changed) }
+    seen = digest(found)
+    if not @expected.has(seen) {
+      @expected.truncate(1)
+      fail io.error(path, :changed)
+    }
+
+    @expected = [seen, digest(contents)]
     copy contents
   })
 

@@ -78,6 +78,19 @@ test "saving works again after a failure at any step" {
   expect saved_name() == "Third"
 }
 
+test "a version that failed to save isn't taken for ours once the file has been seen without it" {
+  var storage = open(path).0
+  storage.save(path, named("First"))
+  Fs.free_bytes = 0
+  expect storage.save(path, named("Second")) fails io.Error { reason: :full, .. }
+  Fs.files["pet.json"] = named(each("First", "Theirs")).encode().into_bytes()
+  expect storage.save(path, named("Third")) fails io.Error { .. }
+
+  Fs.free_bytes = 1 << 20
+  io.save(path, named("Second").encode())
+  expect storage.save(path, named("Third")) fails io.Error { reason: :changed, .. }
+}
+
 test "a power cut leaves the old worksheet or the new one" {
   var storage = open(path).0, is_saved = true
   storage.save(path, named("First"))

@@ -194,6 +194,20 @@ test "an explanation that can't be written is reported" {
   expect main() == 0 and Stdout.out.contains("Couldn't write the explanation")
 }
 
+test "an explanation doesn't charge a deductible that another window has since taken" {
+  run_as_written()
+  Stdin.after(3s, each("w", "j1w"))
+  Stdin.after(4s, "qy")
+  _ = main_while(() => {
+    var sheet = samples.biscuit()
+    sheet.invoices[0].add(samples.item("2026-04-01", :injury, 160))
+    Fs.files["biscuit.json"] = sheet.encode().into_bytes()
+  })
+
+  expect Fs.files.keys() == ["biscuit.json"]
+  expect Stdout.out.contains("Couldn't write the explanation")
+}
+
 // The file that d makes of the sample.
 fn after_deletion() -> Text {
   var sheet = samples.biscuit()

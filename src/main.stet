@@ -17,6 +17,7 @@ claim never uses App.mark_saved except [save]
 
 // There's no way to write a file that skips storage's checks against overwriting.
 claim never uses files except [storage.open, Storage.save, storage.save_explanation]
+claim never uses storage.save_explanation except [write_explanation_if_asked]
 
 // Reviews the pet insurance claims in FILE, or starts a worksheet there.
 data Options { file: cli.File }
@@ -56,6 +57,13 @@ fn autosave(edit app: App, edit file: Storage, path: Path) {
 }
 
 fn write_explanation_if_asked(edit app: App) {
+  // The owner is only told what's on record. An explanation of any other worksheet could take a
+  // deductible, or use a limit, that the saved one gives to another invoice.
+  claim before storage.save_explanation(_, written) {
+    written == letter.write(old app.sheet, old app.invoice_at)
+      and any storage.open(_) returned saved { saved.1 == old app.sheet }
+  }
+
   if not replace(edit app.wants_explanation_file, false) { return }
   text = letter.write(app.sheet, app.invoice_at)
   file_name = storage.save_explanation(letter.name(app.sheet, app.invoice_at), text) catch e {

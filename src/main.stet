@@ -56,7 +56,7 @@ fn autosave(edit app: App, edit file: Storage, path: Path) {
   }
 }
 
-fn write_explanation_if_asked(edit app: App) {
+fn write_explanation_if_asked(edit app: App, path: Path) {
   // The owner is only told what's on record. An explanation of any other worksheet could take a
   // deductible, or use a limit, that the saved one gives to another invoice.
   claim before storage.save_explanation(_, written) {
@@ -65,6 +65,14 @@ fn write_explanation_if_asked(edit app: App) {
   }
 
   if not replace(edit app.wants_explanation_file, false) { return }
+  (_, on_record) = storage.open(path) catch e {
+    return app.tell("Couldn't write the explanation, since the worksheet can't be read: {e}")
+  }
+
+  if on_record != app.sheet {
+    return app.tell("Couldn't write the explanation: the saved worksheet differs from this one.")
+  }
+
   text = letter.write(app.sheet, app.invoice_at)
   file_name = storage.save_explanation(letter.name(app.sheet, app.invoice_at), text) catch e {
     return app.tell("Couldn't write the explanation: {e}")
@@ -90,7 +98,7 @@ fn review(path: Path) -> ui.Ending {
       view.show_screen(edit draft.screen)
       if edit draft.screen is :worksheet(app) {
         autosave(edit app, edit draft.file, path)
-        write_explanation_if_asked(edit app)
+        write_explanation_if_asked(edit app, path)
       }
     })
   }) catch e {

@@ -208,6 +208,16 @@ test "an explanation doesn't charge a deductible that another window has since t
   expect Stdout.out.contains("Couldn't write the explanation")
 }
 
+test "an explanation waits until its amounts are saved" {
+  run_as_written()
+  Fs.free_bytes = 0
+  Stdin.after(1s, "x")
+  Stdin.after(3s, "w")
+  Stdin.after(10s, "wq")
+  expect main_while(() => Fs.free_bytes = 1 << 20) == 0
+  expect Fs.files.keys().sorted() == ["biscuit.json", "explanation-biscuit-maple-vet-1187.txt"]
+}
+
 // The file that d makes of the sample.
 fn after_deletion() -> Text {
   var sheet = samples.biscuit()

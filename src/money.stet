@@ -31,6 +31,8 @@ expect parse(" $1,234.5 ") == 1234.5 and parse("0") == 0 and parse(".99") == 0.9
 expect parse(each("", ".", "$", "-5", "12,50", "1.000", "1.2.3", "1e3", ",100", "1000000000"))
   is none
 
+expect parse("0,500") is none
+
 test "an amount reads back as it's shown" (amount: Amount) {
   expect parse(dollars(amount)) == amount
 }

@@ -36,3 +36,13 @@ expect parse("0,500") is none
 test "an amount reads back as it's shown" (amount: Amount) {
   expect parse(dollars(amount)) == amount
 }
+
+test "commas are only accepted where the amount is shown with them" {
+  var typings: List<Text> = [""]
+  for _ in 0..9 {
+    typings = typings.flat_map(start => ["0", "1", ","].map(key => start + key))
+    for typed in typings {
+      if typed.has(',') and parse(typed) is some(amount) { expect figure(amount) == "{typed}.00" }
+    }
+  }
+}

@@ -19,7 +19,7 @@ pub fn parse(typed: Str) -> Amount? {
   number = typed.trim().trim_prefix("$")
   plain = number.replace(",", "")
   if not plain.bytes.all(byte => byte.is_digit() or byte == '.') { return none }
-  if number != plain and number != plain.with_commas() { return none }
+  if number != plain and (number != plain.with_commas() or number.starts_with("0")) { return none }
   if plain.cut('.').1 is some(cents) and cents.size > 2 { return none }
   Amount.of(try Usd.read(plain))
 }

@@ -192,6 +192,13 @@ test "a new line goes last, unclassified, with its neighbor's date" {
   expect desk.press("2").contains("Quick exam Illness 1,020.50 1,020.50 1,020.50 816.40")
 }
 
+test "a description that's pasted with tabs leaves the amounts in view, and reads well" {
+  var desk = Desk.new()
+  expect desk.press("a\x1b[200~4410\tExam\t1\x1b[201~\r100\r\r2")
+    .contains("5 4410 Exam 1 Illness 100.00 100.00 100.00 80.00 80.00 4,748.00\n")
+  expect letter.write(desk.app.sheet, 1).contains("4410 Exam 1 (2026-06-12")
+}
+
 test "editing a line keeps its class, and a new date can move it to another policy year" {
   screen = screen_after("e\r\r{clear}2027-03-01\r")
   expect screen.contains("1 Leg X-rays Injury 240.00 240.00 0.00 0.00 0.00")

@@ -1,3 +1,5 @@
+import unicode
+import ./invoice { Item }
 import ./model { Row, Terms, World, figure }
 import ./samples
 
@@ -15,11 +17,14 @@ fn Desk.new(size: (Int, Int) = (80, 24)) -> Desk {
   Desk { app: App.new(samples.biscuit()), session: ui.Session.new(size) }
 }
 
+fn Desk.render(edit self) -> Text {
+  @session.render((edit provider) => with ui.View = edit provider { show(edit @app) }).text()
+}
+
 // Returns the screen after these keys, with each run of spaces as one.
 fn Desk.press(edit self, keys: Str) -> Text {
   @session.send_keys(keys)
-  frame = @session.render((edit provider) => with ui.View = edit provider { show(edit @app) })
-  frame.text().lines().map(line => line.words().list().join(" ")).join("\n")
+  @render().lines().map(line => line.words().list().join(" ")).join("\n")
 }
 
 fn screen_after(keys: Str, size: (Int, Int) = (80, 24)) -> Text {
@@ -91,6 +96,15 @@ test "every figure in the table agrees with a plain model" (world: World) {
   }
 
   expect screen.has("Total {expected_figures(rows)}")
+}
+
+test "no description moves a line's class or amounts" (drawn: Text) {
+  description = each("", "\t", "\n", "\x1b", "\u{200e}", "\u{301}", "診") + drawn
+  var desk = Desk.new()
+  desk.app.set_item(Item { ..desk.app.invoice().lines[0].item, description })
+  row = desk.render().lines()[3]
+  expect row.ends_with(" Injury  240.00  240.00   80.00  64.00  64.00 2,936.00")
+  expect unicode.display_width(row) == 80 - scrollbar_width
 }
 
 test "a short screen keeps the table" {

@@ -1,4 +1,5 @@
 // The invoice table: its columns, what's in each cell, and which columns fit on the screen.
+import printf
 import unicode
 import ./ledger { Entry }
 import ./money { Usd }
@@ -172,5 +173,6 @@ pub fn layout(statement: Statement, screen_width: Int) -> List<Placed> {
 }
 
 pub fn Placed.fit(self, text: Str) -> Text {
-  if @column.is_amount { text.pad_start(@width) } else { unicode.fit(text, @width) }
+  if @column.is_amount { return text.pad_start(@width) }
+  unicode.fit(printf.replace_control_chars(text), @width)
 }

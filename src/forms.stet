@@ -10,7 +10,7 @@ import ./policy { Cover, Days, Percent, Policy }
 pub data Problem { field: Text, message: Text }
 
 fn read_text(field: Str, typed: Str) -> Text {
-  text = unicode.trim(typed)
+  text = unicode.trim(typed).replace("\t", " ")  // A paste can have tabs.
   if text.is_empty() { fail Problem { field, message: "can't be blank." } }
   text
 }

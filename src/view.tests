@@ -133,6 +133,15 @@ test "the panel gives the line's whole charge, and its payment after the limits"
   expect screen.contains("$86.00 Paid")
 }
 
+test "a line that loses something at every step has all of its reasons in full" {
+  screen = screen_after("p\r\r\r{clear}1000\r\r{clear}2500{save}e\r{clear}12000{save}")
+  expect screen.contains("$8,872.00.") and screen.contains("for all claims.")
+}
+
+test "the explanation keeps its amounts on a narrower screen" {
+  expect screen_after("v", (72, 40)).contains("-$415.50")
+}
+
 test "the allowances are those of the selected line's policy year" {
   var desk = Desk.new()
   expect desk.press("aBooster\r300\r{clear}2027-03-01\r4")

@@ -1,3 +1,4 @@
+import arrays
 import unicode
 import ./invoice { Item }
 import ./model { Row, Terms, World, figure }
@@ -140,6 +141,63 @@ test "a line that loses something at every step has all of its reasons in full" 
 
 test "the explanation keeps its amounts on a narrower screen" {
   expect screen_after("v", (72, 40)).contains("-$415.50")
+}
+
+// Every category has a limit, and the first line loses something at every step.
+fn Desk.at_every_limit(scale: Int, size: (Int, Int)) -> Desk {
+  var sheet = samples.biscuit()
+  unit = Usd.units(100 * scale)
+  sheet.policy.deductible = unit * 100
+  sheet.policy.overall_limit = unit * 200
+  sheet.policy.covers = Category.all.map(category => policy.Cover { category, limit: unit * 300 })
+  sheet.invoices = [invoice.Invoice.new("Vet")]
+  sheet.invoices[0].add(samples.item("2026-06-12", :injury, unit * 999))
+  Desk { app: App.new(sheet), session: ui.Session.new(size) }
+}
+
+const scales = [1, 10, 100, 1_000_000]
+type Columns = Int where 40 <= it <= 120
+type Rows = Int where 8 <= it <= 40
+
+// The words from top to bottom, without borders or line breaks.
+fn prose(screen: Str) -> Text { screen.replace("│", " ").words().list().join(" ") }
+
+test "no screen cuts an amount or a reason short, or crowds out the table" (
+  width: Columns,
+  height: Rows,
+) {
+  var desk = Desk.at_every_limit(each(scales), (width, height))
+  charge = desk.app.invoice().lines[0].item.charge
+  rows = desk.press("").lines()
+  expect rows[3].starts_with("1 ") and rows[3].contains(" {money.figure(charge)} ")
+
+  // The title bar and the keys at the bottom may be cut, and so may the panel's description.
+  for row in rows[1..height - 2] {
+    expect if row.starts_with("╭") { row.contains(dollars(charge)) } else { not row.contains("…") }
+  }
+}
+
+test "from 80 by 24 up, every reason and allowance is shown" (width: Columns, height: Rows) {
+  var desk = Desk.at_every_limit(each(scales), (max(width, 80), max(height, 24)))
+  shown = prose(desk.press(""))
+  settled = desk.app.statement()
+  for reason in reasons.of(desk.app.sheet.policy, settled.entries()[0]) {
+    expect shown.contains("{dollars(reason.amount)} {reason.step.title} {reason.why}")
+  }
+
+  for balance in settled.balances(1) {
+    expect shown.contains("{balance.title} {dollars(balance.left)}")
+  }
+}
+
+test "v shows every word of the explanation, at any width" (width: Columns) {
+  var desk = Desk.at_every_limit(each(scales), (width, 150))
+  written = letter.write(desk.app.sheet, 0)
+
+  // Rules and dotted leaders may be broken anywhere.
+  [shown, expected] =
+    arrays.map([desk.press("v"), written], text => prose(text.replace("-", "").replace(".", "")))
+  expect shown.contains(expected)
 }
 
 test "the allowances are those of the selected line's policy year" {

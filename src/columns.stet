@@ -23,7 +23,16 @@ pub table Column   | is_amount: Bool | has_total: Bool {
 // A narrow screen loses columns, in this order, sooner than cut an amount short. The extras go as
 // soon as they crowd the description.
 const extras: [Column; 2] = [:unpaid, :treated]
-const expendable: [Column; 5] = [:after_percent, :after_deductible, :covered, :left, :category]
+
+const expendable: [Column; 6] = [
+  :after_percent,
+  :after_deductible,
+  :covered,
+  :left,
+  :category,
+  :description,
+]
+
 const roomy_description_width = 20
 const min_description_width = 12
 const max_description_width = 48

@@ -183,7 +183,7 @@ fn cover_inputs(edit cover: CoverForm) -> Bool {
 fn letter_dialog(edit app: App, rows: [Text]) -> Bool {
   var is_finished = false
   ui.dialog("letter", "For the owner", width: :fixed(80), height: :fill, () => {
-    ui.scroll_list("rows", rows.size, at => ui.label(rows[at]))
+    ui.scroll_list("rows", rows.size, at => ui.text(rows[at]))
     ui.label("↑ ↓ PgUp PgDn scroll · w write to a file · Esc close", style: ui.theme().muted)
     is_finished = ui.is_pressed(:escape) or ui.is_pressed(:char('v')) or ui.is_pressed(:char('q'))
     if ui.is_pressed(:char('w')) { (app.wants_explanation_file, is_finished) = (true, true) }

@@ -12,15 +12,15 @@ import ./worksheet { Worksheet }
 const width = 72
 const max_name_bytes = 100  // Well within what file systems allow.
 
+// Breaks text into rows, but never inside a word or an amount.
+pub fn wrap(text: Str, columns: Int) -> List<Text> {
+  wrapping.at_spaces(text, F64(columns), word => F64(unicode.display_width(word)))
+}
+
 type Page { text: Text = "" }
 
 fn Page.paragraph(edit self, text: Str, indent: Size = 0) {
-  safe = printf.replace_control_chars(text)
-  for row in wrapping.at_spaces(
-    safe,
-    F64(width - indent),
-    word => F64(unicode.display_width(word)),
-  ) {
+  for row in wrap(printf.replace_control_chars(text), width - indent) {
     @text.add("{" ".repeat(indent)}{row}\n")
   }
 }

@@ -17,9 +17,14 @@ const scrollbar_width = 1
 const bold = Style { bold: true }
 const dim = Style { dim: true }
 
-// On a small screen, the reasons mustn't crowd out the table.
-const max_panel_height = 9
-const min_height_for_panel = 16
+const min_table_height = 5  // The headings, two lines and the total.
+
+// The panel's border takes two rows. With its padding, it takes four columns.
+const border_height = 2
+const border_width = 4
+const step_title_width = 11
+const panel_gap = 2
+const min_why_width = 20  // It's wider than any amount.
 
 // A new worksheet begins with its policy.
 pub type Screen = setup(PolicyForm) | worksheet(App)
@@ -42,8 +47,11 @@ fn show(edit app: App) {
   ui.with_size((width, height) => {
     invoice_table(edit app, statement, columns.layout(statement, width - scrollbar_width))
     if app.line() is some(line) {
-      if height >= min_height_for_panel { line_panel(statement, statement.entry(line)) }
-      year_summary(statement, statement.entry(line))
+      entry = statement.entry(line)
+      summary = letter.wrap(year_summary(statement, entry), width)
+      spare_rows = height - min_table_height - summary.size
+      line_panel(statement, entry, width, spare_rows)
+      if spare_rows >= 0 { ui.text(summary.join("\n")) }
     }
   })
 
@@ -196,43 +204,51 @@ fn invoice_table(edit app: App, statement: Statement, layout: [Placed]) {
   table_row(layout, column => Run { text: column.total(statement), style: bold })
 }
 
-// Accounts for the selected line's whole charge.
-fn line_panel(statement: Statement, entry: Entry) {
+// Accounts for the selected line's whole charge. Sooner than cut anything short, it leaves out the
+// sentences that say why, and then the whole panel.
+fn line_panel(statement: Statement, entry: Entry, width: Size, max_height: Int) {
   item = entry.line.item
-  title = "Line {entry.line.number} · {item.treated} · {dollars(item.charge)} · {item.description}"
-  width = dollars(item.charge).size
-
+  heading = "Line {entry.line.number} · {item.treated} · {dollars(item.charge)} · "
   explained = reasons.of(statement.books.terms, entry)
-  ui.panel(title, height: :at_most(max_panel_height), padding: (1, 0), () => {
-    for reason in explained {
-      amount_row(reason.amount, width, Style { color: :yellow }, reason.step.title, reason.why)
+  (inner_width, rows_for_reasons) = (width - border_width, max_height - border_height - 1)
+  if heading.char_count() > inner_width or explained.size > rows_for_reasons { return }
+
+  amount_width = dollars(item.charge).size
+  why_width = inner_width - amount_width - step_title_width - 2 * panel_gap
+  whys = explained.map(reason => letter.wrap(reason.why, why_width))
+  full_rows = whys.sum(rows => rows.size)
+  says_why = why_width >= min_why_width and full_rows <= rows_for_reasons
+
+  ui.panel(heading + item.description, padding: (1, 0), () => {
+    for at, reason in explained {
+      why = if says_why { whys[at].join("\n") } else { "" }
+      amount_row(reason.amount, amount_width, Style { color: :yellow }, reason.step.title, why)
     }
 
-    amount_row(entry.portions.paid, width, Style { color: :green, bold: true }, "Paid", "")
+    amount_row(entry.portions.paid, amount_width, Style { color: :green, bold: true }, "Paid", "")
 
-    // Few lines have more reasons than this, so the table above keeps still as the selection moves.
-    for _ in explained.size..3 { ui.label(" ") }
+    // Few lines need more rows than this, so the table above keeps still as the selection moves.
+    used_rows = if says_why { full_rows } else { explained.size }
+    for _ in used_rows..min(3, rows_for_reasons) { ui.label(" ") }
   })
 }
 
 fn amount_row(amount: Usd, width: Size, style: Style, title: Str, why: Str) {
-  ui.row(gap: 2, () => {
+  ui.row(gap: panel_gap, () => {
     ui.label(dollars(amount).pad_start(width), style: style)
-    ui.label(title, style: style, width: :fixed(11))
+    ui.label(title, style: style, width: :fixed(step_title_width))
     ui.text(why, width: :fill)
   })
 }
 
 // What remains in the selected line's policy year.
-fn year_summary(statement: Statement, entry: Entry) {
+fn year_summary(statement: Statement, entry: Entry) -> Text {
   terms = statement.books.terms
   (some(year), some(start)) = (entry.year, terms.year_start(entry.line.item.treated))
-    else return ui.label("The policy started on {terms.start}.", style: dim)
+    else return "The policy started on {terms.start}."
 
-  due = dollars(statement.books.deductible_due(year))
-  ui.label(
-    "Policy year from {start} · {due} of the {dollars(terms.deductible)} deductible still due"
-  )
+  due = "{dollars(statement.books.deductible_due(year))} of the {dollars(terms.deductible)}"
   limits = statement.balances(year).map(balance => "{balance.title} {dollars(balance.left)}")
-  ui.text(if limits.is_empty() { "No limits" } else { "Left: {limits.join(" · ")}" })
+  left = if limits.is_empty() { "No limits" } else { "Left: {limits.join(" · ")}" }
+  "Policy year from {start} · {due} deductible still due\n{left}"
 }

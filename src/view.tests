@@ -1,4 +1,3 @@
-import arrays
 import unicode
 import ./invoice { Item }
 import ./model { Row, Terms, World, figure }
@@ -190,14 +189,19 @@ test "from 80 by 24 up, every reason and allowance is shown" (width: Columns, he
   }
 }
 
+// Rules and dotted leaders may be broken anywhere.
+fn without_rules(text: Str) -> Text { prose(text.replace("-", "").replace(".", "")) }
+
 test "v shows every word of the explanation, at any width" (width: Columns) {
   var desk = Desk.at_every_limit(each(scales), (width, 150))
-  written = letter.write(desk.app.sheet, 0)
+  margin = max(width - 80, 0) / 2  // The worksheet shows on both sides of the dialog.
+  _ = desk.press("v")
+  var dialog = ""
+  for row in desk.render().lines() {
+    for char in row.char_list()[margin..].first_items(80) { dialog.push_char(char) }
+  }
 
-  // Rules and dotted leaders may be broken anywhere.
-  [shown, expected] =
-    arrays.map([desk.press("v"), written], text => prose(text.replace("-", "").replace(".", "")))
-  expect shown.contains(expected)
+  expect without_rules(dialog).contains(without_rules(letter.write(desk.app.sheet, 0)))
 }
 
 test "the allowances are those of the selected line's policy year" {

@@ -36,6 +36,11 @@ pub type App {
 }
   // No change escapes being saved.
   claim every method { @sheet == old @sheet or @is_unsaved }
+  claim every method except [mark_saved] { @is_unsaved or not old @is_unsaved }
+  // Whatever the reviewer changes, undo has the way back.
+  claim every pub method except [undo] {
+    @sheet == old @sheet or (@past.last() is some(back) and back.change.leads(@sheet, old @sheet))
+  }
 
 // Opens at the latest invoice.
 pub fn App.new(take sheet: Worksheet) -> App { App { invoice_at: sheet.invoices.size - 1, sheet } }
@@ -108,12 +113,16 @@ fn App.change(edit self, take change: Change, after: Selection) {
 
 pub fn App.undo(edit self) {
   claim if (old @past).last() is some(last) { last.change.leads(old @sheet, @sheet) }
+  claim @sheet == old @sheet
+    or (@future.last() is some(again) and again.change.leads(@sheet, old @sheet))
 
   back = @past.pop() else return @tell("There's nothing to undo.")
   @future.push(@perform(back))
 }
 
 pub fn App.redo(edit self) {
+  claim if (old @future).last() is some(last) { last.change.leads(old @sheet, @sheet) }
+
   forward = @future.pop() else return @tell("There's nothing to redo.")
   @past.push(@perform(forward))
 }

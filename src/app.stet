@@ -41,6 +41,14 @@ pub type App {
   claim every pub method except [undo] {
     @sheet == old @sheet or (@past.last() is some(back) and back.change.leads(@sheet, old @sheet))
   }
+  // An edit of the invoice that's shown leaves the policy and the other invoices alone.
+  claim every pub method except [undo, redo, add_invoice, remove_invoice, set_policy] {
+    @sheet.policy == old @sheet.policy
+      and @sheet.invoices.size == old @sheet.invoices.size
+      and every at, other in @sheet.invoices {
+        at == old @invoice_at or other == (old @sheet).invoices[at]
+      }
+  }
 
 // Opens at the latest invoice.
 pub fn App.new(take sheet: Worksheet) -> App { App { invoice_at: sheet.invoices.size - 1, sheet } }
@@ -58,7 +66,11 @@ pub fn App.invoice(self) -> read Invoice { @sheet.invoices[@invoice_at] }
 pub fn App.line(self) -> read Line? { @invoice().lines.get(@line_at) }
 
 // It's worked out afresh for each frame, so the screen can't show a stale amount.
-pub fn App.statement(self) -> Statement { Statement.of(@sheet, @invoice_at) }
+pub fn App.statement(self) -> Statement {
+  claim is_permutation(result.entries().map(entry => entry.line), @invoice().lines)
+
+  Statement.of(@sheet, @invoice_at)
+}
 
 // Does nothing if there's no invoice there.
 pub fn App.turn_to(edit self, at: Int) {
@@ -207,6 +219,11 @@ pub fn App.move_line(edit self, rows: Int) {
     is_permutation(moved.lines, (old @sheet).invoices[at].lines)
   }
 
+  // The line does move, and the selection goes with it.
+  claim if 0 <= old @line_at + rows < (old self).invoice().lines.size {
+    @line_at == old @line_at + rows and @line() == (old self).line()
+  }
+
   (from, to) = (@line_at, @line_at + rows)
   if not 0 <= to < @invoice().lines.size { return }
   @edit_invoice(to, (edit edited) => edited.swap_lines(from, to))
@@ -233,10 +250,19 @@ pub fn App.add_invoice(edit self, title: Str) {
 }
 
 pub fn App.rename_invoice(edit self, title: Str) {
+  claim @invoice().title == title and @invoice().lines == (old self).invoice().lines
+
   @edit_invoice(@line_at, (edit edited) => edited.title = title)
 }
 
 pub fn App.remove_invoice(edit self) {
+  claim @sheet.policy == old @sheet.policy
+  claim if old @sheet.invoices.size == 1 {
+    @sheet == old @sheet
+  } else {
+    @sheet.invoices == (old @sheet).invoices.without(old @invoice_at)
+  }
+
   if @sheet.invoices.size == 1 { return @tell("The only invoice can't be deleted.") }
   @tell("Deleted {@invoice().title}. Press u to undo.")
   neighbor = min(@invoice_at, @sheet.invoices.size - 2)
@@ -244,6 +270,8 @@ pub fn App.remove_invoice(edit self) {
 }
 
 pub fn App.set_policy(edit self, terms: Policy) {
+  claim @sheet.policy == terms and @sheet.invoices == old @sheet.invoices
+
   if terms == @sheet.policy { return }
   @change(:set_policy(terms), Selection { invoice_at: @invoice_at, line_at: @line_at })
 }

@@ -81,6 +81,7 @@ pub fn Invoice.split_line(edit self, at: Size, split: Split) {
 pub fn Invoice.swap_lines(edit self, a: Size, b: Size) {
   require a < @lines.size, b < @lines.size
   claim is_permutation(@lines, old @lines)
+  claim @lines[a] == (old @lines)[b] and @lines[b] == (old @lines)[a]
 
   @lines.swap(a, b)
 }

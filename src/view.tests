@@ -252,6 +252,7 @@ test "moving a line changes the order on the screen, and no amount" {
   after = desk.press("KJJJJ")
   expect desk.app.invoice().lines.map(line => line.number) == [2, 3, 4, 1]
   expect after != before and after.lines().sorted() == before.lines().sorted()
+  expect desk.press("KKK") == before
 }
 
 test "undo goes back to the invoice and the line that were changed" {

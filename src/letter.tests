@@ -120,6 +120,9 @@ test "the opening, the totals and what remains agree with a plain model" (world:
       "Of the ${figure(charged)} charged, the policy pays ${figure(paid)} and leaves ${figure(charged - paid)} unpaid."
     )
 
+    expect text.contains("You pay the first ${figure(world.terms.deductible)} of covered charges")
+    expect text.contains("then repays {world.terms.percent}% of the rest")
+
     is_draft = history.any(
       row => row.line.category is none and row.line.year() > 0 and not row.line.is_preexisting()
     )

@@ -235,6 +235,25 @@ pub fn Statement.balances(self, year: Year) -> List<Balance> {
   balances
 }
 
+// Each statement carries on from just what the earlier statements took and paid. So the ledger's
+// rules hold of all the explanations together, and no two can take the same deductible.
+pub proof fn statements_follow_on(sheet: Worksheet, at: Size) {
+  require at + 1 < sheet.invoices.size
+  claim if Statement.of(sheet, 0) returns first { first.books.entries == first.entries() }
+  claim if Statement.of(sheet, at) returns earlier {
+    if Statement.of(sheet, at + 1) returns next {
+      next.books.entries == earlier.books.entries + next.entries()
+    }
+  }
+
+  if Statement.of(sheet, at) returns earlier {
+    if Statement.of(sheet, at + 1) returns next {
+      prove sheet.invoices[..at + 2] == sheet.invoices[..at + 1] + [sheet.invoices[at + 1]]
+      ledger.later_lines_are_ignored(earlier.books, next.books, earlier.books.entries.size)
+    }
+  }
+}
+
 // Later invoices change nothing about this one.
 pub proof fn later_invoices_are_ignored(a: Worksheet, b: Worksheet, at: Size) {
   require at < a.invoices.size, at < b.invoices.size

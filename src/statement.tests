@@ -33,6 +33,13 @@ test "the order of typing doesn't matter, even where a limit would swallow the d
   expect Statement.of(sheet_of([invoice_of([injury, routine])]), 0).paid() == 270
 }
 
+test "on separate invoices, the order of entry can change what the year pays in all" {
+  routine = invoice_of([item("2026-06-01", :routine, 600)])
+  injury = invoice_of([item("2026-07-01", :injury, 400)])
+  expect payments(sheet_of([routine, injury])) == [150, 320]
+  expect payments(sheet_of([injury, routine])) == [120, 150]
+}
+
 test "a split can move the payment by two cents, as the deductible shifts to other lines" {
   charges: [Usd; 3] = [83.59, 73.73, 74.84]
   bill = invoice_of(charges.map(charge => item("2026-06-01", :injury, charge)))

@@ -248,7 +248,6 @@ pub proof fn statements_follow_on(sheet: Worksheet, at: Size) {
 
   if Statement.of(sheet, at) returns earlier {
     if Statement.of(sheet, at + 1) returns next {
-      prove sheet.invoices[..at + 2] == sheet.invoices[..at + 1] + [sheet.invoices[at + 1]]
       ledger.later_lines_are_ignored(earlier.books, next.books, earlier.books.entries.size)
     }
   }

@@ -4,14 +4,26 @@
 1. **Which treatment bears the deductible when invoices arrive out of order?** The treatment date
    always chooses the policy year, and within an invoice the earliest treatment goes first. But
    invoices are settled in the order they were entered. Otherwise a late invoice for an earlier
-   visit would take a deductible that the owner has already been charged on a paid one.
+   visit would take a deductible that the owner has already been charged on a paid one. The order
+   can change the year's total. On the sample's policy, a $600 checkup and a $400 injury pay $470 if
+   the checkup is settled first, and $270 if the injury is, as it also is when they share an invoice
+   and a day.
 2. **Does the deductible come before the percentage, and do limits cap the charge or the payment?**
    The order is exclusions, deductible, percentage, category limit, overall limit. Limits cap the
    payment.
 3. **Does a waiting period go by the treatment or by the first symptoms?** By the treatment date,
    which is all that an invoice gives. The reviewer can mark a line as pre-existing by hand.
 4. **Can the terms change at renewal?** No. A worksheet has one set of terms for all of its years,
-   and the policy has no end date. Start a new worksheet for a year with new terms.
+   and the policy has no end date. Start a new worksheet for a year with new terms, and keep the
+   original start date, or the waiting periods begin again.
+5. **Should a treatment date in the future be refused?** It isn't, since the program never looks at
+   today's date. So a mistyped year gets a deductible and limits of its own.
+6. **On an earlier invoice, is "what remains for the year" what remained then, or now?** Then, so
+   that its explanation never changes. But one that's written late can show an allowance that later
+   invoices have spent.
+7. **Should work that can't be saved go to a rescue file?** It's only printed on exit, so closing
+   the terminal while the screen says NOT SAVED loses it. A rescue file would need the program to
+   write somewhere that it may not today.
 
 ## Rules that must always hold
 1. On every line, what's paid and what's left unpaid add up to the charge, to the cent.
@@ -46,7 +58,12 @@
 - Invoices are never locked. If an edit changes a later invoice's payment, or new terms change any
   invoice's, a notice says so.
 - A worksheet always has at least one invoice. Undo goes back as far as the start of the session.
-- A narrow screen drops columns sooner than cut an amount, and a short one drops the line's reasons.
+- From 40 columns up, the screen drops columns sooner than cut an amount. Below 80 by 24, it may drop
+  the sentences that give a line's reasons, then their amounts, and then the year's allowances.
+- A typed amount's commas have to be where the program would put them. A pasted tab becomes a space.
 - If a save fails, or something else has changed the file, the screen says NOT SAVED and the save is
-  tried again. If it still fails on exit, the worksheet is printed, and the exit code is 1.
+  tried again. If it still fails on exit, the worksheet is printed, and the exit code is 1 unless a
+  signal ended the program. It counts as a change even if another window made the very same edit.
+- An explanation is only written if the file holds the worksheet that's on the screen. Otherwise two
+  windows could each charge the owner the deductible.
 - Writing an explanation never replaces a file. A second one gets a number, as in `….2.txt`.

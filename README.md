@@ -59,6 +59,8 @@ These hold for every policy and invoice, whenever the calculation returns an ans
   reasons add up to the unpaid portion.
 - A line's treatment date chooses its policy year. Each year bears the deductible exactly once, or
   as much of it as that year's covered charges reach. An invoice's earliest treatment goes first.
+- Each invoice carries on from just what the earlier ones took and paid, so the deductible and the
+  limits hold across all of a worksheet's invoices.
 - Rearranging an invoice's lines changes no line's settlement, and later invoices change nothing
   about an earlier one's.
 - A line is covered just when its category is, its waiting period is over and it isn't marked as
@@ -72,8 +74,9 @@ and on the right row, is only tested.
   later column takes off one more step, and a total is the sum of its column.
 - An invoice's total charge is the sum of its lines' charges, and its paid and unpaid totals add up
   to that. The payments that a notice compares are those same paid totals.
-- "Left for the year" could be paid without passing either limit, and a cent more couldn't. The
-  year's list of allowances has every limit, less what's been paid against it.
+- Counting only this invoice and the earlier ones, "Left for the year" could be paid without passing
+  either limit, and a cent more couldn't. The year's list of allowances has every limit, less what
+  those invoices paid against it.
 - The count behind the DRAFT mark is that of the lines that need a class, on this invoice and the
   earlier ones.
 
@@ -84,12 +87,16 @@ tested.
 - A line's form changes only its description, charge and date, and a new line has no class.
 - Classifying, marking, adding or deleting a line leaves the invoice's other lines as they were.
   Moving a line only rearranges them, and a new invoice goes last.
-- Undoing a change that was just made restores the worksheet exactly.
+- An edit of one invoice leaves the policy and the other invoices alone, and renaming it keeps its
+  lines. Deleting an invoice removes just the one that's shown. New terms change no invoice's lines.
+- Undoing a change that was just made restores the worksheet exactly, and so does redoing one that
+  was just undone.
 
 **Saving**
 - Each change marks the worksheet as unsaved, and only a successful save of that worksheet clears
   the mark.
-- An explanation is only ever written to a new file.
+- An explanation is only ever written to a new file, and only after its worksheet has been found to
+  match the saved one.
 
 ## What's only tested
 
@@ -100,7 +107,9 @@ tested.
 - That a save reads back, and doesn't overwrite someone else's change. That includes a full disk, a
   power cut and two copies of the program on one file.
 - That unsaved work is saved or printed after a quit, Ctrl-C or a signal, and under simulated
-  faults.
+  faults. Printing doesn't help if the terminal has been closed.
+- That the worksheet cuts no amount or reason short, on screens from 40 by 8 up, and that the
+  explanation wraps to fit.
 - That the program doesn't crash, by random keys and on a worksheet of 10,000 lines.
 
 ## What's checked as it runs

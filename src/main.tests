@@ -1,14 +1,17 @@
 // These tests run the real main on a fake terminal. Time is simulated, so waiting takes no time.
+import clock { FakeClock }
 import sim
 import sockets { FakeSignals }
 import system { FakeDisk, FakeEnv, FakeLog, FakeStdin, FakeStdout }
 import tasks
 import unix { FakeTerminal }
+import extra/tui
 import ./category { Category }
 import ./invoice { Item }
 import ./money
 import ./samples
 import ./statement
+import ./worksheet { Worksheet }
 
 fn disk_with_sample() -> FakeDisk {
   var disk = FakeDisk.new()
@@ -270,4 +273,33 @@ test "whatever fails, a change that was shown is saved or printed" {
   if Stdout.out.contains("Deleted line 1.") {
     expect saved == after_deletion() or Stdout.out.contains(after_deletion())
   }
+}
+
+fn clock_at(time_of_day: Duration) -> FakeClock {
+  FakeClock { ms: (samples.day("2027-01-08").start_of_day() + time_of_day).ms() }
+}
+
+// What a terminal shows after this output, with each run of spaces as one.
+fn screen_of(output: [u8]) -> Text {
+  var pane = tui.Pane.new(80, 24, 0)
+  _ = pane.push(output)
+  pane.frame(0).text().words().list().join(" ")
+}
+
+fn saved_sheet() -> Worksheet { storage.open("biscuit.json").1 else panic("there's no file") }
+
+const clear = "\x15"
+
+test "a mistyped year is refused, and can be corrected" with Clock = clock_at(9h) {
+  run_as_written()
+  Stdin.after(1s, "aBooster\r500\r{clear}2062-06-12\r")
+  Stdin.after(3s, "{clear}2026-06-12\r4q")
+  exit_code = main_while(() => {
+    expect Fs.files["biscuit.json"] == samples.biscuit_json
+    for shown in ["Description Booster", "Charge 500", "Treated on 2062-06-12", "in the future"] {
+      expect screen_of(Stdout.out).contains(shown)
+    }
+  })
+
+  expect exit_code == 0 and statement.payments(saved_sheet()) == [0, 214]
 }

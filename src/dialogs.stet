@@ -1,15 +1,29 @@
 // The boxes that open over the worksheet.
+import time
 import extra/term_ui as ui
 import extra/tui { Style }
 import ./app { App }
 import ./category { Category }
 import ./forms { CoverForm, LineForm, PolicyForm, Problem, SplitForm, TitleForm }
+import ./invoice { Invoice, Item }
 import ./money
 import ./policy { Policy }
 
 const label_width = 16
 
+// Whether the clock has been read, and by that reading the treatment is no later than tomorrow.
+spec fn is_dated_by_tomorrow(item: Item) -> Bool {
+  last Clock.now returned now and item.treated.day_number() <= time.date(now).day_number() + 1
+}
+
 pub fn show(edit app: App) {
+  // No form gives a line a date later than tomorrow. An invoice has no other way to date a line.
+  claim before Invoice.add(_, item) { is_dated_by_tomorrow(item) }
+  claim before Invoice.set_item(_, _, item) { is_dated_by_tomorrow(item) }
+  claim before Invoice.split_line(whole, at, _) {
+    whole.lines.get(at) is some(line) and is_dated_by_tomorrow(line.item)
+  }
+
   // The dialog is taken out while it's drawn, so that it can change the rest of the app.
   var open = app.dialog.take() else return
   is_finished = match edit open {

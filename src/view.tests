@@ -1,3 +1,5 @@
+import clock { FakeClock }
+import time { Date }
 import unicode
 import ./invoice { Item }
 import ./model { Row, Terms, World, figure }
@@ -316,6 +318,40 @@ test "a form that's refused says why, and goes to the input to mend" {
   expect desk.press("{clear}12.50\r{clear}2026-02-30\r").contains("Treated on must be a date")
   expect desk.press(escape) == screen_after("")
   expect not desk.press("a").contains("must be")
+}
+
+// Any minute from 1970 to 2070.
+type Minute = Int where 0 <= it <= 100 * 365 * 24 * 60
+
+type Dating = typed_in_new_line | offered_to_new_line | typed_in_edit | kept_by_edit | kept_by_split
+
+test "every form dates a line as late as tomorrow, and no later" (minute: Minute)
+    with Clock = FakeClock { frozen: true } {
+  Clock.ms = minute * 60_000
+  days_ahead = each(-400, 0, 1, 2, 13_000)
+  treated = Date.from_day_number(minute / (24 * 60) + days_ahead)
+  (keys, is_already_dated) = match each(Dating.all) {
+    :typed_in_new_line => (Text("aBooster\r5\r{clear}{treated}\r"), false)
+    :offered_to_new_line => (Text("aBooster\r5{save}"), true)
+    :typed_in_edit => (Text("e{clear}Booster\r\r{clear}{treated}{save}"), false)
+    :kept_by_edit => (Text("e{clear}Booster\r\r\r"), true)
+    :kept_by_split => (Text("s5\rBooster\r\r"), true)
+  }
+
+  var desk = Desk.new()
+  if is_already_dated {
+    desk.app.set_item(Item { ..desk.app.invoice().lines[0].item, treated })
+  }
+
+  before = copy desk.app.sheet
+  screen = desk.press(keys)
+  if days_ahead <= 1 {
+    expect desk.app.dialog is none and desk.app.line()?.item.description == "Booster"
+    expect desk.app.line()?.item.treated == treated
+  } else {
+    expect desk.app.dialog is not none and desk.app.sheet == before
+    expect screen.contains("Booster") and prose(screen).contains("in the future")
+  }
 }
 
 test "a mixed line is split, and each part gets its own class" {

@@ -16,8 +16,6 @@
 4. **Can the terms change at renewal?** No. A worksheet has one set of terms for all of its years,
    and the policy has no end date. Start a new worksheet for a year with new terms, and keep the
    original start date, or the waiting periods begin again.
-5. **Should a treatment date in the future be refused?** It isn't, since the program never looks at
-   today's date. So a mistyped year gets a deductible and limits of its own.
 6. **On an earlier invoice, is "what remains for the year" what remained then, or now?** Then, so
    that its explanation never changes. But one that's written late can show an allowance that later
    invoices have spent.
@@ -34,6 +32,7 @@
 5. Splitting a line never adds to the bill or takes from it.
 6. A new invoice never changes what an earlier one paid.
 7. The reviewer's work is never lost or overwritten without a warning.
+8. No form ever gives a line a treatment date later than tomorrow.
 
 ## Other rules
 - On one day, an invoice's lines are settled by category (injury, illness, dental, routine, food,
@@ -53,6 +52,8 @@
   discounted charge at its net price. The percentage is a whole number.
 - Both parts of a split line keep its date, its class and its pre-existing mark, and the explanation
   says what the vet billed them as.
+- A line that's dated in the future can't be split until its date is corrected, since the new part
+  would get that date. It can be classified, marked, moved or deleted, and undo can bring it back.
 - "Left for the year" is the lower of the line's category limit and the overall limit, after the
   whole invoice. The allowances that are shown leave out later invoices.
 - Invoices are never locked. If an edit changes a later invoice's payment, or new terms change any

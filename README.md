@@ -50,6 +50,14 @@ explanation-biscuit-maple-vet-1187.txt in the working folder.
 
 [NOTES.md](NOTES.md) has the rules in detail, and the open questions about them.
 
+## Dates in the future
+
+Adding, editing or splitting a line is refused if its treatment date is later than tomorrow, going
+by the date in UTC when you save the form. The spare day is so that nobody's local today is refused.
+A policy may start in the future.
+
+A wrong year in the past can't be told from a late claim, so it's accepted. Check the year yourself.
+
 ## What's proved
 
 These hold for every policy and invoice, whenever the calculation returns an answer.
@@ -91,6 +99,10 @@ tested.
   lines. Deleting an invoice removes just the one that's shown. New terms change no invoice's lines.
 - Undoing a change that was just made restores the worksheet exactly, and so does redoing one that
   was just undone.
+
+**Dates**
+- No form gives a line a treatment date later than tomorrow, by the clock as the form is saved. That
+  earlier dates are accepted is only tested.
 
 **Saving**
 - Each change marks the worksheet as unsaved, and only a successful save of that worksheet clears

@@ -94,7 +94,10 @@ fn line_dialog(edit app: App, edit form: LineForm) -> Bool {
       if input("Charge", edit typed.charge) { ui.focus("Treated on") }
       input("Treated on", edit typed.treated, "YYYY-MM-DD")
     },
-    typed => if is_new { app.add_line(typed.read()) } else { app.set_item(typed.read()) },
+    typed => {
+      item = typed.read(time.date(Clock.now()))
+      if is_new { app.add_line(item) } else { app.set_item(item) }
+    },
   )
 }
 
@@ -119,7 +122,10 @@ fn split_dialog(edit app: App, edit form: SplitForm) -> Bool {
       )
       is_entered
     },
-    typed => app.split_line(typed.read()),
+    typed => {
+      treated = app.invoice().lines[app.line_at].item.treated
+      app.split_line(typed.read(treated, time.date(Clock.now())))
+    },
   )
 }
 

@@ -51,7 +51,7 @@ pub fn LineForm.of(item: Item) -> LineForm {
   }
 }
 
-pub fn LineForm.read(self) -> Item {
+pub fn LineForm.read(self, today: Date) -> Item {
   // An edit keeps whatever the form doesn't show, such as the class and the pre-existing mark.
   claim if succeeds and @original is some(before) {
     before == Item {
@@ -68,6 +68,10 @@ pub fn LineForm.read(self) -> Item {
   description = read_text("Description", @description)
   charge = read_amount("Charge", @charge)
   treated = read_date("Treated on", @treated)
+  if invoice.is_in_future(treated, today) {
+    fail Problem { field: "Treated on", message: "is in the future." }
+  }
+
   original = @original else return Item { treated, description, charge }
   Item { ..original, treated, description, charge }
 }
@@ -83,8 +87,16 @@ pub fn SplitForm.of(item: Item) -> SplitForm {
   SplitForm { whole: item.charge, rest_description: item.description }
 }
 
-pub fn SplitForm.read(self) -> Split {
+// `treated` is the line's date, which the new part would get too.
+pub fn SplitForm.read(self, treated: Date, today: Date) -> Split {
   claim if succeeds { 0 < result.amount < @whole }
+
+  if invoice.is_in_future(treated, today) {
+    fail Problem {
+      field: "Split off",
+      message: "would be dated {treated}, which is in the future. Correct the line's date first.",
+    }
+  }
 
   amount = read_amount("Split off", @amount)
   if not 0 < amount < @whole {

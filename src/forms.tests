@@ -2,7 +2,7 @@ import ./samples
 
 test "a line comes back from its form as it was" (drawn: Item) {
   item = Item { ..drawn, description: "Exam" }
-  expect LineForm.of(item).read() == item
+  expect LineForm.of(item).read(today: item.treated) == item
 }
 
 test "a policy comes back from its form with the same terms" (drawn: Policy) {

@@ -303,3 +303,26 @@ test "a mistyped year is refused, and can be corrected" with Clock = clock_at(9h
 
   expect exit_code == 0 and statement.payments(saved_sheet()) == [0, 214]
 }
+
+test "the latest date moves on at midnight in UTC, even with the form open"
+    with Clock = clock_at(23h + 59m) {
+  run_as_written()
+  for at, day in ["08", "09", "10"] { Stdin.after(1s + 2s * at, "e\r\r{clear}2027-01-{day}\r") }
+  Stdin.after(2m + 5s, "\rq")
+  exit_code = main_while(
+    () => for day in ["08", "09", "09"] {
+      expect saved_sheet().invoices[1].lines[0].item.treated == samples.day("2027-01-{day}")
+      _ = tasks.sleep(2s)
+    }
+  )
+
+  expect exit_code == 0 and Stdout.out.contains("Treated on is in the future.")
+  expect saved_sheet().invoices[1].lines[0].item.treated == samples.day("2027-01-10")
+}
+
+test "a policy may start in the future" with Clock = clock_at(9h) {
+  run_as_written()
+  Stdin.after(1s, "p\r\r{clear}2027-06-01\x13q")
+  expect main() == 0 and saved_sheet().policy.start == samples.day("2027-06-01")
+  expect statement.payments(saved_sheet()) == [0, 0]
+}

@@ -33,6 +33,7 @@
 6. A new invoice never changes what an earlier one paid.
 7. The reviewer's work is never lost or overwritten without a warning.
 8. No form ever gives a line a treatment date later than tomorrow.
+9. A worksheet's payments and explanations are the same on whatever day I open it.
 
 ## Other rules
 - On one day, an invoice's lines are settled by category (injury, illness, dental, routine, food,
@@ -54,6 +55,8 @@
   says what the vet billed them as.
 - A line that's dated in the future can't be split until its date is corrected, since the new part
   would get that date. It can be classified, marked, moved or deleted, and undo can bring it back.
+- The notice of lines in the future counts every invoice's, and stays until the next key. The first
+  is the topmost one on the earliest invoice that has any.
 - "Left for the year" is the lower of the line's category limit and the overall limit, after the
   whole invoice. The allowances that are shown leave out later invoices.
 - Invoices are never locked. If an edit changes a later invoice's payment, or new terms change any

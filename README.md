@@ -56,6 +56,9 @@ Adding, editing or splitting a line is refused if its treatment date is later th
 by the date in UTC when you save the form. The spare day is so that nobody's local today is refused.
 A policy may start in the future.
 
+A saved worksheet that has such dates still opens, and pays those lines like any others. A notice
+says how many there are, and where the first one is.
+
 A wrong year in the past can't be told from a late claim, so it's accepted. Check the year yourself.
 
 ## What's proved
@@ -102,7 +105,8 @@ tested.
 
 **Dates**
 - No form gives a line a treatment date later than tomorrow, by the clock as the form is saved. That
-  earlier dates are accepted is only tested.
+  earlier dates are accepted is only tested, as is the notice on opening.
+- Payments and explanations are worked out without the clock, so they're the same on any day.
 
 **Saving**
 - Each change marks the worksheet as unsaved, and only a successful save of that worksheet clears

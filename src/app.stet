@@ -1,4 +1,5 @@
 // The state of the interface, and what the reviewer can do to it. There are no ports here.
+import time { Date }
 import ./category { Category }
 import ./forms { LineForm, PolicyForm, SplitForm, TitleForm }
 import ./invoice { Invoice, Item, Line, Split }
@@ -108,6 +109,21 @@ fn App.report_changed_payments(edit self, before: [Usd]) {
     "{@sheet.invoices[at].title} now pays {dollars(after[at])}, not {dollars(before[at - first])}."
   )
   if changed.size > 1 { @tell("{changed.size - 1} more changed too.") }
+}
+
+// No form accepts a date in the future, but a saved worksheet may have some.
+pub fn App.report_future_lines(edit self, today: Date) {
+  places = @sheet.invoices.flat_map(
+    bill => bill.lines
+      .filter(line => invoice.is_in_future(line.item.treated, today))
+      .map(line => Text("line {line.number} of {bill.title}"))
+  )
+
+  match places {
+    [] => {}
+    [only] => @tell("1 line is dated in the future: {only}.")
+    [first, ..] => @tell("{places.size} lines are dated in the future. The first is {first}.")
+  }
 }
 
 pub fn App.tell(edit self, sentence: Str) {

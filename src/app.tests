@@ -87,3 +87,21 @@ test "a notice tells of every payment that changes, but for the edited invoice's
     }
   }
 }
+
+test "the notice counts the future lines of every invoice, and names the first as it's shown" {
+  var sheet = samples.biscuit()
+  for treated in ["2027-01-09", "2062-06-12", "2027-01-10"] {
+    for edit bill in sheet.invoices { bill.add(item(treated, none, 1)) }
+  }
+
+  sheet.invoices[0].swap_lines(1, 4)
+  (today, expected) = each(
+    ("2027-01-08", "4 lines are dated in the future. The first is line 5 of Maple Vet 1042."),
+    ("2027-01-09", "2 lines are dated in the future. The first is line 4 of Maple Vet 1042."),
+    ("2062-06-11", ""),
+  )
+
+  var app = App.new(sheet)
+  app.report_future_lines(samples.day(today))
+  expect app.notice == expected and not app.is_unsaved
+}

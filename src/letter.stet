@@ -40,6 +40,8 @@ fn Page.amount(edit self, label: Str, amount: Usd, sign: Str = "") {
 }
 
 pub fn write(sheet: Worksheet, at: Size) -> Text {
+  claim never uses Clock  // It reads the same on any day.
+
   settled = Statement.of(sheet, at)
   var page = Page { text: "EXPLANATION OF PAYMENT\n\n" }
   page.paragraph("For {sheet.policy.owner}, about {sheet.policy.pet}")

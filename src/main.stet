@@ -5,6 +5,7 @@ import cli
 import io
 import screen_io { ScreenIo }
 import terminal
+import time
 import extra/term_ui as ui
 import ./app { App }
 import ./forms { PolicyForm }
@@ -87,7 +88,9 @@ fn review(path: Path) -> ui.Ending {
   }
 
   first: Screen = if found is some(sheet) {
-    :worksheet(App.new(sheet))
+    var app = App.new(sheet)
+    app.report_future_lines(time.date(Clock.now()))
+    :worksheet(app)
   } else {
     :setup(PolicyForm.blank())
   }

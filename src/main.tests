@@ -326,3 +326,27 @@ test "a policy may start in the future" with Clock = clock_at(9h) {
   expect main() == 0 and saved_sheet().policy.start == samples.day("2027-06-01")
   expect statement.payments(saved_sheet()) == [0, 0]
 }
+
+test "a saved line in the future is pointed out, and pays until it's deleted"
+    with Clock = clock_at(9h) {
+  run_as_written()
+  var sheet = samples.biscuit()
+  sheet.invoices[1].add(Item {
+    ..samples.item("2062-06-12", :routine, 500),
+    description: "Booster",
+  })
+
+  io.save("biscuit.json", sheet.encode())
+  Stdin.after(3s, "jjjje shot\x13")
+  Stdin.after(5s, "\x1b")
+  Stdin.after(6s, "dq")
+  exit_code = main_while(() => {
+    opening = screen_of(Stdout.out)
+    expect opening.contains("Total 1,345.49 875.00 465.00 372.00 322.00")
+    expect opening.contains("1 line is dated in the future: line 5 of Maple Vet 1187.")
+    _ = tasks.sleep(2s)
+    expect screen_of(Stdout.out).contains("Treated on is in the future.") and saved_sheet() == sheet
+  })
+
+  expect exit_code == 0 and statement.payments(saved_sheet()) == [0, 172]
+}

@@ -23,6 +23,7 @@ fn settle_lines(terms: Policy, lines: [Line]) -> Ledger {
 
 // Settles every line once, an invoice at a time.
 pub fn settle(terms: Policy, invoices: [Invoice]) -> Ledger {
+  claim never uses Clock  // It pays the same on any day.
   claim result.terms == terms
   claim result.entries.map(entry => entry.line) == queue(invoices)
   claim identical(result, settle_lines(terms, queue(invoices)))

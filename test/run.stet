@@ -1,4 +1,4 @@
-// Reviews a very large worksheet with the built program, PROGRAM, on a terminal of its own.
+// Runs the built program, PROGRAM, on terminals of its own, for what a fake one can't show.
 import exec
 import io
 import net
@@ -23,39 +23,72 @@ fn worksheet_json() -> Text {
   "\{\"policy\": {policy}, \"invoices\": [{invoices.join(",")}]}"
 }
 
-// Types the keys, and plays the program's output on `screen` until that shows `text`.
-fn press(terminal: net.Conn, edit screen: tui.Pane, keys: Str, text: Str) {
-  terminal.add(keys.bytes)
-  while not screen.frame(0).text().contains(text) {
-    output = tasks.limit_waits(20s, () => terminal.next()) catch _ { none }
-    _ = screen.push(output else panic("it didn't show {text}, but {screen.frame(0).text()}"))
-  }
-}
+type Window { child: exec.Child, terminal: net.ConnId, screen: tui.Pane }
 
-fn main() {
-  io.save("rex.json", worksheet_json())
+fn Window.open(file: Str) -> Window {
   program = settings.program("PROGRAM") else panic("PROGRAM isn't set")
   options = exec.Start {
     input: :terminal,
     output: :terminal,
+    error: :terminal,
     rows: 24,
     columns: 80,
     input_permit: exec.any_input(),
   }
 
-  :started(child) = exec.start("{program} rex.json", options) else panic("it didn't start")
+  :started(child) =
+    exec.start("{program} {exec.any_argument(file)}", options) else panic("it didn't start")
   terminal = Exec.stream(child, :input) else panic("it has no terminal")
-  var screen = tui.Pane.new(80, 24, 0)
-  press(terminal, edit screen, "", "4,999,999,999,950.00")
-  press(terminal, edit screen, "s0.99\rTreats\r\r5", "The policy doesn't cover food.")
-  press(terminal, edit screen, "w", "Wrote explanation-rex-vet.txt")
-  terminal.add("q".bytes)
+  Window { child, terminal, screen: tui.Pane.new(80, 24, 0) }
+}
+
+// Types the keys, and plays the program's output on the screen until that shows `text`.
+fn Window.press(edit self, keys: Str, text: Str) {
+  @terminal.add(keys.bytes)
+  while not @screen.frame(0).text().contains(text) {
+    output = tasks.limit_waits(20s, () => @terminal.next()) catch _ { none }
+    _ = @screen.push(output else panic("it didn't show {text}, but {@screen.frame(0).text()}"))
+  }
+}
+
+fn review_very_large_worksheet() {
+  io.save("rex.json", worksheet_json())
+  var window = Window.open("rex.json")
+  window.press("", "4,999,999,999,950.00")
+  window.press("s0.99\rTreats\r\r5", "The policy doesn't cover food.")
+  window.press("w", "Wrote explanation-rex-vet.txt")
+  window.terminal.add("q".bytes)
 
   // Read to the end, since it can't end while the terminal's buffer is full.
-  while tasks.limit_waits(20s, () => terminal.next()) is not none {}
-  if not exec.wait_for_end(child) is :exited(0) { panic("it didn't end cleanly") }
+  while tasks.limit_waits(20s, () => window.terminal.next()) is not none {}
+  if not exec.wait_for_end(window.child) is :exited(0) { panic("it didn't end cleanly") }
   if not io.read_text("rex.json").contains("Treats") { panic("the split wasn't saved") }
   if not io.read_text("explanation-rex-vet.txt").contains("$4,999,999,999,949.01") {
     panic("the explanation has the wrong payment")
   }
+}
+
+const sample: [u8] = embed "../examples/biscuit.json"
+
+fn close_window_with_unsaved_work() {
+  io.save("biscuit.json", sample)
+  var first = Window.open("biscuit.json"), second = Window.open("biscuit.json")
+  first.press("", "X-rays")
+  second.press("", "X-rays")
+  first.press("j1", "504.40")
+  second.press("aSplint\r80\r\r", "NOT SAVED")
+
+  _ = Net.close(second.terminal)
+  _ = tasks.limit_waits(20s, () => exec.wait_for_end(second.child))
+  if not io.exists("rescue-biscuit.json") { panic("the splint was lost") }
+  if io.read_text("biscuit.json").contains("Splint") { panic("the other's file was overwritten") }
+
+  var own = Window.open("biscuit.json"), rescued = Window.open("rescue-biscuit.json")
+  own.press("", "Injury  415.50")
+  for text in ["?       415.50", "Splint", "925.49"] { rescued.press("", text) }
+}
+
+fn main() {
+  review_very_large_worksheet()
+  close_window_with_unsaved_work()
 }

@@ -12,6 +12,7 @@ import ./forms { PolicyForm }
 import ./letter
 import ./storage { Storage }
 import ./view { Screen }
+import ./worksheet { Worksheet }
 
 // Only `save` can say that a change is safe.
 claim never uses App.mark_saved except [save]
@@ -82,7 +83,21 @@ fn write_explanation_if_asked(edit app: App, path: Path) {
   app.tell("Wrote {file_name}")
 }
 
+// Whether a worksheet has gone to its own file, or else to a new one. Printing it only counts as a
+// last resort, since the terminal may have been closed.
+spec fn was_kept(sheet: Worksheet) -> Bool {
+  is_saved = any Storage.save(_, _, written) returned _ { written == sheet }
+  is_rescued = any io.save_new(_, written, _) returned _ { written == sheet.encode().bytes }
+  is_printed = any Console.print(text) returned _ { text == sheet.encode() }
+  is_saved or is_rescued or (is_printed and io.save_new failed _)
+}
+
 fn review(path: Path) -> ui.Ending {
+  // However the screen ends, the work that it leaves unsaved is kept.
+  claim after ui.run<State>(left, _, _) returned _ {
+    if left.screen is :worksheet(app) and app.is_unsaved { was_kept(app.sheet) }
+  }
+
   (opened, found) = storage.open(path) catch e {
     fail Failure { message: "can't read the worksheet: {e}" }
   }

@@ -228,20 +228,27 @@ fn after_deletion() -> Text {
   sheet.encode()
 }
 
-type Ending = quit | ctrl_c | terminate | hang_up | lost_terminal
+table Ending    | signal: unix.SignalKind? {
+  quit          | none
+  ctrl_c        | none
+  terminate     | :term
+  hang_up       | :hup
+  interrupt     | :int
+  quit_signal   | :quit
+  lost_terminal | none
+}
+
+fn end_after(delay: Duration, ending: Ending) {
+  if ending.signal is some(signal) { return Signals.after(delay, signal) }
+  Stdin.after(delay, if ending == :quit { "qy" } else { "\x03" })
+}
 
 // Deletes a line while the disk is full, and ends the session before the save is tried again.
 fn main_with_unsaved_work(ending: Ending, is_disk_freed: Bool) -> u8 {
   run_as_written()
   Fs.free_bytes = 0
   Stdin.after(1s, "d")
-  match ending {
-    :quit => Stdin.after(3s, "qy")
-    :ctrl_c | :lost_terminal => Stdin.after(3s, "\x03")
-    :terminate => Signals.after(3s, :term)
-    :hang_up => Signals.after(3s, :hup)
-  }
-
+  end_after(3s, ending)
   main_while(() => {
     if is_disk_freed { Fs.free_bytes = 1 << 20 }
     if ending == :lost_terminal { Terminal.attached = false }
@@ -256,6 +263,43 @@ test "however the session ends, unsaved work gets one more try" {
 test "however the session ends, work that can't be saved is printed" {
   expect main_with_unsaved_work(each(Ending.all), is_disk_freed: false) == 1
   expect Stdout.out.contains(after_deletion()) and Fs.files["biscuit.json"] == samples.biscuit_json
+}
+
+type Obstacle = changed | deleted | denied
+
+// Deletes a line once its file can't be saved, and ends the session. Returns the exit code, and the
+// files from before the edit.
+fn main_with_obstacle(obstacle: Obstacle, ending: Ending) -> (u8, Map<Text, List<u8>>) {
+  run_as_written()
+  var files = copy Fs.files
+  if obstacle == :changed { files["biscuit.json"] = copy "theirs".bytes }
+  if obstacle == :deleted { _ = files.swap_remove("biscuit.json") }
+  Stdin.after(3s, "d")
+  end_after(5s, ending)
+  exit_code = main_while(() => {
+    Fs.files = files
+    if obstacle == :denied { Fs.denied = ["biscuit.json"] }
+    _ = tasks.sleep(2s)
+    if ending == :lost_terminal { Terminal.attached = false }
+  })
+
+  (exit_code, files)
+}
+
+const rescue_names = ["rescue-biscuit.json", "rescue-biscuit.2.json", "rescue-biscuit.3.json"]
+
+test "whatever stops the save and ends the session, the work goes to one new rescue file" {
+  taken = each(0..rescue_names.size)
+  for name in rescue_names[..taken] { io.save("./{name}", "earlier work") }
+  ending = each(Ending.all)
+  (exit_code, before) = main_with_obstacle(each(Obstacle.all), ending)
+
+  var expected = copy before
+  expected[rescue_names[taken]] = after_deletion().into_bytes()
+  expect Fs.files.keys().sorted() == expected.keys().sorted() and Fs.files == expected
+  expect Log.lines.any(line => line.contains(rescue_names[taken]))
+  expect not Stdout.out.contains(`"invoices"`)
+  expect exit_code == 1 and Signals.exit_signal == ending.signal
 }
 
 test "whatever fails, a change that was shown is saved or printed" {

@@ -19,9 +19,6 @@
 6. **On an earlier invoice, is "what remains for the year" what remained then, or now?** Then, so
    that its explanation never changes. But one that's written late can show an allowance that later
    invoices have spent.
-7. **Should work that can't be saved go to a rescue file?** It's only printed on exit, so closing
-   the terminal while the screen says NOT SAVED loses it. A rescue file would need the program to
-   write somewhere that it may not today.
 
 ## Rules that must always hold
 1. On every line, what's paid and what's left unpaid add up to the charge, to the cent.
@@ -34,6 +31,8 @@
 7. The reviewer's work is never lost or overwritten without a warning.
 8. No form ever gives a line a treatment date later than tomorrow.
 9. A worksheet's payments and explanations are the same on whatever day I open it.
+10. When the program gets to finish, my work is in my file, in a new rescue file or printed, and
+    nobody's file has been overwritten.
 
 ## Other rules
 - On one day, an invoice's lines are settled by category (injury, illness, dental, routine, food,
@@ -66,8 +65,9 @@
   the sentences that give a line's reasons, then their amounts, and then the year's allowances.
 - A typed amount's commas have to be where the program would put them. A pasted tab becomes a space.
 - If a save fails, or something else has changed the file, the screen says NOT SAVED and the save is
-  tried again. If it still fails on exit, the worksheet is printed, and the exit code is 1 unless a
-  signal ended the program. It counts as a change even if another window made the very same edit.
+  tried again. It counts as a change even if another window made the very same edit.
+- `q` asks first while work is unsaved. If the save still fails on exit, the exit code is 1 unless a
+  signal ended the program, whether the work was rescued or printed.
 - An explanation is only written if the file holds the worksheet that's on the screen. Otherwise two
   windows could each charge the owner the deductible.
 - Writing an explanation never replaces a file. A second one gets a number, as in `….2.txt`.

@@ -61,6 +61,24 @@ says how many there are, and where the first one is.
 
 A wrong year in the past can't be told from a late claim, so it's accepted. Check the year yourself.
 
+## If your work can't be saved
+
+The screen says NOT SAVED if a save fails, as it does when another window has changed the file. If
+it still fails when the program ends, by `q`, Ctrl-C, a signal to stop or a closed terminal, the
+worksheet goes to a rescue file in the working folder. That's named for the pet, as in
+rescue-biscuit.json. It never replaces a file, so the next is rescue-biscuit.2.json. If it can't be
+written either, the worksheet is printed, which doesn't help if the terminal has been closed.
+
+A rescue file is an ordinary worksheet. To carry on from one:
+
+1. Close the pet's other windows, and open it with `tmp/main rescue-biscuit.json`.
+2. Compare it with the pet's own file, since either may have changes that the other lacks. Choose
+   one, and enter there what only the other has.
+3. If you chose the rescue file, move it over the pet's own file. Otherwise delete it.
+
+**Keep only one file in use for each pet.** Two would each charge the deductible and each pay up to
+the limits.
+
 ## What's proved
 
 These hold for every policy and invoice, whenever the calculation returns an answer.
@@ -113,6 +131,9 @@ tested.
   the mark.
 - An explanation is only ever written to a new file, and only after its worksheet has been found to
   match the saved one.
+- If the program gets to finish, work that was unsaved when the screen closed has been saved, written
+  whole to a new file or printed. It's only printed in place of those if making a new file failed,
+  and a rescue is only tried if the last save failed.
 
 ## What's only tested
 
@@ -122,8 +143,9 @@ tested.
 - Longer runs of undo and redo, and which changed payments get a notice, by random edits.
 - That a save reads back, and doesn't overwrite someone else's change. That includes a full disk, a
   power cut and two copies of the program on one file.
-- That unsaved work is saved or printed after a quit, Ctrl-C or a signal, and under simulated
-  faults. Printing doesn't help if the terminal has been closed.
+- That the program does get to finish after a quit, Ctrl-C, a signal or a closed terminal, and under
+  simulated faults. So are the rescue file's name, the closing message and the exit code, and that a
+  rescue that doesn't fit leaves nothing behind.
 - That the worksheet cuts no amount or reason short, on screens from 40 by 8 up, and that the
   explanation wraps to fit.
 - That the program doesn't crash, by random keys and on a worksheet of 10,000 lines.

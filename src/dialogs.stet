@@ -250,7 +250,10 @@ fn help_dialog() -> Bool {
 fn quit_dialog() -> Bool {
   var is_finished = false
   ui.dialog("quit", "Your changes aren't saved", () => {
-    ui.text("If you quit and they still can't be saved, the worksheet is printed for you to keep.")
+    ui.text(
+      "If you quit and they still can't be saved, the worksheet goes to a rescue file in the "
+        + "working folder. If that fails too, it's printed for you to keep."
+    )
     if ui.is_pressed(:char('y'), help: "quit anyway") { ui.quit() }
     is_finished = ui.is_pressed(:escape, help: "cancel")
     ui.key_help()

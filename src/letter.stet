@@ -56,7 +56,12 @@ pub fn write(sheet: Worksheet, at: Size) -> Text {
 
 // Such as "biscuit-maple-vet-1187", to go in a file's name.
 pub fn name(sheet: Worksheet, at: Size) -> Text {
-  subject = unicode.lower("{sheet.policy.pet} {sheet.invoices[at].title}")
+  slug("{sheet.policy.pet} {sheet.invoices[at].title}")
+}
+
+// Makes any text safe to go in a file's name.
+pub fn slug(text: Str) -> Text {
+  subject = unicode.lower(text)
   words = unicode.split_where(subject, char => not unicode.is_letter(char) and not char.is_digit())
   words.filter(word => not word.is_empty()).join("-").first_bytes(max_name_bytes)
 }

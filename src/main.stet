@@ -18,8 +18,15 @@ import ./worksheet { Worksheet }
 claim never uses App.mark_saved except [save]
 
 // There's no way to write a file that skips storage's checks against overwriting.
-claim never uses files except [storage.open, Storage.save, storage.save_explanation]
+claim never uses files except [
+  storage.open,
+  Storage.save,
+  storage.save_explanation,
+  storage.save_rescue,
+]
+
 claim never uses storage.save_explanation except [write_explanation_if_asked]
+claim never uses storage.save_rescue except [save_or_rescue]
 
 // Reviews the pet insurance claims in FILE, or starts a worksheet there.
 data Options { file: cli.File }
@@ -83,6 +90,23 @@ fn write_explanation_if_asked(edit app: App, path: Path) {
   app.tell("Wrote {file_name}")
 }
 
+// The last try at saving. It fails unless the work ends up in its own file.
+fn save_or_rescue(edit app: App, edit file: Storage, path: Path) {
+  claim if old app.is_unsaved { was_kept(old app.sheet) }
+
+  // Work that's saved gets no rescue file.
+  claim before storage.save_rescue(_, _) { Storage.save failed _ }
+
+  save(edit app, edit file, path) catch e {
+    file_name = storage.save_rescue(letter.slug(app.sheet.policy.pet), app.sheet) catch _ {
+      Console.print(app.sheet.encode())
+      fail Failure { message: "can't save the worksheet, so it's printed above: {e}" }
+    }
+
+    fail Failure { message: "can't save the worksheet, so your work is in {file_name}: {e}" }
+  }
+}
+
 // Whether a worksheet has gone to its own file, or else to a new one. Printing it only counts as a
 // last resort, since the terminal may have been closed.
 spec fn was_kept(sheet: Worksheet) -> Bool {
@@ -126,13 +150,7 @@ fn review(path: Path) -> ui.Ending {
   // If a signal stopped the program, it exits by that signal once main has returned.
   if received is some(signal) { Signals.exit_with_signal(signal) }
 
-  if edit state.screen is :worksheet(app) {
-    save(edit app, edit state.file, path) catch e {
-      Console.print(app.sheet.encode())
-      fail Failure { message: "can't save the worksheet, so it's printed above: {e}" }
-    }
-  }
-
+  if edit state.screen is :worksheet(app) { save_or_rescue(edit app, edit state.file, path) }
   ending
 }
 

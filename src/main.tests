@@ -107,13 +107,14 @@ test "after a failed save, the next change is still saved at once" {
   expect exit_code == 0
 }
 
-test "someone else's change isn't overwritten, and the unsaved work is printed" {
+test "someone else's change isn't overwritten, and the unsaved work is rescued" {
   run_as_written()
   Stdin.after(3s, "x")
   Stdin.after(4s, "q")
   Stdin.after(5s, "y")
   expect main_while(() => Fs.files["biscuit.json"] = copy "theirs".bytes) == 1
-  expect Fs.files["biscuit.json"] == "theirs" and Stdout.out.contains(`"is_preexisting": true`)
+  expect Fs.files["biscuit.json"] == "theirs"
+  expect io.read_text("rescue-biscuit.json").contains(`"is_preexisting": true`)
 }
 
 // Classifies the sample's mixed line, as another copy of the program would.
@@ -199,7 +200,8 @@ test "an explanation that can't be written is reported" {
 
 test "an explanation doesn't charge a deductible that another window has since taken" {
   run_as_written()
-  Stdin.after(3s, each("w", "j1w"))
+  is_edited = each(false, true)
+  Stdin.after(3s, if is_edited { "j1w" } else { "w" })
   Stdin.after(4s, "qy")
   _ = main_while(() => {
     var sheet = samples.biscuit()
@@ -207,7 +209,8 @@ test "an explanation doesn't charge a deductible that another window has since t
     Fs.files["biscuit.json"] = sheet.encode().into_bytes()
   })
 
-  expect Fs.files.keys() == ["biscuit.json"]
+  rescued: List<Text> = if is_edited { ["rescue-biscuit.json"] } else { [] }
+  expect Fs.files.keys().sorted() == ["biscuit.json"] + rescued
   expect Stdout.out.contains("Couldn't write the explanation")
 }
 
@@ -256,16 +259,32 @@ fn main_with_unsaved_work(ending: Ending, is_disk_freed: Bool) -> u8 {
 }
 
 test "however the session ends, unsaved work gets one more try" {
-  _ = main_with_unsaved_work(each(Ending.all), is_disk_freed: true)
-  expect saved_charges() == [415.5, 135, 54.99]
+  ending = each(Ending.all)
+  expect main_with_unsaved_work(ending, is_disk_freed: true)
+    == if ending == :quit { 0 } else { 130 }
+  expect saved_charges() == [415.5, 135, 54.99] and Fs.files.keys() == ["biscuit.json"]
+  expect Signals.exit_signal == ending.signal
 }
 
-test "however the session ends, work that can't be saved is printed" {
+test "however the session ends, work that can't be saved or rescued is printed" {
   expect main_with_unsaved_work(each(Ending.all), is_disk_freed: false) == 1
   expect Stdout.out.contains(after_deletion()) and Fs.files["biscuit.json"] == samples.biscuit_json
+  expect Fs.files.keys() == ["biscuit.json"]
 }
 
-type Obstacle = changed | deleted | denied
+test "a rescue that doesn't fit leaves no part of itself" {
+  run_as_written()
+  Fs.free_bytes = each(0, 1, 1000)
+  Stdin.after(1s, "aSplint\r80\r\rqy")
+  expect main() == 1 and Stdout.out.contains(`"description": "Splint"`)
+  expect Fs.files == disk_with_sample().files
+}
+
+table Obstacle | message: Str {
+  changed      | "it has changed"
+  deleted      | "it has changed"
+  denied       | "denied"
+}
 
 // Deletes a line once its file can't be saved, and ends the session. Returns the exit code, and the
 // files from before the edit.
@@ -291,18 +310,32 @@ const rescue_names = ["rescue-biscuit.json", "rescue-biscuit.2.json", "rescue-bi
 test "whatever stops the save and ends the session, the work goes to one new rescue file" {
   taken = each(0..rescue_names.size)
   for name in rescue_names[..taken] { io.save("./{name}", "earlier work") }
-  ending = each(Ending.all)
-  (exit_code, before) = main_with_obstacle(each(Obstacle.all), ending)
+  (obstacle, ending) = (each(Obstacle.all), each(Ending.all))
+  (exit_code, before) = main_with_obstacle(obstacle, ending)
 
   var expected = copy before
   expected[rescue_names[taken]] = after_deletion().into_bytes()
   expect Fs.files.keys().sorted() == expected.keys().sorted() and Fs.files == expected
-  expect Log.lines.any(line => line.contains(rescue_names[taken]))
+  expect Log.lines.any(
+    line => line.contains(rescue_names[taken]) and line.contains(obstacle.message)
+  )
   expect not Stdout.out.contains(`"invoices"`)
   expect exit_code == 1 and Signals.exit_signal == ending.signal
 }
 
-test "whatever fails, a change that was shown is saved or printed" {
+test "a pet of any name is rescued in the working folder" (drawn: Text) {
+  run_as_written()
+  var sheet = samples.biscuit()
+  sheet.policy.pet = each("", "../", "診".repeat(200)) + drawn
+  io.save("biscuit.json", sheet.encode())
+  Stdin.after(3s, "dqy")
+  expect main_while(() => io.remove("biscuit.json")) == 1
+
+  [name] = Fs.files.keys() else panic("there should be just one file")
+  expect name.starts_with("rescue-") and storage.open("./{name}").1?.policy == sheet.policy
+}
+
+test "whatever fails, a change that was shown is saved, rescued or printed" {
   Stdin.stays_open = false
   Stdin.after(1s, "d")
   Stdin.after(2s, "qy")
@@ -315,7 +348,8 @@ test "whatever fails, a change that was shown is saved or printed" {
   saved = Fs.files["biscuit.json"]
   expect saved == samples.biscuit_json or saved == after_deletion()
   if Stdout.out.contains("Deleted line 1.") {
-    expect saved == after_deletion() or Stdout.out.contains(after_deletion())
+    is_rescued = Fs.files.get("rescue-biscuit.json") is some(kept) and kept == after_deletion()
+    expect saved == after_deletion() or is_rescued or Stdout.out.contains(after_deletion())
   }
 }
 
@@ -393,4 +427,23 @@ test "a saved line in the future is pointed out, and pays until it's deleted"
   })
 
   expect exit_code == 0 and statement.payments(saved_sheet()) == [0, 172]
+}
+
+test "whichever step of a rescue fails, the work is in a whole file or printed" {
+  Stdin.after(3s, "dqy")
+  failing_step = each(0..20)
+  run_as_written()
+  exit_code = main_while(() => {
+    Fs.files["biscuit.json"] = copy "theirs".bytes
+    Fs.failing_changes = [failing_step]
+  })
+
+  Disk.restart(each(0..3))
+  expect exit_code == 1 and Fs.files["biscuit.json"] == "theirs"
+  if Fs.files.get("rescue-biscuit.json") is some(kept) {
+    expect kept == after_deletion()
+  } else {
+    expect Stdout.out.contains(after_deletion())
+    expect not Log.lines.any(line => line.contains("rescue-"))
+  }
 }

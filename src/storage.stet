@@ -3,6 +3,10 @@ import io
 import sha256
 import ./worksheet { Worksheet }
 
+// How long to wait for another program's save. It's short, since the screen is frozen meanwhile,
+// and a signal has to leave time for both a last save and a rescue.
+const max_wait = 2s
+
 // Identifies a file's contents, and is none for a missing file.
 type Digest = [u8; 32]?
 
@@ -28,9 +32,7 @@ pub fn Storage.save(edit self, path: Path, sheet: Worksheet) {
   claim if succeeds { io.update returned _ }
 
   contents = sheet.encode().into_bytes()
-
-  // The screen is frozen during the wait, so it's short.
-  io.update(path, wait: 2s, found => {
+  io.update(path, wait: max_wait, found => {
     seen = digest(found)
     if not @expected.has(seen) {
       @expected.truncate(1)
@@ -44,6 +46,25 @@ pub fn Storage.save(edit self, path: Path, sheet: Worksheet) {
   @expected = [digest(contents)]
 }
 
+// Saves a file in the working folder, under the first of NAME.EXT, NAME.2.EXT and so on that's
+// free, and returns that name.
+fn save_numbered(name: Str, extension: Str, text: Str, wait: Duration = forever) -> Text {
+  claim if succeeds {
+    any io.save_new(_, written, _) returned _ { written == text.bytes }
+  }
+
+  var version = 1
+  loop {
+    file_name = if version == 1 { "{name}.{extension}" } else { "{name}.{version}.{extension}" }
+    io.save_new("./{file_name}", text, wait) catch io.Error { reason: :exists, .. } {
+      version += 1
+      continue
+    }
+
+    return file_name
+  }
+}
+
 // Saves an explanation in the working folder, and returns the file's name. It never replaces a
 // file, since that may be the only record of what the owner was sent.
 pub fn save_explanation(name: Str, text: Str) -> Text {
@@ -52,19 +73,15 @@ pub fn save_explanation(name: Str, text: Str) -> Text {
     any io.save_new(_, written, _) returned _ { written == text.bytes }
   }
 
-  var version = 1
-  loop {
-    file_name = if version == 1 {
-      "explanation-{name}.txt"
-    } else {
-      "explanation-{name}.{version}.txt"
-    }
+  save_numbered("explanation-{name}", "txt", text)
+}
 
-    io.save_new("./{file_name}", text) catch io.Error { reason: :exists, .. } {
-      version += 1
-      continue
-    }
-
-    return file_name
+// Saves a worksheet that can't go to its own file, in the same way.
+pub fn save_rescue(name: Str, sheet: Worksheet) -> Text {
+  claim never uses files except [io.save_new]
+  claim if succeeds {
+    any io.save_new(_, written, _) returned _ { written == sheet.encode().bytes }
   }
+
+  save_numbered("rescue-{name}", "json", sheet.encode(), max_wait)
 }

@@ -99,3 +99,10 @@ test "a power cut leaves the old worksheet or the new one" {
   Disk.restart(each(0..10))
   expect saved_name() == "Second" or (not is_saved and saved_name() == "First")
 }
+
+test "windows that are rescued at once each get a file of their own" {
+  pets = ["Ann", "Bob", "Cy"]
+  names = simulate(only: [], () => tasks.map(pets, pet => save_rescue("pet", named(pet))))
+  expect Fs.files.keys().sorted() == ["rescue-pet.2.json", "rescue-pet.3.json", "rescue-pet.json"]
+  for at, name in names { expect open("./{name}").1 == named(pets[at]) }
+}

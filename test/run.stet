@@ -88,7 +88,32 @@ fn close_window_with_unsaved_work() {
   for text in ["?       415.50", "Splint", "925.49"] { rescued.press("", text) }
 }
 
+const leave_full_screen = "\x1b[?1049l"
+
+// Once the screen has closed, a terminal sends Ctrl-C as a signal. This file takes a while to save.
+fn hold_ctrl_c_with_unsaved_work() {
+  io.save("rex.json", worksheet_json())
+  var window = Window.open("rex.json")
+  window.press("", "Surgery")
+  io.save("rex.json", "theirs")
+  window.press("5", "NOT SAVED")
+  window.terminal.add("\x03".bytes)
+  while tasks.limit_waits(20s, () => window.terminal.next()) is some(output) {
+    if output.contains(leave_full_screen) {
+      for _ in 0..10 {
+        _ = Exec.signal(window.child, :int, group: false)
+        _ = tasks.sleep(1ms)
+      }
+    }
+  }
+
+  if not io.exists("rescue-rex.json") { panic("the work was lost") }
+  var rescued = Window.open("rescue-rex.json")
+  rescued.press("", "The policy doesn't cover food.")
+}
+
 fn main() {
   review_very_large_worksheet()
   close_window_with_unsaved_work()
+  hold_ctrl_c_with_unsaved_work()
 }

@@ -447,3 +447,41 @@ test "whichever step of a rescue fails, the work is in a whole file or printed" 
     expect not Log.lines.any(line => line.contains("rescue-"))
   }
 }
+
+// From signal(7): what ends a process, apart from SIGKILL, faults and failed writes.
+fn each_fatal_signal() -> unix.SignalKind {
+  number = if each(true, false) {
+    each(1, 2, 3, 10, 12, 14, 15, 24, 26, 27, 29, 30)
+  } else {
+    each(34..=64)
+  }
+
+  unix.SignalKind.of_number(number) else panic("{number} isn't a signal")
+}
+
+test "any signal that would end the program lets it rescue the work first" {
+  run_as_written()
+  signal = each_fatal_signal()
+  Stdin.after(3s, "d")
+  Signals.after(4s, signal)
+  Stdin.after(1m, "qy")  // The fake doesn't end a program that misses a signal.
+  _ = main_while(() => io.remove("biscuit.json"))
+  expect Signals.exit_signal == signal and Fs.files["rescue-biscuit.json"] == after_deletion()
+}
+
+test "no signal cuts the last save short, and nor does a window that's stuck in its own" {
+  run_as_written()
+  ending = each(Ending.quit, :ctrl_c, :terminate)
+  Stdin.after(3s, "d")
+  end_after(6s, ending)
+  Signals.after(7s, each_fatal_signal())
+  _ = main_while(() => io.update("biscuit.json", _ => {
+    _ = tasks.sleep(1m)
+    copy "theirs".bytes
+  }))
+
+  // The fake keeps a signal that nothing was ready for, which would have killed the program.
+  expect Signals.scheduled.is_empty() and Signals.timed.is_empty()
+  expect Signals.exit_signal == ending.signal
+    and Fs.files["rescue-biscuit.json"] == after_deletion()
+}

@@ -68,6 +68,7 @@
   tried again. It counts as a change even if another window made the very same edit.
 - `q` asks first while work is unsaved. If the save still fails on exit, the exit code is 1 unless a
   signal ended the program, whether the work was rescued or printed.
+- A signal that comes once the screen has closed, such as a second Ctrl-C, is ignored.
 - An explanation is only written if the file holds the worksheet that's on the screen. Otherwise two
   windows could each charge the owner the deductible.
 - Writing an explanation never replaces a file. A second one gets a number, as in `….2.txt`.

@@ -64,8 +64,8 @@ A wrong year in the past can't be told from a late claim, so it's accepted. Chec
 ## If your work can't be saved
 
 The screen says NOT SAVED if a save fails, as it does when another window has changed the file. If
-it still fails when the program ends, by `q`, Ctrl-C, a signal to stop or a closed terminal, the
-worksheet goes to a rescue file in the working folder. That's named for the pet, as in
+it still fails when the program ends, by `q`, Ctrl-C, a signal that it can catch or a closed terminal,
+the worksheet goes to a rescue file in the working folder. That's named for the pet, as in
 rescue-biscuit.json. It never replaces a file, so the next is rescue-biscuit.2.json. If it can't be
 written either, the worksheet is printed, which doesn't help if the terminal has been closed.
 
@@ -143,9 +143,10 @@ tested.
 - Longer runs of undo and redo, and which changed payments get a notice, by random edits.
 - That a save reads back, and doesn't overwrite someone else's change. That includes a full disk, a
   power cut and two copies of the program on one file.
-- That the program does get to finish after a quit, Ctrl-C, a signal or a closed terminal, and under
-  simulated faults. So are the rescue file's name, the closing message and the exit code, and that a
-  rescue that doesn't fit leaves nothing behind.
+- That the program does get to finish after a quit, Ctrl-C, a signal or a closed terminal, even with
+  a second signal, and under simulated faults.
+- The rescue file's name, the closing message and the exit code, and that a rescue that doesn't fit
+  leaves nothing behind.
 - That the worksheet cuts no amount or reason short, on screens from 40 by 8 up, and that the
   explanation wraps to fit.
 - That the program doesn't crash, by random keys and on a worksheet of 10,000 lines.

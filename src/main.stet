@@ -4,8 +4,11 @@
 import cli
 import io
 import screen_io { ScreenIo }
+import sockets
+import tasks
 import terminal
 import time
+import unix
 import extra/term_ui as ui
 import ./app { App }
 import ./forms { PolicyForm }
@@ -36,6 +39,11 @@ Options is cli.Cli { file as "FILE" }
 // How long the program has to finish after a signal such as SIGTERM.
 const time_to_stop = 5s
 const retry_interval = 5s
+
+// Every signal that would end the program, and that it can catch.
+const fatal_signals = unix.SignalKind.all.filter(
+  signal => signal.can_be_received and signal is not :winch | :chld | :cont | :tstp
+)
 
 type State { screen: Screen, file: Storage }
 
@@ -116,6 +124,32 @@ spec fn was_kept(sheet: Worksheet) -> Bool {
   is_saved or is_rescued or (is_printed and io.save_new failed _)
 }
 
+// Runs until the reviewer quits, or a signal comes. `full_screen` only catches the usual ones
+// itself.
+fn run_screen(edit state: State, path: Path, signals: sockets.SignalQueue) -> ui.Ending {
+  ((ending, queued), received) = terminal.full_screen(
+    time_to_stop,
+    screen => tasks.race(
+      () => with ScreenIo = screen.io() {
+        ui.run(edit state, (edit draft, edit provider) => with ui.View = edit provider {
+          view.show_screen(edit draft.screen)
+          if edit draft.screen is :worksheet(app) {
+            autosave(edit app, edit draft.file, path)
+            write_explanation_if_asked(edit app, path)
+          }
+        })
+      },
+      () => signals.next(),
+    ),
+  ) catch e {
+    fail Failure { message: "can't use the terminal: {e}" }
+  }
+
+  // If a signal stopped the program, it exits by that signal once main has returned.
+  if (received else queued) is some(signal) { Signals.exit_with_signal(signal) }
+  ending
+}
+
 fn review(path: Path) -> ui.Ending {
   // However the screen ends, the work that it leaves unsaved is kept.
   claim after ui.run<State>(left, _, _) returned _ {
@@ -135,23 +169,13 @@ fn review(path: Path) -> ui.Ending {
   }
 
   var state = State { screen: first, file: opened }
-  (ending, received) = terminal.full_screen(time_to_stop, screen => with ScreenIo = screen.io() {
-    ui.run(edit state, (edit draft, edit provider) => with ui.View = edit provider {
-      view.show_screen(edit draft.screen)
-      if edit draft.screen is :worksheet(app) {
-        autosave(edit app, edit draft.file, path)
-        write_explanation_if_asked(edit app, path)
-      }
-    })
-  }) catch e {
-    fail Failure { message: "can't use the terminal: {e}" }
-  }
 
-  // If a signal stopped the program, it exits by that signal once main has returned.
-  if received is some(signal) { Signals.exit_with_signal(signal) }
-
-  if edit state.screen is :worksheet(app) { save_or_rescue(edit app, edit state.file, path) }
-  ending
+  // A signal that comes once the screen has closed, such as a second Ctrl-C, is left in the queue.
+  sockets.receive_signals(fatal_signals, signals => {
+    ending = run_screen(edit state, path, signals)
+    if edit state.screen is :worksheet(app) { save_or_rescue(edit app, edit state.file, path) }
+    ending
+  })
 }
 
 fn main() -> u8 {

@@ -59,6 +59,7 @@ The whole invoice
 
 What remains for the policy year from 2026-03-01
 ------------------------------------------------------------------------
+These amounts count this invoice and the earlier ones only.
   Deductible still due, of $250.00 ............................... $0.00
   All claims, of a limit of $5,000.00 ........................ $4,505.60
   Injury, of a limit of $3,000.00 ............................ $2,655.60

@@ -125,6 +125,7 @@ fn Page.allowances(edit self, settled: Statement) {
     (some(year), some(start)) =
       (first.year, terms.year_start(first.line.item.treated)) else continue
     @heading("What remains for the policy year from {start}")
+    @paragraph("These amounts count this invoice and the earlier ones only.")
     @amount(
       "Deductible still due, of {dollars(terms.deductible)}",
       settled.books.deductible_due(year),

@@ -94,6 +94,7 @@ fn expected_totals(rows: [Row]) -> Text {
 
 fn expected_allowances(terms: Terms, history: [Row], year: Int) -> Text {
   var text = " What remains for the policy year from {2025 + year}-03-01"
+  text.add(" These amounts count this invoice and the earlier ones only.")
   due = terms.deductible_due(history, year)
   text.add(" Deductible still due, of ${figure(terms.deductible)} ${figure(due)}")
   if terms.overall is some(limit) and terms.overall_left(history, year) is some(left) {

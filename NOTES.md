@@ -1,24 +1,6 @@
 # Notes
 
-## Open questions about the spec
-1. **Which treatment bears the deductible when invoices arrive out of order?** The treatment date
-   always chooses the policy year, and within an invoice the earliest treatment goes first. But
-   invoices are settled in the order they were entered. Otherwise a late invoice for an earlier
-   visit would take a deductible that the owner has already been charged on a paid one. The order
-   can change the year's total. On the sample's policy, a $600 checkup and a $400 injury pay $470 if
-   the checkup is settled first, and $270 if the injury is, as it also is when they share an invoice
-   and a day.
-2. **Does the deductible come before the percentage, and do limits cap the charge or the payment?**
-   The order is exclusions, deductible, percentage, category limit, overall limit. Limits cap the
-   payment.
-3. **Does a waiting period go by the treatment or by the first symptoms?** By the treatment date,
-   which is all that an invoice gives. The reviewer can mark a line as pre-existing by hand.
-4. **Can the terms change at renewal?** No. A worksheet has one set of terms for all of its years,
-   and the policy has no end date. Start a new worksheet for a year with new terms, and keep the
-   original start date, or the waiting periods begin again.
-6. **On an earlier invoice, is "what remains for the year" what remained then, or now?** Then, so
-   that its explanation never changes. But one that's written late can show an allowance that later
-   invoices have spent.
+There are no open questions about the spec.
 
 ## Rules that must always hold
 1. On every line, what's paid and what's left unpaid add up to the charge, to the cent.
@@ -35,9 +17,20 @@
     nobody's file has been overwritten.
 
 ## Other rules
+- Invoices are settled in the order they were entered, and within one the earliest treatment goes
+  first. The treatment date always chooses the policy year.
 - On one day, an invoice's lines are settled by category (injury, illness, dental, routine, food,
   other), and then from the largest charge down. The explanation lists them in that order, so moving
   lines doesn't change it either.
+- Those orders hold even where another would pay more. On the sample's policy, a $600 checkup and a
+  $400 injury pay $470 if the checkup is settled first, and $270 if the injury is, as it is when they
+  share an invoice and a day.
+- The steps are exclusions, deductible, percentage, category limit and overall limit, in that order.
+  Limits cap the payment, and not the charge.
+- A waiting period goes by the treatment date. The reviewer can mark a line as pre-existing by hand.
+- A worksheet has one set of terms for all of its years, and the policy has no end date. Start a new
+  worksheet for a year with new terms, and keep the original start date, or the waiting periods begin
+  again. All of one policy year's treatments belong in one file.
 - Each line's repayment is rounded by itself, and half a cent goes to the owner. So a split can move
   the payment by a cent or two, even if both parts keep one class.
 - A policy year runs from the start date to the day before its anniversary. A policy from February
@@ -57,7 +50,9 @@
 - The notice of lines in the future counts every invoice's, and stays until the next key. The first
   is the topmost one on the earliest invoice that has any.
 - "Left for the year" is the lower of the line's category limit and the overall limit, after the
-  whole invoice. The allowances that are shown leave out later invoices.
+  whole invoice.
+- An earlier invoice shows what remained then, so later ones never change its explanation. That says,
+  under each "What remains" heading, that it counts this invoice and the earlier ones only.
 - Invoices are never locked. If an edit changes a later invoice's payment, or new terms change any
   invoice's, a notice says so.
 - A worksheet always has at least one invoice. Undo goes back as far as the start of the session.

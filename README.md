@@ -48,7 +48,7 @@ explanation-biscuit-maple-vet-1187.txt in the working folder.
 | `u`, `U` | Undo or redo |
 | `?`, `q` | List the keys, or quit |
 
-[NOTES.md](NOTES.md) has the rules in detail, and the open questions about them.
+[NOTES.md](NOTES.md) has the rules in detail.
 
 ## Dates in the future
 

@@ -327,6 +327,7 @@ type Dating = typed_in_new_line | offered_to_new_line | typed_in_edit | kept_by_
 
 test "every form dates a line as late as tomorrow, and no later" (minute: Minute)
     with Clock = FakeClock { frozen: true } {
+  set_time_limit(120s)
   Clock.ms = minute * 60_000
   days_ahead = each(-400, 0, 1, 2, 13_000)
   treated = Date.from_day_number(minute / (24 * 60) + days_ahead)

@@ -15,6 +15,10 @@ There are no open questions about the spec.
 9. A worksheet's payments and explanations are the same on whatever day I open it.
 10. When the program gets to finish, my work is in my file, in a new rescue file or printed, and
     nobody's file has been overwritten.
+11. After every payment, the net amount sent, less the overpayment carried, is exactly what the paid
+    invoices now pay. A payment that leaves an overpayment sends nothing.
+12. Nothing alters or removes a recorded entry, except that voiding marks it.
+13. Nothing is paid twice, whether by undo, a restart or two windows on one file.
 
 ## Other rules
 - Invoices are settled in the order they were entered, and within one the earliest treatment goes
@@ -41,8 +45,8 @@ There are no open questions about the spec.
   used up. Every category shares the one deductible and percentage.
 - An unclassified line pays nothing. The explanation is marked DRAFT while its invoice or an earlier
   one has a line that needs a class.
-- Amounts are in dollars, from 0 to 999,999,999.99. There are no negative lines, so enter a
-  discounted charge at its net price. The percentage is a whole number.
+- Typed amounts are in dollars, from 0 to 999,999,999.99, though totals may be more. There are no
+  negative lines, so enter a discounted charge at its net price. The percentage is a whole number.
 - Both parts of a split line keep its date, its class and its pre-existing mark, and the explanation
   says what the vet billed them as.
 - A line that's dated in the future can't be split until its date is corrected, since the new part
@@ -53,14 +57,24 @@ There are no open questions about the spec.
   whole invoice.
 - An earlier invoice shows what remained then, so later ones never change its explanation. That says,
   under each "What remains" heading, that it counts this invoice and the earlier ones only.
-- Invoices are never locked. If an edit changes a later invoice's payment, or new terms change any
-  invoice's, a notice says so.
-- A worksheet always has at least one invoice. Undo goes back as far as the start of the session.
+- Any invoice can be edited, paid or not. If an edit changes a later invoice's payment, or new terms
+  change any invoice's, a notice says so.
+- A worksheet always has at least one invoice. Undo goes back as far as the start of the session, or
+  the latest payment, refund or void. One that's refused leaves undo and redo as they were.
+- A paid invoice has changed only while its total differs from the one last recorded. If amounts just
+  move between its lines, there's nothing to correct.
+- A new line never gets a number that a payment has recorded for its invoice, unless that payment is
+  void. A deleted line is listed under the description that was last recorded for it.
+- A payment lists the invoice that it pays, and then its corrections in the order of the invoices. An
+  explanation names every part of a payment, but lists only its own invoice's lines.
+- Entries count in the order that they were recorded, whatever their dates. References may repeat.
+- If the disk reports an error after an entry has reached the pet's file, the entry counts, since
+  that's what a restart would find. The worksheet is then unsaved until a save succeeds.
 - From 40 columns up, the screen drops columns sooner than cut an amount. Below 80 by 24, it may drop
   the sentences that give a line's reasons, then their amounts, and then the year's allowances.
 - A typed amount's commas have to be where the program would put them. A pasted tab becomes a space.
-- If a save fails, or something else has changed the file, the screen says NOT SAVED and the save is
-  tried again. It counts as a change even if another window made the very same edit.
+- If an edit's save fails, or something else has changed the file, the screen says NOT SAVED and the
+  save is tried again. It counts as a change even if another window made the very same edit.
 - `q` asks first while work is unsaved. If the save still fails on exit, the exit code is 1 unless a
   signal ended the program, whether the work was rescued or printed.
 - A signal that comes once the screen has closed, such as a second Ctrl-C, is ignored.

@@ -29,6 +29,9 @@ pub type LineNumber = Int where it >= 1
 // A line keeps its number wherever it's moved.
 pub data Line { number: LineNumber, item: Item }
 
+// How the account refers to an invoice, whatever becomes of its title and its position.
+pub type InvoiceId = Int where it >= 1
+
 // The lines are in their order on the screen.
 pub type Invoice { pub title: Text, pub readonly lines: List<Line> = [] }
   // allow(slow-guard): even a long hospital stay has only some hundreds of lines.

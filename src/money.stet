@@ -7,6 +7,9 @@ pub const max_amount: Usd = 999_999_999.99
 // A charge, a deductible or a limit. The bound leaves room to add up 90 million of them.
 pub type Amount = Usd where 0 <= it <= max_amount
 
+// A sum of amounts, such as what an invoice pays.
+pub type Total = Usd where it >= 0
+
 // As in 1,234.50, for a column.
 pub fn figure(amount: Usd) -> Text { amount.text().with_commas() }
 

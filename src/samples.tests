@@ -1,8 +1,9 @@
 // Values that several modules' tests start from.
 import time { Date }
 import ./category { Category }
-import ./invoice { Item }
-import ./money { Amount }
+import ./invoice { InvoiceId, Item }
+import ./money { Amount, Total }
+import ./payment { PaidLine, Part }
 import ./worksheet { Worksheet }
 
 pub const biscuit_json: [u8] = embed "../examples/biscuit.json"
@@ -15,4 +16,10 @@ pub fn day(text: Str) -> Date { Date.parse(text) else panic("{text} isn't a date
 
 pub fn item(treated: Str, category: Category?, charge: Amount) -> Item {
   Item { treated: day(treated), description: "Treatment", charge, category }
+}
+
+// A payment's part for an invoice of one line.
+pub fn part(id: InvoiceId, before: Total?, after: Amount) -> Part {
+  line = PaidLine { number: 1, description: "Treatment", paid: after }
+  Part { invoice: id, title: "Vet", before, after, lines: [line] }
 }

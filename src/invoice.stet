@@ -33,7 +33,11 @@ pub data Line { number: LineNumber, item: Item }
 pub type InvoiceId = Int where it >= 1
 
 // The lines are in their order on the screen.
-pub type Invoice { pub title: Text, pub readonly lines: List<Line> = [] }
+pub type Invoice {
+  pub title: Text,
+  pub id: InvoiceId? = none,  // It's the number of the entry that paid it, which may now be void.
+  pub readonly lines: List<Line> = [],
+}
   // allow(slow-guard): even a long hospital stay has only some hundreds of lines.
   claim every i in 0..@lines.size {
     every j in 0..i { @lines[i].number != @lines[j].number }

@@ -1,5 +1,6 @@
 // Values that several modules' tests start from.
 import time { Date }
+import ./account { Slip }
 import ./category { Category }
 import ./invoice { InvoiceId, Item }
 import ./money { Amount, Total }
@@ -23,3 +24,5 @@ pub fn part(id: InvoiceId, before: Total?, after: Amount) -> Part {
   line = PaidLine { number: 1, description: "Treatment", paid: after }
   Part { invoice: id, title: "Vet", before, after, lines: [line] }
 }
+
+pub fn slip() -> Slip { Slip { date: day("2026-06-20"), reference: "CHK 1001" } }

@@ -1,11 +1,30 @@
 // All that's saved about one pet.
 import json { Json }
+import ./account { Account }
 import ./invoice { Invoice }
 import ./policy { Policy }
 
 // The invoices are in the order that they were entered.
-pub data Worksheet { policy: Policy, invoices: List<Invoice> }
-  where invoices.size > 0, "has no invoices"
+pub data Worksheet { policy: Policy, invoices: List<Invoice>, account: Account = Account.new() }
+  where invoices.size > 0, "has no invoices",
+    have_own_ids(invoices, account.entries.size), "has an invoice with the wrong id",
+    have_all_paid(invoices, account), "has paid an invoice that's missing"
+
+// Whether each id is the number of an entry, and no two are the same.
+fn have_own_ids(invoices: [Invoice], entry_count: Size) -> Bool {
+  every i, bill in invoices {
+    if bill.id is some(id) {
+      id <= entry_count and every j in 0..i { invoices[j].id != id }
+    } else {
+      true
+    }
+  }
+}
+
+fn have_all_paid(invoices: [Invoice], books: Account) -> Bool {
+  ids = Set.of(invoices.filter_map(bill => bill.id))
+  books.entries.all(entry => entry.parts().all(part => ids.has(part.invoice)))
+}
 
 pub Worksheet is Json { is_saved = true }
 
@@ -31,7 +50,7 @@ pub fn Worksheet.count_downstream(self, change: Change) -> Size {
 // Whether a change turns one worksheet into just the other.
 pub spec fn Change.leads(self, from: Worksheet, to: Worksheet) -> Bool {
   (before, after) = (from.invoices, to.invoices)
-  match self {
+  to.account == from.account and match self {
     :set_policy(terms) => to.policy == terms and after == before
     :set_invoice(at, edited) => to.policy == from.policy
       and at < before.size

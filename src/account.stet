@@ -1,0 +1,102 @@
+// What the owner has been sent and has sent back.
+import json { Json }
+import time { Date }
+import ./invoice { InvoiceId }
+import ./money { Amount, Total, Usd }
+import ./payment { Part, Payment }
+
+// When money changed hands, and under what reference, such as a check's number.
+pub data Slip { date: Date, reference: Text? = none }
+
+pub data Refund { carried_before: Total, amount: Amount, carried: Total }
+  where amount > 0 and carried == carried_before - amount, "doesn't add up"
+
+// The whole state is copied for each event, so a payment's lines are shared.
+pub type Transfer = payment(Frozen<Payment>) | refund(Refund)
+
+// The overpayment that's carried after this.
+pub fn Transfer.carried(self) -> Total {
+  match self {
+    :payment(made) => made.carried
+    :refund(refund) => refund.carried
+  }
+}
+
+pub data Entry { slip: Slip, transfer: Transfer, is_void: Bool = false }
+
+// The invoices that this pays or corrects. A void entry has none.
+pub fn Entry.parts(self) -> [Part] {
+  if not @is_void and @transfer is :payment(made) { made.parts[..] } else { [] }
+}
+
+fn Entry.net_sent(self) -> Usd {
+  match @transfer {
+    _ if @is_void => 0
+    :payment(made) => made.sent
+    :refund(refund) => -refund.amount
+  }
+}
+
+// Whether each entry that counts starts from just what the earlier ones left.
+fn follow_on(entries: [Entry]) -> Bool {
+  var carried: Total = 0, recorded = Map<InvoiceId, Total>()
+  for entry in entries {
+    carried_before = match entry.transfer {
+      _ if entry.is_void => continue
+      :payment(made) => made.carried_before
+      :refund(refund) => refund.carried_before
+    }
+
+    if carried_before != carried { return false }
+    carried = entry.transfer.carried()
+    for part in entry.parts() {
+      if part.before != recorded.get(part.invoice) { return false }
+      recorded[part.invoice] = part.after
+    }
+  }
+
+  true
+}
+
+// The entries are in the order that they were recorded.
+pub type Account { pub readonly entries: List<Entry> = [] }
+  where follow_on(entries), "doesn't add up"
+
+pub Entry is Json
+pub Account is Json
+pub Account is Equal
+
+pub fn Account.new() -> Account { Account {} }
+
+// Payments less refunds.
+pub fn Account.net_sent(self) -> Usd { @entries.sum(entry => entry.net_sent()) }
+
+// The position of the latest entry that isn't void.
+pub fn Account.latest(self) -> Size? { @entries.find_last_where(entry => not entry.is_void) }
+
+pub fn Account.carried(self) -> Total { @entries[@latest() else return 0].transfer.carried() }
+
+// What was last recorded for an invoice, or none if it's unpaid.
+pub fn Account.recorded(self, id: InvoiceId?) -> read Part? {
+  wanted = try id
+  for entry in reverse @entries {
+    if entry.parts().first_where(part => part.invoice == wanted) is some(part) { return part }
+  }
+
+  none
+}
+
+pub fn Account.add_payment(edit self, take slip: Slip, take made: Payment) {
+  @entries.push(Entry { slip, transfer: :payment(Frozen.of(made)) })
+}
+
+pub fn Account.add_refund(edit self, take slip: Slip, amount: Amount) {
+  require 0 < amount <= @carried()
+
+  refund = Refund { carried_before: @carried(), amount, carried: @carried() - amount }
+  @entries.push(Entry { slip, transfer: :refund(refund) })
+}
+
+pub fn Account.void_latest(edit self) {
+  if @latest() is some(at) { @entries[at].is_void = true }
+}

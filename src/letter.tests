@@ -1,17 +1,7 @@
 import random
-import ./invoice { Invoice, Item, Split }
+import ./invoice { Invoice, Item }
 import ./model { Row, Terms, World, figure }
-import ./samples { item }
-
-// The sample, with its mixed line split and classified.
-fn reviewed() -> Worksheet {
-  var sheet = samples.biscuit()
-  edit bill = sheet.invoices[1]
-  bill.split_line(1, Split { amount: 65, new_description: "Checkup", rest_description: "Stitches" })
-  bill.set_item(1, Item { ..bill.lines[1].item, category: :injury })
-  bill.set_item(2, Item { ..bill.lines[2].item, category: :routine })
-  sheet
-}
+import ./samples { item, reviewed }
 
 const expected: [u8] = embed "../examples/biscuit-explanation.txt"
 

@@ -2,7 +2,7 @@
 import time { Date }
 import ./account { Slip }
 import ./category { Category }
-import ./invoice { InvoiceId, Item }
+import ./invoice { InvoiceId, Item, Split }
 import ./money { Amount, Total }
 import ./payment { PaidLine, Part }
 import ./worksheet { Worksheet }
@@ -11,6 +11,16 @@ pub const biscuit_json: [u8] = embed "../examples/biscuit.json"
 
 pub fn biscuit() -> Worksheet {
   Worksheet.decode(biscuit_json) catch e { panic("{e}") }
+}
+
+// The sample, with its mixed line split and classified.
+pub fn reviewed() -> Worksheet {
+  var sheet = biscuit()
+  edit bill = sheet.invoices[1]
+  bill.split_line(1, Split { amount: 65, new_description: "Checkup", rest_description: "Stitches" })
+  bill.set_item(1, Item { ..bill.lines[1].item, category: :injury })
+  bill.set_item(2, Item { ..bill.lines[2].item, category: :routine })
+  sheet
 }
 
 pub fn day(text: Str) -> Date { Date.parse(text) else panic("{text} isn't a date") }

@@ -2,6 +2,7 @@
 import json { Json }
 import ./account { Account }
 import ./invoice { Invoice }
+import ./payment { Part }
 import ./policy { Policy }
 
 // The invoices are in the order that they were entered.
@@ -31,6 +32,11 @@ pub Worksheet is Json { is_saved = true }
 pub fn Worksheet.decode(saved: [u8]) -> Worksheet { json.decode_saved<Worksheet>(saved) }
 
 pub fn Worksheet.encode(self) -> Text { json.pretty(json.encode(self)) + "\n" }
+
+// What was last recorded for an invoice, or none if it's unpaid.
+pub fn Worksheet.recorded(self, at: Size) -> read Part? { @account.recorded(@invoices[at].id) }
+
+pub fn Worksheet.is_paid(self, at: Size) -> Bool { @recorded(at) is not none }
 
 pub type Change =
   | set_policy(Policy)

@@ -1,7 +1,7 @@
 // What the owner has been sent and has sent back.
 import json { Json }
 import time { Date }
-import ./invoice { InvoiceId }
+import ./invoice { InvoiceId, LineNumber }
 import ./money { Amount, Total, Usd }
 import ./payment { Part, Payment }
 
@@ -84,6 +84,20 @@ pub fn Account.recorded(self, id: InvoiceId?) -> read Part? {
   }
 
   none
+}
+
+// The numbers of all the lines that have been recorded for an invoice. Earlier payments count too,
+// since a void can make one of them the latest.
+pub fn Account.line_numbers(self, id: InvoiceId?) -> Set<LineNumber> {
+  var numbers = Set<LineNumber>()
+  for entry in @entries {
+    for part in entry.parts() {
+      if part.invoice != id { continue }
+      for line in part.lines { numbers.add(line.number) }
+    }
+  }
+
+  numbers
 }
 
 pub fn Account.add_payment(edit self, take slip: Slip, take made: Payment) {

@@ -2,8 +2,9 @@
 import time { Date }
 import ./category { Category }
 import ./forms { LineForm, PolicyForm, SplitForm, TitleForm }
-import ./invoice { Invoice, Item, Line, Split }
+import ./invoice { Invoice, Item, Line, LineNumber, Split }
 import ./money { Usd, dollars }
+import ./paying { Request }
 import ./policy { Policy }
 import ./statement { Statement }
 import ./worksheet { Change, Worksheet }
@@ -38,12 +39,12 @@ pub type App {
   // No change escapes being saved.
   claim every method { @sheet == old @sheet or @is_unsaved }
   claim every method except [mark_saved] { @is_unsaved or not old @is_unsaved }
-  // Whatever the reviewer changes, undo has the way back.
-  claim every pub method except [undo] {
+  // Whatever the reviewer edits, undo has the way back.
+  claim every pub method except [undo, record] {
     @sheet == old @sheet or (@past.last() is some(back) and back.change.leads(@sheet, old @sheet))
   }
   // An edit of the invoice that's shown leaves the policy and the other invoices alone.
-  claim every pub method except [undo, redo, add_invoice, remove_invoice, set_policy] {
+  claim every pub method except [undo, redo, add_invoice, remove_invoice, set_policy, record] {
     @sheet.policy == old @sheet.policy
       and @sheet.invoices.size == old @sheet.invoices.size
       and every at, other in @sheet.invoices {
@@ -82,7 +83,7 @@ pub fn App.mark_saved(edit self) { (@is_unsaved, @save_problem) = (false, none) 
 
 pub fn App.mark_not_saved(edit self, take problem: Text) { @save_problem = problem }
 
-// Every change to the worksheet goes through here. It returns the edit that undoes this one.
+// Every edit of the worksheet goes through here. It returns the edit that undoes this one.
 fn App.perform(edit self, step: Edit) -> Frozen<Edit> {
   claim step.change.leads(old @sheet, @sheet) and result.change.leads(@sheet, old @sheet)
 
@@ -169,12 +170,16 @@ fn App.edit_invoice(edit self, line_at: Size, change: fn(edit Invoice)) {
   @change(:set_invoice(@invoice_at, edited), Selection { invoice_at: @invoice_at, line_at })
 }
 
+// A new line with one of these numbers would be taken for a line that the owner was paid for.
+fn App.reserved_numbers(self) -> Set<LineNumber> { @sheet.account.line_numbers(@invoice().id) }
+
 pub fn App.add_line(edit self, item: Item) {
   claim @line() is some(added)
     and added.item == item
     and @invoice().lines == (old self).invoice().lines + [added]
 
-  @edit_invoice(@invoice().lines.size, (edit edited) => edited.add(item))
+  reserved = @reserved_numbers()
+  @edit_invoice(@invoice().lines.size, (edit edited) => edited.add(item, reserved))
 }
 
 // Whether the line that was selected now has this item, and the invoice's other lines are as they
@@ -203,8 +208,8 @@ pub fn App.split_line(edit self, split: Split) {
       and invoice.is_treated_alike(part.item, whole.item)
   }
 
-  at = @line_at
-  @edit_invoice(at + 1, (edit edited) => edited.split_line(at, split))
+  (at, reserved) = (@line_at, @reserved_numbers())
+  @edit_invoice(at + 1, (edit edited) => edited.split_line(at, split, reserved))
 }
 
 pub fn App.classify(edit self, category: Category?) {
@@ -273,10 +278,14 @@ pub fn App.rename_invoice(edit self, title: Str) {
 
 pub fn App.remove_invoice(edit self) {
   claim @sheet.policy == old @sheet.policy
-  claim if old @sheet.invoices.size == 1 {
+  claim if old @sheet.invoices.size == 1 or (old @sheet).is_paid(old @invoice_at) {
     @sheet == old @sheet
   } else {
     @sheet.invoices == (old @sheet).invoices.without(old @invoice_at)
+  }
+
+  if @sheet.is_paid(@invoice_at) {
+    return @tell("A paid invoice can't be deleted, though its lines can.")
   }
 
   if @sheet.invoices.size == 1 { return @tell("The only invoice can't be deleted.") }
@@ -290,4 +299,11 @@ pub fn App.set_policy(edit self, terms: Policy) {
 
   if terms == @sheet.policy { return }
   @change(:set_policy(terms), Selection { invoice_at: @invoice_at, line_at: @line_at })
+}
+
+// Records a payment, a refund or a void, which undo and redo can't cross.
+pub fn App.record(edit self, request: Request) {
+  paying.carry_out(edit @sheet, request)
+  (@past, @future) = ([], [])
+  (@is_unsaved, @save_problem) = (true, none)
 }

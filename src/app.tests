@@ -1,4 +1,4 @@
-import ./samples { item }
+import ./samples { item, slip }
 
 type Action =
   | add(Category)
@@ -14,18 +14,26 @@ type Action =
   | set_percent(policy.Percent)
   | undo
   | redo
+  | pay
+  | refund
+  | void
 
 type Actions = List<Action> where it.size <= 40
 
-// `step` gives each new invoice a title of its own.
+// `step` gives each new invoice a title of its own, and each new line a description.
 fn App.act(edit self, step: Int, action: Action) {
   @notice.clear()
   match action {
-    :add(category) => @add_line(item("2026-06-01", category, 200))
+    :add(category) =>
+      @add_line(Item { ..item("2026-06-01", category, 200), description: "Care {step}" })
     :classify(category) => @classify(category)
     :mark => @toggle_preexisting()
     :split => if @line() is some(line) and line.item.charge > 10 {
-      @split_line(Split { amount: 10, new_description: "Part", rest_description: "Rest" })
+      @split_line(Split {
+        amount: 10,
+        new_description: "Part {step}",
+        rest_description: line.item.description,
+      })
     }
     :move(is_down) => @move_line(if is_down { 1 } else { -1 })
     :remove => @remove_line()
@@ -36,6 +44,9 @@ fn App.act(edit self, step: Int, action: Action) {
     :set_percent(percent) => @set_policy(Policy { ..@sheet.policy, percent })
     :undo => @undo()
     :redo => @redo()
+    :pay => @record(:pay(@invoice_at, slip())) catch refusal { @tell(refusal.message()) }
+    :refund => if @sheet.account.carried() >= 10 { @record(:refund(10, slip())) }
+    :void => if @sheet.account.latest() is not none { @record(:void) }
   }
 }
 
@@ -47,6 +58,8 @@ test "undo and redo agree with a plain list of versions" (actions: Actions) {
       at = max(at - 1, 0)
     } else if action == :redo {
       at = min(at + 1, versions.size - 1)
+    } else if action is :pay | :refund | :void and app.sheet != versions[at] {
+      (versions, at) = ([app.sheet], 0)
     } else if app.sheet != versions[at] {
       at += 1
       versions.truncate(at)
@@ -104,4 +117,72 @@ test "the notice counts the future lines of every invoice, and names the first a
   var app = App.new(sheet)
   app.report_future_lines(samples.day(today))
   expect app.notice == expected and not app.is_unsaved
+}
+
+// The reviewed sample, with its second invoice paid.
+fn paid_app() -> App {
+  var app = App.new(samples.reviewed())
+  app.record(:pay(1, slip()))
+  app
+}
+
+test "whatever is done, entries are only added or marked void, and the account adds up" (
+  actions: Actions,
+) {
+  var app = paid_app()
+  for step, action in actions {
+    var kept = copy app.sheet.account.entries
+    app.act(step, action)
+
+    books = app.sheet.account
+    if action == :void and kept.find_last_where(entry => not entry.is_void) is some(at) {
+      kept[at].is_void = true
+    }
+
+    expect books.entries[..kept.size] == kept
+    expect books.entries.size <= kept.size + Int(action is :pay | :refund)
+
+    paid = paying.statuses(app.sheet).filter(status => status.recorded is not none)
+    expect books.net_sent() - books.carried() == paid.sum(status => status.recorded else 0)
+    if action == :pay and books.entries.size > kept.size {
+      expect books.net_sent() - books.carried() == paid.sum(status => status.now)
+      expect app.record(:pay(app.invoice_at, slip())) fails :nothing_due
+    }
+  }
+
+  expect Worksheet.decode(app.sheet.encode()) == app.sheet
+}
+
+test "a new line is never taken for one that was recorded" (actions: Actions) {
+  var app = paid_app()
+  for step, action in actions {
+    app.act(step, action)
+    for at, bill in app.sheet.invoices {
+      recorded = app.sheet.recorded(at) else continue
+      for line in bill.lines {
+        expect recorded.lines.all(
+          was => (was.number == line.number) == (was.description == line.item.description)
+        )
+      }
+    }
+  }
+}
+
+test "a line's number stays reserved after a correction, in case that's voided" {
+  var app = paid_app()
+  for action in [Action.select(2), :remove, :pay, each(Action.add(:injury), :split), :void] {
+    app.act(0, action)
+  }
+
+  expect app.line()?.number == 6
+}
+
+test "a payment stays with its invoice, which can't be deleted" {
+  var app = paid_app()
+  app.add_invoice("Maple Vet 1187")
+  app.turn_to(0)
+  app.remove_invoice()
+  app.remove_invoice()
+  expect app.notice.ends_with("A paid invoice can't be deleted, though its lines can.")
+  expect paying.statuses(app.sheet).map(status => status.recorded) == [494.4, none]
 }

@@ -18,9 +18,9 @@ spec fn is_dated_by_tomorrow(item: Item) -> Bool {
 
 pub fn show(edit app: App) {
   // No form gives a line a date later than tomorrow. An invoice has no other way to date a line.
-  claim before Invoice.add(_, item) { is_dated_by_tomorrow(item) }
+  claim before Invoice.add(_, item, _) { is_dated_by_tomorrow(item) }
   claim before Invoice.set_item(_, _, item) { is_dated_by_tomorrow(item) }
-  claim before Invoice.split_line(whole, at, _) {
+  claim before Invoice.split_line(whole, at, _, _) {
     whole.lines.get(at) is some(line) and is_dated_by_tomorrow(line.item)
   }
 

@@ -50,16 +50,17 @@ pub Invoice is Json
 
 pub fn Invoice.new(take title: Text) -> Invoice { Invoice { title } }
 
-fn Invoice.unused_number(self) -> LineNumber {
+// `reserved` has the numbers that a new line mustn't get, even if their lines have been deleted.
+fn Invoice.unused_number(self, reserved: Set<LineNumber>) -> LineNumber {
   claim every line in @lines { line.number != result }
 
   var number: LineNumber = @lines.size + 1
-  while @lines.any(line => line.number == number) { number += 1 }
+  while reserved.has(number) or @lines.any(line => line.number == number) { number += 1 }
   number
 }
 
-pub fn Invoice.add(edit self, take item: Item) {
-  number = @unused_number()
+pub fn Invoice.add(edit self, take item: Item, reserved: Set<LineNumber> = Set()) {
+  number = @unused_number(reserved)
   @lines.push(Line { number, item })
 }
 
@@ -71,7 +72,7 @@ pub fn Invoice.remove_line(edit self, at: Size) { _ = @lines.remove(at) }
 pub data Split { amount: Amount, new_description: Text, rest_description: Text }
 
 // The new line goes just below. It keeps the date and the class until the reviewer changes them.
-pub fn Invoice.split_line(edit self, at: Size, split: Split) {
+pub fn Invoice.split_line(edit self, at: Size, split: Split, reserved: Set<LineNumber> = Set()) {
   require at < @lines.size, split.amount <= @lines[at].item.charge
   claim @lines.sum(line => line.item.charge) == (old @lines).sum(line => line.item.charge)
   claim @lines.size == old @lines.size + 1 and @lines[at + 1].item.charge == split.amount
@@ -85,7 +86,7 @@ pub fn Invoice.split_line(edit self, at: Size, split: Split) {
   split_from = whole.split_from else whole.description
   rest = whole.charge - split.amount
   part = Item { ..whole, description: split.new_description, charge: split.amount, split_from }
-  number = @unused_number()
+  number = @unused_number(reserved)
   @lines[at].item = Item { ..whole, description: split.rest_description, charge: rest, split_from }
   @lines.insert(at + 1, Line { number, item: part })
 }

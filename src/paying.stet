@@ -90,17 +90,18 @@ fn part_for(sheet: Worksheet, at: Size, status: Status, books: Ledger) -> Part {
 // What the reviewer can do to the account. A payment is for the invoice at that position.
 pub type Request = pay(Size, Slip) | refund(Amount, Slip) | void
 
-// Returns the worksheet as it is once the request has been carried out.
-pub fn carry_out(sheet: Worksheet, request: Request) -> Worksheet {
-  var invoices = copy sheet.invoices, books = copy sheet.account
+pub fn carry_out(edit sheet: Worksheet, request: Request) {
   match request {
-    :pay(shown, slip) => {
-      books.add_payment(slip, quote(sheet, shown))
-      if not sheet.is_paid(shown) { invoices[shown].id = next_id(sheet) }
-    }
-    :refund(amount, slip) => books.add_refund(slip, amount)
-    :void => books.void_latest()
+    :pay(shown, slip) => add_payment(edit sheet, shown, slip)
+    :refund(amount, slip) => sheet.account.add_refund(slip, amount)
+    :void => sheet.account.void_latest()
   }
+}
 
-  Worksheet { policy: sheet.policy, invoices, account: books }
+fn add_payment(edit sheet: Worksheet, shown: Size, slip: Slip) {
+  // The entry and the invoice's id refer to each other, so they go in together.
+  var invoices = copy sheet.invoices, books = copy sheet.account
+  books.add_payment(slip, quote(sheet, shown))
+  if not sheet.is_paid(shown) { invoices[shown].id = next_id(sheet) }
+  sheet = Worksheet { ..sheet, invoices, account: books }
 }

@@ -2,7 +2,10 @@ import ./invoice { Invoice }
 import ./model { Row, Terms, World }
 import ./samples { item, reviewed, slip }
 
-fn pay(sheet: Worksheet, at: Size) -> Worksheet { carry_out(sheet, :pay(at, slip())) }
+fn pay(take sheet: Worksheet, at: Size) -> Worksheet {
+  carry_out(edit sheet, :pay(at, slip()))
+  sheet
+}
 
 test "a draft only stops a payment that would pay or correct it" {
   expect quote(samples.biscuit(), 1) fails :draft("Maple Vet 1187", 1)

@@ -2,11 +2,16 @@
 import json { Json }
 import time { Date }
 import ./invoice { InvoiceId, LineNumber }
-import ./money { Amount, Total, Usd }
+import ./money { Amount, Total, Usd, dollars }
 import ./payment { Part, Payment }
 
 // When money changed hands, and under what reference, such as a check's number.
 pub data Slip { date: Date, reference: Text? = none }
+
+// As in "on 2026-06-20, reference CHK 1001".
+pub fn Slip.phrase(self) -> Text {
+  if @reference is some(given) { "on {@date}, reference {given}" } else { "on {@date}" }
+}
 
 pub data Refund { carried_before: Total, amount: Amount, carried: Total }
   where amount > 0 and carried == carried_before - amount, "doesn't add up"
@@ -19,6 +24,14 @@ pub fn Transfer.carried(self) -> Total {
   match self {
     :payment(made) => made.carried
     :refund(refund) => refund.carried
+  }
+}
+
+// As in "payment of $494.40".
+pub fn Transfer.phrase(self) -> Text {
+  match self {
+    :payment(made) => "payment of {dollars(made.sent)}"
+    :refund(refund) => "refund of {dollars(refund.amount)}"
   }
 }
 

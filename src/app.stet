@@ -1,10 +1,11 @@
 // The state of the interface, and what the reviewer can do to it. There are no ports here.
 import time { Date }
 import ./category { Category }
-import ./forms { LineForm, PolicyForm, SplitForm, TitleForm }
+import ./forms { LineForm, PolicyForm, SlipForm, SplitForm, TitleForm }
 import ./invoice { Invoice, Item, Line, LineNumber, Split }
 import ./money { Usd, dollars }
 import ./paying { Request }
+import ./payment { Payment }
 import ./policy { Policy }
 import ./statement { Statement }
 import ./worksheet { Change, Worksheet }
@@ -19,6 +20,7 @@ pub type Dialog =
   | split(SplitForm)
   | title(TitleForm)
   | policy(PolicyForm)
+  | payment(Frozen<Payment>, SlipForm)
   | letter(Frozen<List<Text>>)
   | help
   | quit_unsaved
@@ -31,6 +33,7 @@ pub type App {
   pub readonly is_unsaved: Bool = false,
   pub readonly save_problem: Text? = none,
   pub wants_explanation_file: Bool = false,
+  pub request: Request? = none,  // It's only carried out if the result can be saved.
   pub dialog: Dialog? = none,
   // The whole state is copied for each event, so the history is shared.
   past: List<Frozen<Edit>> = [],
@@ -303,7 +306,16 @@ pub fn App.set_policy(edit self, terms: Policy) {
 
 // Records a payment, a refund or a void, which undo and redo can't cross.
 pub fn App.record(edit self, request: Request) {
+  previous = @sheet.account.latest()
   paying.carry_out(edit @sheet, request)
   (@past, @future) = ([], [])
   (@is_unsaved, @save_problem) = (true, none)
+
+  (verb, at) = if request is :void {
+    ("Voided", previous)
+  } else {
+    ("Recorded", @sheet.account.latest())
+  }
+
+  @tell("{verb} a {@sheet.account.entries[at else return].transfer.phrase()}.")
 }

@@ -2,14 +2,20 @@
 import time
 import extra/term_ui as ui
 import extra/tui { Style }
+import ./account_rows
 import ./app { App }
 import ./category { Category }
-import ./forms { CoverForm, LineForm, PolicyForm, Problem, SplitForm, TitleForm }
+import ./forms { CoverForm, LineForm, PolicyForm, Problem, SlipForm, SplitForm, TitleForm }
 import ./invoice { Invoice, Item }
 import ./money
+import ./paying
+import ./payment { Payment }
 import ./policy { Policy }
 
 const label_width = 16
+
+// Any more would push the form off a screen of 24 rows, so they scroll.
+const max_payment_rows = 12
 
 // Whether the clock has been read, and by that reading the treatment is no later than tomorrow.
 spec fn is_dated_by_tomorrow(item: Item) -> Bool {
@@ -31,6 +37,7 @@ pub fn show(edit app: App) {
     :split(form) => split_dialog(edit app, edit form)
     :title(form) => title_dialog(edit app, edit form)
     :policy(form) => policy_dialog("Policy", edit form, terms => app.set_policy(terms))
+    :payment(quoted, form) => payment_dialog(edit app, quoted, edit form)
     :letter(rows) => letter_dialog(edit app, rows)
     :help => help_dialog()
     :quit_unsaved => quit_dialog()
@@ -200,6 +207,41 @@ fn cover_inputs(edit cover: CoverForm) -> Bool {
   is_entered
 }
 
+// Opens the payment form for the invoice that's shown, or says why it can't be paid.
+pub fn offer_payment(edit app: App) {
+  quoted = paying.quote(app.sheet, app.invoice_at) catch refusal {
+    return app.tell(refusal.message())
+  }
+
+  app.dialog = :payment(Frozen.of(quoted), SlipForm.blank(time.date(Clock.now())))
+}
+
+fn slip_inputs(edit form: SlipForm) -> Bool {
+  if input("Date", edit form.date, "YYYY-MM-DD") { ui.focus("Reference") }
+  input("Reference", edit form.reference, "optional")
+}
+
+fn payment_dialog(edit app: App, quoted: Payment, edit form: SlipForm) -> Bool {
+  form_dialog(
+    "Record a payment",
+    edit form,
+    (edit typed) => {
+      ui.scroll_list(
+        "parts",
+        quoted.parts.size,
+        takes_focus: false,
+        height: :at_most(max_payment_rows),
+        at => account_rows.of_part(quoted.parts[at]).show(),
+      )
+
+      for row in account_rows.of_outcome(quoted) { row.show() }
+      ui.separator()
+      slip_inputs(edit typed)
+    },
+    typed => app.request = :pay(app.invoice_at, typed.read(time.date(Clock.now()))),
+  )
+}
+
 fn letter_dialog(edit app: App, rows: [Text]) -> Bool {
   var is_finished = false
   ui.dialog("letter", "For the owner", width: :fixed(80), height: :fill, () => {
@@ -212,7 +254,7 @@ fn letter_dialog(edit app: App, rows: [Text]) -> Bool {
   is_finished
 }
 
-const key_guide: [(Str, Str); 16] = [
+const key_guide: [(Str, Str); 17] = [
   ("↑ ↓  k j", "Select a line"),
   ("1 to 6", "Classify it, or 0 to take its class away"),
   ("x", "Mark it as a pre-existing condition, or unmark it"),
@@ -223,6 +265,7 @@ const key_guide: [(Str, Str); 16] = [
   ("K J", "Move the line up or down, which changes no amount"),
   ("← →", "Turn to an earlier or a later invoice"),
   ("n  r  D", "Add, rename or delete an invoice"),
+  ("$", "Pay the invoice, and correct any that have changed"),
   ("p", "Edit the policy"),
   ("v", "View the explanation for the owner"),
   ("w", "Write the explanation to a file"),

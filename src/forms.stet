@@ -1,6 +1,7 @@
 // What the reviewer types into a dialog, and how it's checked.
 import time { Date }
 import unicode
+import ./account { Slip }
 import ./category { Category }
 import ./invoice { Item, Split }
 import ./money { Amount }
@@ -116,6 +117,21 @@ pub fn SplitForm.read(self, treated: Date, today: Date) -> Split {
 pub data TitleForm { is_new: Bool, title: Text = "" }
 
 pub fn TitleForm.read(self) -> Text { read_text("Title", @title) }
+
+// The date and the reference of a payment or a refund.
+pub data SlipForm { date: Text, reference: Text = "" }
+
+pub fn SlipForm.blank(today: Date) -> SlipForm { SlipForm { date: "{today}" } }
+
+pub fn SlipForm.read(self, today: Date) -> Slip {
+  date = read_date("Date", @date)
+  if invoice.is_in_future(date, today) {
+    fail Problem { field: "Date", message: "is in the future." }
+  }
+
+  if unicode.trim(@reference).is_empty() { return Slip { date } }
+  Slip { date, reference: read_text("Reference", @reference) }
+}
 
 fn limit_text(limit: Amount?) -> Text { limit.map(most => money.figure(most)) else "" }
 

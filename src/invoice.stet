@@ -20,9 +20,7 @@ pub spec fn is_treated_alike(a: Item, b: Item) -> Bool {
 }
 
 // `today` is in UTC. Tomorrow doesn't count as the future, since it may be the reviewer's today.
-pub fn is_in_future(treated: Date, today: Date) -> Bool {
-  treated.day_number() - today.day_number() > 1
-}
+pub fn is_in_future(date: Date, today: Date) -> Bool { date.day_number() - today.day_number() > 1 }
 
 pub type LineNumber = Int where it >= 1
 

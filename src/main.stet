@@ -24,6 +24,7 @@ claim never uses App.mark_saved except [save]
 claim never uses files except [
   storage.open,
   Storage.save,
+  Storage.withdraw,
   storage.save_explanation,
   storage.save_rescue,
 ]
@@ -63,14 +64,33 @@ fn save(edit app: App, edit file: Storage, path: Path) {
   }
 }
 
+fn why_not_saved(e: io.Error) -> Text {
+  if e.reason is :changed { "something else has changed the file." } else { "{e}" }
+}
+
 // Saves each change at once. After a failure, it tries again now and then.
 fn autosave(edit app: App, edit file: Storage, path: Path) {
   if app.save_problem is none or ui.every("retry", retry_interval) {
-    save(edit app, edit file, path) catch e {
-      is_conflict = e.reason is :changed
-      app.mark_not_saved(if is_conflict { "something else has changed the file." } else { "{e}" })
-    }
+    save(edit app, edit file, path) catch e { app.mark_not_saved(why_not_saved(e)) }
   }
+}
+
+// A payment, a refund or a void is tried on a copy of the app, so that one that can't be saved
+// leaves nothing behind to be retried or rescued.
+fn record_if_asked(edit app: App, edit file: Storage, path: Path) {
+  request = app.request.take() else return
+  var tried = copy app
+  tried.record(request) catch refusal { return app.tell(refusal.message()) }
+  save(edit tried, edit file, path) catch e {
+    refusal = "NOT RECORDED: {why_not_saved(e)}"
+    is_withdrawn = file.withdraw(path, tried.sheet) catch _ {
+      return app.tell("{refusal}\nIt may still have reached the file, so reopen that to check.")
+    }
+
+    if is_withdrawn { return app.tell(refusal) }
+  }
+
+  app = tried
 }
 
 fn write_explanation_if_asked(edit app: App, path: Path) {
@@ -134,6 +154,7 @@ fn run_screen(edit state: State, path: Path, signals: sockets.SignalQueue) -> ui
         ui.run(edit state, (edit draft, edit provider) => with ui.View = edit provider {
           view.show_screen(edit draft.screen)
           if edit draft.screen is :worksheet(app) {
+            record_if_asked(edit app, edit draft.file, path)
             autosave(edit app, edit draft.file, path)
             write_explanation_if_asked(edit app, path)
           }

@@ -9,6 +9,7 @@ import extra/tui
 import ./category { Category }
 import ./invoice { Item }
 import ./money
+import ./paying
 import ./samples
 import ./statement
 import ./worksheet { Worksheet }
@@ -484,4 +485,110 @@ test "no signal cuts the last save short, and nor does a window that's stuck in 
   expect Signals.scheduled.is_empty() and Signals.timed.is_empty()
   expect Signals.exit_signal == ending.signal
     and Fs.files["rescue-biscuit.json"] == after_deletion()
+}
+
+const left = "\x1b[D"
+const right = "\x1b[C"
+const save_form = "\x13"
+
+// The keys that README.md gives for finishing the sample, and those that pay its second invoice.
+const finish = "j1s65\rCheckup\r\x15Stitches\r4"
+const pay_by_check = "$\x152026-06-20\rCHK 1001\r"
+
+// Starts the program, presses the keys and ends it again. Returns the screen after the keys.
+fn session(keys: Str) -> Text {
+  run_as_written()
+  Stdin.after(1s, keys)
+  Stdin.after(3s, "\x03")
+  tasks.all(
+    () => main(),
+    () => {
+      _ = tasks.sleep(2s)
+      screen_of(Stdout.out)
+    },
+  ).1
+}
+
+fn saved_entry_count() -> Size { saved_sheet().account.entries.size }
+
+// The net amount sent and the overpayment carried.
+fn saved_totals() -> (money.Usd, money.Usd) {
+  books = saved_sheet().account
+  (books.net_sent(), books.carried())
+}
+
+test "a finished invoice is paid once, and stays paid" with Clock = clock_at(9h) {
+  expect session("$").contains("Maple Vet 1187 is a DRAFT, since 1 line needs a class")
+  form = session("{finish}$")
+  expect form.contains("Amount sent $494.40") and form.contains("Date 2027-01-08")
+  expect session("${clear}2027-01-10{save_form}").contains("Date is in the future.")
+  expect saved_entry_count() == 0
+
+  expect session("{pay_by_check}u").contains("nothing to undo")
+  expect session("$").contains("nothing to pay or correct")
+  expect session("D").contains("A paid invoice can't be deleted")
+  expect paying.statuses(saved_sheet()).map(status => status.recorded) == [none, 494.4]
+  expect saved_sheet().account.entries.map(entry => entry.slip) == [samples.slip()]
+}
+
+// Pays the finished sample, as another copy of the program would.
+fn pay_elsewhere() {
+  var sheet = samples.reviewed()
+  paying.carry_out(edit sheet, :pay(1, samples.slip()))
+  io.save("biscuit.json", sheet.encode())
+}
+
+test "a payment that another window has just made is refused, and isn't rescued"
+    with Clock = clock_at(9h) {
+  _ = session(finish)
+  Stdin.after(1s, "$")
+  Stdin.after(3s, "{clear}2026-06-20\r{each("CHK 1001", "CHK 1002")}\r")
+  Stdin.after(4s, "q")
+  expect main_while(() => pay_elsewhere()) == 0
+  expect Stdout.out.contains("NOT RECORDED") and not Stdout.out.contains("Recorded a")
+  expect saved_entry_count() == 1 and saved_totals() == (494.4, 0)
+  expect Fs.files.keys() == ["biscuit.json"]
+}
+
+test "a payment that can't be saved isn't retried, though the edits before it are"
+    with Clock = clock_at(9h) {
+  run_as_written()
+  Fs.free_bytes = 0
+  Stdin.after(1s, "{finish}x{pay_by_check}")
+  Stdin.after(20s, "uq")
+  expect main_while(() => Fs.free_bytes = 1 << 20) == 0 and saved_sheet() == samples.reviewed()
+}
+
+test "a rescue has the edits, but not the payment that was refused" with Clock = clock_at(9h) {
+  run_as_written()
+  Stdin.after(3s, "{finish}{pay_by_check}qy")
+  expect main_while(() => io.remove("biscuit.json")) == 1
+  expect storage.open("rescue-biscuit.json").1 == samples.reviewed()
+}
+
+test "a payment that failed here and was then made elsewhere isn't repeated or overwritten"
+    with Clock = clock_at(9h) {
+  _ = session(finish)
+  Fs.free_bytes = 0
+  Stdin.after(1s, pay_by_check)
+  Stdin.after(3s, each(pay_by_check, "x"))
+  Stdin.after(5s, "\x03")
+  _ = main_while(() => {
+    Fs.free_bytes = 1 << 20
+    pay_elsewhere()
+    _ = tasks.sleep(2s)
+    expect screen_of(Stdout.out).contains("something else has changed the file")
+  })
+
+  expect saved_entry_count() == 1
+}
+
+test "whichever step of its save fails, a payment counts just if it's in the file"
+    with Clock = clock_at(9h) {
+  _ = session(finish)
+  Fs.failing_changes = [each(0..8)]
+  screen = session(pay_by_check)
+  Disk.restart(each(0..3))
+  expect screen.contains(["NOT RECORDED", "Recorded a payment of $494.40."][saved_entry_count()])
+  expect not Fs.files.has("rescue-biscuit.json")
 }

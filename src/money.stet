@@ -13,8 +13,10 @@ pub type Total = Usd where it >= 0
 // As in 1,234.50, for a column.
 pub fn figure(amount: Usd) -> Text { amount.text().with_commas() }
 
-// As in $1,234.50, for a sentence.
-pub fn dollars(amount: Usd) -> Text { "${figure(amount)}" }
+// As in $1,234.50 or -$72.00, for a sentence.
+pub fn dollars(amount: Usd) -> Text {
+  if amount < 0 { "-${figure(-amount)}" } else { "${figure(amount)}" }
+}
 
 // Reads an amount such as 12, 12.5 or $1,234.50. A comma that's out of place is refused, since
 // 12,50 could mean two very different amounts.
@@ -29,6 +31,7 @@ pub fn parse(typed: Str) -> Amount? {
 
 expect figure(0) == "0.00"
 expect figure(1234.5) == "1,234.50"
+expect dollars(-123_456.5) == "-$123,456.50"
 expect parse(" $1,234.5 ") == 1234.5 and parse("0") == 0 and parse(".99") == 0.99
 
 expect parse(each("", ".", "$", "-5", "12,50", "1.000", "1.2.3", "1e3", ",100", "1000000000"))

@@ -37,6 +37,19 @@ pub fn Payment.of(take parts: List<Part>, carried_before: Total) -> Payment {
 // How much of the earlier overpayment this takes back.
 pub fn Payment.withheld(self) -> Total { max(@carried_before - @carried, 0) }
 
+// What becomes of the parts, as labels and amounts to list below them.
+pub fn Payment.outcome(self) -> List<(Text, Usd)> {
+  var amounts = List<(Text, Usd)>()
+  if @withheld() > 0 { amounts.push(("Overpayment withheld", -@withheld())) }
+  amounts.push(("Amount sent", @sent))
+  if @carried > 0 { amounts.push(("Overpayment carried", @carried)) }
+  if @carried >= @carried_before > 0 {
+    amounts.push(("Of that, carried from before", @carried_before))
+  }
+
+  amounts
+}
+
 pub data LineChange { number: LineNumber, description: Text, before: Amount, after: Amount }
 
 // Lists the lines whose paid amounts differ between two versions of an invoice. The versions and

@@ -46,6 +46,20 @@ pub fn Storage.save(edit self, path: Path, sheet: Worksheet) {
   @expected = [digest(contents)]
 }
 
+// Gives up on a worksheet whose save has just failed, so that if another window writes the very
+// same one, that isn't taken for ours. Returns false if it's too late, since the save only failed
+// after it had replaced the file. If it can't tell, it gives up on the worksheet and fails.
+pub fn Storage.withdraw(edit self, path: Path, sheet: Worksheet) -> Bool {
+  claim never uses files except [files.read]
+
+  attempt = digest(sheet.encode().bytes)
+  if not @expected.has(attempt) { return true }
+  @expected.retain(other => other != attempt)
+  if digest(io.read(path)) != attempt { return true }
+  @expected = [attempt]
+  false
+}
+
 // Saves a file in the working folder, under the first of NAME.EXT, NAME.2.EXT and so on that's
 // free, and returns that name.
 fn save_numbered(name: Str, extension: Str, text: Str, wait: Duration = forever) -> Text {

@@ -106,3 +106,17 @@ test "windows that are rescued at once each get a file of their own" {
   expect Fs.files.keys().sorted() == ["rescue-pet.2.json", "rescue-pet.3.json", "rescue-pet.json"]
   for at, name in names { expect open("./{name}").1 == named(pets[at]) }
 }
+
+test "a save that may have landed is still given up if the file can't be read" {
+  var storage = open(path).0
+  storage.save(path, named("First"))
+  Fs.free_bytes = 0
+  expect storage.save(path, named("Second")) fails io.Error { reason: :full, .. }
+  Fs.denied = ["pet.json"]
+  expect storage.withdraw(path, named("Second")) fails io.Error { reason: :denied, .. }
+
+  Fs.denied = []
+  Fs.free_bytes = 1 << 20
+  io.save(path, named("Second").encode())
+  expect storage.save(path, named("Third")) fails io.Error { reason: :changed, .. }
+}

@@ -107,6 +107,7 @@ fn invoice_keys(edit app: App) {
   }
 
   if is_typed('D') { app.remove_invoice() }
+  if is_typed('$') { dialogs.offer_payment(edit app) }
   if is_typed('w') { app.wants_explanation_file = true }
   if is_typed('v') {
     rows = letter.write(app.sheet, app.invoice_at).lines().map(row => Text(row))

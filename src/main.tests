@@ -527,24 +527,27 @@ test "a finished invoice is paid once, and stays paid" with Clock = clock_at(9h)
   expect session("{pay_by_check}u").contains("nothing to undo")
   expect session("$").contains("nothing to pay or correct")
   expect session("D").contains("A paid invoice can't be deleted")
+  expect session("").contains("Paid 1 injury") and session(left).contains("Unpaid 1 injury")
   expect paying.statuses(saved_sheet()).map(status => status.recorded) == [none, 494.4]
   expect saved_sheet().account.entries.map(entry => entry.slip) == [samples.slip()]
 }
 
 // Pays the finished sample, as another copy of the program would.
-fn pay_elsewhere() {
-  var sheet = samples.reviewed()
-  paying.carry_out(edit sheet, :pay(1, samples.slip()))
-  io.save("biscuit.json", sheet.encode())
-}
+fn pay_elsewhere() { io.save("biscuit.json", samples.paid().encode()) }
 
 test "a payment that another window has just made is refused, and isn't rescued"
     with Clock = clock_at(9h) {
   _ = session(finish)
   Stdin.after(1s, "$")
   Stdin.after(3s, "{clear}2026-06-20\r{each("CHK 1001", "CHK 1002")}\r")
-  Stdin.after(4s, "q")
-  expect main_while(() => pay_elsewhere()) == 0
+  Stdin.after(5s, "q")
+  exit_code = main_while(() => {
+    pay_elsewhere()
+    _ = tasks.sleep(2s)
+    expect screen_of(Stdout.out).contains("Unpaid NOT RECORDED")
+  })
+
+  expect exit_code == 0
   expect Stdout.out.contains("NOT RECORDED") and not Stdout.out.contains("Recorded a")
   expect saved_entry_count() == 1 and saved_totals() == (494.4, 0)
   expect Fs.files.keys() == ["biscuit.json"]

@@ -18,6 +18,11 @@ pub fn dollars(amount: Usd) -> Text {
   if amount < 0 { "-${figure(-amount)}" } else { "${figure(amount)}" }
 }
 
+// As in +$54.40 or -$72.00, for a difference.
+pub fn signed_dollars(amount: Usd) -> Text {
+  if amount > 0 { "+{dollars(amount)}" } else { dollars(amount) }
+}
+
 // Reads an amount such as 12, 12.5 or $1,234.50. A comma that's out of place is refused, since
 // 12,50 could mean two very different amounts.
 pub fn parse(typed: Str) -> Amount? {

@@ -4,6 +4,7 @@ import ./account { Slip }
 import ./category { Category }
 import ./invoice { InvoiceId, Item, Split }
 import ./money { Amount, Total }
+import ./paying
 import ./payment { PaidLine, Part }
 import ./worksheet { Worksheet }
 
@@ -20,6 +21,13 @@ pub fn reviewed() -> Worksheet {
   bill.split_line(1, Split { amount: 65, new_description: "Checkup", rest_description: "Stitches" })
   bill.set_item(1, Item { ..bill.lines[1].item, category: :injury })
   bill.set_item(2, Item { ..bill.lines[2].item, category: :routine })
+  sheet
+}
+
+// The reviewed sample, with its second invoice paid.
+pub fn paid() -> Worksheet {
+  var sheet = reviewed()
+  paying.carry_out(edit sheet, :pay(1, slip())) catch refusal { panic("{refusal.message()}") }
   sheet
 }
 

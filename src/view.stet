@@ -9,6 +9,7 @@ import ./forms { LineForm, PolicyForm, SplitForm, TitleForm }
 import ./ledger { Entry }
 import ./letter
 import ./money { Usd, dollars }
+import ./paying
 import ./policy { Policy }
 import ./reasons
 import ./statement { Statement }
@@ -16,6 +17,7 @@ import ./statement { Statement }
 const scrollbar_width = 1
 const bold = Style { bold: true }
 const dim = Style { dim: true }
+const warning = Style { color: :yellow, bold: true }
 
 const min_table_height = 5  // The headings, two lines and the total.
 
@@ -55,6 +57,7 @@ fn show(edit app: App) {
     }
   })
 
+  payment_status(app)
   footer(app)
   handle_keys(edit app)
   dialogs.show(edit app)
@@ -115,6 +118,32 @@ fn invoice_keys(edit app: App) {
   }
 }
 
+// Says whether the invoice is paid, and how many have changed since they were.
+fn payment_status(app: App) {
+  // With nothing paid, there's no need to settle all the invoices.
+  if app.sheet.account.latest() is none { return ui.label("Unpaid", style: bold) }
+
+  statuses = paying.statuses(app.sheet)
+  own = statuses[app.invoice_at]
+  state: Text = if own.has_changed() {
+    "Changed by {money.signed_dollars(own.difference())}"
+  } else if own.recorded is none {
+    "Unpaid"
+  } else {
+    "Paid"
+  }
+
+  count = statuses.count(status => status.has_changed())
+  if count == 0 { return ui.label(state, style: bold) }
+  full = "{state} · {count.with_noun("invoice has", "invoices have")} changed"
+  ui.with_size(height: :fit, (width, _) => {
+    ui.text(
+      if full.char_count() <= width { full } else { "{state} · {count} changed" },
+      style: warning,
+    )
+  })
+}
+
 fn footer(app: App) {
   if app.save_problem is some(problem) {
     ui.text("NOT SAVED: {problem}", style: Style { color: :red, bold: true })
@@ -124,7 +153,7 @@ fn footer(app: App) {
     classes = Category.all.map(category => (Text("{Int(category) + 1}"), Text(category.name)))
     key_hints(classes + [("x", "pre-existing")])
   } else {
-    ui.text(app.notice, style: Style { color: :yellow, bold: true })
+    ui.text(app.notice, style: warning)
   }
 
   key_hints([

@@ -19,6 +19,11 @@ fn Desk.new(size: (Int, Int) = (80, 24)) -> Desk {
   Desk { app: App.new(samples.biscuit()), session: ui.Session.new(size) }
 }
 
+// The reviewed sample, with its second invoice paid.
+fn Desk.paid(size: (Int, Int) = (80, 24)) -> Desk {
+  Desk { app: App.new(samples.paid()), session: ui.Session.new(size) }
+}
+
 fn Desk.render(edit self) -> Text {
   @session.render((edit provider) => with ui.View = edit provider { show(edit @app) }).text()
 }
@@ -153,6 +158,14 @@ fn Desk.at_every_limit(scale: Int, size: (Int, Int)) -> Desk {
   sheet.policy.covers = Category.all.map(category => policy.Cover { category, limit: unit * 300 })
   sheet.invoices = [invoice.Invoice.new("Vet")]
   sheet.invoices[0].add(samples.item("2026-06-12", :injury, unit * 999))
+
+  // It may also have been paid under a lower limit, so that it has changed.
+  if each(false, true) {
+    sheet.policy.overall_limit = unit
+    paying.carry_out(edit sheet, :pay(0, samples.slip()))
+    sheet.policy.overall_limit = unit * 200
+  }
+
   Desk { app: App.new(sheet), session: ui.Session.new(size) }
 }
 
@@ -458,4 +471,43 @@ test "no keys break the screen, and undo takes them all back" (choices: List<u8>
 
   while not desk.app.notice.contains("nothing to undo") { desk.app.undo() }
   expect desk.app.sheet == samples.biscuit()
+}
+
+test "every invoice says whether it's paid, and how many have changed" {
+  expect screen_after("").contains("\nUnpaid\n")
+
+  var desk = Desk.paid()
+  expect desk.press("").contains("\nPaid\n") and desk.press(left).contains("\nUnpaid\n")
+  expect desk.press("1").contains("\nUnpaid · 1 invoice has changed\n")
+  expect desk.press(right).contains("\nChanged by +$54.40 · 1 invoice has changed\n")
+  expect desk.press("ujx{right}").contains("\nChanged by -$72.00 · 1 invoice has changed\n")
+  expect desk.press("u{right}").contains("\nPaid\n")
+}
+
+test "at 80 by 24 the status takes one row, and leaves the table nine lines" {
+  var desk = Desk.paid()
+  screen = desk.press("aExtra\r5\r\r1".repeat(10))
+  expect screen.contains("1 invoice has changed") and screen.count(" Extra Injury ") == 9
+}
+
+test "the payment form keeps its inputs in view, however many corrections there are" {
+  var desk = Desk.paid()
+  for number in 1..=30 {
+    desk.app.add_invoice("Vet {number}")
+    desk.app.add_line(samples.item("2026-07-01", :illness, 10))
+    desk.app.record(:pay(desk.app.invoice_at, samples.slip()))
+  }
+
+  desk.app.set_policy(Policy { ..desk.app.sheet.policy, percent: 0 })
+  form = desk.press("${clear}soon{save}")
+  for shown in [
+    "Correction to Maple Vet 1187 -$494.40",
+    "Overpayment carried $734.40",
+    "Date must be",
+    "Esc cancel",
+  ] {
+    expect form.contains(shown)
+  }
+
+  expect desk.press("\x1b[6~".repeat(3)).contains("Correction to Vet 30 -$8.00")
 }

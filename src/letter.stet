@@ -2,8 +2,12 @@
 import printf
 import unicode
 import unicode/wrapping
+import ./account { Account }
+import ./invoice { InvoiceId }
 import ./ledger { Entry }
 import ./money { Usd, dollars }
+import ./paying
+import ./payment { PaidLine, Part }
 import ./policy { Policy }
 import ./reasons { Step }
 import ./statement { Statement }
@@ -44,6 +48,8 @@ pub fn write(sheet: Worksheet, at: Size) -> Text {
 
   settled = Statement.of(sheet, at)
   var page = Page { text: "EXPLANATION OF PAYMENT\n\n" }
+  recorded = sheet.recorded(at)
+  if recorded is some(last) and last.after != settled.paid() { page.revision(last, settled) }
   page.paragraph("For {sheet.policy.owner}, about {sheet.policy.pet}")
   page.paragraph("Invoice: {sheet.invoices[at].title}")
   page.summary(settled)
@@ -51,6 +57,7 @@ pub fn write(sheet: Worksheet, at: Size) -> Text {
   for entry in settled.entries() { page.itemize(sheet.policy, entry) }
   page.totals(settled)
   page.allowances(settled)
+  if recorded is some(last) { page.payments(sheet.account, last.invoice) }
   page.text
 }
 
@@ -133,5 +140,53 @@ fn Page.allowances(edit self, settled: Statement) {
     for balance in settled.balances(year) {
       @amount("{balance.title}, of a limit of {dollars(balance.limit)}", balance.left)
     }
+  }
+}
+
+fn Page.line_changes(edit self, before: [PaidLine], after: [PaidLine], indent: Size) {
+  for change in payment.line_changes(before, after) {
+    amounts = "from {dollars(change.before)} to {dollars(change.after)}"
+    @paragraph("Line {change.number}, {change.description}, {amounts}.", indent)
+  }
+}
+
+// For an invoice that no longer pays what was last recorded for it.
+fn Page.revision(edit self, last: Part, settled: Statement) {
+  difference = money.signed_dollars(settled.paid() - last.after)
+  @paragraph(
+    "REVISED: this invoice's payment has changed from {dollars(last.after)} to "
+      + "{dollars(settled.paid())}. The difference of {difference} isn't settled yet."
+  )
+  @line_changes(last.lines, paying.paid_lines(settled.entries()), indent: 2)
+  @blank()
+}
+
+// Lists each payment that paid or corrected an invoice, just as it was recorded.
+fn Page.payments(edit self, books: Account, id: InvoiceId) {
+  var earlier_lines: [PaidLine] = []
+  for entry in books.entries {
+    :payment(made) = entry.transfer else continue
+    if not entry.parts().any(part => part.invoice == id) { continue }
+
+    @heading("Payment on {entry.slip.date}")
+    if entry.slip.reference is some(reference) { @paragraph("Reference: {reference}") }
+    for part in made.parts {
+      @part(part)
+      if part.invoice != id { continue }
+      if part.before is not none { @line_changes(earlier_lines, part.lines, indent: 4) }
+      earlier_lines = part.lines
+    }
+
+    for (label, amount) in made.outcome() { @amount(label, amount) }
+  }
+}
+
+fn Page.part(edit self, part: Part) {
+  if part.before is some(before) {
+    @amount("Correction", part.amount())
+    @paragraph("{part.title}, from {dollars(before)} to {dollars(part.after)}.", indent: 4)
+  } else {
+    @amount("Invoice paid", part.amount())
+    @paragraph(part.title, indent: 4)
   }
 }

@@ -135,3 +135,88 @@ test "a name is safe for a file" {
   sheet.invoices[0].title = "../Café Vet #12/b"
   expect name(sheet, 0) == "biscuit-café-vet-12-b"
 }
+
+test "a paid invoice's explanation ends with its payment, and an unpaid one's is as it was" {
+  (before, after) = (write(reviewed(), 1), write(samples.paid(), 1))
+  expect after.starts_with(before)
+    and words_of(after[before.size..])
+      == "Payment on 2026-06-20 Reference: CHK 1001 Invoice paid $494.40 Maple Vet 1187 Amount sent $494.40"
+  expect write(samples.paid(), 0) == write(reviewed(), 0)
+
+  var voided = samples.paid()
+  paying.carry_out(edit voided, :void)
+  expect write(voided, 1) == before
+}
+
+test "a correction keeps the titles and descriptions that it was recorded with" {
+  var sheet = samples.paid()
+  sheet.invoices[0].remove_line(1)
+  sheet.invoices[1].title = "Second title"
+  paying.carry_out(edit sheet, :pay(1, account.Slip { date: samples.day("2026-07-01") }))
+  sheet.invoices[1].title = "Third title"
+  sheet.invoices[1].set_item(1, Item { ..sheet.invoices[1].lines[1].item, description: "Sutures" })
+
+  expect words_of(write(sheet, 1)).ends_with(
+    "Maple Vet 1187 Amount sent $494.40 Payment on 2026-07-01 Correction -$72.00 "
+      + "Second title, from $494.40 to $422.40. Line 2, Stitches, from $152.40 to $80.40. "
+      + "Amount sent $0.00 Overpayment carried $72.00"
+  )
+}
+
+test "a recorded title or reference wraps, and can't send codes to the terminal" {
+  var sheet = reviewed()
+  odd = "\x1b[2J long".repeat(30)
+  sheet.invoices[1].title = odd
+  paying.carry_out(edit sheet, :pay(1, account.Slip { ..samples.slip(), reference: odd }))
+  expect write(sheet, 1).lines().all(row => row.char_count() <= width and not row.contains("\x1b"))
+}
+
+fn expected_changes(before: [Row], after: [Row]) -> Text {
+  var text = ""
+  for at, row in after {
+    if row.paid != before[at].paid {
+      text.add(" Line {at + 1}, Treatment, from ${figure(before[at].paid)} to ${figure(row.paid)}.")
+    }
+  }
+
+  text
+}
+
+type Revisions = List<Terms> where it.size <= 4
+
+test "each revision and correction lists the lines that a plain model says differ" (
+  first: Terms,
+  revisions: Revisions,
+  drawn: List<model.Drawn>,
+) {
+  injury = model.Drawn { day: 3, cents: 3000, category: :injury, flaw: 0 }
+  var world = World {
+    terms: first,
+    bills: [drawn.filter(line => line.category is not none) + [injury]],
+  }
+
+  var sheet = world.sheet(), recorded = copy world.settled()[0], corrections = List<Text>()
+  paying.carry_out(edit sheet, :pay(0, samples.slip()))
+  for terms in revisions {
+    world.terms = terms
+    sheet.policy = world.sheet().policy
+    rows = copy world.settled()[0]
+    (was, now) = (recorded.sum(row => row.paid), rows.sum(row => row.paid))
+    if was != now {
+      (amounts, lines) =
+        ("from ${figure(was)} to ${figure(now)}.", expected_changes(recorded, rows))
+      revised = words_of(write(sheet, 0))
+      expect revised.starts_with(
+        "EXPLANATION OF PAYMENT REVISED: this invoice's payment has changed {amounts}"
+      )
+      expect revised.contains("isn't settled yet.{lines} For Dana")
+      paying.carry_out(edit sheet, :pay(0, samples.slip()))
+      corrections.push("Vet, {amounts}{lines}")
+      recorded = rows
+    }
+
+    text = words_of(write(sheet, 0))
+    expect not text.contains("REVISED") and corrections.all(listed => text.contains(listed))
+    expect text.count("Line ") == corrections.sum(listed => listed.count("Line "))
+  }
+}

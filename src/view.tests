@@ -4,6 +4,7 @@ import unicode
 import ./invoice { Item }
 import ./model { Row, Terms, World, figure }
 import ./samples
+import ./worksheet { Worksheet }
 
 const down = "\x1b[B"
 const escape = "\x1b"
@@ -510,4 +511,26 @@ test "the payment form keeps its inputs in view, however many corrections there 
   }
 
   expect desk.press("\x1b[6~".repeat(3)).contains("Correction to Vet 30 -$8.00")
+}
+
+fn Desk.explanation(self, at: Size) -> Text {
+  letter.write(@app.sheet, at)
+    .words()
+    .filter(word => not word.starts_with("..") and not word.starts_with("--"))
+    .join(" ")
+}
+
+test "a deleted line and the one that's added after a restart are told apart" {
+  var desk = Desk.paid()
+  expect desk.press("JJJr{clear}Renamed\r").contains("\nPaid\n")
+  expect desk.press("kkd").contains("Deleted line 5.")
+
+  desk.app = App.new(Worksheet.decode(desk.app.sheet.encode()))
+  expect desk.press("aBandage\r65\r{clear}2026-06-12\r$").contains("Renamed is a DRAFT")
+  expect desk.press("{left}$").contains("Renamed is a DRAFT")
+  expect desk.press("{right}jjjj1").contains("Changed by +$10.00")
+  expect desk.explanation(1).contains(
+    "from $494.40 to $504.40. The difference of +$10.00 isn't settled yet. "
+      + "Line 5, Checkup, from $42.00 to $0.00. Line 6, Bandage, from $0.00 to $52.00. For Dana"
+  )
 }

@@ -21,6 +21,7 @@ pub type Dialog =
   | title(TitleForm)
   | policy(PolicyForm)
   | payment(Frozen<Payment>, SlipForm)
+  | account
   | letter(Frozen<List<Text>>)
   | help
   | quit_unsaved

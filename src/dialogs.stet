@@ -38,6 +38,7 @@ pub fn show(edit app: App) {
     :title(form) => title_dialog(edit app, edit form)
     :policy(form) => policy_dialog("Policy", edit form, terms => app.set_policy(terms))
     :payment(quoted, form) => payment_dialog(edit app, quoted, edit form)
+    :account => account_dialog(app)
     :letter(rows) => letter_dialog(edit app, rows)
     :help => help_dialog()
     :quit_unsaved => quit_dialog()
@@ -242,6 +243,21 @@ fn payment_dialog(edit app: App, quoted: Payment, edit form: SlipForm) -> Bool {
   )
 }
 
+fn account_dialog(app: App) -> Bool {
+  var is_finished = false
+  rows = account_rows.of_worksheet(app.sheet)
+  ui.dialog("account", "Account", width: :fixed(80), height: :fill, () => {
+    // The scrollbar takes a column.
+    ui.with_size(
+      (width, _) => ui.scroll_list("rows", rows.size, at => rows[at].show_within(width - 1))
+    )
+    ui.label("↑ ↓ PgUp PgDn scroll · Esc close", style: ui.theme().muted)
+    is_finished = ui.is_pressed(:escape) or ui.is_pressed(:char('A')) or ui.is_pressed(:char('q'))
+  })
+
+  is_finished
+}
+
 fn letter_dialog(edit app: App, rows: [Text]) -> Bool {
   var is_finished = false
   ui.dialog("letter", "For the owner", width: :fixed(80), height: :fill, () => {
@@ -254,7 +270,7 @@ fn letter_dialog(edit app: App, rows: [Text]) -> Bool {
   is_finished
 }
 
-const key_guide: [(Str, Str); 17] = [
+const key_guide: [(Str, Str); 18] = [
   ("↑ ↓  k j", "Select a line"),
   ("1 to 6", "Classify it, or 0 to take its class away"),
   ("x", "Mark it as a pre-existing condition, or unmark it"),
@@ -266,6 +282,7 @@ const key_guide: [(Str, Str); 17] = [
   ("← →", "Turn to an earlier or a later invoice"),
   ("n  r  D", "Add, rename or delete an invoice"),
   ("$", "Pay the invoice, and correct any that have changed"),
+  ("A", "View the account"),
   ("p", "Edit the policy"),
   ("v", "View the explanation for the owner"),
   ("w", "Write the explanation to a file"),

@@ -74,6 +74,7 @@ fn handle_keys(edit app: App) {
   line_keys(edit app)
   invoice_keys(edit app)
   if is_typed('p') { app.dialog = :policy(PolicyForm.of(app.sheet.policy)) }
+  if is_typed('A') { app.dialog = :account }
   if is_typed('u') { app.undo() }
   if is_typed('U') { app.redo() }
   if is_typed('?') { app.dialog = :help }

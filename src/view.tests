@@ -534,3 +534,35 @@ test "a deleted line and the one that's added after a restart are told apart" {
       + "Line 5, Checkup, from $42.00 to $0.00. Line 6, Bandage, from $0.00 to $52.00. For Dana"
   )
 }
+
+test "A lists the invoices, the entries and the totals, and changes nothing" {
+  var desk = Desk.paid()
+  before = desk.press("{left}1j")
+  expect prose(desk.press("A")).contains(
+    "Invoice Pays now Recorded Difference Maple Vet 1042 $0.00 unpaid $0.00 "
+      + "Maple Vet 1187 $548.80 $494.40 +$54.40 "
+      + "Entries 1. Payment on 2026-06-20, reference CHK 1001 $494.40 "
+      + "Payment for Maple Vet 1187 $494.40 Amount sent $494.40 "
+      + "Net amount sent $494.40 Overpayment carried $0.00"
+  )
+
+  expect desk.press("d2u{escape}") == before
+}
+
+test "the account scrolls" {
+  var desk = Desk.paid((80, 10))
+  expect not desk.press("A").contains("Net amount sent")
+  expect desk.press(down.repeat(10)).contains("Net amount sent $494.40")
+}
+
+test "neither the account nor the payment form cuts an amount short" (width: Columns) {
+  var desk = Desk.at_every_limit(each(scales), (width, 40))
+  [status] = paying.statuses(desk.app.sheet) else panic("there's one invoice")
+  expect prose(desk.press("$")).contains("Amount sent {dollars(status.difference())} ")
+
+  _ = desk.press(escape)
+  shown = prose(desk.press("A"))
+  expect shown.contains(" {dollars(status.now)} ")
+    and shown.contains(" +{dollars(status.difference())} ")
+  expect shown.contains("Net amount sent {dollars(status.recorded else 0)} ")
+}

@@ -1,7 +1,8 @@
 // The state of the interface, and what the reviewer can do to it. There are no ports here.
 import time { Date }
+import ./account
 import ./category { Category }
-import ./forms { LineForm, PolicyForm, SlipForm, SplitForm, TitleForm }
+import ./forms { LineForm, PolicyForm, RefundForm, SlipForm, SplitForm, TitleForm }
 import ./invoice { Invoice, Item, Line, LineNumber, Split }
 import ./money { Usd, dollars }
 import ./paying { Request }
@@ -22,6 +23,8 @@ pub type Dialog =
   | policy(PolicyForm)
   | payment(Frozen<Payment>, SlipForm)
   | account
+  | refund(RefundForm)
+  | void(account.Entry)
   | letter(Frozen<List<Text>>)
   | help
   | quit_unsaved

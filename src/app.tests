@@ -119,17 +119,10 @@ test "the notice counts the future lines of every invoice, and names the first a
   expect app.notice == expected and not app.is_unsaved
 }
 
-// The reviewed sample, with its second invoice paid.
-fn paid_app() -> App {
-  var app = App.new(samples.reviewed())
-  app.record(:pay(1, slip()))
-  app
-}
-
 test "whatever is done, entries are only added or marked void, and the account adds up" (
   actions: Actions,
 ) {
-  var app = paid_app()
+  var app = App.new(samples.paid())
   for step, action in actions {
     var kept = copy app.sheet.account.entries
     app.act(step, action)
@@ -154,7 +147,7 @@ test "whatever is done, entries are only added or marked void, and the account a
 }
 
 test "a new line is never taken for one that was recorded" (actions: Actions) {
-  var app = paid_app()
+  var app = App.new(samples.paid())
   for step, action in actions {
     app.act(step, action)
     for at, bill in app.sheet.invoices {
@@ -169,7 +162,7 @@ test "a new line is never taken for one that was recorded" (actions: Actions) {
 }
 
 test "a line's number stays reserved after a correction, in case that's voided" {
-  var app = paid_app()
+  var app = App.new(samples.paid())
   for action in [Action.select(2), :remove, :pay, each(Action.add(:injury), :split), :void] {
     app.act(0, action)
   }
@@ -178,7 +171,7 @@ test "a line's number stays reserved after a correction, in case that's voided" 
 }
 
 test "a payment stays with its invoice, which can't be deleted" {
-  var app = paid_app()
+  var app = App.new(samples.paid())
   app.add_invoice("Maple Vet 1187")
   app.turn_to(0)
   app.remove_invoice()

@@ -2,10 +2,13 @@
 import time
 import extra/term_ui as ui
 import extra/tui { Style }
+import ./account { Entry }
 import ./account_rows
 import ./app { App }
 import ./category { Category }
-import ./forms { CoverForm, LineForm, PolicyForm, Problem, SlipForm, SplitForm, TitleForm }
+import ./forms {
+  CoverForm, LineForm, PolicyForm, Problem, RefundForm, SlipForm, SplitForm, TitleForm,
+}
 import ./invoice { Invoice, Item }
 import ./money
 import ./paying
@@ -38,7 +41,9 @@ pub fn show(edit app: App) {
     :title(form) => title_dialog(edit app, edit form)
     :policy(form) => policy_dialog("Policy", edit form, terms => app.set_policy(terms))
     :payment(quoted, form) => payment_dialog(edit app, quoted, edit form)
-    :account => account_dialog(app)
+    :account => account_dialog(edit app)
+    :refund(form) => over_account(edit app, (edit under) => refund_dialog(edit under, edit form))
+    :void(entry) => over_account(edit app, (edit under) => void_dialog(edit under, entry))
     :letter(rows) => letter_dialog(edit app, rows)
     :help => help_dialog()
     :quit_unsaved => quit_dialog()
@@ -243,16 +248,80 @@ fn payment_dialog(edit app: App, quoted: Payment, edit form: SlipForm) -> Bool {
   )
 }
 
-fn account_dialog(app: App) -> Bool {
-  var is_finished = false
+fn account_dialog(edit app: App) -> Bool {
+  var is_closed = false
   rows = account_rows.of_worksheet(app.sheet)
   ui.dialog("account", "Account", width: :fixed(80), height: :fill, () => {
     // The scrollbar takes a column.
     ui.with_size(
       (width, _) => ui.scroll_list("rows", rows.size, at => rows[at].show_within(width - 1))
     )
-    ui.label("↑ ↓ PgUp PgDn scroll · Esc close", style: ui.theme().muted)
-    is_finished = ui.is_pressed(:escape) or ui.is_pressed(:char('A')) or ui.is_pressed(:char('q'))
+
+    // These are also on the worksheet, but this covers them.
+    if app.save_problem is some(problem) {
+      ui.text("NOT SAVED: {problem}", style: ui.theme().error)
+    }
+
+    if not app.notice.is_empty() {
+      ui.text(app.notice, style: Style { color: :yellow, bold: true })
+    }
+
+    ui.label("r refund · x void · Esc close · ↑ ↓ PgUp PgDn scroll", style: ui.theme().muted)
+    if ui.is_pressed(:char('r')) { offer_refund(edit app) }
+    if ui.is_pressed(:char('x')) { offer_void(edit app) }
+    is_closed = ui.is_pressed(:escape) or ui.is_pressed(:char('A')) or ui.is_pressed(:char('q'))
+  })
+
+  is_closed or app.dialog is not none
+}
+
+// Draws a dialog over the account, and goes back to that once it's finished.
+fn over_account(edit app: App, dialog: fn(edit App) -> Bool) -> Bool {
+  _ = account_dialog(edit app)
+  is_finished = dialog(edit app)
+  if is_finished { app.dialog = :account }
+  is_finished
+}
+
+fn offer_refund(edit app: App) {
+  if app.sheet.account.carried() == 0 {
+    return app.tell("There's nothing to refund, since no overpayment is carried.")
+  }
+
+  app.dialog = :refund(RefundForm { slip: SlipForm.blank(time.date(Clock.now())) })
+}
+
+fn refund_dialog(edit app: App, edit form: RefundForm) -> Bool {
+  carried = app.sheet.account.carried()
+  form_dialog(
+    "Record a refund from the owner",
+    edit form,
+    (edit typed) => {
+      if input("Amount", edit typed.amount, "up to {money.dollars(carried)}") { ui.focus("Date") }
+      slip_inputs(edit typed.slip)
+    },
+    typed => {
+      (amount, slip) = typed.read(carried, time.date(Clock.now()))
+      app.request = :refund(amount, slip)
+    },
+  )
+}
+
+fn offer_void(edit app: App) {
+  at = app.sheet.account.latest() else return app.tell("There's nothing to void.")
+  app.dialog = :void(app.sheet.account.entries[at])
+}
+
+fn void_dialog(edit app: App, entry: Entry) -> Bool {
+  var is_finished = false
+  ui.dialog("void", "Void the latest entry?", () => {
+    ui.text(
+      "The {entry.transfer.phrase()} {entry.slip.phrase()} will stay listed, but count for nothing. "
+        + "This can't be undone."
+    )
+    if ui.is_pressed(:char('y'), help: "void it") { (app.request, is_finished) = (:void, true) }
+    if ui.is_pressed(:escape, help: "cancel") or ui.is_pressed(:char('n')) { is_finished = true }
+    ui.key_help()
   })
 
   is_finished
@@ -282,7 +351,7 @@ const key_guide: [(Str, Str); 18] = [
   ("← →", "Turn to an earlier or a later invoice"),
   ("n  r  D", "Add, rename or delete an invoice"),
   ("$", "Pay the invoice, and correct any that have changed"),
-  ("A", "View the account"),
+  ("A", "View the account, where r refunds and x voids"),
   ("p", "Edit the policy"),
   ("v", "View the explanation for the owner"),
   ("w", "Write the explanation to a file"),

@@ -4,7 +4,7 @@ import unicode
 import ./account { Slip }
 import ./category { Category }
 import ./invoice { Item, Split }
-import ./money { Amount }
+import ./money { Amount, Total }
 import ./policy { Cover, Days, Percent, Policy }
 
 // `field` is the label of the input that needs mending.
@@ -131,6 +131,20 @@ pub fn SlipForm.read(self, today: Date) -> Slip {
 
   if unicode.trim(@reference).is_empty() { return Slip { date } }
   Slip { date, reference: read_text("Reference", @reference) }
+}
+
+pub data RefundForm { amount: Text = "", slip: SlipForm }
+
+pub fn RefundForm.read(self, carried: Total, today: Date) -> (Amount, Slip) {
+  amount = read_amount("Amount", @amount)
+  if not 0 < amount <= carried {
+    fail Problem {
+      field: "Amount",
+      message: "must be more than 0, and at most the {money.dollars(carried)} that's carried.",
+    }
+  }
+
+  (amount, @slip.read(today))
 }
 
 fn limit_text(limit: Amount?) -> Text { limit.map(most => money.figure(most)) else "" }

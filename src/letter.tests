@@ -1,7 +1,7 @@
 import random
 import ./invoice { Invoice, Item }
 import ./model { Row, Terms, World, figure }
-import ./samples { item, reviewed }
+import ./samples { item, reviewed, words_of }
 
 const expected: [u8] = embed "../examples/biscuit-explanation.txt"
 
@@ -60,11 +60,6 @@ test "the printed amounts add up, however the lines are arranged" (
 
   for at in 0..items.size { bill.swap_lines(at, rng.below(at + 1)) }
   expect write(Worksheet { policy, invoices: [bill] }, 0) == text
-}
-
-// The page's words, without its line breaks, rules and dotted leaders.
-fn words_of(text: Str) -> Text {
-  text.words().filter(word => not word.trim_chars(ascii_set(".-")).is_empty()).join(" ")
 }
 
 fn expected_totals(rows: [Row]) -> Text {

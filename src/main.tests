@@ -9,7 +9,6 @@ import extra/tui
 import ./category { Category }
 import ./invoice { Item }
 import ./money
-import ./paying
 import ./samples
 import ./statement
 import ./worksheet { Worksheet }
@@ -517,6 +516,10 @@ fn saved_totals() -> (money.Usd, money.Usd) {
   (books.net_sent(), books.carried())
 }
 
+fn saved_explanation(at: Size) -> Text { samples.words_of(letter.write(saved_sheet(), at)) }
+
+const first_payment = "Payment on 2026-06-20 Reference: CHK 1001 Invoice paid $494.40 Maple Vet 1187 Amount sent $494.40"
+
 test "a finished invoice is paid once, and stays paid" with Clock = clock_at(9h) {
   expect session("$").contains("Maple Vet 1187 is a DRAFT, since 1 line needs a class")
   form = session("{finish}$")
@@ -528,8 +531,7 @@ test "a finished invoice is paid once, and stays paid" with Clock = clock_at(9h)
   expect session("$").contains("nothing to pay or correct")
   expect session("D").contains("A paid invoice can't be deleted")
   expect session("").contains("Paid 1 injury") and session(left).contains("Unpaid 1 injury")
-  expect paying.statuses(saved_sheet()).map(status => status.recorded) == [none, 494.4]
-  expect saved_sheet().account.entries.map(entry => entry.slip) == [samples.slip()]
+  expect saved_explanation(1).ends_with(first_payment) and saved_sheet() == samples.paid()
 }
 
 // Pays the finished sample, as another copy of the program would.
@@ -594,4 +596,98 @@ test "whichever step of its save fails, a payment counts just if it's in the fil
   Disk.restart(each(0..3))
   expect screen.contains(["NOT RECORDED", "Recorded a payment of $494.40."][saved_entry_count()])
   expect not Fs.files.has("rescue-biscuit.json")
+}
+
+test "a correction is sent, and then both payments are voided" with Clock = clock_at(9h) {
+  for keys in ["{finish}{pay_by_check}{left}1", "{left}"] {
+    screen = session(keys)
+    expect screen.contains("Total 158.00 158.00 0.00 0.00 0.00")
+    expect screen.contains("Unpaid · 1 invoice has changed")
+  }
+
+  stitches = "Line 2, Stitches, from $152.40 to $206.80."
+  expect saved_explanation(1).contains(
+    "REVISED: this invoice's payment has changed from $494.40 to $548.80. "
+      + "The difference of +$54.40 isn't settled yet. {stitches} For Dana"
+  )
+
+  expect session("${save_form}").contains("Recorded a payment of $54.40.")
+  expect saved_totals() == (548.8, 0) and not saved_explanation(1).contains("REVISED")
+  expect saved_explanation(1).ends_with(
+    "{first_payment} Payment on 2027-01-08 Correction $54.40 "
+      + "Maple Vet 1187, from $494.40 to $548.80. {stitches} Amount sent $54.40"
+  )
+
+  expect session("Ax").contains("The payment of $54.40") and not session("Axny").contains("VOID")
+  expect session("Axy").contains("2. Payment on 2027-01-08 VOID $54.40")
+  expect saved_totals() == (494.4, 0) and session("").contains("Changed by +$54.40")
+  expect session("AxyA").contains("Unpaid") and saved_totals() == (0, 0)
+  expect session("$").contains("Amount sent $548.80")
+
+  listed = session("DAx")
+  expect listed.contains("VOID $494.40") and listed.contains("VOID $54.40")
+  expect listed.contains("There's nothing to void.") and saved_sheet().invoices.size == 1
+}
+
+test "an overpayment is withheld from the next payments" with Clock = clock_at(9h) {
+  form = session("{finish}{pay_by_check}{left}jxnOak 7\raCut\r50\r2026-07-01\r1$")
+  for shown in [
+    "Payment for Oak 7 $40.00",
+    "Correction to Maple Vet 1187 -$72.00",
+    "Amount sent $0.00",
+    "Overpayment carried $32.00",
+  ] {
+    expect form.contains(shown)
+  }
+
+  screen = session("${save_form}nOak 8\raCough\r200\r2026-08-01\r2${save_form}")
+  expect screen.contains("All claims $4,377.60") and saved_totals() == (622.4, 0)
+  expect saved_explanation(3)
+    .ends_with("Invoice paid $160.00 Oak 8 Overpayment withheld -$32.00 Amount sent $128.00")
+}
+
+test "a refund reduces the overpayment, and can't be more than that" with Clock = clock_at(9h) {
+  expect session("{finish}{pay_by_check}{left}jxAr").contains("no overpayment is carried")
+  expect session("${save_form}").contains("payment of $0.00") and saved_totals() == (494.4, 72)
+  for amount in ["72.01", "0"] {
+    expect session("Ar{amount}{save_form}").contains("more than 0, and at most the $72.00")
+  }
+
+  expect session("Ar50\r{clear}2027-01-10{save_form}").contains("Date is in the future.")
+  expect session("Ar50\r{clear}2027-01-09\rCash\r")
+    .contains("3. Refund on 2027-01-09, reference Cash -$50.00")
+  expect saved_totals() == (444.4, 22)
+  expect session("Ar22{save_form}").contains("Overpayment carried $0.00")
+  expect session("Axy").contains("Voided a refund of $22.00.") and saved_totals() == (444.4, 22)
+
+  _ = session("{left}jx{right}${save_form}")
+  expect saved_totals() == (494.4, 0) and saved_explanation(1).contains("Correction $72.00")
+  expect saved_explanation(1).ends_with("Overpayment withheld -$22.00 Amount sent $50.00")
+}
+
+test "one payment corrects every invoice that has changed" with Clock = clock_at(9h) {
+  expect session("{finish}{pay_by_check}{left}${save_form}p\r\r\r{clear}0{save_form}")
+    .contains("Changed by +$72.00 · 2 invoices have changed")
+  expect session("").contains("Changed by +$128.00 · 2 invoices have changed")
+
+  _ = session("{each("", left)}${save_form}")
+  expect saved_entry_count() == 3 and saved_totals() == (694.4, 0)
+  for at in 0..2 {
+    expect saved_explanation(at).ends_with("Amount sent $200.00")
+  }
+}
+
+test "a refund or a void that can't be saved is refused" with Clock = clock_at(9h) {
+  _ = session("{finish}{pay_by_check}{left}jx{right}${save_form}")
+  before = copy Fs.files
+  Fs.free_bytes = 0
+  Stdin.after(1s, each("Ar50\r\r\r", "Axy"))
+  Stdin.after(20s, "qq")
+  exit_code = main_while(() => {
+    screen = screen_of(Stdout.out)
+    expect screen.contains("NOT RECORDED") and screen.count("Overpayment carried $72.00") == 2
+    Fs.free_bytes = 1 << 20
+  })
+
+  expect exit_code == 0 and Fs.files == before
 }

@@ -44,3 +44,8 @@ pub fn part(id: InvoiceId, before: Total?, after: Amount) -> Part {
 }
 
 pub fn slip() -> Slip { Slip { date: day("2026-06-20"), reference: "CHK 1001" } }
+
+// An explanation's words, without its line breaks, rules and dotted leaders.
+pub fn words_of(text: Str) -> Text {
+  text.words().filter(word => not word.trim_chars(ascii_set(".-")).is_empty()).join(" ")
+}

@@ -513,13 +513,6 @@ test "the payment form keeps its inputs in view, however many corrections there 
   expect desk.press("\x1b[6~".repeat(3)).contains("Correction to Vet 30 -$8.00")
 }
 
-fn Desk.explanation(self, at: Size) -> Text {
-  letter.write(@app.sheet, at)
-    .words()
-    .filter(word => not word.starts_with("..") and not word.starts_with("--"))
-    .join(" ")
-}
-
 test "a deleted line and the one that's added after a restart are told apart" {
   var desk = Desk.paid()
   expect desk.press("JJJr{clear}Renamed\r").contains("\nPaid\n")
@@ -529,7 +522,7 @@ test "a deleted line and the one that's added after a restart are told apart" {
   expect desk.press("aBandage\r65\r{clear}2026-06-12\r$").contains("Renamed is a DRAFT")
   expect desk.press("{left}$").contains("Renamed is a DRAFT")
   expect desk.press("{right}jjjj1").contains("Changed by +$10.00")
-  expect desk.explanation(1).contains(
+  expect samples.words_of(letter.write(desk.app.sheet, 1)).contains(
     "from $494.40 to $504.40. The difference of +$10.00 isn't settled yet. "
       + "Line 5, Checkup, from $42.00 to $0.00. Line 6, Bandage, from $0.00 to $52.00. For Dana"
   )
@@ -565,4 +558,25 @@ test "neither the account nor the payment form cuts an amount short" (width: Col
   expect shown.contains(" {dollars(status.now)} ")
     and shown.contains(" +{dollars(status.difference())} ")
   expect shown.contains("Net amount sent {dollars(status.recorded else 0)} ")
+}
+
+const account_actions = ["$\r\r", "x$\r\r", "Ar1\r\r\r", "Axy"]
+
+test "no keys break the screen of a worksheet with payments" (choices: List<u8>, columns: u8) {
+  var desk = Desk.paid((columns + 1, 24))
+  _ = desk.press("")
+  for choice in choices.first_items(40) {
+    if choice % 4 == 0 {
+      _ = desk.press(account_actions[choice / 4 % account_actions.size])
+    } else {
+      events = desk.session.active_events()
+      desk.session.send_event(events[choice % events.size])
+      _ = desk.press("")
+    }
+
+    if desk.session.has_quit() { break }
+    if desk.app.request.take() is some(request) { desk.app.record(request) }
+  }
+
+  expect desk.app.sheet.account.entries[0].transfer == samples.paid().account.entries[0].transfer
 }

@@ -51,17 +51,21 @@ fn Window.press(edit self, keys: Str, text: Str) {
   }
 }
 
+fn Window.quit(edit self) {
+  @terminal.add("q".bytes)
+
+  // Read to the end, since it can't end while the terminal's buffer is full.
+  while tasks.limit_waits(20s, () => @terminal.next()) is not none {}
+  if not exec.wait_for_end(@child) is :exited(0) { panic("it didn't end cleanly") }
+}
+
 fn review_very_large_worksheet() {
   io.save("rex.json", worksheet_json())
   var window = Window.open("rex.json")
   window.press("", "4,999,999,999,950.00")
   window.press("s0.99\rTreats\r\r5", "The policy doesn't cover food.")
   window.press("w", "Wrote explanation-rex-vet.txt")
-  window.terminal.add("q".bytes)
-
-  // Read to the end, since it can't end while the terminal's buffer is full.
-  while tasks.limit_waits(20s, () => window.terminal.next()) is not none {}
-  if not exec.wait_for_end(window.child) is :exited(0) { panic("it didn't end cleanly") }
+  window.quit()
   if not io.read_text("rex.json").contains("Treats") { panic("the split wasn't saved") }
   if not io.read_text("explanation-rex-vet.txt").contains("$4,999,999,999,949.01") {
     panic("the explanation has the wrong payment")
@@ -112,8 +116,48 @@ fn hold_ctrl_c_with_unsaved_work() {
   rescued.press("", "The policy doesn't cover food.")
 }
 
+fn correct_very_large_worksheet() {
+  io.save("rex.json", worksheet_json())
+  var window = Window.open("rex.json")
+  window.press("", "Unpaid")
+  window.press("$\r\r", "Recorded a payment of $4,999,999,999,950.00.")
+  window.press("p\r\r\r\r\x150\x13", "Changed by -$4,999,999,999,950.00")
+  window.press("$\r\r", "Recorded a payment of $0.00.")
+  window.quit()
+
+  window = Window.open("rex.json")
+  window.press("", "Surgery")
+  window.press("v\x1b[F", "Line 5000, Surgery, from $999,999,999.99 to $0.00.")
+  window.press("vAr50\r\r\r\x1b[F", "$4,999,999,999,900.00")
+}
+
+fn pay_in_two_windows() {
+  io.save("miso.json", sample.replace("Biscuit", "Miso"))
+  var first = Window.open("miso.json")
+  first.press("", "X-rays")
+  first.press("j1s65\rCheckup\r\x15Stitches\r4$", "Amount sent")
+  var second = Window.open("miso.json")
+  second.press("", "X-rays")
+  second.press("$", "Amount sent")
+
+  first.press("\r\r", "Recorded a payment of $494.40.")
+  second.press("\r\r", "NOT RECORDED")
+  second.press("", "Unpaid")
+  first.quit()
+  second.quit()
+
+  saved = io.read_text("miso.json")
+  if saved.count(`"sent"`) != 1 or not saved.contains(`"sent": 494.40`) {
+    panic("it wasn't paid just once")
+  }
+
+  if io.exists("rescue-miso.json") { panic("the refused payment was rescued") }
+}
+
 fn main() {
   review_very_large_worksheet()
   close_window_with_unsaved_work()
   hold_ctrl_c_with_unsaved_work()
+  correct_very_large_worksheet()
+  pay_in_two_windows()
 }

@@ -15,6 +15,7 @@ import ./paying
 import ./payment { Payment }
 import ./policy { Policy }
 
+pub const scrollbar_width = 1
 const label_width = 16
 
 // Any more would push the form off a screen of 24 rows, so they scroll.
@@ -240,7 +241,12 @@ fn payment_dialog(edit app: App, quoted: Payment, edit form: SlipForm) -> Bool {
         at => account_rows.of_part(quoted.parts[at]).show(),
       )
 
-      for row in account_rows.of_outcome(quoted) { row.show() }
+      // These line up with the parts, which leave room for a scrollbar.
+      ui.row(() => {
+        ui.column(width: :fill, () => for row in account_rows.of_outcome(quoted) { row.show() })
+        ui.label("", width: :fixed(scrollbar_width))
+      })
+
       ui.separator()
       slip_inputs(edit typed)
     },
@@ -252,9 +258,12 @@ fn account_dialog(edit app: App) -> Bool {
   var is_closed = false
   rows = account_rows.of_worksheet(app.sheet)
   ui.dialog("account", "Account", width: :fixed(80), height: :fill, () => {
-    // The scrollbar takes a column.
     ui.with_size(
-      (width, _) => ui.scroll_list("rows", rows.size, at => rows[at].show_within(width - 1))
+      (width, _) => ui.scroll_list(
+        "rows",
+        rows.size,
+        at => rows[at].show_within(width - scrollbar_width),
+      )
     )
 
     // These are also on the worksheet, but this covers them.
@@ -272,7 +281,7 @@ fn account_dialog(edit app: App) -> Bool {
     is_closed = ui.is_pressed(:escape) or ui.is_pressed(:char('A')) or ui.is_pressed(:char('q'))
   })
 
-  is_closed or app.dialog is not none
+  is_closed or app.dialog is not none  // A refund or a void takes its place.
 }
 
 // Draws a dialog over the account, and goes back to that once it's finished.

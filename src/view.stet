@@ -4,7 +4,7 @@ import extra/tui { Run, Style }
 import ./app { App }
 import ./category { Category }
 import ./columns { Column, Placed }
-import ./dialogs
+import ./dialogs { scrollbar_width }
 import ./forms { LineForm, PolicyForm, SplitForm, TitleForm }
 import ./ledger { Entry }
 import ./letter
@@ -14,7 +14,6 @@ import ./policy { Policy }
 import ./reasons
 import ./statement { Statement }
 
-const scrollbar_width = 1
 const bold = Style { bold: true }
 const dim = Style { dim: true }
 const warning = Style { color: :yellow, bold: true }

@@ -580,3 +580,9 @@ test "no keys break the screen of a worksheet with payments" (choices: List<u8>,
 
   expect desk.app.sheet.account.entries[0].transfer == samples.paid().account.entries[0].transfer
 }
+
+test "the payment form's amounts line up" {
+  var desk = Desk.new()
+  _ = desk.press("j1$")
+  expect desk.render().count(" $504.40  │") == 2
+}

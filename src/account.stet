@@ -74,6 +74,14 @@ fn follow_on(entries: [Entry]) -> Bool {
 // The entries are in the order that they were recorded.
 pub type Account { pub readonly entries: List<Entry> = [] }
   where follow_on(entries), "doesn't add up"
+  claim every method { @keeps(old self) }
+
+// Whether all of an earlier account's entries are still here, unaltered but for being marked void.
+pub spec fn Account.keeps(self, earlier: Account) -> Bool {
+  earlier.entries.size <= @entries.size and every at, entry in earlier.entries {
+    @entries[at] == entry or @entries[at] == Entry { ..entry, is_void: true }
+  }
+}
 
 pub Entry is Json
 pub Account is Json
@@ -102,6 +110,14 @@ pub fn Account.recorded(self, id: InvoiceId?) -> read Part? {
 // The numbers of all the lines that have been recorded for an invoice. Earlier payments count too,
 // since a void can make one of them the latest.
 pub fn Account.line_numbers(self, id: InvoiceId?) -> Set<LineNumber> {
+  claim every entry in @entries {
+    every part in entry.parts() {
+      if part.invoice == id {
+        every line in part.lines { result.has(line.number) }
+      }
+    }
+  }
+
   var numbers = Set<LineNumber>()
   for entry in @entries {
     for part in entry.parts() {
@@ -125,5 +141,11 @@ pub fn Account.add_refund(edit self, take slip: Slip, amount: Amount) {
 }
 
 pub fn Account.void_latest(edit self) {
+  claim @entries.size == old @entries.size
+  claim every at, entry in old @entries {
+    @entries[at].is_void
+      == (entry.is_void or every later in (old @entries)[at + 1..] { later.is_void })
+  }
+
   if @latest() is some(at) { @entries[at].is_void = true }
 }

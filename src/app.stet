@@ -46,6 +46,8 @@ pub type App {
   // No change escapes being saved.
   claim every method { @sheet == old @sheet or @is_unsaved }
   claim every method except [mark_saved] { @is_unsaved or not old @is_unsaved }
+  // No edit, undo or redo touches the account.
+  claim every method except [record] { @sheet.account == old @sheet.account }
   // Whatever the reviewer edits, undo has the way back.
   claim every pub method except [undo, record] {
     @sheet == old @sheet or (@past.last() is some(back) and back.change.leads(@sheet, old @sheet))
@@ -140,6 +142,8 @@ pub fn App.tell(edit self, sentence: Str) {
 }
 
 fn App.change(edit self, take change: Change, after: Selection) {
+  claim if old change is :set_invoice(at, edited) { identical(@sheet.invoices[at], edited) }
+  claim @invoice_at == after.invoice_at and @line_at == after.line_at
   claim @past.last() is some(back) and back.change.leads(@sheet, old @sheet)
 
   before = Selection { invoice_at: @invoice_at, line_at: @line_at }
@@ -184,6 +188,7 @@ pub fn App.add_line(edit self, item: Item) {
   claim @line() is some(added)
     and added.item == item
     and @invoice().lines == (old self).invoice().lines + [added]
+  claim @line() is some(added) and not (old self).reserved_numbers().has(added.number)
 
   reserved = @reserved_numbers()
   @edit_invoice(@invoice().lines.size, (edit edited) => edited.add(item, reserved))
@@ -213,6 +218,7 @@ pub fn App.split_line(edit self, split: Split) {
     @line() is some(part)
       and part.item.charge == split.amount
       and invoice.is_treated_alike(part.item, whole.item)
+      and not (old self).reserved_numbers().has(part.number)
   }
 
   (at, reserved) = (@line_at, @reserved_numbers())
@@ -310,6 +316,9 @@ pub fn App.set_policy(edit self, terms: Policy) {
 
 // Records a payment, a refund or a void, which undo and redo can't cross.
 pub fn App.record(edit self, request: Request) {
+  claim @sheet.account.keeps(old @sheet.account)
+  claim if succeeds { @past.is_empty() and @future.is_empty() and @is_unsaved }
+
   previous = @sheet.account.latest()
   paying.carry_out(edit @sheet, request)
   (@past, @future) = ([], [])

@@ -124,6 +124,8 @@ pub data SlipForm { date: Text, reference: Text = "" }
 pub fn SlipForm.blank(today: Date) -> SlipForm { SlipForm { date: "{today}" } }
 
 pub fn SlipForm.read(self, today: Date) -> Slip {
+  claim if succeeds { result.date.day_number() <= today.day_number() + 1 }
+
   date = read_date("Date", @date)
   if invoice.is_in_future(date, today) {
     fail Problem { field: "Date", message: "is in the future." }

@@ -51,6 +51,7 @@ pub fn Invoice.new(take title: Text) -> Invoice { Invoice { title } }
 // `reserved` has the numbers that a new line mustn't get, even if their lines have been deleted.
 fn Invoice.unused_number(self, reserved: Set<LineNumber>) -> LineNumber {
   claim every line in @lines { line.number != result }
+  claim not reserved.has(result)
 
   var number: LineNumber = @lines.size + 1
   while reserved.has(number) or @lines.any(line => line.number == number) { number += 1 }
@@ -75,6 +76,7 @@ pub fn Invoice.split_line(edit self, at: Size, split: Split, reserved: Set<LineN
   claim @lines.sum(line => line.item.charge) == (old @lines).sum(line => line.item.charge)
   claim @lines.size == old @lines.size + 1 and @lines[at + 1].item.charge == split.amount
   claim @lines[..at] == (old @lines)[..at] and @lines[at + 2..] == (old @lines)[at + 1..]
+  claim not reserved.has(@lines[at + 1].number)
 
   // A split can't get an excluded charge paid, or move one to another policy year.
   claim is_treated_alike(@lines[at].item, (old @lines)[at].item)

@@ -10,6 +10,7 @@ import terminal
 import time
 import unix
 import extra/term_ui as ui
+import ./account { Account }
 import ./app { App }
 import ./forms { PolicyForm }
 import ./letter
@@ -28,6 +29,11 @@ claim never uses files except [
   storage.save_explanation,
   storage.save_rescue,
 ]
+
+// There's no way to change the account that skips saving it first.
+claim never uses Account.add_payment except [record_if_asked]
+claim never uses Account.add_refund except [record_if_asked]
+claim never uses Account.void_latest except [record_if_asked]
 
 claim never uses storage.save_explanation except [write_explanation_if_asked]
 claim never uses storage.save_rescue except [save_or_rescue]
@@ -78,6 +84,12 @@ fn autosave(edit app: App, edit file: Storage, path: Path) {
 // A payment, a refund or a void is tried on a copy of the app, so that one that can't be saved
 // leaves nothing behind to be retried or rescued.
 fn record_if_asked(edit app: App, edit file: Storage, path: Path) {
+  // It only takes effect once it's been saved, or found in the file after a late error.
+  claim app.sheet == old app.sheet
+    or any Storage.save(_, _, written) returned _ { written == app.sheet }
+    or any Storage.withdraw(_, _, written) returned false { written == app.sheet }
+  claim app.request is none
+
   request = app.request.take() else return
   var tried = copy app
   tried.record(request) catch refusal { return app.tell(refusal.message()) }

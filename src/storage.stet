@@ -51,6 +51,9 @@ pub fn Storage.save(edit self, path: Path, sheet: Worksheet) {
 // after it had replaced the file. If it can't tell, it gives up on the worksheet and fails.
 pub fn Storage.withdraw(edit self, path: Path, sheet: Worksheet) -> Bool {
   claim never uses files except [files.read]
+  claim if succeeds and not result {
+    any io.read(_, _) returned found { sha256.sha256(found) == sha256.sha256(sheet.encode().bytes) }
+  }
 
   attempt = digest(sheet.encode().bytes)
   if not @expected.has(attempt) { return true }

@@ -97,10 +97,22 @@ pub fn Account.latest(self) -> Size? { @entries.find_last_where(entry => not ent
 
 pub fn Account.carried(self) -> Total { @entries[@latest() else return 0].transfer.carried() }
 
+pub spec fn last_part(entries: [Entry], id: InvoiceId) -> Part? {
+  claim if result is some(part) { part.invoice == id }
+
+  last = try entries.last()
+  if last.parts().first_where(part => part.invoice == id) is some(part) { return part }
+  last_part(entries[..entries.size - 1], id)
+}
+
 // What was last recorded for an invoice, or none if it's unpaid.
 pub fn Account.recorded(self, id: InvoiceId?) -> read Part? {
+  claim if id is some(given) { result == last_part(@entries, given) } else { result is none }
+
   wanted = try id
-  for entry in reverse @entries {
+  for at, entry in reverse @entries {
+    invariant last_part(@entries, wanted) == last_part(@entries[..at], wanted)
+
     if entry.parts().first_where(part => part.invoice == wanted) is some(part) { return part }
   }
 
@@ -130,11 +142,22 @@ pub fn Account.line_numbers(self, id: InvoiceId?) -> Set<LineNumber> {
 }
 
 pub fn Account.add_payment(edit self, take slip: Slip, take made: Payment) {
+  claim every id: InvoiceId {
+    last_part(@entries, id)
+      == if (old made).parts.first_where(part => part.invoice == id) is some(part) {
+        some(part)
+      } else {
+        last_part(old @entries, id)
+      }
+  }
+
   @entries.push(Entry { slip, transfer: :payment(Frozen.of(made)) })
 }
 
 pub fn Account.add_refund(edit self, take slip: Slip, amount: Amount) {
   require 0 < amount <= @carried()
+  claim @net_sent() == (old self).net_sent() - amount
+    and @carried() == (old self).carried() - amount
 
   refund = Refund { carried_before: @carried(), amount, carried: @carried() - amount }
   @entries.push(Entry { slip, transfer: :refund(refund) })

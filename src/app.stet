@@ -318,6 +318,10 @@ pub fn App.set_policy(edit self, terms: Policy) {
 pub fn App.record(edit self, request: Request) {
   claim @sheet.account.keeps(old @sheet.account)
   claim if succeeds { @past.is_empty() and @future.is_empty() and @is_unsaved }
+  claim @sheet.policy == old @sheet.policy and @sheet.invoices.size == old @sheet.invoices.size
+  claim every at, was in old @sheet.invoices {
+    @sheet.invoices[at].title == was.title and @sheet.invoices[at].lines == was.lines
+  }
 
   previous = @sheet.account.latest()
   paying.carry_out(edit @sheet, request)

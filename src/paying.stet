@@ -1,5 +1,7 @@
 // Compares what the invoices pay now with what the account has recorded, and settles the
 // difference.
+part proofs/paying
+
 import ./account { Slip }
 import ./invoice { InvoiceId }
 import ./ledger { Ledger }
@@ -17,6 +19,11 @@ pub fn Status.has_changed(self) -> Bool { @recorded is some(before) and before !
 pub fn Status.difference(self) -> Usd { @now - (@recorded else 0) }
 
 pub fn statuses(sheet: Worksheet) -> List<Status> {
+  claim result.size == sheet.invoices.size and statement.payments(sheet) returns _
+  claim every at, status in result {
+    status.now == statement.payments(sheet)[at] and status.recorded == sheet.recorded(at)?.after
+  }
+
   amounts = statement.payments(sheet)
   List.filled_by(amounts.size, at => Status {
     now: amounts[at],
@@ -49,9 +56,57 @@ pub fn Refusal.message(self) -> Text {
   }
 }
 
+// What the paid invoices now pay.
+spec fn owed_for_paid(all: [Status]) -> Usd {
+  all.sum(status => if status.recorded is none { 0 } else { status.now })
+}
+
+spec fn is_due(status: Status, is_shown: Bool) -> Bool {
+  if status.recorded is some(before) { before != status.now } else { is_shown }
+}
+
+// Whether there's a part for just the invoices that are due, which takes each to what it now pays.
+spec fn pays_what_is_due(parts: [Part], sheet: Worksheet, all: [Status], shown: Size) -> Bool {
+  all.size == sheet.invoices.size
+    and every part in parts {
+      any at, status in all {
+        is_due(status, at == shown)
+          and part.invoice == id_for(sheet, at)
+          and part.before == status.recorded
+          and part.after == status.now
+      }
+    }
+    and every at, status in all {
+      if is_due(status, at == shown) {
+        any part in parts { part.invoice == id_for(sheet, at) }
+      }
+    }
+}
+
+spec fn is_settled(all: [Status]) -> Bool {
+  every status in all {
+    if status.recorded is some(before) { before == status.now }
+  }
+}
+
 // The payment for an invoice, if that's unpaid, with a correction for each one that has changed.
 pub fn quote(sheet: Worksheet, shown: Size) -> Payment {
   require shown < sheet.invoices.size
+
+  // With it, the net amount sent, less what's carried, is what this and the paid invoices now pay.
+  claim if succeeds {
+    sheet.account.net_sent() + result.sent - result.carried
+      == owed_for_paid(statuses(sheet))
+        + if sheet.is_paid(shown) { 0 } else { statuses(sheet)[shown].now }
+  }
+
+  claim if succeeds {
+    pays_what_is_due(result.parts, sheet, statuses(sheet), shown)
+  }
+
+  // Nothing is paid a second time.
+  claim if sheet.is_paid(shown) and is_settled(statuses(sheet)) { fails }
+  claim statuses(sheet) returns _
 
   all = statuses(sheet)
   is_unpaid = all[shown].recorded is none
@@ -59,6 +114,17 @@ pub fn quote(sheet: Worksheet, shown: Size) -> Payment {
 
   var due: List<Size> = if is_unpaid { [shown] } else { [] }
   for at, status in all {
+    invariant every other in due { other < all.size and is_due(all[other], other == shown) }
+    invariant if is_unpaid { due.has(shown) }
+    invariant every other in 0..at {
+      if is_due(all[other], other == shown) { due.has(other) }
+    }
+
+    invariant due.sum(other => all[other].now - (all[other].recorded else 0))
+      == owed_for_paid(all[..at])
+        - all[..at].sum(done => done.recorded else 0)
+        + if is_unpaid { all[shown].now } else { 0 }
+
     if status.has_changed() { due.push(at) }
   }
 
@@ -68,18 +134,24 @@ pub fn quote(sheet: Worksheet, shown: Size) -> Payment {
   pending = settled.pending_count()
   if pending > 0 { fail Refusal.draft(sheet.invoices[last].title, pending) }
 
-  Payment.of(due.map(at => part_for(sheet, at, all[at], settled.books)), sheet.account.carried())
+  parts = due.map(at => part_for(sheet, at, all[at], settled.books))
+  prove parts.sum(part => part.after - (part.before else 0))
+    == due.sum(other => all[other].now - (all[other].recorded else 0))
+  proof account_adds_up(sheet)
+  Payment.of(parts, sheet.account.carried())
 }
 
-// The id for an invoice that the next entry pays.
-fn next_id(sheet: Worksheet) -> InvoiceId { sheet.account.entries.size + 1 }
+// The id that an invoice has once the next entry has paid or corrected it.
+fn id_for(sheet: Worksheet, at: Size) -> InvoiceId {
+  sheet.recorded(at)?.invoice else (sheet.account.entries.size + 1)
+}
 
 // `books` has settled the worksheet at least as far as this invoice.
 fn part_for(sheet: Worksheet, at: Size, status: Status, books: Ledger) -> Part {
   bill = sheet.invoices[at]
   first = sheet.invoices[..at].sum(earlier => earlier.lines.size)
   Part {
-    invoice: sheet.recorded(at)?.invoice else next_id(sheet),
+    invoice: id_for(sheet, at),
     title: bill.title,
     before: status.recorded,
     after: status.now,
@@ -99,9 +171,35 @@ pub fn carry_out(edit sheet: Worksheet, request: Request) {
 }
 
 fn add_payment(edit sheet: Worksheet, shown: Size, slip: Slip) {
+  // This invoice is then paid, no other becomes paid, and none is left to correct.
+  claim if succeeds {
+    every at in 0..sheet.invoices.size {
+      sheet.is_paid(at) == (at == shown or (old sheet).is_paid(at))
+    }
+  }
+
+  claim if succeeds {
+    if statuses(sheet) returns all {
+      is_settled(all) and sheet.account.net_sent() - sheet.account.carried() == owed_for_paid(all)
+    }
+  }
+
+  spec was = sheet
+  made = quote(sheet, shown)
+  spec parts = made.parts
+
   // The entry and the invoice's id refer to each other, so they go in together.
   var invoices = copy sheet.invoices, books = copy sheet.account
-  books.add_payment(slip, quote(sheet, shown))
-  if not sheet.is_paid(shown) { invoices[shown].id = next_id(sheet) }
+  books.add_payment(slip, made)
+  if not sheet.is_paid(shown) { invoices[shown].id = id_for(sheet, shown) }
+  prove every at, status in statuses(was) {
+    books.recorded(invoices[at].id)?.after
+      == if at == shown or was.is_paid(at) { some(status.now) } else { none }
+  } by {
+    invoice_finds_its_part(parts, was, statuses(was), shown, at)
+  }
+
   sheet = Worksheet { ..sheet, invoices, account: books }
+  proof statement.account_is_ignored(was, sheet)
+  proof account_adds_up(sheet)
 }

@@ -30,6 +30,10 @@ pub data Payment { parts: List<Part>, carried_before: Total, sent: Total, carrie
 pub Payment is Json
 
 pub fn Payment.of(take parts: List<Part>, carried_before: Total) -> Payment {
+  claim result.parts == old parts and result.carried_before == carried_before
+  claim result.sent - result.carried
+    == (old parts).sum(part => part.after - (part.before else 0)) - carried_before
+
   owed = parts.sum(part => part.amount()) - carried_before
   Payment { parts, carried_before, sent: max(owed, 0), carried: max(-owed, 0) }
 }
@@ -55,8 +59,16 @@ pub data LineChange { number: LineNumber, description: Text, before: Amount, aft
 // Lists the lines whose paid amounts differ between two versions of an invoice. The versions and
 // the result are all in order of line number. A line pays 0 where it's missing.
 pub fn line_changes(before: [PaidLine], after: [PaidLine]) -> List<LineChange> {
+  // The differences add up to the invoice's change.
+  claim result.sum(change => change.after - change.before)
+    == after.sum(line => line.paid) - before.sum(line => line.paid)
+  claim every change in result { change.before != change.after }
+
   var changes = List<LineChange>(), i = 0, j = 0
   while i < before.size or j < after.size {
+    invariant changes.sum(change => change.after - change.before)
+      == after[..j].sum(line => line.paid) - before[..i].sum(line => line.paid)
+
     was_there = i < before.size and (j == after.size or before[i].number <= after[j].number)
     is_there = j < after.size and (i == before.size or after[j].number <= before[i].number)
     latest = if is_there { after[j] } else { before[i] }

@@ -59,10 +59,19 @@ pub fn payments(sheet: Worksheet) -> List<Usd> {
     }
   }
 
+  claim settle(sheet.policy, sheet.invoices) returns _
+  claim every at, amount in result {
+    amount == paid_by(settle(sheet.policy, sheet.invoices).entries, sheet.invoices, at)
+  }
+
   books = settle(sheet.policy, sheet.invoices)
   var amounts = List<Usd>(), first = 0
   for at, current in sheet.invoices {
     invariant amounts.size == at and first == first_entry(sheet.invoices, at)
+    invariant every earlier, amount in amounts {
+      amount == paid_by(books.entries, sheet.invoices, earlier)
+    }
+
     invariant every earlier, amount in amounts {
       if Statement.of(sheet, earlier) returns settled {
         amount == settled.entries().sum(entry => entry.portions.paid)
@@ -76,6 +85,20 @@ pub fn payments(sheet: Worksheet) -> List<Usd> {
   }
 
   amounts
+}
+
+// What invoices pay goes by the terms and the lines alone, whatever has been sent.
+pub proof fn account_is_ignored(a: Worksheet, b: Worksheet) {
+  require identical(a.policy, b.policy), a.invoices.size == b.invoices.size
+  require every at, bill in a.invoices { identical(bill.lines, b.invoices[at].lines) }
+  claim if payments(a) returns before {
+    if payments(b) returns after { before == after }
+  }
+
+  arrangement_is_ignored(a.policy, a.invoices, b.invoices)
+  prove every at in 0..=a.invoices.size {
+    first_entry(a.invoices, at) == first_entry(b.invoices, at)
+  }
 }
 
 // `books` ends with this invoice, whose entries begin at `first`.

@@ -9,7 +9,10 @@ import ./policy { Policy }
 pub data Worksheet { policy: Policy, invoices: List<Invoice>, account: Account = Account.new() }
   where invoices.size > 0, "has no invoices",
     have_own_ids(invoices, account.entries.size), "has an invoice with the wrong id",
-    have_all_paid(invoices, account), "has paid an invoice that's missing"
+    have_all_paid(invoices, account), "has paid an invoice that's missing",
+    account.net_sent() - account.carried()
+      == invoices.sum(bill => account.recorded(bill.id)?.after else 0),
+    "has an account that doesn't add up"
 
 // Whether each id is the number of an entry, and no two are the same.
 fn have_own_ids(invoices: [Invoice], entry_count: Size) -> Bool {

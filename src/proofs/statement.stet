@@ -8,6 +8,18 @@ spec fn first_entry(invoices: [Invoice], at: Int) -> Int {
   invoices[..at].sum(current => current.lines.size)
 }
 
+// What an invoice's part of the whole worksheet's ledger pays.
+spec fn paid_by(entries: [Entry], invoices: [Invoice], at: Int) -> Usd {
+  require 0 <= at < invoices.size
+
+  (first, end) = (first_entry(invoices, at), first_entry(invoices, at + 1))
+  if 0 <= first <= end <= entries.size {
+    entries[first..end].sum(entry => entry.portions.paid)
+  } else {
+    0
+  }
+}
+
 proof fn queue_has_every_line(invoices: [Invoice]) {
   require every current in invoices { current.in_settlement_order() returns _ }
   claim invoices.flat_map(current => current.in_settlement_order()).size

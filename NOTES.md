@@ -69,7 +69,8 @@ There are no open questions about the spec.
   explanation names every part of a payment, but lists only its own invoice's lines.
 - Entries count in the order that they were recorded, whatever their dates. References may repeat.
 - If the disk reports an error after an entry has reached the pet's file, the entry counts, since
-  that's what a restart would find. The worksheet is then unsaved until a save succeeds.
+  that's what a restart would find. A notice says so, and the worksheet is unsaved until a save
+  succeeds. If the file can't be read to find out, the entry is refused, with advice to reopen it.
 - From 40 columns up, the screen drops columns sooner than cut an amount. Below 80 by 24, it may drop
   the sentences that give a line's reasons, then their amounts, and then the year's allowances.
 - A typed amount's commas have to be where the program would put them. A pasted tab becomes a space.

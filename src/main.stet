@@ -100,6 +100,7 @@ fn record_if_asked(edit app: App, edit file: Storage, path: Path) {
     }
 
     if is_withdrawn { return app.tell(refusal) }
+    tried.tell("The file has it, despite an error. Check that it wasn't another window's doing.")
   }
 
   app = tried

@@ -691,3 +691,22 @@ test "a refund or a void that can't be saved is refused" with Clock = clock_at(9
 
   expect exit_code == 0 and Fs.files == before
 }
+
+test "of windows that pay at once, only one is told that it paid, whatever fails" {
+  io.save("biscuit.json", samples.reviewed().encode())
+  opened = storage.open("biscuit.json").0
+  apps = simulate(only: [:error], () => tasks.map([opened, opened, opened], own => {
+    var app = App.new(samples.reviewed()), file = copy own
+    app.request = :pay(1, samples.slip())
+    record_if_asked(edit app, edit file, "biscuit.json")
+    app
+  }))
+
+  paid = apps.filter(app => app.sheet.is_paid(1))
+  expect paid.count(app => not app.notice.contains("another window's doing")) <= 1
+  expect saved_sheet() == samples.paid()
+    or (saved_sheet() == samples.reviewed() and paid.is_empty())
+  for app in apps.filter(other => not other.sheet.is_paid(1)) {
+    expect app.notice.starts_with("NOT RECORDED") and not app.is_unsaved
+  }
+}

@@ -1,5 +1,6 @@
 import system { FakeDisk }
 import tasks
+import ./invoice { Invoice }
 import ./samples
 
 with Fs, Disk, FileInfo, FileControl = FakeDisk.new()
@@ -15,6 +16,14 @@ fn named(pet: Str) -> Worksheet {
 fn saved_name() -> Text? { open(path).1?.policy.pet }
 
 test "any worksheet reads back as it was saved" (sheet: Worksheet) {
+  expect Worksheet.decode(sheet.encode()) == sheet
+}
+
+// Few generated worksheets with many invoices have an account to match, so these have none.
+test "any unpaid invoices read back as they were saved" (first: Invoice, rest: List<Invoice>) {
+  var invoices = [first] + rest
+  for edit bill in invoices { bill.id = none }
+  sheet = Worksheet { ..samples.biscuit(), invoices }
   expect Worksheet.decode(sheet.encode()) == sheet
 }
 

@@ -141,6 +141,7 @@ pub fn Account.line_numbers(self, id: InvoiceId?) -> Set<LineNumber> {
   numbers
 }
 
+// allow(slow-guard): it's checked once for each entry, which is then saved with all the rest.
 pub fn Account.add_payment(edit self, take slip: Slip, take made: Payment) {
   claim every id: InvoiceId {
     last_part(@entries, id)
@@ -154,6 +155,7 @@ pub fn Account.add_payment(edit self, take slip: Slip, take made: Payment) {
   @entries.push(Entry { slip, transfer: :payment(Frozen.of(made)) })
 }
 
+// allow(slow-guard): as for a payment.
 pub fn Account.add_refund(edit self, take slip: Slip, amount: Amount) {
   require 0 < amount <= @carried()
   claim @net_sent() == (old self).net_sent() - amount
@@ -163,6 +165,7 @@ pub fn Account.add_refund(edit self, take slip: Slip, amount: Amount) {
   @entries.push(Entry { slip, transfer: :refund(refund) })
 }
 
+// allow(slow-guard): as for a payment.
 pub fn Account.void_latest(edit self) {
   claim @entries.size == old @entries.size
   claim every at, entry in old @entries {

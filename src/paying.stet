@@ -162,6 +162,7 @@ fn part_for(sheet: Worksheet, at: Size, status: Status, books: Ledger) -> Part {
 // What the reviewer can do to the account. A payment is for the invoice at that position.
 pub type Request = pay(Size, Slip) | refund(Amount, Slip) | void
 
+// allow(slow-guard): checking it here means that a file is never saved that couldn't be opened.
 pub fn carry_out(edit sheet: Worksheet, request: Request) {
   match request {
     :pay(shown, slip) => add_payment(edit sheet, shown, slip)
@@ -170,6 +171,7 @@ pub fn carry_out(edit sheet: Worksheet, request: Request) {
   }
 }
 
+// allow(slow-guard): as above.
 fn add_payment(edit sheet: Worksheet, shown: Size, slip: Slip) {
   // This invoice is then paid, no other becomes paid, and none is left to correct.
   claim if succeeds {

@@ -73,6 +73,7 @@ pub spec fn Change.leads(self, from: Worksheet, to: Worksheet) -> Bool {
 }
 
 // Makes a change, and returns the one that undoes it.
+// allow(slow-guard): checking it here means that a file is never saved that couldn't be opened.
 pub fn Worksheet.apply(edit self, take change: Change) -> Change {
   claim (old change).leads(old self, self) and result.leads(self, old self)
 

@@ -67,6 +67,7 @@ There are no open questions about the spec.
   void. A deleted line is listed under the description that was last recorded for it.
 - A payment lists the invoice that it pays, and then its corrections in the order of the invoices. An
   explanation names every part of a payment, but lists only its own invoice's lines.
+- In the account, an unpaid invoice's difference is all that it now pays. It doesn't count as changed.
 - Entries count in the order that they were recorded, whatever their dates. References may repeat.
 - If the disk reports an error after an entry has reached the pet's file, the entry counts, since
   that's what a restart would find. A notice says so, and the worksheet is unsaved until a save

@@ -43,6 +43,8 @@ explanation-biscuit-maple-vet-1187.txt in the working folder.
 | `K`, `J` | Move the line up or down |
 | Left, Right | Turn to another invoice |
 | `n`, `r`, `D` | Add, rename or delete an invoice |
+| `$` | Pay the invoice, and correct any that have changed |
+| `A` | View the account. There, `r` records a refund and `x` voids the latest entry |
 | `p` | Edit the policy |
 | `v`, `w` | View the owner's explanation, or write it to a file |
 | `u`, `U` | Undo or redo |
@@ -50,11 +52,38 @@ explanation-biscuit-maple-vet-1187.txt in the working folder.
 
 [NOTES.md](NOTES.md) has the rules in detail.
 
+## Payments and corrections
+
+`$` records a payment for the invoice that's shown. A paid invoice can still be edited, but not
+deleted. It has *changed* while its payment differs from what was last recorded for it, and every
+payment also corrects all the changed invoices. A row near the bottom of the screen says which it is.
+
+To walk through a correction, start from the finished sample:
+
+1. Press `$`. The form shows $494.40 for Maple Vet 1187, and offers today's date. Press Enter, type
+   the reference `CHK 1001`, and press Enter again. The invoice is now `Paid`.
+2. Press Left, Down and `x`, to mark the earlier invoice's torn claw as pre-existing. That moves $90
+   of the deductible to 1187. Press Right, and it says `Changed by -$72.00 · 1 invoice has changed`.
+3. Press `v`. The explanation is marked REVISED, and lists Stitches, from $152.40 to $80.40.
+4. Press Esc and `$`, and save the form. The correction is -$72.00, so $0.00 is sent, and $72.00 is
+   carried as an overpayment. The explanation now ends with both payments.
+5. Press `A` to see the account. If the owner sends back $50, press `r` to record that. The net amount
+   sent is then $444.40, and the other $22.00 is withheld from the next payment, in whatever year.
+
+A payment is refused if an invoice that it would pay or correct is a DRAFT, if the one that's shown
+is unpaid and empty, or if there's nothing to pay or correct.
+
+Undo stops at a payment, a refund or a void. To take back a mistaken entry, press `x` in the account,
+and then `y`. That voids the latest entry that isn't void, which stays listed but counts for nothing.
+
+An entry or a void only takes effect if it's saved to the pet's file. Otherwise the screen says NOT
+RECORDED, and it isn't retried or rescued. So record a payment before you send it.
+
 ## Dates in the future
 
 Adding, editing or splitting a line is refused if its treatment date is later than tomorrow, going
 by the date in UTC when you save the form. The spare day is so that nobody's local today is refused.
-A policy may start in the future.
+The same goes for the date of a payment or a refund. A policy may start in the future.
 
 A saved worksheet that has such dates still opens, and pays those lines like any others. A notice
 says how many there are, and where the first one is.
@@ -73,7 +102,8 @@ A rescue file is an ordinary worksheet. To carry on from one:
 
 1. Close the pet's other windows, and open it with `tmp/main rescue-biscuit.json`.
 2. Compare it with the pet's own file, since either may have changes that the other lacks. Choose
-   one, and enter there what only the other has.
+   one, and enter there what only the other has. If their accounts differ, choose the pet's own file,
+   or an invoice could be paid twice. Don't record payments in a rescue file.
 3. If you chose the rescue file, move it over the pet's own file. Otherwise delete it.
 
 **Keep only one file in use for each pet.** Two would each charge the deductible and each pay up to
@@ -117,9 +147,24 @@ tested.
 - Classifying, marking, adding or deleting a line leaves the invoice's other lines as they were.
   Moving a line only rearranges them, and a new invoice goes last.
 - An edit of one invoice leaves the policy and the other invoices alone, and renaming it keeps its
-  lines. Deleting an invoice removes just the one that's shown. New terms change no invoice's lines.
-- Undoing a change that was just made restores the worksheet exactly, and so does redoing one that
+  lines. Deleting an invoice removes just the one that's shown, and does nothing to a paid one. New
+  terms change no invoice's lines.
+- Undoing an edit that was just made restores the worksheet exactly, and so does redoing one that
   was just undone.
+
+**Paying.** The proofs start from an account that adds up, which is checked as the program runs.
+- After a payment, its invoice is paid, no other has become paid, and none is left to correct. The
+  net amount sent, less the overpayment carried, is exactly what the paid invoices now pay.
+- A payment's parts are for just its own invoice, if that was unpaid, and the changed ones. Paying a
+  paid invoice is refused if none has changed.
+- A refund lowers the net amount sent and the overpayment carried by just its amount.
+- No entry is altered or removed, except that a void marks the latest one that isn't void. Edits,
+  undo and redo leave the account alone, and after an entry or a void there's nothing to undo or redo.
+- An entry or a void only takes effect once it's been saved, or found in the file after an error.
+- Recording one changes no terms, titles or lines, and the account never affects what an invoice pays.
+- The differences between two versions of an invoice's lines add up to the difference in their
+  totals. That the explanation compares the right two, and pairs their lines, is only tested.
+- A new line never gets a number that a payment, not void, has recorded for its invoice.
 
 **Dates**
 - No form gives a line a treatment date later than tomorrow, by the clock as the form is saved. That
@@ -140,6 +185,10 @@ tested.
 - The screen, the keys, the dialogs, reading what's typed, and the explanation's wording. The
   payments, the table's figures, and the explanation's totals, allowances and DRAFT mark are
   compared with a separate, plain model.
+- The other refusals of a payment, the dates of payments and refunds, the worksheet's status row, the
+  account's screen, and the explanation's payments and REVISED mark. The refusals and each
+  correction's lines are compared with the plain model.
+- That neither a restart nor a second window pays an invoice again, even if the disk fails.
 - Longer runs of undo and redo, and which changed payments get a notice, by random edits.
 - That a save reads back, and doesn't overwrite someone else's change. That includes a full disk, a
   power cut and two copies of the program on one file.
@@ -155,4 +204,8 @@ tested.
 
 - A file's dates, amounts and line numbers are checked when it's opened, and a bad file is left
   alone.
+- The account is checked when a file is opened, and whenever it or an invoice changes. Each entry has
+  to add up, and one that isn't void has to follow on from the earlier ones. No payment both sends
+  money and leaves an overpayment, no refund is more than what's carried, and every paid invoice is
+  still there.
 - A total that's too large to hold stops the calculation, and never wraps around.

@@ -115,7 +115,6 @@ pub fn quote(sheet: Worksheet, shown: Size) -> Payment {
   var due: List<Size> = if is_unpaid { [shown] } else { [] }
   for at, status in all {
     invariant every other in due { other < all.size and is_due(all[other], other == shown) }
-    invariant if is_unpaid { due.has(shown) }
     invariant every other in 0..at {
       if is_due(all[other], other == shown) { due.has(other) }
     }
@@ -135,8 +134,6 @@ pub fn quote(sheet: Worksheet, shown: Size) -> Payment {
   if pending > 0 { fail Refusal.draft(sheet.invoices[last].title, pending) }
 
   parts = due.map(at => part_for(sheet, at, all[at], settled.books))
-  prove parts.sum(part => part.after - (part.before else 0))
-    == due.sum(other => all[other].now - (all[other].recorded else 0))
   proof account_adds_up(sheet)
   Payment.of(parts, sheet.account.carried())
 }

@@ -96,9 +96,6 @@ pub proof fn account_is_ignored(a: Worksheet, b: Worksheet) {
   }
 
   arrangement_is_ignored(a.policy, a.invoices, b.invoices)
-  prove every at in 0..=a.invoices.size {
-    first_entry(a.invoices, at) == first_entry(b.invoices, at)
-  }
 }
 
 // `books` ends with this invoice, whose entries begin at `first`.

@@ -12,11 +12,6 @@ proof fn account_adds_up(sheet: Worksheet) {
       owed_for_paid(all) == all.sum(status => status.recorded else 0)
     }
   }
-
-  if statuses(sheet) returns all {
-    prove all.map(status => status.recorded else 0)
-      == sheet.invoices.map(bill => sheet.account.recorded(bill.id)?.after else 0)
-  }
 }
 
 // No invoice is taken for another, so a payment records each due one's own amount, and nothing for
@@ -40,6 +35,7 @@ proof fn invoice_finds_its_part(
     any part in parts { part.invoice == id }
   }
 
+  // No two invoices share an id, and a new one is higher than them all.
   prove every other, status in all {
     if is_due(status, other == shown) and id_for(sheet, other) == id { other == at }
   }

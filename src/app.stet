@@ -188,7 +188,8 @@ pub fn App.add_line(edit self, item: Item) {
   claim @line() is some(added)
     and added.item == item
     and @invoice().lines == (old self).invoice().lines + [added]
-  claim @line() is some(added) and not (old self).reserved_numbers().has(added.number)
+  claim @line() is some(added)
+    and not (old @sheet).account.line_numbers((old self).invoice().id).has(added.number)
 
   reserved = @reserved_numbers()
   @edit_invoice(@invoice().lines.size, (edit edited) => edited.add(item, reserved))
@@ -218,7 +219,7 @@ pub fn App.split_line(edit self, split: Split) {
     @line() is some(part)
       and part.item.charge == split.amount
       and invoice.is_treated_alike(part.item, whole.item)
-      and not (old self).reserved_numbers().has(part.number)
+      and not (old @sheet).account.line_numbers((old self).invoice().id).has(part.number)
   }
 
   (at, reserved) = (@line_at, @reserved_numbers())

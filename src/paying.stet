@@ -134,6 +134,10 @@ pub fn quote(sheet: Worksheet, shown: Size) -> Payment {
   if pending > 0 { fail Refusal.draft(sheet.invoices[last].title, pending) }
 
   parts = due.map(at => part_for(sheet, at, all[at], settled.books))
+
+  // The parts come to the differences that the loop added up.
+  prove parts.sum(part => part.after - (part.before else 0))
+    == due.sum(other => all[other].now - (all[other].recorded else 0))
   proof account_adds_up(sheet)
   Payment.of(parts, sheet.account.carried())
 }

@@ -6,8 +6,8 @@ There are no open questions about the spec.
 1. On every line, what's paid and what's left unpaid add up to the charge, to the cent.
 2. I pay the deductible only once in a policy year, and the treatment date says which year.
 3. Rearranging an invoice's lines never changes the payment.
-4. Nothing is paid for an excluded line or beyond a limit, and nothing else is held back but my
-   deductible and my share.
+4. Nothing is paid for an excluded line or beyond a limit, and nothing else is held back but the
+   vet's discount, my deductible and my share.
 5. Splitting a line never adds to the bill or takes from it.
 6. A new invoice never changes what an earlier one paid.
 7. The reviewer's work is never lost or overwritten without a warning.
@@ -19,6 +19,9 @@ There are no open questions about the spec.
     invoices now pay. A payment that leaves an overpayment sends nothing.
 12. Nothing alters or removes a recorded entry, except that voiding marks it.
 13. Nothing is paid twice, whether by undo, a restart or two windows on one file.
+14. The lines' parts of an invoice's discount add up to that discount exactly.
+15. Each part is less than a cent from its exact proportion, and is never more than its line's charge.
+16. An invoice's discount is never negative, or above its total charge.
 
 ## Other rules
 - Invoices are settled in the order they were entered, and within one the earliest treatment goes
@@ -29,14 +32,20 @@ There are no open questions about the spec.
 - Those orders hold even where another would pay more. On the sample's policy, a $600 checkup and a
   $400 injury pay $470 if the checkup is settled first, and $270 if the injury is, as it is when they
   share an invoice and a day.
-- The steps are exclusions, deductible, percentage, category limit and overall limit, in that order.
-  Limits cap the payment, and not the charge.
+- The steps are discount, exclusions, deductible, percentage, category limit and overall limit, in
+  that order. Limits cap the payment, and not the charge.
+- Each line's part of a discount is rounded down, and the cents left over go to the lines that lost
+  the most by that. In a tie they go to the line that's settled first, so a new class or date can move
+  a cent of the discount, but the order of the lines or of their typing never changes the payment. For
+  that, a discounted invoice settles a pre-existing line before one that's otherwise just like it.
+- A line that the discount takes all of still needs a class before its invoice can be paid.
 - A waiting period goes by the treatment date. The reviewer can mark a line as pre-existing by hand.
 - A worksheet has one set of terms for all of its years, and the policy has no end date. Start a new
   worksheet for a year with new terms, and keep the original start date, or the waiting periods begin
   again. All of one policy year's treatments belong in one file.
 - Each line's repayment is rounded by itself, and half a cent goes to the owner. So a split can move
-  the payment by a cent or two, even if both parts keep one class.
+  the payment by a cent or two, even if both parts keep one class. It can also move a discount's odd
+  cents to other lines.
 - A policy year runs from the start date to the day before its anniversary. A policy from February
   29 renews on March 1 in years without one.
 - A waiting period of 14 days excludes the start date and the 13 days after it, and isn't repeated
@@ -45,8 +54,9 @@ There are no open questions about the spec.
   used up. Every category shares the one deductible and percentage.
 - An unclassified line pays nothing. The explanation is marked DRAFT while its invoice or an earlier
   one has a line that needs a class.
-- Typed amounts are in dollars, from 0 to 999,999,999.99, though totals may be more. There are no
-  negative lines, so enter a discounted charge at its net price. The percentage is a whole number.
+- Typed amounts are in dollars, from 0 to 999,999,999.99, though totals may be more. That goes for a
+  discount too. There are no negative lines, so if just one charge is discounted, enter its net price.
+  The percentage is a whole number.
 - Both parts of a split line keep its date, its class and its pre-existing mark, and the explanation
   says what the vet billed them as.
 - A line that's dated in the future can't be split until its date is corrected, since the new part
@@ -74,6 +84,9 @@ There are no open questions about the spec.
   succeeds. If the file can't be read to find out, the entry is refused, with advice to reopen it.
 - From 40 columns up, the screen drops columns sooner than cut an amount. Below 80 by 24, it may drop
   the sentences that give a line's reasons, then their amounts, and then the year's allowances.
+- The invoice's discount is shown above the table's headings, where it takes no row at any size. The
+  selected line's part is one more of its reasons, and the table gives way if those need over three
+  rows.
 - A typed amount's commas have to be where the program would put them. A pasted tab becomes a space.
 - If an edit's save fails, or something else has changed the file, the screen says NOT SAVED and the
   save is tried again. It counts as a change even if another window made the very same edit.

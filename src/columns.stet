@@ -58,14 +58,16 @@ fn Column.amount(self, entry: Entry) -> Usd {
   require @has_total
   spec charge = entry.line.item.charge
   spec parts = entry.portions
+  spec spent = charge - parts.discount
 
-  // Each column starts from the line's real charge, and takes off one more step.
+  // Each column starts from the line's real charge, and takes off one more step. Covered takes off
+  // the discount too.
   claim if parts.whole() == charge {
     match self {
       :charge => result == charge
-      :covered => result == charge - parts.excluded
-      :after_deductible => result == charge - parts.excluded - parts.deductible
-      :after_percent => result == charge - parts.excluded - parts.deductible - parts.owner_share
+      :covered => result == spent - parts.excluded
+      :after_deductible => result == spent - parts.excluded - parts.deductible
+      :after_percent => result == spent - parts.excluded - parts.deductible - parts.owner_share
       :paid => result == parts.paid
       :unpaid => result == charge - parts.paid
       :number | :treated | :description | :category | :left => false
@@ -87,7 +89,7 @@ fn Column.amount(self, entry: Entry) -> Usd {
 // Whether the amount is less here than in the step before.
 pub fn Column.has_shrunk(self, portions: Portions) -> Bool {
   match self {
-    :covered => portions.excluded > 0
+    :covered => portions.discount + portions.excluded > 0
     :after_deductible => portions.deductible > 0
     :after_percent => portions.owner_share > 0
     :paid => portions.over_category + portions.over_overall > 0

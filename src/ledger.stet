@@ -16,7 +16,7 @@ pub data Entry {
 
 pub spec fn covered_in(entries: [Entry], year: Year) -> Usd {
   entries.sum(entry => if entry.year == year and entry.standing is :covered(_, _) {
-    entry.line.item.charge
+    entry.line.item.charge - entry.portions.discount
   } else {
     0
   })
@@ -43,19 +43,21 @@ spec fn remains(left: Usd?, limit: Usd?, spent: Usd) -> Bool {
   if limit is some(most) { left is some(rest) and rest == most - spent } else { left is none }
 }
 
-// Whether an entry is settled by the policy's terms, given the entries before it.
+// Whether an entry is settled by the policy's terms, given its discount and the entries before it.
 spec fn is_right(terms: Policy, earlier: [Entry], entry: Entry) -> Bool {
-  item = entry.line.item
-  entry.year == terms.year_of(item.treated)
+  (item, discount) = (entry.line.item, entry.portions.discount)
+  discount <= item.charge
+    and entry.year == terms.year_of(item.treated)
     and entry.standing == terms.standing(item)
     and match entry.standing {
       :excluded(_) => entry.allowance is none
-        and entry.portions == Portions { excluded: item.charge }
+        and entry.portions == Portions { discount, excluded: item.charge - discount }
       :covered(cover, year) => entry.allowance is some(left)
         and left.deductible == terms.deductible - deducted_in(earlier, year)
         and remains(left.category, cover.limit, paid_for(earlier, year, cover.category))
         and remains(left.overall, terms.overall_limit, paid_in(earlier, year))
-        and entry.portions == pricing.price(item.charge, terms.percent, left)
+        and entry.portions
+          == Portions { ..pricing.price(item.charge - discount, terms.percent, left), discount }
     }
 }
 
@@ -121,30 +123,38 @@ pub fn Ledger.allowance(self, year: Year, cover: Cover) -> Allowance {
   }
 }
 
-pub fn Ledger.settle(edit self, line: Line) {
+// `discount` is the line's part of its invoice's discount.
+pub fn Ledger.settle(edit self, line: Line, discount: Amount = 0) {
+  require discount <= line.item.charge
   claim identical(@terms, old @terms)
   claim @entries.size == old @entries.size + 1 and @entries[..old @entries.size] == old @entries
   claim @entries[old @entries.size].line == line
+  claim @entries[old @entries.size].portions.discount == discount
 
+  spent = line.item.charge - discount
   standing = @terms.standing(line.item)
   :covered(cover, year) = standing else {
-    portions = Portions { excluded: line.item.charge }
+    portions = Portions { discount, excluded: spent }
     year_treated = @terms.year_of(line.item.treated)
     return @entries.push(Entry { line, year: year_treated, standing, allowance: none, portions })
   }
 
   allowance = @allowance(year, cover)
-  portions = pricing.price(line.item.charge, @terms.percent, allowance)
+  portions = Portions { ..pricing.price(spent, @terms.percent, allowance), discount }
   @deducted.get_or_insert(year, 0) += portions.deductible
   @paid.get_or_insert(year, 0) += portions.paid
   @paid_by_category.get_or_insert((year, cover.category), 0) += portions.paid
   @entries.push(Entry { line, year, standing, allowance, portions })
 }
 
-// How a line is settled depends only on the terms and on the lines before it.
+// How a line is settled depends only on the terms, its discount and the lines before it.
 pub proof fn later_lines_are_ignored(a: Ledger, b: Ledger, count: Int) {
   require identical(a.terms, b.terms), 0 <= count <= a.entries.size, count <= b.entries.size
   require every at in 0..count { a.entries[at].line == b.entries[at].line }
+  require every at in 0..count {
+    a.entries[at].portions.discount == b.entries[at].portions.discount
+  }
+
   claim a.entries[..count] == b.entries[..count]
 
   // If the earlier entries agree, `is_right` leaves only one way to settle the next line.

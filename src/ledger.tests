@@ -42,3 +42,16 @@ test "limits run out, and come back at renewal" {
   expect portions.map(line => line.over_category) == [1000, 0, 10, 0, 0]
   expect portions.map(line => line.over_overall) == [0, 0, 0, 2150, 0]
 }
+
+test "a discount comes off before exclusions and the deductible" {
+  var ledger = Ledger.new(samples.biscuit().policy)
+  for at, category in [Category.food, :injury, :injury] {
+    ledger.settle(Line { number: at + 1, item: item("2026-06-01", category, 200) }, discount: 20)
+  }
+
+  expect ledger.entries.map(entry => entry.portions) == [
+    Portions { discount: 20, excluded: 180 },
+    Portions { discount: 20, deductible: 180 },
+    Portions { discount: 20, deductible: 70, owner_share: 22, paid: 88 },
+  ]
+}

@@ -54,7 +54,8 @@ pub fn write(sheet: Worksheet, at: Size) -> Text {
   page.paragraph("Invoice: {sheet.invoices[at].title}")
   page.summary(settled)
   page.heading("Each charge, in the order that it was settled")
-  for entry in settled.entries() { page.itemize(sheet.policy, entry) }
+  discount = settled.discount()
+  for entry in settled.entries() { page.itemize(sheet.policy, discount, entry) }
   page.totals(settled)
   page.allowances(settled)
   if recorded is some(last) { page.payments(sheet.account, last.invoice) }
@@ -98,13 +99,13 @@ fn Page.summary(edit self, settled: Statement) {
   )
 }
 
-fn Page.itemize(edit self, terms: Policy, entry: Entry) {
+fn Page.itemize(edit self, terms: Policy, whole_discount: Usd, entry: Entry) {
   item = entry.line.item
   kind = item.category.map(category => ", {category.phrase}") else ""
   @paragraph("{item.description} ({item.treated}{kind})")
   if item.split_from is some(whole) { @paragraph("Billed as part of \"{whole}\".", indent: 2) }
   @amount("Charged", item.charge)
-  for reason in reasons.of(terms, entry) {
+  for reason in reasons.of(terms, whole_discount, entry) {
     @amount(reason.step.title, reason.amount, "-")
     @paragraph(reason.why, indent: 4)
   }

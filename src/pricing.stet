@@ -8,6 +8,7 @@ pub data Allowance { deductible: Amount, category: Amount?, overall: Amount? }
 
 // Where each cent of a charge goes, in the order that the rules apply.
 pub data Portions {
+  discount: Amount = 0,
   excluded: Amount = 0,
   deductible: Amount = 0,
   owner_share: Amount = 0,
@@ -19,30 +20,30 @@ pub data Portions {
 // Every cent that the portions account for. Claims use this and the fields, and not the helpers
 // below, so that a slip in a helper can't change the screen and the claim alike.
 pub spec fn Portions.whole(self) -> Usd {
-  @excluded + @deductible + @owner_share + @over_category + @over_overall + @paid
+  @discount + @excluded + @deductible + @owner_share + @over_category + @over_overall + @paid
 }
 
 pub fn Portions.unpaid(self) -> Usd {
   claim result == @whole() - @paid
 
-  @excluded + @deductible + @owner_share + @over_category + @over_overall
+  @discount + @excluded + @deductible + @owner_share + @over_category + @over_overall
 }
 
 // What's left before the limits, before the percentage and before the deductible.
 pub fn Portions.after_percent(self) -> Usd {
-  claim result == @whole() - @excluded - @deductible - @owner_share
+  claim result == @whole() - @discount - @excluded - @deductible - @owner_share
 
   @paid + @over_overall + @over_category
 }
 
 pub fn Portions.after_deductible(self) -> Usd {
-  claim result == @whole() - @excluded - @deductible
+  claim result == @whole() - @discount - @excluded - @deductible
 
   @after_percent() + @owner_share
 }
 
 pub fn Portions.covered(self) -> Usd {
-  claim result == @whole() - @excluded
+  claim result == @whole() - @discount - @excluded
 
   @after_deductible() + @deductible
 }
@@ -51,10 +52,10 @@ fn capped(amount: Amount, limit: Amount?) -> Amount {
   if limit is some(most) { min(amount, most) } else { amount }
 }
 
-// Divides up a charge that the policy covers.
+// Divides up a charge that the policy covers, once any discount has come off it.
 pub fn price(charge: Amount, percent: Percent, left: Allowance) -> Portions {
   claim never panics
-  claim result.whole() == charge and result.excluded == 0
+  claim result.whole() == charge and result.discount == 0 and result.excluded == 0
   claim result.deductible == min(charge, left.deductible)
 
   // The repayment is right to the nearest cent, and half a cent goes to the owner.

@@ -8,6 +8,7 @@ import ./pricing { Portions }
 
 // The steps at which an amount can be left unpaid, in the order that they apply.
 pub table Step  | title: Str    | total_title: Str {
+  discount      | "Discount"    | "Discount"
   excluded      | "Not covered" | "Not covered"
   deductible    | "Deductible"  | "Deductible"
   owner_share   | "Your share"  | "Your share"
@@ -17,6 +18,7 @@ pub table Step  | title: Str    | total_title: Str {
 
 pub fn Step.amount(self, portions: Portions) -> Amount {
   match self {
+    :discount => portions.discount
     :excluded => portions.excluded
     :deductible => portions.deductible
     :owner_share => portions.owner_share
@@ -28,6 +30,7 @@ pub fn Step.amount(self, portions: Portions) -> Amount {
 // No amount is put down to another step.
 pub proof fn steps_match_portions(portions: Portions) {
   claim portions == Portions {
+    discount: Step.discount.amount(portions),
     excluded: Step.excluded.amount(portions),
     deductible: Step.deductible.amount(portions),
     owner_share: Step.owner_share.amount(portions),
@@ -61,7 +64,12 @@ fn limit_reached(left: Usd?, limit: Usd?, name: Str) -> Text {
   "{dollars(rest)} was left of the {dollars(most)} yearly {name}."
 }
 
-fn why(terms: Policy, entry: Entry, step: Step) -> Text {
+fn why(terms: Policy, whole_discount: Usd, entry: Entry, step: Step) -> Text {
+  // At 80 columns, this fits on one row whatever the amounts are.
+  if step == :discount {
+    return "This is part of the {dollars(whole_discount)} discount."
+  }
+
   cover = match entry.standing {
     :excluded(exclusion) => return why_excluded(terms, entry.line.item, exclusion)
     :covered(found, _) => found
@@ -69,6 +77,7 @@ fn why(terms: Policy, entry: Entry, step: Step) -> Text {
 
   left = entry.allowance else panic("a covered line has an allowance")
   match step {
+    :discount => never
     :excluded => panic("nothing is excluded from a covered line")
     :deductible =>
       "{dollars(left.deductible)} of the {dollars(terms.deductible)} for the year was still due."
@@ -82,13 +91,15 @@ fn why(terms: Policy, entry: Entry, step: Step) -> Text {
 }
 
 // Gives a reason for every cent of a line that wasn't paid.
-pub fn of(terms: Policy, entry: Entry) -> List<Reason> {
+pub fn of(terms: Policy, whole_discount: Usd, entry: Entry) -> List<Reason> {
   claim result.sum(reason => reason.amount) == entry.portions.whole() - entry.portions.paid
   claim every reason in result {
     reason.amount > 0 and reason.amount == reason.step.amount(entry.portions)
   }
 
-  Step.all
-    .filter(step => step.amount(entry.portions) > 0)
-    .map(step => Reason { step, amount: step.amount(entry.portions), why: why(terms, entry, step) })
+  Step.all.filter(step => step.amount(entry.portions) > 0).map(step => Reason {
+    step,
+    amount: step.amount(entry.portions),
+    why: why(terms, whole_discount, entry, step),
+  })
 }

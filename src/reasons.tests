@@ -1,3 +1,4 @@
+import ./category { Category }
 import ./invoice { Line }
 import ./ledger { Ledger }
 import ./samples { item }
@@ -6,7 +7,7 @@ import ./samples { item }
 fn explained(items: [Item]) -> List<Text> {
   var books = Ledger.new(samples.biscuit().policy)
   for at, each_item in items { books.settle(Line { number: at + 1, item: each_item }) }
-  of(books.terms, books.entries[items.size - 1]).map(reason => "{reason.amount} {reason.why}")
+  of(books.terms, 0, books.entries[items.size - 1]).map(reason => "{reason.amount} {reason.why}")
 }
 
 test "each exclusion has its own words" {
@@ -46,3 +47,15 @@ test "when both limits hold money back, each says what was left of it" {
 }
 
 test "a free line needs no reason" { expect explained([item("2026-06-01", :food, 0)]).is_empty() }
+
+test "a line's part of the discount is its first reason, and names the whole discount" {
+  (category, next) = each(
+    (Category.food, "45.00 The policy doesn't cover food."),
+    (Category.injury, "45.00 $250.00 of the $250.00 for the year was still due."),
+  )
+
+  var books = Ledger.new(samples.biscuit().policy)
+  books.settle(Line { number: 1, item: item("2026-06-01", category, 50) }, discount: 5)
+  expect of(books.terms, 20, books.entries[0]).map(reason => "{reason.amount} {reason.why}")
+    == ["5.00 This is part of the $20.00 discount.", next]
+}

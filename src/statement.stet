@@ -150,6 +150,12 @@ pub proof fn whole_invoice_is_charged(sheet: Worksheet, at: Size) {
   }
 }
 
+pub fn Statement.discount(self) -> Usd {
+  claim result == @entries().sum(entry => entry.portions.discount)
+
+  @total(entry => entry.portions.discount)
+}
+
 pub fn Statement.paid(self) -> Usd {
   claim result == @entries().sum(entry => entry.portions.paid)
 

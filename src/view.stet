@@ -239,7 +239,7 @@ fn invoice_table(edit app: App, statement: Statement, layout: [Placed]) {
 fn line_panel(statement: Statement, entry: Entry, width: Size, max_height: Int) {
   item = entry.line.item
   heading = "Line {entry.line.number} · {item.treated} · {dollars(item.charge)} · "
-  explained = reasons.of(statement.books.terms, entry)
+  explained = reasons.of(statement.books.terms, statement.discount(), entry)
   (inner_width, rows_for_reasons) = (width - border_width, max_height - border_height - 1)
   if heading.char_count() > inner_width or explained.size > rows_for_reasons { return }
 

@@ -205,6 +205,7 @@ pub spec fn App.has_only_changed(self, before: App, item: Item) -> Bool {
 }
 
 pub fn App.set_item(edit self, item: Item) {
+  proved require @invoice().discount <= @invoice().charged_with(@line_at, item.charge)
   claim @has_only_changed(old self, item)
 
   at = @line_at
@@ -265,12 +266,19 @@ pub fn App.move_line(edit self, rows: Int) {
 }
 
 pub fn App.remove_line(edit self) {
+  spec rest = (old self).invoice().lines.without(old @line_at)
   claim if (old self).line() is not none {
-    @invoice().lines == (old self).invoice().lines.without(old @line_at)
+    if rest.sum(line => line.item.charge) < (old self).invoice().discount {
+      @sheet == old @sheet
+    } else {
+      @invoice().lines == rest
+    }
   }
 
   number = @line()?.number else return
   at = @line_at
+  if forms.why_too_low(@invoice(), at, 0) is some(why) { return @tell("Can't delete: that {why}") }
+
   @tell("Deleted line {number}. Press u to undo.")
   @edit_invoice(max(min(at, @invoice().lines.size - 2), 0), (edit edited) => edited.remove_line(at))
 }

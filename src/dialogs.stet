@@ -110,7 +110,12 @@ fn line_dialog(edit app: App, edit form: LineForm) -> Bool {
     },
     typed => {
       item = typed.read(time.date(Clock.now()))
-      if is_new { app.add_line(item) } else { app.set_item(item) }
+      if is_new { return app.add_line(item) }
+      if forms.why_too_low(app.invoice(), app.line_at, item.charge) is some(message) {
+        fail Problem { field: "Charge", message }
+      }
+
+      app.set_item(item)
     },
   )
 }

@@ -3,7 +3,7 @@ import time { Date }
 import unicode
 import ./account { Slip }
 import ./category { Category }
-import ./invoice { Item, Split }
+import ./invoice { Invoice, Item, Split }
 import ./money { Amount, Total }
 import ./policy { Cover, Days, Percent, Policy }
 
@@ -75,6 +75,13 @@ pub fn LineForm.read(self, today: Date) -> Item {
 
   original = @original else return Item { treated, description, charge }
   Item { ..original, treated, description, charge }
+}
+
+// Why a line's charge can't go down to this, or none if it can.
+pub fn why_too_low(bill: Invoice, at: Size, charge: Amount) -> Text? {
+  total = bill.charged_with(at, charge)
+  if total >= bill.discount { return none }
+  "would bring the total to {money.dollars(total)}, below the {money.dollars(bill.discount)} discount."
 }
 
 pub data SplitForm {

@@ -2,7 +2,7 @@
 import json { Json }
 import time { Date }
 import ./category { Category }
-import ./money { Amount }
+import ./money { Amount, Total }
 
 // What was charged for, and what the reviewer has decided about it.
 pub data Item {
@@ -35,18 +35,33 @@ pub type Invoice {
   pub title: Text,
   pub id: InvoiceId? = none,  // It's the number of the entry that paid it, which may now be void.
   pub readonly lines: List<Line> = [],
+  pub readonly discount: Amount = 0,  // What the vet took off the whole bill.
 }
   // allow(slow-guard): even a long hospital stay has only some hundreds of lines.
   claim every i in 0..@lines.size {
     every j in 0..i { @lines[i].number != @lines[j].number }
   },
     "has two lines with the same number"
+  claim @discount <= @lines.sum(line => line.item.charge), "has a discount above its total charge"
 
 pub Item is Json
 pub Line is Json
 pub Invoice is Json
 
 pub fn Invoice.new(take title: Text) -> Invoice { Invoice { title } }
+
+pub fn Invoice.charged(self) -> Total { @lines.sum(line => line.item.charge) }
+
+// What the total would be if one line had this charge.
+pub fn Invoice.charged_with(self, at: Size, charge: Amount) -> Total {
+  @charged() - @lines[at].item.charge + charge
+}
+
+pub fn Invoice.set_discount(edit self, discount: Amount) {
+  proved require discount <= @charged()
+
+  @discount = discount
+}
 
 // `reserved` has the numbers that a new line mustn't get, even if their lines have been deleted.
 fn Invoice.unused_number(self, reserved: Set<LineNumber>) -> LineNumber {
@@ -63,9 +78,17 @@ pub fn Invoice.add(edit self, take item: Item, reserved: Set<LineNumber> = Set()
   @lines.push(Line { number, item })
 }
 
-pub fn Invoice.set_item(edit self, at: Size, take item: Item) { @lines[at].item = item }
+pub fn Invoice.set_item(edit self, at: Size, take item: Item) {
+  proved require @discount <= @charged_with(at, item.charge)
 
-pub fn Invoice.remove_line(edit self, at: Size) { _ = @lines.remove(at) }
+  @lines[at].item = item
+}
+
+pub fn Invoice.remove_line(edit self, at: Size) {
+  proved require @discount <= @charged_with(at, 0)
+
+  _ = @lines.remove(at)
+}
 
 // How to divide a line: `amount` goes to a new line, and the rest stays.
 pub data Split { amount: Amount, new_description: Text, rest_description: Text }

@@ -2,7 +2,7 @@
 import time { Date }
 import ./account { Slip }
 import ./category { Category }
-import ./invoice { InvoiceId, Item, Split }
+import ./invoice { Invoice, InvoiceId, Item, Split }
 import ./money { Amount, Total }
 import ./paying
 import ./payment { PaidLine, Part }
@@ -28,6 +28,17 @@ pub fn reviewed() -> Worksheet {
 pub fn paid() -> Worksheet {
   var sheet = reviewed()
   paying.carry_out(edit sheet, :pay(1, slip())) catch refusal { panic("{refusal.message()}") }
+  sheet
+}
+
+// The reviewed sample with a third invoice, which pays $360.00 if it has no discount.
+pub fn oak(discount: Amount = 0) -> Worksheet {
+  var sheet = reviewed(), bill = Invoice.new("Oak Vet 77")
+  bill.add(Item { ..item("2026-07-01", :injury, 300), description: "Splint" })
+  bill.add(Item { ..item("2026-07-01", :illness, 150), description: "Ear drops" })
+  bill.add(Item { ..item("2026-07-01", :food, 50), description: "Treats" })
+  bill.set_discount(discount)
+  sheet.invoices.push(bill)
   sheet
 }
 

@@ -25,6 +25,10 @@ fn Desk.paid(size: (Int, Int) = (80, 24)) -> Desk {
   Desk { app: App.new(samples.paid()), session: ui.Session.new(size) }
 }
 
+fn Desk.oak(discount: money.Amount = 0, size: (Int, Int) = (80, 24)) -> Desk {
+  Desk { app: App.new(samples.oak(discount)), session: ui.Session.new(size) }
+}
+
 fn Desk.render(edit self) -> Text {
   @session.render((edit provider) => with ui.View = edit provider { show(edit @app) }).text()
 }
@@ -585,4 +589,22 @@ test "the payment form's amounts line up" {
   var desk = Desk.new()
   _ = desk.press("j1$")
   expect desk.render().count(" $504.40  │") == 2
+}
+
+test "no deletion or edit of a line brings the total below the discount" {
+  var desk = Desk.oak(discount: 250)
+  expect desk.press("d").contains(
+    "\nCan't delete: that would bring the total to $200.00, below the $250.00 discount.\n"
+  )
+  expect prose(desk.press("e\r{clear}49.99\r\r"))
+    .contains("Charge would bring the total to $249.99, below the $250.00")
+  expect desk.session.focused_name() == "Charge"
+  expect desk.app.sheet == samples.oak(discount: 250) and not desk.app.is_unsaved
+
+  expect desk.press("{clear}50{save}").contains("Total 250.00 ")
+}
+
+test "a line can be deleted if that leaves just the discount" {
+  var desk = Desk.oak(discount: 200)
+  expect desk.press("d").contains("Deleted line 1.") and desk.app.invoice().discount == 200
 }

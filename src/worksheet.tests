@@ -25,6 +25,21 @@ test "a file from before there were payments opens with nothing paid" {
   expect samples.biscuit().account.entries.is_empty()
 }
 
+test "a file from before there were discounts opens with none" {
+  expect not samples.biscuit_json.contains("discount")
+  expect samples.biscuit().invoices.all(bill => bill.discount == 0)
+}
+
+fn sample_with_discount(amount: Str) -> Worksheet {
+  sample_with(`1042",`, `1042", "discount": ` + "{amount},")
+}
+
+test "a file's discount can be from nothing up to its invoice's total" {
+  expect sample_with_discount("0") == samples.biscuit()
+  expect sample_with_discount("158.00").invoices[0].discount == 158
+  expect sample_with_discount(each("-0.01", "158.01", "1.005")) fails json.Error { .. }
+}
+
 // Both invoices are paid, and there's an overpayment, a void refund and another that counts.
 fn with_account() -> Worksheet {
   Worksheet { policy, invoices, .. } = samples.biscuit()

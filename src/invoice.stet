@@ -124,10 +124,12 @@ pub fn Invoice.swap_lines(edit self, a: Size, b: Size) {
 
 // Earlier treatments go first. On one day, lines go by category and then from the largest charge
 // down, so that not even the order in which they were typed affects the payment. The number only
-// decides between lines that would be settled alike.
-fn Line.rank(self) -> (Int, Int, Int, Int) {
+// decides between lines that would be settled alike. With a discount, the pre-existing mark has to
+// count too, since the earlier of two lines may get an odd cent.
+fn Line.rank(self, is_discounted: Bool) -> (Int, Int, Int, Int, Int) {
   category = if @item.category is some(chosen) { Int(chosen) } else { -1 }
-  (@item.treated.day_number(), category, -@item.charge.units, @number)
+  mark = Int(is_discounted and @item.is_preexisting)
+  (@item.treated.day_number(), category, -@item.charge.units, -mark, @number)
 }
 
 spec fn is_in_order(a: Item, b: Item) -> Bool {
@@ -137,7 +139,7 @@ spec fn is_in_order(a: Item, b: Item) -> Bool {
 
 pub fn Invoice.in_settlement_order(self) -> List<Line> {
   claim is_permutation(result, @lines)
-  claim result.sorted((a, b) => a.rank() < b.rank())
+  claim result.sorted((a, b) => a.rank(@discount > 0) < b.rank(@discount > 0))
   claim every i in 1..result.size {
     result[i - 1].item.treated.day_number() <= result[i].item.treated.day_number()
   }
@@ -150,12 +152,12 @@ pub fn Invoice.in_settlement_order(self) -> List<Line> {
   }
 
   var lines = copy @lines
-  lines.sort_with((a, b) => a.rank() < b.rank())
+  lines.sort_with((a, b) => a.rank(@discount > 0) < b.rank(@discount > 0))
   lines
 }
 
 pub proof fn settlement_order_ignores_arrangement(a: Invoice, b: Invoice) {
-  require is_permutation(a.lines, b.lines)
+  require is_permutation(a.lines, b.lines), a.discount == b.discount
   claim identical(a.in_settlement_order(), b.in_settlement_order())
 
   spec first = a.in_settlement_order()
@@ -166,5 +168,5 @@ pub proof fn settlement_order_ignores_arrangement(a: Invoice, b: Invoice) {
   permutation_distinct(second, b.lines, line => line.number)
 
   // No two lines have the same number, so none tie, and there's only one sorted order.
-  permutation_sorted(first, second, (x, y) => x.rank() < y.rank())
+  permutation_sorted(first, second, (x, y) => x.rank(a.discount > 0) < y.rank(a.discount > 0))
 }

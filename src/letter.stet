@@ -90,10 +90,20 @@ fn Page.summary(edit self, settled: Statement) {
     "Of the {dollars(charged)} charged, the policy pays {dollars(paid)} and leaves {dollars(unpaid)} unpaid."
   )
 
+  discount = settled.discount()
+  if discount > 0 {
+    @blank()
+    @paragraph(
+      "The policy only repays what you spent, so the vet's discount of {dollars(discount)} comes off "
+        + "first. It's spread over all of the charges, in proportion to their amounts."
+    )
+  }
+
   terms = settled.books.terms
+  turn = if discount > 0 { "next" } else { "first" }
   @blank()
   @paragraph(
-    "Anything that isn't covered is set aside first. You pay the first {dollars(terms.deductible)} "
+    "Anything that isn't covered is set aside {turn}. You pay the first {dollars(terms.deductible)} "
       + "of covered charges in each policy year, which is the deductible. The policy then repays "
       + "{terms.percent}% of the rest, up to any yearly limits."
   )

@@ -47,6 +47,7 @@ fn count_correct_sums(text: Str) -> Int {
 test "the printed amounts add up, however the lines are arranged" (
   terms: Policy,
   items: List<Item>,
+  coupon: money.Amount,
   seed: u64,
 ) {
   var bill = Invoice.new("Vet"), rng = random.new(seed)
@@ -54,6 +55,7 @@ test "the printed amounts add up, however the lines are arranged" (
     bill.add(Item { ..drawn, description: "Care", split_from: none })
   }
 
+  bill.set_discount(min(each(0, coupon), bill.charged()))
   policy = Policy { ..terms, owner: "Dana", pet: "Biscuit" }
   text = write(Worksheet { policy, invoices: [bill] }, 0)
   expect count_correct_sums(text) == items.size + 1
@@ -65,7 +67,8 @@ test "the printed amounts add up, however the lines are arranged" (
 fn expected_totals(rows: [Row]) -> Text {
   var text = "The whole invoice Charged ${figure(rows.sum(row => row.line.cents))}"
   for (title, amount) in [
-    ("Not covered", rows.sum(row => row.line.cents - row.covered)),
+    ("Discount", rows.sum(row => row.discount)),
+    ("Not covered", rows.sum(row => row.line.cents - row.discount - row.covered)),
     ("Deductible", rows.sum(row => row.taken)),
     ("Your share", rows.sum(row => row.covered - row.taken - row.repaid)),
     ("Over a category's limit", rows.sum(row => row.repaid - row.within_category)),
@@ -108,6 +111,11 @@ test "the opening, the totals and what remains agree with a plain model" (world:
 
     expect text.contains("You pay the first ${figure(world.terms.deductible)} of covered charges")
     expect text.contains("then repays {world.terms.percent}% of the rest")
+
+    discount = world.discount(at)
+    expect text.contains("iscount") == (discount > 0)
+    expect text.count("This is part of the ${figure(discount)} discount.")
+      == rows.count(row => row.discount > 0)
 
     is_draft = history.any(
       row => row.line.category is none and row.line.year() > 0 and not row.line.is_preexisting()
@@ -183,11 +191,13 @@ test "each revision and correction lists the lines that a plain model says diffe
   first: Terms,
   revisions: Revisions,
   drawn: List<model.Drawn>,
+  coupon: model.Small?,
 ) {
   injury = model.Drawn { day: 3, cents: 3000, category: :injury, flaw: 0 }
   var world = World {
     terms: first,
     bills: [drawn.filter(line => line.category is not none) + [injury]],
+    coupons: [coupon; 3],
   }
 
   var sheet = world.sheet(), recorded = copy world.settled()[0], corrections = List<Text>()
@@ -213,5 +223,20 @@ test "each revision and correction lists the lines that a plain model says diffe
     text = words_of(write(sheet, 0))
     expect not text.contains("REVISED") and corrections.all(listed => text.contains(listed))
     expect text.count("Line ") == corrections.sum(listed => listed.count("Line "))
+  }
+}
+
+test "a discount is explained at the top, on each line and in the totals" {
+  text = words_of(write(samples.oak(discount: 50), 2))
+  for passage in [
+    "the vet's discount of $50.00 comes off first.",
+    "Anything that isn't covered is set aside next.",
+    "Charged $300.00 Discount -$30.00 This is part of the $50.00 discount. Your share -$54.00",
+    "Charged $150.00 Discount -$15.00 This is part of the $50.00 discount. Your share -$27.00",
+    "Charged $50.00 Discount -$5.00 This is part of the $50.00 discount. Not covered -$45.00",
+    "Charged $500.00 Discount -$50.00 Not covered -$45.00 Your share -$81.00 Paid $324.00",
+    "All claims, of a limit of $5,000.00 $4,181.60",
+  ] {
+    expect text.contains(passage)
   }
 }

@@ -15,7 +15,12 @@ pub const covered = [Category.injury, :illness, :dental, :routine]
 pub type Small = Int where 0 <= it <= 3000
 pub data Drawn { day: u8, cents: Small, category: Category?, flaw: u8 }
 pub data Terms { deductible: Small, percent: Percent, limit: Small?, overall: Small? }
-pub data World { terms: Terms, bills: List<List<Drawn>> } where bills.size > 0
+pub data World { terms: Terms, bills: List<List<Drawn>>, coupons: [Small?; 3] } where bills.size > 0
+
+// The invoices take turns with the coupons, and none takes off more than its total.
+pub fn World.discount(self, at: Size) -> Small {
+  min(@coupons[at % 3] else 0, @bills[at].sum(line => line.cents))
+}
 
 fn cents(count: Small) -> Amount { Usd.units(count) }
 
@@ -46,9 +51,10 @@ fn Terms.policy(self) -> Policy {
 }
 
 pub fn World.sheet(self) -> Worksheet {
-  invoices = @bills.map(bill => {
+  invoices = List.filled_by(@bills.size, at => {
     var built = Invoice.new("Vet")
-    for line in bill { built.add(line.item()) }
+    for line in @bills[at] { built.add(line.item()) }
+    built.set_discount(cents(@discount(at)))
     built
   })
 
@@ -58,6 +64,7 @@ pub fn World.sheet(self) -> Worksheet {
 // A line's charge at each step.
 pub data Row {
   line: Drawn,
+  discount: Int,
   covered: Int = 0,
   taken: Int = 0,
   repaid: Int = 0,
@@ -80,12 +87,38 @@ pub fn Terms.category_left(self, rows: [Row], year: Int, category: Category) -> 
   (try @limit) - alike.sum(row => row.paid)
 }
 
+// Rounds each line's part down, and then hands out one cent at a time to the line that's furthest
+// below its proportion.
+fn parts_of(discount: Int, bill: [Drawn]) -> List<Int> {
+  if discount == 0 { return bill.map(_ => 0) }
+  total = bill.sum(line => line.cents)
+  var parts = bill.map(line => discount * line.cents / total)
+  while parts.sum() < discount {
+    neediest = List
+      .filled_by(bill.size, at => at)
+      .sorted_by(
+        at => (
+          parts[at] * total - discount * bill[at].cents,
+          bill[at].day % days.size,
+          bill[at].category.map(category => Int(category)) else -1,
+          -bill[at].cents,
+          not bill[at].is_preexisting(),
+        )
+      )
+
+    parts[neediest[0]] += 1
+  }
+
+  parts
+}
+
 // Gives each invoice's rows, in their order on the screen. It walks through the calendar and the
 // categories, and adds up the history for each line.
 pub fn World.settled(self) -> List<List<Row>> {
   var history = List<Row>(), invoices = List<List<Row>>()
-  for bill in @bills {
-    var rows = bill.map(line => Row { line })
+  for place, bill in @bills {
+    parts = parts_of(@discount(place), bill)
+    var rows = List.filled_by(bill.size, at => Row { line: bill[at], discount: parts[at] })
     for day in 1..days.size {
       for category in covered {
         if category == :illness and day < 3 { continue }
@@ -98,12 +131,22 @@ pub fn World.settled(self) -> List<List<Row>> {
           )
         for at in due.sorted_by(at => -bill[at].cents) {
           line = bill[at]
-          taken = min(line.cents, @terms.deductible_due(history, line.year()))
-          repaid = ((line.cents - taken) * @terms.percent + 50) / 100
+          spent = line.cents - parts[at]
+          taken = min(spent, @terms.deductible_due(history, line.year()))
+          repaid = ((spent - taken) * @terms.percent + 50) / 100
           within_category =
             min(repaid, @terms.category_left(history, line.year(), category) else repaid)
           paid = min(within_category, @terms.overall_left(history, line.year()) else repaid)
-          rows[at] = Row { line, covered: line.cents, taken, repaid, within_category, paid }
+          rows[at] = Row {
+            line,
+            discount: parts[at],
+            covered: spent,
+            taken,
+            repaid,
+            within_category,
+            paid,
+          }
+
           history.push(rows[at])
         }
       }

@@ -1,23 +1,26 @@
 // What an invoice pays, given the invoices before it.
 part proofs/statement
 
+import ./discount { Discounted, spread }
 import ./invoice { Invoice, Line }
 import ./ledger { Entry, Ledger }
 import ./money { Amount, Usd }
 import ./policy { Cover, Policy, Year }
 import ./worksheet { Worksheet }
 
-fn queue(invoices: [Invoice]) -> List<Line> {
-  invoices.flat_map(current => current.in_settlement_order())
+fn queue(invoices: [Invoice]) -> List<Discounted> { invoices.flat_map(current => spread(current)) }
+
+spec fn as_queued(entry: Entry) -> Discounted {
+  Discounted { line: entry.line, part: entry.portions.discount }
 }
 
-fn settle_lines(terms: Policy, lines: [Line]) -> Ledger {
+fn settle_lines(terms: Policy, lines: [Discounted]) -> Ledger {
   claim result.terms == terms
   claim result.entries.size == lines.size
-  claim every at, entry in result.entries { entry.line == lines[at] }
+  claim every at, entry in result.entries { as_queued(entry) == lines[at] }
 
   var books = Ledger.new(terms)
-  for line in lines { books.settle(line) }
+  for next in lines { books.settle(next.line, next.part) }
   books
 }
 
@@ -25,7 +28,7 @@ fn settle_lines(terms: Policy, lines: [Line]) -> Ledger {
 pub fn settle(terms: Policy, invoices: [Invoice]) -> Ledger {
   claim never uses Clock  // It pays the same on any day.
   claim result.terms == terms
-  claim result.entries.map(entry => entry.line) == queue(invoices)
+  claim result.entries.map(entry => as_queued(entry)) == queue(invoices)
   claim identical(result, settle_lines(terms, queue(invoices)))
 
   settle_lines(terms, queue(invoices))

@@ -2,9 +2,9 @@
 import time { Date }
 import ./account
 import ./category { Category }
-import ./forms { LineForm, PolicyForm, RefundForm, SlipForm, SplitForm, TitleForm }
+import ./forms { DiscountForm, LineForm, PolicyForm, RefundForm, SlipForm, SplitForm, TitleForm }
 import ./invoice { Invoice, Item, Line, LineNumber, Split }
-import ./money { Usd, dollars }
+import ./money { Amount, Usd, dollars }
 import ./paying { Request }
 import ./payment { Payment }
 import ./policy { Policy }
@@ -20,6 +20,7 @@ pub type Dialog =
   | line(LineForm)
   | split(SplitForm)
   | title(TitleForm)
+  | discount(DiscountForm)
   | policy(PolicyForm)
   | payment(Frozen<Payment>, SlipForm)
   | account
@@ -296,6 +297,13 @@ pub fn App.rename_invoice(edit self, title: Str) {
   claim @invoice().title == title and @invoice().lines == (old self).invoice().lines
 
   @edit_invoice(@line_at, (edit edited) => edited.title = title)
+}
+
+pub fn App.set_discount(edit self, discount: Amount) {
+  proved require discount <= @invoice().charged()
+  claim @invoice().discount == discount and @invoice().lines == (old self).invoice().lines
+
+  @edit_invoice(@line_at, (edit edited) => edited.set_discount(discount))
 }
 
 pub fn App.remove_invoice(edit self) {

@@ -12,6 +12,7 @@ type Action =
   | add_invoice
   | remove_invoice
   | set_percent(policy.Percent)
+  | discount(u8)
   | undo
   | redo
   | pay
@@ -42,6 +43,7 @@ fn App.act(edit self, step: Int, action: Action) {
     :add_invoice => @add_invoice("Vet {step}")
     :remove_invoice => @remove_invoice()
     :set_percent(percent) => @set_policy(Policy { ..@sheet.policy, percent })
+    :discount(tens) => @set_discount(min(Usd.units(1001 * Int(tens)), @invoice().charged()))
     :undo => @undo()
     :redo => @redo()
     :pay => @record(:pay(@invoice_at, slip())) catch refusal { @tell(refusal.message()) }

@@ -7,7 +7,8 @@ import ./account_rows
 import ./app { App }
 import ./category { Category }
 import ./forms {
-  CoverForm, LineForm, PolicyForm, Problem, RefundForm, SlipForm, SplitForm, TitleForm,
+  CoverForm, DiscountForm, LineForm, PolicyForm, Problem, RefundForm, SlipForm, SplitForm,
+  TitleForm,
 }
 import ./invoice { Invoice, Item }
 import ./money
@@ -40,6 +41,7 @@ pub fn show(edit app: App) {
     :line(form) => line_dialog(edit app, edit form)
     :split(form) => split_dialog(edit app, edit form)
     :title(form) => title_dialog(edit app, edit form)
+    :discount(form) => discount_dialog(edit app, edit form)
     :policy(form) => policy_dialog("Policy", edit form, terms => app.set_policy(terms))
     :payment(quoted, form) => payment_dialog(edit app, quoted, edit form)
     :account => account_dialog(edit app)
@@ -158,6 +160,15 @@ fn title_dialog(edit app: App, edit form: TitleForm) -> Bool {
     } else {
       app.rename_invoice(typed.read())
     },
+  )
+}
+
+fn discount_dialog(edit app: App, edit form: DiscountForm) -> Bool {
+  form_dialog(
+    "Take a discount off the whole invoice",
+    edit form,
+    (edit typed) => input("Discount", edit typed.amount, "in dollars, or blank for none"),
+    typed => app.set_discount(typed.read(app.invoice().charged())),
   )
 }
 
@@ -353,7 +364,7 @@ fn letter_dialog(edit app: App, rows: [Text]) -> Bool {
   is_finished
 }
 
-const key_guide: [(Str, Str); 18] = [
+const key_guide: [(Str, Str); 19] = [
   ("↑ ↓  k j", "Select a line"),
   ("1 to 6", "Classify it, or 0 to take its class away"),
   ("x", "Mark it as a pre-existing condition, or unmark it"),
@@ -364,6 +375,7 @@ const key_guide: [(Str, Str); 18] = [
   ("K J", "Move the line up or down, which changes no amount"),
   ("← →", "Turn to an earlier or a later invoice"),
   ("n  r  D", "Add, rename or delete an invoice"),
+  ("-", "Take a discount off the whole invoice"),
   ("$", "Pay the invoice, and correct any that have changed"),
   ("A", "View the account, where r refunds and x voids"),
   ("p", "Edit the policy"),

@@ -125,6 +125,28 @@ pub data TitleForm { is_new: Bool, title: Text = "" }
 
 pub fn TitleForm.read(self) -> Text { read_text("Title", @title) }
 
+pub data DiscountForm { amount: Text }
+
+pub fn DiscountForm.of(discount: Amount) -> DiscountForm {
+  DiscountForm { amount: if discount == 0 { "" } else { money.figure(discount) } }
+}
+
+// `charged` is the invoice's total charge.
+pub fn DiscountForm.read(self, charged: Total) -> Amount {
+  claim if succeeds { result <= charged }
+
+  if @amount.is_blank() { return 0 }
+  discount = read_amount("Discount", @amount)
+  if discount > charged {
+    fail Problem {
+      field: "Discount",
+      message: "can't be more than the {money.dollars(charged)} charged.",
+    }
+  }
+
+  discount
+}
+
 // The date and the reference of a payment or a refund.
 pub data SlipForm { date: Text, reference: Text = "" }
 

@@ -5,7 +5,7 @@ import ./app { App }
 import ./category { Category }
 import ./columns { Column, Placed }
 import ./dialogs { scrollbar_width }
-import ./forms { LineForm, PolicyForm, SplitForm, TitleForm }
+import ./forms { DiscountForm, LineForm, PolicyForm, SplitForm, TitleForm }
 import ./ledger { Entry }
 import ./letter
 import ./money { Usd, dollars }
@@ -110,6 +110,10 @@ fn invoice_keys(edit app: App) {
   }
 
   if is_typed('D') { app.remove_invoice() }
+  if is_typed('-') {
+    app.dialog = :discount(DiscountForm.of(app.invoice().discount))
+  }
+
   if is_typed('$') { dialogs.offer_payment(edit app) }
   if is_typed('w') { app.wants_explanation_file = true }
   if is_typed('v') {

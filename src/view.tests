@@ -455,6 +455,8 @@ const actions = [
   "aSurgery\r999999999.99\r{clear}2027-03-01\r",
   "s0.01\rPart\r\r",
   "nVet\r",
+  "-{clear}99.99\r",
+  "-{clear}800\r",
   "p\r\r{clear}2026-06-12{save}",
 ]
 
@@ -601,10 +603,70 @@ test "no deletion or edit of a line brings the total below the discount" {
   expect desk.session.focused_name() == "Charge"
   expect desk.app.sheet == samples.oak(discount: 250) and not desk.app.is_unsaved
 
-  expect desk.press("{clear}50{save}").contains("Total 250.00 ")
+  expect desk.press("{clear}50{save}").contains("Total 250.00 0.00 0.00 0.00 0.00\n")
 }
 
 test "a line can be deleted if that leaves just the discount" {
   var desk = Desk.oak(discount: 200)
   expect desk.press("d").contains("Deleted line 1.") and desk.app.invoice().discount == 200
+}
+
+test "- offers the present discount, which can be changed, undone and removed" {
+  expect screen_after("?").contains("- Take a discount off the whole invoice")
+
+  var desk = Desk.oak()
+  expect desk.press("-50\r-").contains("Discount 50.00")
+  expect desk.press("{clear}100\r").contains("Total 500.00 360.00 360.00 288.00 288.00\n")
+  expect desk.press("u").contains("Total 500.00 405.00 405.00 324.00 324.00\n")
+
+  var plain = Desk.oak()
+  expect desk.press("-{clear}{each("", " ", "0")}\r") == plain.press("")
+  expect desk.app.statement().paid() == 360
+  expect letter.write(desk.app.sheet, 2) == letter.write(samples.oak(), 2)
+}
+
+test "a discount has to be an amount, and no more than the invoice's total" {
+  (typed, complaint) = each(
+    ("500.01", "Discount can't be more than the $500.00 charged."),
+    ("-5", "Discount must be an amount"),
+    ("ten", "Discount must be an amount"),
+  )
+
+  var desk = Desk.oak()
+  expect desk.press("-{typed}\r").contains(complaint) and desk.app.sheet == samples.oak()
+  expect screen_after("nEmpty\r-1\r").contains("can't be more than the $0.00 charged.")
+}
+
+test "a discount of the whole bill is each line's only reason" {
+  var desk = Desk.oak()
+  expect desk.press("-500\r").contains("Total 500.00 0.00 0.00 0.00 0.00\n")
+  for entry in desk.app.statement().entries() {
+    expect reasons.of(desk.app.sheet.policy, 500, entry).map(reason => reason.step) == [:discount]
+  }
+}
+
+fn Desk.discount_parts(self) -> List<Usd> {
+  settled = @app.statement()
+  @app.invoice().lines.map(line => settled.entry(line).portions.discount)
+}
+
+test "the discount is spread afresh when a line is split or added" {
+  var desk = Desk.oak(discount: 50)
+  expect desk.press("s").contains("Split a charge of $300.00")
+  _ = desk.press("100\rPadding\r\r")
+  expect desk.discount_parts() == [20, 10, 15, 5] and desk.app.statement().paid() == 324
+
+  _ = desk.press("uaSurgery\r500\r\r")
+  expect desk.discount_parts() == [15, 7.5, 2.5, 25]
+  expect desk.press("1").contains(" 722.00 722.00\n")
+}
+
+test "a discount leaves more of the deductible for a later invoice" {
+  var desk = Desk { app: App.new(samples.reviewed()), session: ui.Session.new((80, 24)) }
+  screen = desk.press("{left}-15.80\r")
+  expect screen.contains("$6.80 Discount This is part of the $15.80 discount.")
+  expect screen.contains("$61.20 Not covered This was day 9 of the 14-day waiting period")
+  expect screen.contains("Maple Vet 1187 now pays $487.20, not $494.40.")
+  expect desk.press(down).contains("$9.00 Discount")
+    and desk.press("").contains("$81.00 Deductible")
 }

@@ -51,7 +51,10 @@ fn show(edit app: App) {
       entry = statement.entry(line)
       summary = letter.wrap(year_summary(statement, entry), width)
       spare_rows = height - min_table_height - summary.size
-      line_panel(statement, entry, width, spare_rows)
+
+      // A discount can be a fifth reason, and at 80 by 24 all five have to fit with their
+      // sentences.
+      line_panel(statement, entry, width, spare_rows + Int(entry.portions.discount > 0))
       if spare_rows >= 0 { ui.text(summary.join("\n")) }
     }
   })
@@ -217,11 +220,21 @@ fn cell_style(column: Column, entry: Entry) -> Style {
   }
 }
 
-fn invoice_table(edit app: App, statement: Statement, layout: [Placed]) {
-  for row in 0..2 {
-    table_row(layout, column => Run { text: column.heading(statement)[row], style: bold })
-  }
+// The discount goes in the upper row, which is blank as far as the Charge column and so has room.
+fn table_headings(statement: Statement, layout: [Placed]) {
+  discount = statement.discount()
+  label: Text = if discount > 0 { "Discount {dollars(discount)}" } else { "" }
+  upper = layout.map(slot => slot.fit(slot.column.heading(statement)[0])).join(" ")
+  words = upper.trim_start()
+  ui.styled_text(
+    [Run { text: label.pad_end(upper.size - words.size) + words, style: bold }],
+    wraps: false,
+  )
+  table_row(layout, column => Run { text: column.heading(statement)[1], style: bold })
+}
 
+fn invoice_table(edit app: App, statement: Statement, layout: [Placed]) {
+  table_headings(statement, layout)
   lines = app.invoice().lines
   if lines.is_empty() {
     ui.label("This invoice has no lines yet. Press a to add one.", style: dim)

@@ -163,6 +163,7 @@ fn Desk.at_every_limit(scale: Int, size: (Int, Int)) -> Desk {
   sheet.policy.covers = Category.all.map(category => policy.Cover { category, limit: unit * 300 })
   sheet.invoices = [invoice.Invoice.new("Vet")]
   sheet.invoices[0].add(samples.item("2026-06-12", :injury, unit * 999))
+  sheet.invoices[0].set_discount(unit * each(0, 111))
 
   // It may also have been paid under a lower limit, so that it has changed.
   if each(false, true) {
@@ -669,4 +670,26 @@ test "a discount leaves more of the deductible for a later invoice" {
   expect screen.contains("Maple Vet 1187 now pays $487.20, not $494.40.")
   expect desk.press(down).contains("$9.00 Discount")
     and desk.press("").contains("$81.00 Deductible")
+}
+
+test "an invoice's discount is shown, and costs the table no row at 80 by 24" {
+  discount: money.Amount = each(0, 50)
+  var desk = Desk.oak(discount)
+  desk.app.record(:pay(2, samples.slip()))
+  screen = desk.press("aExtra\r5\r\r1".repeat(10))
+  expect screen.count(" Extra Injury ") == 9
+  expect screen.lines()[1]
+    == if discount == 0 { "After Repaid Left for" } else { "Discount $50.00 After Repaid Left for" }
+  expect not desk.press(left).contains("Discount")
+}
+
+test "every screen shows the whole discount, and moves no heading for it" (
+  width: Columns,
+  height: Rows,
+) {
+  var desk = Desk.at_every_limit(each(scales), (width, height))
+  discount = desk.app.invoice().discount
+  rows = desk.render().lines()
+  expect rows[1].starts_with("Discount {dollars(discount)}") == (discount > 0)
+  expect rows[1].find_bytes("Left for") == rows[2].find_bytes("the year")
 }

@@ -131,6 +131,18 @@ fn correct_very_large_worksheet() {
   window.press("vAr50\r\r\r\x1b[F", "$4,999,999,999,900.00")
 }
 
+fn discount_very_large_worksheet() {
+  io.save("rex.json", worksheet_json())
+  var window = Window.open("rex.json")
+  window.press("", "Surgery")
+  window.press("-999999999.99\r", "Discount $999,999,999.99")
+  window.quit()
+
+  window = Window.open("rex.json")
+  window.press("", "$200,000.00  Discount")
+  window.press("$\r\r", "Recorded a payment of $4,998,999,999,950.01.")
+}
+
 fn pay_in_two_windows() {
   io.save("miso.json", sample.replace("Biscuit", "Miso"))
   var first = Window.open("miso.json")
@@ -159,5 +171,6 @@ fn main() {
   close_window_with_unsaved_work()
   hold_ctrl_c_with_unsaved_work()
   correct_very_large_worksheet()
+  discount_very_large_worksheet()
   pay_in_two_windows()
 }

@@ -61,6 +61,11 @@ pub type App {
         at == old @invoice_at or other == (old @sheet).invoices[at]
       }
   }
+  // A discount stays as it was typed, whatever is done to the lines, the terms or the account.
+  claim every pub method except [undo, redo, add_invoice, remove_invoice, set_discount] {
+    @sheet.invoices.size == old @sheet.invoices.size
+      and every at, bill in @sheet.invoices { bill.discount == (old @sheet).invoices[at].discount }
+  }
 
 // Opens at the latest invoice.
 pub fn App.new(take sheet: Worksheet) -> App { App { invoice_at: sheet.invoices.size - 1, sheet } }
@@ -178,6 +183,11 @@ fn App.edit_invoice(edit self, line_at: Size, change: fn(edit Invoice)) {
 
   var edited = copy @invoice()
   change(edit edited)
+  @replace_invoice(line_at, edited)
+}
+
+// An edit that has a `proved require` calls this itself, since a closure couldn't prove that.
+fn App.replace_invoice(edit self, line_at: Size, take edited: Invoice) {
   if edited == @invoice() { return }
   @change(:set_invoice(@invoice_at, edited), Selection { invoice_at: @invoice_at, line_at })
 }
@@ -206,11 +216,12 @@ pub spec fn App.has_only_changed(self, before: App, item: Item) -> Bool {
 }
 
 pub fn App.set_item(edit self, item: Item) {
-  proved require @invoice().discount <= @invoice().charged_with(@line_at, item.charge)
+  proved require @invoice().allows_charge(@line_at, item.charge)
   claim @has_only_changed(old self, item)
 
-  at = @line_at
-  @edit_invoice(at, (edit edited) => edited.set_item(at, item))
+  var edited = copy @invoice()
+  edited.set_item(@line_at, item)
+  @replace_invoice(@line_at, edited)
 }
 
 // Selects the new part, ready to be classified.
@@ -254,6 +265,7 @@ pub fn App.move_line(edit self, rows: Int) {
   claim @sheet.policy == old @sheet.policy and @sheet.invoices.size == old @sheet.invoices.size
   claim every at, moved in @sheet.invoices {
     is_permutation(moved.lines, (old @sheet).invoices[at].lines)
+      and moved.discount == (old @sheet).invoices[at].discount
   }
 
   // The line does move, and the selection goes with it.
@@ -281,7 +293,9 @@ pub fn App.remove_line(edit self) {
   if forms.why_too_low(@invoice(), at, 0) is some(why) { return @tell("Can't delete: that {why}") }
 
   @tell("Deleted line {number}. Press u to undo.")
-  @edit_invoice(max(min(at, @invoice().lines.size - 2), 0), (edit edited) => edited.remove_line(at))
+  var edited = copy @invoice()
+  edited.remove_line(at)
+  @replace_invoice(max(min(at, @invoice().lines.size - 2), 0), edited)
 }
 
 pub fn App.add_invoice(edit self, title: Str) {
@@ -303,7 +317,9 @@ pub fn App.set_discount(edit self, discount: Amount) {
   proved require discount <= @invoice().charged()
   claim @invoice().discount == discount and @invoice().lines == (old self).invoice().lines
 
-  @edit_invoice(@line_at, (edit edited) => edited.set_discount(discount))
+  var edited = copy @invoice()
+  edited.set_discount(discount)
+  @replace_invoice(@line_at, edited)
 }
 
 pub fn App.remove_invoice(edit self) {

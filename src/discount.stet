@@ -8,10 +8,30 @@ pub data Discounted { line: Line, part: Amount }
 // Gives the lines in the order that they're settled. An odd cent goes to the earlier of two lines
 // that tie for it, so their order on the screen mustn't be used here.
 pub fn spread(bill: Invoice) -> List<Discounted> {
+  spec total = bill.lines.sum(line => line.item.charge.units)
+  claim result.map(next => next.line) == bill.in_settlement_order()
+  claim result.sum(next => next.part) == bill.discount
+  claim every next in result { next.part <= next.line.item.charge }
+
+  // Each part is less than a cent from discount * charge / total.
+  claim every next in result {
+    if total > 0 {
+      -total < next.part.units * total - bill.discount.units * next.line.item.charge.units < total
+    }
+  }
+
   lines = bill.in_settlement_order()
+  proof permutation_sum(lines, bill.lines, line => line.item.charge.units)
   if bill.discount == 0 { return lines.map(line => Discounted { line, part: 0 }) }
 
   parts = bill.discount.split_by_weights(lines.map(line => line.item.charge.units))
     else panic("an invoice's charges are at least its discount")
   List.filled_by(lines.size, at => Discounted { line: lines[at], part: parts[at] })
+}
+
+pub proof fn spread_ignores_arrangement(a: Invoice, b: Invoice) {
+  require is_permutation(a.lines, b.lines), a.discount == b.discount
+  claim identical(spread(a), spread(b))
+
+  invoice.settlement_order_ignores_arrangement(a, b)
 }

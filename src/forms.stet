@@ -79,6 +79,8 @@ pub fn LineForm.read(self, today: Date) -> Item {
 
 // Why a line's charge can't go down to this, or none if it can.
 pub fn why_too_low(bill: Invoice, at: Size, charge: Amount) -> Text? {
+  claim (result is none) == bill.allows_charge(at, charge)
+
   total = bill.charged_with(at, charge)
   if total >= bill.discount { return none }
   "would bring the total to {money.dollars(total)}, below the {money.dollars(bill.discount)} discount."

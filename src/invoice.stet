@@ -52,8 +52,16 @@ pub fn Invoice.new(take title: Text) -> Invoice { Invoice { title } }
 
 pub fn Invoice.charged(self) -> Total { @lines.sum(line => line.item.charge) }
 
+// Whether one line can have this charge without the total falling below the discount.
+pub spec fn Invoice.allows_charge(self, at: Size, charge: Amount) -> Bool {
+  at < @lines.size
+    and @discount <= @lines.sum(line => line.item.charge) - @lines[at].item.charge + charge
+}
+
 // What the total would be if one line had this charge.
 pub fn Invoice.charged_with(self, at: Size, charge: Amount) -> Total {
+  claim (result >= @discount) == @allows_charge(at, charge)
+
   @charged() - @lines[at].item.charge + charge
 }
 
@@ -79,13 +87,13 @@ pub fn Invoice.add(edit self, take item: Item, reserved: Set<LineNumber> = Set()
 }
 
 pub fn Invoice.set_item(edit self, at: Size, take item: Item) {
-  proved require @discount <= @charged_with(at, item.charge)
+  proved require @allows_charge(at, item.charge)
 
   @lines[at].item = item
 }
 
 pub fn Invoice.remove_line(edit self, at: Size) {
-  proved require @discount <= @charged_with(at, 0)
+  proved require @allows_charge(at, 0)
 
   _ = @lines.remove(at)
 }

@@ -97,6 +97,12 @@ pub fn of(terms: Policy, whole_discount: Usd, entry: Entry) -> List<Reason> {
     reason.amount > 0 and reason.amount == reason.step.amount(entry.portions)
   }
 
+  prove Step.all.sum(step => step.amount(entry.portions))
+    == entry.portions.whole() - entry.portions.paid
+  prove Step.all
+      .filter(step => step.amount(entry.portions) > 0)
+      .sum(step => step.amount(entry.portions))
+    == Step.all.sum(step => step.amount(entry.portions))
   Step.all.filter(step => step.amount(entry.portions) > 0).map(step => Reason {
     step,
     amount: step.amount(entry.portions),

@@ -37,17 +37,18 @@ pub fn settle(terms: Policy, invoices: [Invoice]) -> Ledger {
 // Rearranging the lines of any invoices changes nothing about any line's settlement.
 pub proof fn arrangement_is_ignored(terms: Policy, a: [Invoice], b: [Invoice]) {
   require a.size == b.size
-  require every at in 0..a.size { is_permutation(a[at].lines, b[at].lines) }
+  require every at in 0..a.size {
+    is_permutation(a[at].lines, b[at].lines) and a[at].discount == b[at].discount
+  }
+
   claim if settle(terms, a) returns before {
     if settle(terms, b) returns after { before.entries == after.entries }
   }
 
-  // Each invoice sorts its lines the same way, so the ledger is given the same queue.
-  prove every at in 0..a.size {
-    identical(a[at].in_settlement_order(), b[at].in_settlement_order())
-  } by {
+  // Each invoice sorts and discounts its lines the same way, so the ledger is given the same queue.
+  prove every at in 0..a.size { identical(spread(a[at]), spread(b[at])) } by {
     // This is the same rule for a single invoice.
-    invoice.settlement_order_ignores_arrangement(a[at], b[at])
+    discount.spread_ignores_arrangement(a[at], b[at])
   }
 
   prove identical(queue(a), queue(b))
@@ -90,10 +91,11 @@ pub fn payments(sheet: Worksheet) -> List<Usd> {
   amounts
 }
 
-// What invoices pay goes by the terms and the lines alone, whatever has been sent.
+// What invoices pay goes by the terms, the lines and the discounts alone, whatever has been sent.
 pub proof fn account_is_ignored(a: Worksheet, b: Worksheet) {
   require identical(a.policy, b.policy), a.invoices.size == b.invoices.size
   require every at, bill in a.invoices { identical(bill.lines, b.invoices[at].lines) }
+  require every at, bill in a.invoices { bill.discount == b.invoices[at].discount }
   claim if payments(a) returns before {
     if payments(b) returns after { before == after }
   }
@@ -109,6 +111,7 @@ pub fn Statement.of(sheet: Worksheet, at: Size) -> Statement {
   require at < sheet.invoices.size
   claim identical(result.books, settle(sheet.policy, sheet.invoices[..at + 1]))
   claim result.entries().map(entry => entry.line) == sheet.invoices[at].in_settlement_order()
+  claim result.entries().map(entry => as_queued(entry)) == spread(sheet.invoices[at])
 
   books = settle(sheet.policy, sheet.invoices[..at + 1])
   Statement { first: books.entries.size - sheet.invoices[at].lines.size, books }
@@ -159,6 +162,14 @@ pub fn Statement.discount(self) -> Usd {
   @total(entry => entry.portions.discount)
 }
 
+// The discount that's shown is the invoice's own.
+pub proof fn whole_discount_is_taken(sheet: Worksheet, at: Size) {
+  require at < sheet.invoices.size
+  claim if Statement.of(sheet, at) returns settled {
+    settled.discount() == sheet.invoices[at].discount
+  }
+}
+
 pub fn Statement.paid(self) -> Usd {
   claim result == @entries().sum(entry => entry.portions.paid)
 
@@ -192,8 +203,8 @@ pub proof fn every_unreviewed_line_is_pending(sheet: Worksheet, at: Size) {
 
   if Statement.of(sheet, at) returns settled {
     queue_keeps_count(sheet.invoices[..at + 1], line => sheet.policy.needs_class(line.item))
-    spec lines = settled.books.entries.map(entry => entry.line)
-    prove settled.pending_count() == lines.count(line => sheet.policy.needs_class(line.item))
+    spec lines = settled.books.entries.map(entry => as_queued(entry))
+    prove settled.pending_count() == lines.count(next => sheet.policy.needs_class(next.line.item))
   }
 }
 

@@ -21,37 +21,37 @@ spec fn paid_by(entries: [Entry], invoices: [Invoice], at: Int) -> Usd {
 }
 
 proof fn queue_has_every_line(invoices: [Invoice]) {
-  require every current in invoices { current.in_settlement_order() returns _ }
-  claim invoices.flat_map(current => current.in_settlement_order()).size
+  require every current in invoices { spread(current) returns _ }
+  claim invoices.flat_map(current => spread(current)).size
     == invoices.sum(current => current.lines.size)
 
   if invoices.size > 0 { queue_has_every_line(invoices[..invoices.size - 1]) }
 }
 
 proof fn queue_keeps_count(invoices: [Invoice], counts: fn(Line) -> Bool) {
-  require every current in invoices { current.in_settlement_order() returns _ }
-  claim invoices.flat_map(current => current.in_settlement_order()).count(counts)
+  require every current in invoices { spread(current) returns _ }
+  claim invoices.flat_map(current => spread(current)).count(next => counts(next.line))
     == invoices.sum(current => current.lines.count(counts))
 
   if invoices.last() is some(last) {
     spec earlier = invoices[..invoices.size - 1]
-    spec queued = earlier.flat_map(current => current.in_settlement_order())
+    spec queued = earlier.flat_map(current => spread(current))
     queue_keeps_count(earlier, counts)
     prove invoices == earlier + [last]
-    prove invoices.flat_map(current => current.in_settlement_order())
-      == queued + last.in_settlement_order()
+    prove invoices.flat_map(current => spread(current)) == queued + spread(last)
     permutation_filter(last.in_settlement_order(), last.lines, counts)
     prove last.in_settlement_order().count(counts) == last.lines.count(counts)
-    count_join(queued, last.in_settlement_order(), counts)
+    prove spread(last).count(next => counts(next.line)) == last.lines.count(counts)
+    count_join(queued, spread(last), next => counts(next.line))
   }
 }
 
 // An invoice's own statement agrees with its part of the whole worksheet's ledger.
 proof fn statement_is_part_of_ledger(sheet: Worksheet, at: Size, books: Ledger) {
   require at < sheet.invoices.size, identical(books.terms, sheet.policy)
-  require every current in sheet.invoices { current.in_settlement_order() returns _ }
-  require books.entries.map(entry => entry.line)
-    == sheet.invoices.flat_map(current => current.in_settlement_order())
+  require every current in sheet.invoices { spread(current) returns _ }
+  require books.entries.map(entry => as_queued(entry))
+    == sheet.invoices.flat_map(current => spread(current))
   claim first_entry(sheet.invoices, at + 1) <= books.entries.size
   claim if Statement.of(sheet, at) returns settled {
     settled.entries()
@@ -59,7 +59,7 @@ proof fn statement_is_part_of_ledger(sheet: Worksheet, at: Size, books: Ledger) 
   }
 
   // The statement's ledger was given the first part of the same queue.
-  spec done = sheet.invoices[..at + 1].flat_map(current => current.in_settlement_order())
+  spec done = sheet.invoices[..at + 1].flat_map(current => spread(current))
   prove sheet.invoices == sheet.invoices[..at + 1] + sheet.invoices[at + 1..]
   queue_has_every_line(sheet.invoices[..at + 1])
   if Statement.of(sheet, at) returns settled {

@@ -35,14 +35,9 @@ proof fn queue_keeps_count(invoices: [Invoice], counts: fn(Line) -> Bool) {
 
   if invoices.last() is some(last) {
     spec earlier = invoices[..invoices.size - 1]
-    spec queued = earlier.flat_map(current => spread(current))
     queue_keeps_count(earlier, counts)
-    prove invoices == earlier + [last]
-    prove invoices.flat_map(current => spread(current)) == queued + spread(last)
-    permutation_filter(last.in_settlement_order(), last.lines, counts)
     prove last.in_settlement_order().count(counts) == last.lines.count(counts)
     prove spread(last).count(next => counts(next.line)) == last.lines.count(counts)
-    count_join(queued, spread(last), next => counts(next.line))
   }
 }
 

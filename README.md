@@ -43,6 +43,7 @@ explanation-biscuit-maple-vet-1187.txt in the working folder.
 | `K`, `J` | Move the line up or down |
 | Left, Right | Turn to another invoice |
 | `n`, `r`, `D` | Add, rename or delete an invoice |
+| `-` | Take a discount off the whole invoice |
 | `$` | Pay the invoice, and correct any that have changed |
 | `A` | View the account. There, `r` records a refund and `x` voids the latest entry |
 | `p` | Edit the policy |
@@ -51,6 +52,21 @@ explanation-biscuit-maple-vet-1187.txt in the working folder.
 | `?`, `q` | List the keys, or quit |
 
 [NOTES.md](NOTES.md) has the rules in detail.
+
+## Discounts
+
+If the vet took a coupon or a multi-pet discount off the bottom of the bill, enter the charges as
+they were billed. Then press `-`, type the discount in dollars and press Enter. Blank or 0 removes it.
+
+The discount is spread over all of the invoice's lines, covered or not, in proportion to their
+charges, and afresh whenever they change. A line's part comes off first, so the Covered column is
+after the discount. It can't be more than the invoice's total charge, so lower it before an edit or a
+deletion that would bring the total below it.
+
+To try one, start from the finished sample, press Left and `-`, and enter `15.80`. It shows above the
+table as `Discount $15.80`. The exam's part is $6.80 and the dressing's is $9.00, so $9.00 less goes
+toward the deductible, and a notice says that Maple Vet 1187 now pays $487.20. Press `u` to undo it,
+and Right to go back.
 
 ## Payments and corrections
 
@@ -117,7 +133,8 @@ These hold for every policy and invoice, whenever the calculation returns an ans
 - On every line, the paid and unpaid portions add up to the charge, and the amounts that are given
   reasons add up to the unpaid portion.
 - A line's treatment date chooses its policy year. Each year bears the deductible exactly once, or
-  as much of it as that year's covered charges reach. An invoice's earliest treatment goes first.
+  as much of it as that year's covered charges reach after their discounts. An invoice's earliest
+  treatment goes first.
 - Each invoice carries on from just what the earlier ones took and paid, so the deductible and the
   limits hold across all of a worksheet's invoices.
 - Rearranging an invoice's lines changes no line's settlement, and later invoices change nothing
@@ -127,10 +144,20 @@ These hold for every policy and invoice, whenever the calculation returns an ans
 - After the deductible, the percentage is right to the nearest cent. No year's payments pass a
   limit, and a limit only holds money back once it's reached.
 
+**Discounts**
+- The lines' parts add up to the invoice's discount exactly. Each is less than a cent from its exact
+  proportion, and is never more than its line's charge.
+- Each line is settled with just its own part taken off, before exclusions and the deductible.
+- No edit leaves a discount above its invoice's total. Deleting a line is refused just when it would.
+  That the forms accept every amount that they should is only tested.
+- Setting a discount leaves the lines as they were. No edit of a line, a title or the terms changes a
+  discount, and nor does recording an entry.
+
 **The amounts that are shown.** The proofs stop at the amount. Printing it, under the right heading
 and on the right row, is only tested.
 - Each line of an invoice finds its own settlement. The Charge column is the line's own charge, each
-  later column takes off one more step, and a total is the sum of its column.
+  later column takes off one more step, and a total is the sum of its column. Covered takes off both
+  the discount and what's excluded.
 - An invoice's total charge is the sum of its lines' charges, and its paid and unpaid totals add up
   to that. The payments that a notice compares are those same paid totals.
 - Counting only this invoice and the earlier ones, "Left for the year" could be paid without passing
@@ -185,6 +212,7 @@ tested.
 - The screen, the keys, the dialogs, reading what's typed, and the explanation's wording. The
   payments, the table's figures, and the explanation's totals, allowances and DRAFT mark are
   compared with a separate, plain model.
+- Which lines get a discount's odd cents, and that the order of typing doesn't change the payment.
 - The other refusals of a payment, the dates of payments and refunds, the worksheet's status row, the
   account's screen, and the explanation's payments and REVISED mark. The refusals and each
   correction's lines are compared with the plain model.
@@ -202,8 +230,8 @@ tested.
 
 ## What's checked as it runs
 
-- A file's dates, amounts and line numbers are checked when it's opened, and a bad file is left
-  alone.
+- A file's dates, amounts, discounts and line numbers are checked when it's opened, and a bad file is
+  left alone.
 - The account is checked when a file is opened, and whenever it or an invoice changes. Each entry has
   to add up, and one that isn't void has to follow on from the earlier ones. No payment both sends
   money and leaves an overpayment, no refund is more than what's carried, and every paid invoice is

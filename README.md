@@ -127,7 +127,9 @@ the limits.
 
 ## What's proved
 
-These hold for every policy and invoice, whenever the calculation returns an answer.
+These hold for every policy and invoice, whenever the calculation returns an answer. They don't
+cover the keys. That a key or a form makes the edit, payment, refund or void that you asked for, with
+the amount that you typed or were shown, is only tested.
 
 **Settling**
 - On every line, the paid and unpaid portions add up to the charge, and the amounts that are given
@@ -140,7 +142,7 @@ These hold for every policy and invoice, whenever the calculation returns an ans
 - Rearranging an invoice's lines changes no line's settlement, and later invoices change nothing
   about an earlier one's.
 - A line is covered just when its category is, its waiting period is over and it isn't marked as
-  pre-existing. Any other line pays nothing, and is given the first exclusion that's true of it.
+  pre-existing. Any other line pays nothing, and the reason that's chosen for it is true.
 - After the deductible, the percentage is right to the nearest cent. No year's payments pass a
   limit, and a limit only holds money back once it's reached.
 
@@ -155,19 +157,18 @@ These hold for every policy and invoice, whenever the calculation returns an ans
 
 **The amounts that are shown.** The proofs stop at the amount. Printing it, under the right heading
 and on the right row, is only tested.
-- Each line of an invoice finds its own settlement. The Charge column is the line's own charge, each
-  later column takes off one more step, and a total is the sum of its column. Covered takes off both
-  the discount and what's excluded.
+- No line gets another line's amounts. The Charge column is the charge as billed, and Covered takes
+  off the discount and what's excluded. The next three take off the deductible, the owner's share and
+  what's over a limit. A total is the sum of its column.
 - An invoice's total charge is the sum of its lines' charges, and its paid and unpaid totals add up
-  to that. The payments that a notice compares are those same paid totals.
+  to that. A payment or a correction goes by that same paid total.
 - Counting only this invoice and the earlier ones, "Left for the year" could be paid without passing
   either limit, and a cent more couldn't. The year's list of allowances has every limit, less what
   those invoices paid against it.
-- The count behind the DRAFT mark is that of the lines that need a class, on this invoice and the
-  earlier ones.
+- The lines that still need a class are counted exactly, on this invoice and the earlier ones. That
+  they mark the explanation DRAFT, and stop a payment, is only tested.
 
-**Editing.** The proofs start at the edit. That a key or a dialog makes the right one is only
-tested.
+**Editing**
 - Splitting a line keeps the invoice's total charge, and leaves the other lines alone. Both parts
   keep the line's date, class and pre-existing mark.
 - A line's form changes only its description, charge and date, and a new line has no class.
@@ -182,23 +183,26 @@ tested.
 **Paying.** The proofs start from an account that adds up, which is checked as the program runs.
 - After a payment, its invoice is paid, no other has become paid, and none is left to correct. The
   net amount sent, less the overpayment carried, is exactly what the paid invoices now pay.
-- A payment's parts are for just its own invoice, if that was unpaid, and the changed ones. Paying a
-  paid invoice is refused if none has changed.
+- A payment covers just the invoice that's shown, if that was unpaid, and the changed ones. Paying a
+  paid invoice is refused if none has changed. That a payment that's due is accepted is only tested.
 - A refund lowers the net amount sent and the overpayment carried by just its amount.
 - No entry is altered or removed, except that a void marks the latest one that isn't void. Edits,
   undo and redo leave the account alone, and after an entry or a void there's nothing to undo or redo.
+  That a void entry then counts for nothing is only tested.
 - An entry or a void only takes effect once it's been saved, or found in the file after an error.
 - Recording one changes no terms, titles or lines, and the account never affects what an invoice pays.
-- The differences between two versions of an invoice's lines add up to the difference in their
-  totals. That the explanation compares the right two, and pairs their lines, is only tested.
-- A new line never gets a number that a payment, not void, has recorded for its invoice.
+- When two versions of an invoice are compared, the lines' changes add up to the change in what it
+  pays. That the explanation compares the right two, and pairs their lines, is only tested.
+- A new line never gets a number that a payment has recorded for its invoice, unless that payment is
+  void.
 
 **Dates**
 - No form gives a line a treatment date later than tomorrow, by the clock as the form is saved. That
   earlier dates are accepted is only tested, as is the notice on opening.
 - Payments and explanations are worked out without the clock, so they're the same on any day.
 
-**Saving**
+**Saving.** Here and under Paying, "saved" means that the save reported success. That it puts the
+right contents in the pet's file is only tested.
 - Each change marks the worksheet as unsaved, and only a successful save of that worksheet clears
   the mark.
 - An explanation is only ever written to a new file, and only after its worksheet has been found to
@@ -217,7 +221,7 @@ tested.
   account's screen, and the explanation's payments and REVISED mark. The refusals and each
   correction's lines are compared with the plain model.
 - That neither a restart nor a second window pays an invoice again, even if the disk fails.
-- Longer runs of undo and redo, and which changed payments get a notice, by random edits.
+- Longer runs of undo and redo, and the notices of changed payments, by random edits.
 - That a save reads back, and doesn't overwrite someone else's change. That includes a full disk, a
   power cut and two copies of the program on one file.
 - That the program does get to finish after a quit, Ctrl-C, a signal or a closed terminal, even with

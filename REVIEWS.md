@@ -35,3 +35,47 @@ them all, worst first. They use the sample's policy, and "finished" is as in REA
 7. **A discount can cost the table a row at 80 by 24,** through the selected line's reasons. Give
    finished's Maple Vet 1187 a discount of 50, and select Checkup. The table has 8 rows, not 9. The
    `Discount $50.00` label itself takes none. Is that what the ticket meant?
+
+## 2027-01-08, at e1cf24e
+**One small display bug, and no wrong payment or lost data.** I read the code, and tried what the
+review above didn't, on the built program in a terminal:
+- Hand-edited files, with misspelled, extra or repeated fields, half cents, other encodings, control
+  characters, and the years 0000 and 9999. Files saved by the builds from before payments and before
+  discounts give the same explanations now, and those builds refuse a file that has a discount.
+- 30 kills during or just after a payment. Each file was whole, and had the payment just once after a
+  restart and another `$`. Also Ctrl-Z in a form, a limit on file size, and two windows making one file.
+- Dangling, looping and redirected links, a missing folder, and odd names for files and pets.
+- Alt and function keys, other terminals' sequences, pasted line breaks, and 120,000 pasted characters.
+- A payment with 16 corrections, long titles, five reasons with a notice at 80 by 24, and small dialogs.
+- 500 discounted invoices, paid one by one in 22 s in all. Then one correction of them, and its void.
+
+### Bugs
+1. **At 40 to 43 columns, the policy form cuts its limits short, with no mark.** Open the sample at 40
+   by 24 and press `p`. The injury limit should read `3,000.00`, since NOTES.md says that from 40
+   columns up the screen drops columns sooner than cut an amount. It reads `3,00`, or `.00` while the
+   cursor is in it. It's whole from 44 columns. Only the display is wrong.
+
+### For the owner to decide
+I saw each of these, worst first. None breaks the spec, and the seven above are still open.
+
+1. **Mending a payment's reference can lose an overpayment.** Pay finished's $494.40 as `CHK 1010`, for
+   `CHK 1001`. Then mark the torn claw as pre-existing. The only way to mend the reference is to void
+   the payment and record it again, which now records $422.40 sent and nothing carried, though the
+   check was for $494.40. Should a date or a reference be mendable, or should such a void warn?
+2. **The explanation never mentions a refund.** Follow README.md's correction, and refund all $72.00.
+   The account then carries $0.00, but a new explanation still ends with "Overpayment carried $72.00".
+   That was true of that payment, but the pet's owner could think that it's still owed.
+3. **A line's description at its first split stays in the explanation.** Split "Stiches for Rex", and
+   rename what's left "Sutures". Both parts still say `Billed as part of "Stiches for Rex"`, and no form
+   changes that. Such a sentence also stays once one part is deleted and the other has the whole
+   charge again. Should the line's form show it?
+4. **A second window shows old amounts without saying so.** Open finished twice. In one window, mark
+   the torn claw and pay $422.40. The other still says Unpaid and $494.40, and `v` explains that amount,
+   though `w` is refused. Should a window notice the change before it tries to write?
+5. **Explanations that were sent can go out of date with no notice.** On the sample's policy, pay three
+   invoices: a $100 injury, another, and $1,000 of routine care. Mark the first as pre-existing. The
+   third's deductible goes from $50 to $150, but its limit keeps the payment the same, so there's no
+   notice or REVISED mark. NOTES.md allows that. Should the reviewer be told to send a new one?
+6. **Explanation files could reach the wrong person.** Two owners' pets called Bella, in one folder, get
+   explanation-bella-first-invoice.txt and ….2.txt, which look like two versions of one letter. And a
+   worksheet that only its user may read (mode 600) got an explanation that anyone may read (644).

@@ -741,3 +741,35 @@ test "a discount on a paid invoice is corrected like any other change" with Cloc
   expect session("${save_form}").contains("Recorded a payment of $0.00.")
   expect saved_totals() == (360, 36)
 }
+
+test "a bill that's entered twice is only paid again after a warning" with Clock = clock_at(9h) {
+  var sheet = samples.oak()
+  sheet.invoices.push(samples.oak().invoices[2])
+  io.save("biscuit.json", sheet.encode())
+  for keys in ["$", "{left}$"] {
+    form = session(keys)
+    expect form.contains("Amount sent $360.00") and not form.contains("repeat")
+  }
+
+  warned = session("{left}${save_form}{right}$")
+  expect warned.contains("3 possible repeats") and warned.contains("invoice 3, Oak Vet 77.")
+  expect warned.contains("Amount sent $360.00") and saved_totals() == (360, 0)
+
+  voided = session("AxyA$")
+  expect voided.contains("Amount sent $360.00") and not voided.contains("repeat")
+  expect session("{left}${save_form}{right}${save_form}").contains("Recorded a payment of $360.00.")
+  expect saved_totals() == (720, 0)
+}
+
+test "a possible repeat has just the same date and charge, and isn't free"
+    with Clock = clock_at(9h) {
+  io.save("biscuit.json", samples.oak().encode())
+  _ = session("aRecheck\r0\r\r4${save_form}nResent\r")
+  _ = session("aLeg splint\r300\r2026-07-01\r2aEar drops\r150\r{clear}2026-07-02\r2")
+  form = session("aRecheck\r0\r\r4$")
+  expect form.contains("Amount sent $360.00")
+  expect form.contains("1 possible repeat:") and form.contains("invoice 3, Oak Vet 77.")
+
+  edited = session("e\r{clear}300.01{save_form}$")
+  expect edited.contains("Amount sent $360.01") and not edited.contains("repeat")
+}

@@ -77,6 +77,9 @@ There are no open questions about the spec.
   void. A deleted line is listed under the description that was last recorded for it.
 - A payment lists the invoice that it pays, and then its corrections in the order of the invoices. An
   explanation names every part of a payment, but lists only its own invoice's lines.
+- Possible repeats go by the paid invoices' lines as they are now, and the earliest is the first that
+  was entered. The warning gives its position too, since titles may repeat, and cuts a title short
+  after three rows. A paid invoice's own form warns as well, though it only records corrections.
 - In the account, an unpaid invoice's difference is all that it now pays. It doesn't count as changed.
 - Entries count in the order that they were recorded, whatever their dates. References may repeat.
 - If the disk reports an error after an entry has reached the pet's file, the entry counts, since

@@ -89,6 +89,15 @@ To walk through a correction, start from the finished sample:
 A payment is refused if an invoice that it would pay or correct is a DRAFT, if the one that's shown
 is unpaid and empty, or if there's nothing to pay or correct.
 
+The form warns of *possible repeats*. Those are lines of the shown invoice that have the same
+treatment date and the same charge, above zero, as a line of another invoice that's paid. It counts
+them and names the earliest invoice that they match. You can still pay, and no amount changes.
+
+**That's only a guess.** Two real treatments can share a day and a price. And it misses a repeat
+whose date or charge was typed differently, one that's been split or added up differently, one within
+a single invoice, and one that was paid in another file, or whose paid line has since been deleted or
+given another date or charge.
+
 Undo stops at a payment, a refund or a void. To take back a mistaken entry, press `x` in the account,
 and then `y`. That voids the latest entry that isn't void, which stays listed but counts for nothing.
 

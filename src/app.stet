@@ -8,6 +8,7 @@ import ./money { Amount, Usd, dollars }
 import ./paying { Request }
 import ./payment { Payment }
 import ./policy { Policy }
+import ./repeats { Repeats }
 import ./statement { Statement }
 import ./worksheet { Change, Worksheet }
 
@@ -22,7 +23,7 @@ pub type Dialog =
   | title(TitleForm)
   | discount(DiscountForm)
   | policy(PolicyForm)
-  | payment(Frozen<Payment>, SlipForm)
+  | payment(Frozen<Payment>, Repeats?, SlipForm)
   | account
   | refund(RefundForm)
   | void(account.Entry)

@@ -15,12 +15,17 @@ import ./money
 import ./paying
 import ./payment { Payment }
 import ./policy { Policy }
+import ./repeats { Repeats }
 
 pub const scrollbar_width = 1
+pub const warning = Style { color: :yellow, bold: true }
 const label_width = 16
 
 // Any more would push the form off a screen of 24 rows, so they scroll.
 const max_payment_rows = 12
+const max_rows_with_warning = 14
+
+const max_warning_rows = 4  // It names an invoice, whose title can be of any length.
 
 // Whether the clock has been read, and by that reading the treatment is no later than tomorrow.
 spec fn is_dated_by_tomorrow(item: Item) -> Bool {
@@ -43,7 +48,7 @@ pub fn show(edit app: App) {
     :title(form) => title_dialog(edit app, edit form)
     :discount(form) => discount_dialog(edit app, edit form)
     :policy(form) => policy_dialog("Policy", edit form, terms => app.set_policy(terms))
-    :payment(quoted, form) => payment_dialog(edit app, quoted, edit form)
+    :payment(quoted, repeated, form) => payment_dialog(edit app, quoted, repeated, edit form)
     :account => account_dialog(edit app)
     :refund(form) => over_account(edit app, (edit under) => refund_dialog(edit under, edit form))
     :void(entry) => over_account(edit app, (edit under) => void_dialog(edit under, entry))
@@ -236,7 +241,8 @@ pub fn offer_payment(edit app: App) {
     return app.tell(refusal.message())
   }
 
-  app.dialog = :payment(Frozen.of(quoted), SlipForm.blank(time.date(Clock.now())))
+  repeated = repeats.find(app.sheet, app.invoice_at)
+  app.dialog = :payment(Frozen.of(quoted), repeated, SlipForm.blank(time.date(Clock.now())))
 }
 
 fn slip_inputs(edit form: SlipForm) -> Bool {
@@ -244,18 +250,29 @@ fn slip_inputs(edit form: SlipForm) -> Bool {
   input("Reference", edit form.reference, "optional")
 }
 
-fn payment_dialog(edit app: App, quoted: Payment, edit form: SlipForm) -> Bool {
+fn repeat_warning(repeated: Repeats) {
+  count = repeated.count.with_noun("possible repeat", "possible repeats")
+  ui.column(height: :at_most(max_warning_rows), style: warning, () => {
+    ui.text("{count}: same date and charge as a paid line.")
+    ui.text("The earliest match is invoice {repeated.earliest + 1}, {repeated.title}.")
+  })
+}
+
+fn payment_dialog(edit app: App, quoted: Payment, repeated: Repeats?, edit form: SlipForm) -> Bool {
   form_dialog(
     "Record a payment",
     edit form,
     (edit typed) => {
-      ui.scroll_list(
-        "parts",
-        quoted.parts.size,
-        takes_focus: false,
-        height: :at_most(max_payment_rows),
-        at => account_rows.of_part(quoted.parts[at]).show(),
-      )
+      ui.column(height: :at_most(max_rows_with_warning), () => {
+        if repeated is some(found) { repeat_warning(found) }
+        ui.scroll_list(
+          "parts",
+          quoted.parts.size,
+          takes_focus: false,
+          height: :at_most(max_payment_rows),
+          at => account_rows.of_part(quoted.parts[at]).show(),
+        )
+      })
 
       // These line up with the parts, which leave room for a scrollbar.
       ui.row(() => {
@@ -287,9 +304,7 @@ fn account_dialog(edit app: App) -> Bool {
       ui.text("NOT SAVED: {problem}", style: ui.theme().error)
     }
 
-    if not app.notice.is_empty() {
-      ui.text(app.notice, style: Style { color: :yellow, bold: true })
-    }
+    if not app.notice.is_empty() { ui.text(app.notice, style: warning) }
 
     ui.label("r refund · x void · Esc close · ↑ ↓ PgUp PgDn scroll", style: ui.theme().muted)
     if ui.is_pressed(:char('r')) { offer_refund(edit app) }

@@ -4,7 +4,7 @@ import extra/tui { Run, Style }
 import ./app { App }
 import ./category { Category }
 import ./columns { Column, Placed }
-import ./dialogs { scrollbar_width }
+import ./dialogs { scrollbar_width, warning }
 import ./forms { DiscountForm, LineForm, PolicyForm, SplitForm, TitleForm }
 import ./ledger { Entry }
 import ./letter
@@ -16,7 +16,6 @@ import ./statement { Statement }
 
 const bold = Style { bold: true }
 const dim = Style { dim: true }
-const warning = Style { color: :yellow, bold: true }
 
 const min_table_height = 5  // The headings, two lines and the total.
 

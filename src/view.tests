@@ -761,7 +761,8 @@ test "a possible repeat is in view at 80 by 24, however many corrections there a
   var desk = Desk.oak()
   desk.app.rename_invoice(title)
   desk.app.record(:pay(2, samples.slip()))
-  for number in 1..=each(1, 8, 12, 30) {
+  others = each(1, 8, 12, 30)
+  for number in 1..=others {
     desk.app.add_invoice("Vet {number}")
     desk.app.add_line(samples.item("2026-07-01", :illness, 150))
     desk.app.record(:pay(desk.app.invoice_at, samples.slip()))
@@ -771,12 +772,17 @@ test "a possible repeat is in view at 80 by 24, however many corrections there a
   desk.app.set_policy(Policy { ..desk.app.sheet.policy, percent: 50 })
   desk.app.record(:pay(2, samples.slip()))
   desk.app.set_policy(Policy { ..desk.app.sheet.policy, percent: 0 })
-  for keys in ["$", "{clear}soon{save}", "\t", "\x1b[6~"] {
+  for (keys, correction) in [
+    (Text("$"), Text("Oak")),
+    ("{clear}soon{save}", "Oak"),
+    ("\t", "Oak"),
+    ("\x1b[6~".repeat(9), "Vet {others} "),
+  ] {
     form = desk.press(keys)
     for shown in [
       "1 possible repeat:",
       "The earliest match is invoice 3, {title.first_bytes(15)}",
-      "Correction to",
+      "Correction to {correction}",
       "Of that, carried from before",
       "Reference",
       "Esc cancel",

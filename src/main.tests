@@ -773,3 +773,59 @@ test "a possible repeat has just the same date and charge, and isn't free"
   edited = session("e\r{clear}300.01{save_form}$")
   expect edited.contains("Amount sent $360.01") and not edited.contains("repeat")
 }
+
+// Ends a session of the finished sample with J, q and y, once another window has saved `theirs`.
+// Returns the closing message.
+fn rescue_after(theirs: Worksheet) -> Text {
+  run_as_written()
+  io.save("biscuit.json", samples.reviewed().encode())
+  Stdin.after(3s, "Jqy")
+  expect main_while(() => io.save("biscuit.json", theirs.encode())) == 1
+  Log.lines.join("\n")
+}
+
+const rescue_notice = "This is a rescue file"
+const rescue_refusal = "NOT RECORDED: this is a rescue file. Use the pet's own file."
+const accounts_differ = "The accounts differ, so don't move the rescue file over the pet's file."
+
+test "a rescue file doesn't pay what another window has paid" with Clock = clock_at(9h) {
+  message = rescue_after(samples.paid())
+  rescued = copy Fs.files["rescue-biscuit.json"]
+  Env.arguments = ["rescue-biscuit.json"]
+  refused = session("${save_form}")
+  expect Fs.files["rescue-biscuit.json"] == rescued and not refused.contains("Amount sent")
+  expect session("$").contains(rescue_refusal) and session("").contains(rescue_notice)
+  expect message.contains("your work is in rescue-biscuit.json")
+    and message.ends_with(accounts_differ)
+
+  _ = session("x")
+  expect storage.open("rescue-biscuit.json").1?.invoices[1].lines[0].item.is_preexisting == true
+  expect saved_sheet() == samples.paid()
+}
+
+test "a rescue file with the same account can take the place of the pet's"
+    with Clock = clock_at(9h) {
+  var marked = App.new(samples.reviewed())
+  marked.toggle_preexisting()
+  message = rescue_after(marked.sheet)
+  expect message.contains("your work is in rescue-biscuit.json")
+    and message.ends_with("it has changed since it was read")
+
+  io.rename("rescue-biscuit.json", "biscuit.json")
+  expect session("${save_form}").contains("Recorded a payment of $494.40.")
+}
+
+test "it's the file's own name that stops a refund or a void, and not its folder's"
+    with Clock = clock_at(9h) {
+  _ = session("{finish}{pay_by_check}{left}jx{right}${save_form}")
+  carrying = copy Fs.files["biscuit.json"]
+  Fs.files["rescue-biscuit.2.json"] = carrying
+  Env.arguments = ["rescue-biscuit.2.json"]
+  expect session("Ar").contains(rescue_refusal) and session("Ax").contains(rescue_refusal)
+  expect Fs.files["rescue-biscuit.2.json"] == carrying
+
+  Fs.files["rescue-dogs/biscuit.json"] = carrying
+  Env.arguments = ["rescue-dogs/biscuit.json"]
+  expect session("Ar50{save_form}").contains("Recorded a refund of $50.00.")
+  expect session("Axy").contains("Voided a refund of $50.00.")
+}

@@ -1,5 +1,6 @@
 // These tests run the real main on a fake terminal. Time is simulated, so waiting takes no time.
 import clock { FakeClock }
+import file_details
 import sim
 import sockets { FakeSignals }
 import system { FakeDisk, FakeEnv, FakeLog, FakeStdin, FakeStdout }
@@ -9,6 +10,7 @@ import extra/tui
 import ./category { Category }
 import ./invoice { Item }
 import ./money
+import ./paying
 import ./samples
 import ./statement
 import ./worksheet { Worksheet }
@@ -774,11 +776,11 @@ test "a possible repeat has just the same date and charge, and isn't free"
   expect edited.contains("Amount sent $360.01") and not edited.contains("repeat")
 }
 
-// Ends a session of the finished sample with J, q and y, once another window has saved `theirs`.
+// Ends a session on `ours` with J, q and y, once another window has saved `theirs`.
 // Returns the closing message.
-fn rescue_after(theirs: Worksheet) -> Text {
+fn rescue_after(theirs: Worksheet, ours: Worksheet = samples.reviewed()) -> Text {
   run_as_written()
-  io.save("biscuit.json", samples.reviewed().encode())
+  io.save("biscuit.json", ours.encode())
   Stdin.after(3s, "Jqy")
   expect main_while(() => io.save("biscuit.json", theirs.encode())) == 1
   Log.lines.join("\n")
@@ -828,4 +830,56 @@ test "it's the file's own name that stops a refund or a void, and not its folder
   Env.arguments = ["rescue-dogs/biscuit.json"]
   expect session("Ar50{save_form}").contains("Recorded a refund of $50.00.")
   expect session("Axy").contains("Voided a refund of $50.00.")
+}
+
+fn each_request() -> paying.Request {
+  each(paying.Request.pay(0, samples.slip()), :refund(50, samples.slip()), :void)
+}
+
+// Whether the request, however it came to be made, changes the file that the path leads to.
+fn is_recorded(request: paying.Request, path: Path) -> Bool {
+  var app = App.new(samples.overpaid()), file = storage.open(path).0
+  app.request = request
+  record_if_asked(edit app, edit file, path)
+  expect storage.open(path).1 == app.sheet and not app.is_unsaved
+  expect (app.notice == rescue_refusal) == (app.sheet == samples.overpaid())
+  app.sheet != samples.overpaid()
+}
+
+test "an entry or a void is recorded just when the file hasn't a rescue file's name" (drawn: Text) {
+  run_as_written()
+  start = each("rescue-", "rescue_", "Rescue-", "a-rescue-")
+  end = each(".json", ".json.bak", "json")
+  name = "{start}{letter.slug(drawn)}x{end}"
+  folder = each("dogs", "rescue-dogs.json")
+  Fs.files["{folder}/{name}"] = samples.overpaid().encode().into_bytes()
+  expect is_recorded(each_request(), "./{folder}/{name}") != (start == "rescue-" and end == ".json")
+}
+
+test "a symbolic link doesn't get an entry or a void past a rescue file's name" {
+  run_as_written()
+  (link_is_rescue, target_is_rescue) = (each(false, true), each(false, true))
+  link: Path = if link_is_rescue { "rescue-link.json" } else { "link.json" }
+  target: Path = if target_is_rescue { "rescue-.json" } else { "pet.json" }
+  io.save(target, samples.overpaid().encode())
+  file_details.make_symlink(target, link)
+  expect is_recorded(each_request(), link) != (link_is_rescue or target_is_rescue)
+}
+
+test "a new worksheet with a rescue file's name can't be paid either" with Clock = clock_at(9h) {
+  Env.arguments = ["rescue-miso.json"]
+  expect session("Lee\rMiso\r2026-01-01\r100\r90{save_form}").contains(rescue_notice)
+  io.remove("rescue-miso.json")
+  expect session("Lee\rMiso\r2026-01-01\r100\r90{save_form}aCut\r500\r2026-02-01\r1$")
+    .contains(rescue_refusal)
+}
+
+test "the closing message warns just when the pet's file has another account" {
+  var voided = samples.paid()
+  paying.carry_out(edit voided, :void)
+  versions = [samples.reviewed(), samples.paid(), voided, samples.overpaid()]
+  (ours, theirs) = (each(0..versions.size), each(0..versions.size))
+  var changed = copy versions[theirs]
+  changed.policy.owner = "Dana Lee"
+  expect rescue_after(changed, versions[ours]).ends_with(accounts_differ) == (ours != theirs)
 }

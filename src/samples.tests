@@ -31,6 +31,14 @@ pub fn paid() -> Worksheet {
   sheet
 }
 
+// The paid sample, corrected as in README.md, so that it carries an overpayment of $72.00.
+pub fn overpaid() -> Worksheet {
+  var sheet = paid()
+  sheet.invoices[0].set_item(1, Item { ..sheet.invoices[0].lines[1].item, is_preexisting: true })
+  paying.carry_out(edit sheet, :pay(1, slip())) catch refusal { panic("{refusal.message()}") }
+  sheet
+}
+
 // The reviewed sample with a third invoice, which pays $360.00 if it has no discount.
 pub fn oak(discount: Amount = 0) -> Worksheet {
   var sheet = reviewed(), bill = Invoice.new("Oak Vet 77")

@@ -22,6 +22,7 @@ There are no open questions about the spec.
 14. The lines' parts of an invoice's discount add up to that discount exactly.
 15. Each part is less than a cent from its exact proportion, and is never more than its line's charge.
 16. An invoice's discount is never negative, or above its total charge.
+17. No payment, refund or void is ever recorded in a file that has a rescue file's name.
 
 ## Other rules
 - Invoices are settled in the order they were entered, and within one the earliest treatment goes
@@ -95,6 +96,9 @@ There are no open questions about the spec.
   save is tried again. It counts as a change even if another window made the very same edit.
 - `q` asks first while work is unsaved. If the save still fails on exit, the exit code is 1 unless a
   signal ended the program, whether the work was rescued or printed.
+- A rescue file's name is matched case for case. A symbolic link counts if either it or the file that
+  it leads to has such a name, and so does a new worksheet. Its explanations can still be written.
+- For the closing message, two accounts differ if any entry does, even a void one.
 - A signal that comes once the screen has closed, such as a second Ctrl-C, is ignored.
 - An explanation is only written if the file holds the worksheet that's on the screen. Otherwise two
   windows could each charge the owner the deductible.

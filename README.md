@@ -123,12 +123,18 @@ the worksheet goes to a rescue file in the working folder. That's named for the 
 rescue-biscuit.json. It never replaces a file, so the next is rescue-biscuit.2.json. If it can't be
 written either, the worksheet is printed, which doesn't help if the terminal has been closed.
 
-A rescue file is an ordinary worksheet. To carry on from one:
+A rescue file can be edited like any worksheet, but **it refuses payments, refunds and voids**, since
+the pet's own file may have some that it lacks. A notice says so when it's opened. That goes by the
+name alone, which begins with `rescue-` and ends with `.json`, in whatever folder. A symbolic link is
+followed, but a copy or a hard link under another name isn't recognized, and could pay an invoice again.
+
+To carry on from a rescue file:
 
 1. Close the pet's other windows, and open it with `tmp/main rescue-biscuit.json`.
 2. Compare it with the pet's own file, since either may have changes that the other lacks. Choose
    one, and enter there what only the other has. If their accounts differ, choose the pet's own file,
-   or an invoice could be paid twice. Don't record payments in a rescue file.
+   or an invoice could be paid twice. The closing message warns you if they differed then, and the
+   pet's file could be read. It can't know of a payment that's made afterward.
 3. If you chose the rescue file, move it over the pet's own file. Otherwise delete it.
 
 **Keep only one file in use for each pet.** Two would each charge the deductible and each pay up to

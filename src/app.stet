@@ -31,6 +31,8 @@ pub type Dialog =
   | help
   | quit_unsaved
 
+pub const rescue_refusal = "NOT RECORDED: this is a rescue file. Use the pet's own file."
+
 pub type App {
   pub readonly sheet: Worksheet,
   pub readonly invoice_at: Size,
@@ -38,6 +40,7 @@ pub type App {
   pub notice: Text = "",  // It's shown until the next key.
   pub readonly is_unsaved: Bool = false,
   pub readonly save_problem: Text? = none,
+  pub readonly is_rescue: Bool = false,  // Whether the file had a rescue file's name when opened.
   pub wants_explanation_file: Bool = false,
   pub request: Request? = none,  // It's only carried out if the result can be saved.
   pub dialog: Dialog? = none,
@@ -98,6 +101,11 @@ pub fn App.turn_to(edit self, at: Int) {
 pub fn App.mark_saved(edit self) { (@is_unsaved, @save_problem) = (false, none) }
 
 pub fn App.mark_not_saved(edit self, take problem: Text) { @save_problem = problem }
+
+pub fn App.mark_as_rescue(edit self) {
+  @is_rescue = true
+  @tell("This is a rescue file. Use the pet's own file for payments, refunds and voids.")
+}
 
 // Every edit of the worksheet goes through here. It returns the edit that undoes this one.
 fn App.perform(edit self, step: Edit) -> Frozen<Edit> {

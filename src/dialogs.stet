@@ -4,7 +4,7 @@ import extra/term_ui as ui
 import extra/tui { Style }
 import ./account { Entry }
 import ./account_rows
-import ./app { App }
+import ./app { App, rescue_refusal }
 import ./category { Category }
 import ./forms {
   CoverForm, DiscountForm, LineForm, PolicyForm, Problem, RefundForm, SlipForm, SplitForm,
@@ -237,6 +237,7 @@ fn cover_inputs(edit cover: CoverForm) -> Bool {
 
 // Opens the payment form for the invoice that's shown, or says why it can't be paid.
 pub fn offer_payment(edit app: App) {
+  if app.is_rescue { return app.tell(rescue_refusal) }
   quoted = paying.quote(app.sheet, app.invoice_at) catch refusal {
     return app.tell(refusal.message())
   }
@@ -324,6 +325,7 @@ fn over_account(edit app: App, dialog: fn(edit App) -> Bool) -> Bool {
 }
 
 fn offer_refund(edit app: App) {
+  if app.is_rescue { return app.tell(rescue_refusal) }
   if app.sheet.account.carried() == 0 {
     return app.tell("There's nothing to refund, since no overpayment is carried.")
   }
@@ -348,6 +350,7 @@ fn refund_dialog(edit app: App, edit form: RefundForm) -> Bool {
 }
 
 fn offer_void(edit app: App) {
+  if app.is_rescue { return app.tell(rescue_refusal) }
   at = app.sheet.account.latest() else return app.tell("There's nothing to void.")
   app.dialog = :void(app.sheet.account.entries[at])
 }

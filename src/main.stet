@@ -11,7 +11,7 @@ import time
 import unix
 import extra/term_ui as ui
 import ./account { Account }
-import ./app { App }
+import ./app { App, rescue_refusal }
 import ./forms { PolicyForm }
 import ./letter
 import ./storage { Storage }
@@ -24,6 +24,7 @@ claim never uses App.mark_saved except [save]
 // There's no way to write a file that skips storage's checks against overwriting.
 claim never uses files except [
   storage.open,
+  storage.is_rescue,
   Storage.save,
   Storage.withdraw,
   storage.save_explanation,
@@ -91,6 +92,9 @@ fn record_if_asked(edit app: App, edit file: Storage, path: Path) {
   claim app.request is none
 
   request = app.request.take() else return
+  is_rescue = storage.is_rescue(path) catch e { return app.tell("NOT RECORDED: {e}") }
+  if is_rescue { return app.tell(rescue_refusal) }
+
   var tried = copy app
   tried.record(request) catch refusal { return app.tell(refusal.message()) }
   save(edit tried, edit file, path) catch e {
@@ -144,8 +148,19 @@ fn save_or_rescue(edit app: App, edit file: Storage, path: Path) {
       fail Failure { message: "can't save the worksheet, so it's printed above: {e}" }
     }
 
-    fail Failure { message: "can't save the worksheet, so your work is in {file_name}: {e}" }
+    var message: LogLine = "can't save the worksheet, so your work is in {file_name}: {e}"
+    if has_other_account(path, app.sheet) {
+      message.add(". The accounts differ, so don't move the rescue file over the pet's file.")
+    }
+
+    fail Failure { message }
   }
+}
+
+// It's false if the file is missing or can't be read.
+fn has_other_account(path: Path, sheet: Worksheet) -> Bool {
+  (_, on_record) = storage.open(path) catch _ { return false }
+  on_record is some(theirs) and theirs.account != sheet.account
 }
 
 // Whether a worksheet has gone to its own file, or else to a new one. Printing it only counts as a
@@ -190,16 +205,17 @@ fn review(path: Path) -> ui.Ending {
     if left.screen is :worksheet(app) and app.is_unsaved { was_kept(app.sheet) }
   }
 
-  (opened, found) = storage.open(path) catch e {
+  ((opened, found), is_rescue) = (storage.open(path), storage.is_rescue(path)) catch e {
     fail Failure { message: "can't read the worksheet: {e}" }
   }
 
   first: Screen = if found is some(sheet) {
     var app = App.new(sheet)
+    if is_rescue { app.mark_as_rescue() }
     app.report_future_lines(time.date(Clock.now()))
     :worksheet(app)
   } else {
-    :setup(PolicyForm.blank())
+    :setup(PolicyForm.blank(), is_rescue)
   }
 
   var state = State { screen: first, file: opened }

@@ -786,8 +786,7 @@ fn rescue_after(theirs: Worksheet, ours: Worksheet = samples.reviewed()) -> Text
   Log.lines.join("\n")
 }
 
-const rescue_notice = "This is a rescue file"
-const rescue_refusal = "NOT RECORDED: this is a rescue file. Use the pet's own file."
+const rescue_notice = "This is a rescue file. Use the pet's own file"
 const accounts_differ = "The accounts differ, so don't move the rescue file over the pet's file."
 
 test "a rescue file doesn't pay what another window has paid" with Clock = clock_at(9h) {
@@ -796,7 +795,8 @@ test "a rescue file doesn't pay what another window has paid" with Clock = clock
   Env.arguments = ["rescue-biscuit.json"]
   refused = session("${save_form}")
   expect Fs.files["rescue-biscuit.json"] == rescued and not refused.contains("Amount sent")
-  expect session("$").contains(rescue_refusal) and session("").contains(rescue_notice)
+  expect session("$").contains("this is a rescue file. Use the pet's own file.")
+  expect session("").contains(rescue_notice)
   expect message.contains("your work is in rescue-biscuit.json")
     and message.ends_with(accounts_differ)
 
@@ -882,4 +882,13 @@ test "the closing message warns just when the pet's file has another account" {
   var changed = copy versions[theirs]
   changed.policy.owner = "Dana Lee"
   expect rescue_after(changed, versions[ours]).ends_with(accounts_differ) == (ours != theirs)
+}
+
+test "a rescue file's notice leaves the other one in view" with Clock = clock_at(9h) {
+  var sheet = samples.biscuit()
+  sheet.invoices[1].add(samples.item("2062-06-12", :routine, 500))
+  io.save("rescue-biscuit.json", sheet.encode())
+  Env.arguments = ["rescue-biscuit.json"]
+  opening = session("")
+  expect opening.contains(rescue_notice) and opening.contains("1 line is dated in the future")
 }

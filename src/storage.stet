@@ -1,4 +1,5 @@
 // Keeps a worksheet in its file, without overwriting what anyone else has put there.
+import file_details
 import io
 import sha256
 import ./worksheet { Worksheet }
@@ -101,4 +102,17 @@ pub fn save_rescue(name: Str, sheet: Worksheet) -> Text {
   }
 
   save_numbered("rescue-{name}", "json", sheet.encode(), max_wait)
+}
+
+fn is_rescue_name(name: [u8]) -> Bool { name.starts_with("rescue-") and name.ends_with(".json") }
+
+// Whether a file has a rescue file's name. A save follows symbolic links, so this does too.
+pub fn is_rescue(path: Path) -> Bool {
+  claim never uses files except [files.read]
+
+  if path.name() is some(name) and is_rescue_name(name.bytes) { return true }
+  if file_details.metadata(path, follow: false)?.kind != :link { return false }
+
+  real = io.real_path(path) catch io.Error { reason: :missing, .. } { return false }
+  real.cut_last('/').1 is some(real_name) and is_rescue_name(real_name)
 }

@@ -27,15 +27,18 @@ const panel_gap = 2
 const min_why_width = 20  // It's wider than any amount.
 
 // A new worksheet begins with its policy.
-pub type Screen = setup(PolicyForm) | worksheet(App)
+pub type Screen = setup(PolicyForm, is_rescue: Bool) | worksheet(App)
 
 pub fn show_screen(edit screen: Screen) {
   match edit screen {
     :worksheet(app) => show(edit app)
-    :setup(form) => {
+    :setup(form, is_rescue) => {
       var accepted: Policy? = none
       if dialogs.policy_dialog("A new worksheet's policy", edit form, terms => accepted = terms) {
-        if accepted is some(terms) { screen = :worksheet(App.start(terms)) } else { ui.quit() }
+        terms = accepted else return ui.quit()
+        var app = App.start(terms)
+        if is_rescue { app.mark_as_rescue() }
+        screen = :worksheet(app)
       }
     }
   }

@@ -791,3 +791,50 @@ test "a possible repeat is in view at 80 by 24, however many corrections there a
     }
   }
 }
+
+// Asks to void the latest entry, and returns the question without the account that's around it.
+fn Desk.void_question(edit self) -> Text {
+  _ = @press("Ax")
+  var middle = ""
+  for row in @render().lines() {
+    for char in row.char_list()[15..65] { middle.push_char(char) }
+  }
+
+  question = middle.cut_text("╮").1 else panic("there's no question")
+  prose(question.cut_text("╰").0)
+}
+
+// Leaves the question, and then the account.
+fn Desk.cancel_void(edit self) {
+  for _ in 0..2 { _ = @press(escape) }
+}
+
+const void_warning = "Amounts have changed since. Recording it again would use the new ones, so don't void it if the money was really sent."
+
+test "the question before a void warns while the payment couldn't be recorded as it was" {
+  var desk = Desk.paid()
+  plain = desk.void_question()
+  expect plain
+    == "The payment of $494.40 on 2026-06-20, reference CHK 1001 will stay listed, but count for "
+      + "nothing. This can't be undone. y void it escape cancel"
+
+  warned = plain.replace("undone.", "undone. {void_warning}")
+  for (keys, expected) in [(Text("{left}jx"), warned), ("x", plain)] {
+    desk.cancel_void()
+    _ = desk.press(keys)
+    expect desk.void_question() == expected and desk.app.request is none
+  }
+
+  desk.cancel_void()
+  _ = desk.press("xAxy")
+  desk.app.record(desk.app.request else panic("y didn't void it"))
+  expect desk.app.sheet.account.entries[0].is_void and desk.app.sheet.account.net_sent() == 0
+}
+
+test "the question warns even if it's another invoice that has changed" {
+  var desk = Desk.oak()
+  for at in 1..=2 { desk.app.record(:pay(at, samples.slip())) }
+  expect desk.press("{left}{left}jx").contains("1 invoice has changed")
+  question = desk.void_question()
+  expect question.starts_with("The payment of $360.00") and question.contains(void_warning)
+}

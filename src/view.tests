@@ -5,6 +5,7 @@ import ./invoice { Item }
 import ./model { Row, Terms, World, figure }
 import ./samples
 import ./worksheet { Worksheet }
+import ./payment
 
 const down = "\x1b[B"
 const escape = "\x1b"
@@ -837,4 +838,33 @@ test "the question warns even if it's another invoice that has changed" {
   expect desk.press("{left}{left}jx").contains("1 invoice has changed")
   question = desk.void_question()
   expect question.starts_with("The payment of $360.00") and question.contains(void_warning)
+}
+
+// Whether the account would end up with the same amounts if its latest entry, this payment, were
+// voided and recorded again.
+fn can_be_repeated(sheet: Worksheet, made: payment.Payment) -> Bool {
+  var voided = copy sheet
+  paying.carry_out(edit voided, :void) catch _ { panic("a void isn't refused") }
+  shown = sheet.invoices.find_where(bill => bill.id == made.parts[0].invoice) else never
+  again = paying.quote(voided, shown) catch _ { return false }
+  (again.sent, again.carried) == (made.sent, made.carried)
+}
+
+test "no payment is voided without a warning, unless it could be recorded again as it was" (
+  steps: samples.Steps,
+) {
+  var sheet = samples.overpaid()
+  for number, step in steps {
+    samples.take_step(edit sheet, number, step)
+    latest = sheet.account.entries[sheet.account.latest() else continue]
+    var desk = Desk { app: App.new(sheet), session: ui.Session.new((80, 24)) }
+    has_changed = desk.press("").contains(" changed\n")
+    is_warned = desk.void_question().contains(void_warning)
+    if latest.transfer is :payment(made) {
+      expect is_warned or can_be_repeated(sheet, made)
+      expect is_warned == has_changed
+    } else {
+      expect not is_warned
+    }
+  }
 }

@@ -100,6 +100,8 @@ given another date or charge.
 
 Undo stops at a payment, a refund or a void. To take back a mistaken entry, press `x` in the account,
 and then `y`. That voids the latest entry that isn't void, which stays listed but counts for nothing.
+While any invoice has changed, the question warns that a payment that's recorded again would use the
+new amounts. So don't void one whose money was really sent, even to mend its date or reference.
 
 An entry or a void only takes effect if it's saved to the pet's file. Otherwise the screen says NOT
 RECORDED, and it isn't retried or rescued. So record a payment before you send it.

@@ -362,6 +362,15 @@ fn void_dialog(edit app: App, entry: Entry) -> Bool {
       "The {entry.transfer.phrase()} {entry.slip.phrase()} will stay listed, but count for nothing. "
         + "This can't be undone."
     )
+    if entry.transfer is :payment(_)
+        and paying.statuses(app.sheet).any(status => status.has_changed()) {
+      ui.text(
+        "Amounts have changed since. Recording it again would use the new ones, so don't void it if "
+          + "the money was really sent.",
+        style: warning,
+      )
+    }
+
     if ui.is_pressed(:char('y'), help: "void it") { (app.request, is_finished) = (:void, true) }
     if ui.is_pressed(:escape, help: "cancel") or ui.is_pressed(:char('n')) { is_finished = true }
     ui.key_help()

@@ -892,3 +892,25 @@ test "a rescue file's notice leaves the other one in view" with Clock = clock_at
   opening = session("")
   expect opening.contains(rescue_notice) and opening.contains("1 line is dated in the future")
 }
+
+test "an explanation that leaves an overpayment ends with what's carried now"
+    with Clock = clock_at(9h) {
+  opening = "Amount sent $0.00 Overpayment carried $72.00 Your account now "
+    + "This counts your whole account, later invoices included."
+  refund = "Refund on 2026-08-01 $50.00 Reference: RF 1"
+
+  _ = session("{finish}{pay_by_check}{left}jx{right}${save_form}")
+  expect saved_explanation(1).ends_with("{opening} Overpayment now carried $72.00")
+  _ = session("Ar50\r{clear}2026-08-01\rRF 1\r")
+  expect saved_explanation(1).ends_with("{opening} {refund} Overpayment now carried $22.00")
+
+  _ = session("nOak 8\raCough\r200\r2026-08-01\r2${save_form}")
+  expect saved_explanation(1).ends_with("{opening} {refund} Overpayment now carried $0.00")
+  expect saved_explanation(2).ends_with("Overpayment withheld -$22.00 Amount sent $138.00")
+
+  _ = session("Axyxy")
+  expect saved_explanation(1).ends_with("{opening} Overpayment now carried $72.00")
+  _ = session("Ar72{save_form}")
+  expect saved_explanation(1)
+    .ends_with("{opening} Refund on 2027-01-08 $72.00 Overpayment now carried $0.00")
+}

@@ -240,3 +240,40 @@ test "a discount is explained at the top, on each line and in the totals" {
     expect text.contains(passage)
   }
 }
+
+// What should follow an invoice's payments. It adds up the overpayment from the money that has
+// changed hands, and doesn't use the one that each entry has recorded.
+fn expected_account(sheet: Worksheet, at: Size) -> Text? {
+  var carried: Usd = 0, is_shown = false, refunds = ""
+  for entry in sheet.account.entries {
+    match entry.transfer {
+      _ if entry.is_void => {}
+      :payment(made) => {
+        carried += made.sent - made.parts.sum(part => part.after - (part.before else 0))
+        if made.parts.any(part => part.invoice == sheet.invoices[at].id) {
+          (is_shown, refunds) = (carried > 0, "")
+        }
+      }
+      :refund(refund) => {
+        carried -= refund.amount
+        refunds.add(" Refund on {entry.slip.date} ${figure(refund.amount.units)}")
+        if entry.slip.reference is some(given) { refunds.add(" Reference: {given}") }
+      }
+    }
+  }
+
+  if not is_shown { return none }
+  "This counts your whole account, later invoices included.{refunds} Overpayment now carried ${figure(carried.units)}"
+}
+
+test "no explanation ends with an overpayment that isn't the account's" (steps: samples.Steps) {
+  var sheet = samples.overpaid()
+  for number, step in steps {
+    samples.take_step(edit sheet, number, step)
+    for at in 0..sheet.invoices.size {
+      text = words_of(write(sheet, at))
+      expect text.cut_text(" Your account now ").1.map(rest => Text(rest))
+        == expected_account(sheet, at)
+    }
+  }
+}

@@ -23,6 +23,7 @@ There are no open questions about the spec.
 15. Each part is less than a cent from its exact proportion, and is never more than its line's charge.
 16. An invoice's discount is never negative, or above its total charge.
 17. No payment, refund or void is ever recorded in a file that has a rescue file's name.
+18. "Overpayment now carried" is always exactly what the account carries.
 
 ## Other rules
 - Invoices are settled in the order they were entered, and within one the earliest treatment goes
@@ -66,8 +67,11 @@ There are no open questions about the spec.
   is the topmost one on the earliest invoice that has any.
 - "Left for the year" is the lower of the line's category limit and the overall limit, after the
   whole invoice.
-- An earlier invoice shows what remained then, so later ones never change its explanation. That says,
-  under each "What remains" heading, that it counts this invoice and the earlier ones only.
+- An earlier invoice shows what remained then, so later ones never change its explanation, apart from
+  "Your account now". It says, under each "What remains" heading, that it counts this invoice and the
+  earlier ones only.
+- "Your account now" lists refunds, but not the later payments that withheld some of the overpayment
+  or added to it. So its rows needn't add up to what's now carried.
 - Any invoice can be edited, paid or not. If an edit changes a later invoice's payment, or new terms
   change any invoice's, a notice says so.
 - A worksheet always has at least one invoice. Undo goes back as far as the start of the session, or

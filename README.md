@@ -82,9 +82,13 @@ To walk through a correction, start from the finished sample:
    of the deductible to 1187. Press Right, and it says `Changed by -$72.00 · 1 invoice has changed`.
 3. Press `v`. The explanation is marked REVISED, and lists Stitches, from $152.40 to $80.40.
 4. Press Esc and `$`, and save the form. The correction is -$72.00, so $0.00 is sent, and $72.00 is
-   carried as an overpayment. The explanation now ends with both payments.
+   carried as an overpayment. The explanation now lists both payments.
 5. Press `A` to see the account. If the owner sends back $50, press `r` to record that. The net amount
    sent is then $444.40, and the other $22.00 is withheld from the next payment, in whatever year.
+
+If the last payment in an explanation left an overpayment, a final section follows, "Your account
+now". It lists the refunds that were recorded since, unless they're void, and ends with "Overpayment
+now carried", even at $0.00. That counts the whole account, later invoices included.
 
 A payment is refused if an invoice that it would pay or correct is a DRAFT, if the one that's shown
 is unpaid and empty, or if there's nothing to pay or correct.

@@ -42,6 +42,8 @@ pub fn Entry.parts(self) -> [Part] {
   if not @is_void and @transfer is :payment(made) { made.parts[..] } else { [] }
 }
 
+pub fn Entry.covers(self, id: InvoiceId) -> Bool { @parts().any(part => part.invoice == id) }
+
 fn Entry.net_sent(self) -> Usd {
   match @transfer {
     _ if @is_void => 0

@@ -58,7 +58,11 @@ pub fn write(sheet: Worksheet, at: Size) -> Text {
   for entry in settled.entries() { page.itemize(sheet.policy, discount, entry) }
   page.totals(settled)
   page.allowances(settled)
-  if recorded is some(last) { page.payments(sheet.account, last.invoice) }
+  if recorded is some(last) {
+    page.payments(sheet.account, last.invoice)
+    page.account_now(sheet.account, last.invoice)
+  }
+
   page.text
 }
 
@@ -177,7 +181,7 @@ fn Page.payments(edit self, books: Account, id: InvoiceId) {
   var earlier_lines: [PaidLine] = []
   for entry in books.entries {
     :payment(made) = entry.transfer else continue
-    if not entry.parts().any(part => part.invoice == id) { continue }
+    if not entry.covers(id) { continue }
 
     @heading("Payment on {entry.slip.date}")
     if entry.slip.reference is some(reference) { @paragraph("Reference: {reference}") }
@@ -200,4 +204,21 @@ fn Page.part(edit self, part: Part) {
     @amount("Invoice paid", part.amount())
     @paragraph(part.title, indent: 4)
   }
+}
+
+// If an invoice's last payment left an overpayment, says what has become of that since.
+fn Page.account_now(edit self, books: Account, id: InvoiceId) {
+  last = books.entries.find_last_where(entry => entry.covers(id)) else return
+  if books.entries[last].transfer.carried() == 0 { return }
+
+  @heading("Your account now")
+  @paragraph("This counts your whole account, later invoices included.")
+  for entry in books.entries[last + 1..] {
+    if not entry.is_void and entry.transfer is :refund(refund) {
+      @amount("Refund on {entry.slip.date}", refund.amount)
+      if entry.slip.reference is some(reference) { @paragraph("Reference: {reference}", indent: 4) }
+    }
+  }
+
+  @amount("Overpayment now carried", books.carried())
 }

@@ -162,7 +162,8 @@ test "a correction keeps the titles and descriptions that it was recorded with" 
   expect words_of(write(sheet, 1)).ends_with(
     "Maple Vet 1187 Amount sent $494.40 Payment on 2026-07-01 Correction -$72.00 "
       + "Second title, from $494.40 to $422.40. Line 2, Stitches, from $152.40 to $80.40. "
-      + "Amount sent $0.00 Overpayment carried $72.00"
+      + "Amount sent $0.00 Overpayment carried $72.00 Your account now "
+      + "This counts your whole account, later invoices included. Overpayment now carried $72.00"
   )
 }
 
@@ -172,6 +173,17 @@ test "a recorded title or reference wraps, and can't send codes to the terminal"
   sheet.invoices[1].title = odd
   paying.carry_out(edit sheet, :pay(1, account.Slip { ..samples.slip(), reference: odd }))
   expect write(sheet, 1).lines().all(row => row.char_count() <= width and not row.contains("\x1b"))
+}
+
+test "a refund's reference wraps too, and can't send codes to the terminal" {
+  var sheet = samples.overpaid()
+  sheet.account.add_refund(
+    account.Slip { ..samples.slip(), reference: "\x1b[2J long".repeat(30) },
+    1,
+  )
+  text = write(sheet, 1)
+  expect text.count("long") == 30
+  expect text.lines().all(row => row.char_count() <= width and not row.contains("\x1b"))
 }
 
 fn expected_changes(before: [Row], after: [Row]) -> Text {

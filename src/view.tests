@@ -868,3 +868,24 @@ test "no payment is voided without a warning, unless it could be recorded again 
     }
   }
 }
+
+const home = "\x1b[H"
+const end = "\x1b[F"
+
+test "the policy form shows its limits whole, wherever the cursor is" {
+  limit: money.Amount = each(3000, money.max_amount)
+  var desk = Desk.new((each(40..=80), 24)), terms = copy desk.app.sheet.policy
+  terms.covers[0].limit = limit
+  desk.app.set_policy(terms)
+  _ = desk.press("p")
+  for _ in 0..20 {
+    for key in [home, end, "\t"] {
+      form = desk.press(key)
+      for row in ["Injury 3 {money.figure(limit)} ", "Dental 180 500.00 ", "Routine 0 150.00 "] {
+        expect form.contains(row)
+      }
+    }
+  }
+
+  expect desk.session.focused_name() == "Owner"
+}

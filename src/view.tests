@@ -889,3 +889,58 @@ test "the policy form shows its limits whole, wherever the cursor is" {
 
   expect desk.session.focused_name() == "Owner"
 }
+
+// Each field that takes an amount, the keys that open its form, and how many Tabs then reach it.
+const amount_fields: [(Str, Str, Int); 10] = [
+  ("Charge", "a", 1),
+  ("Charge", "e", 1),
+  ("Split off", "s", 0),
+  ("Discount", "-", 0),
+  ("Amount", "Ar", 0),
+  ("Deductible", "p", 3),
+  ("Overall limit", "p", 5),
+  ("Injury limit", "p", 8),
+  ("Illness limit", "p", 11),
+  ("Routine limit", "p", 17),
+]
+
+test "no form cuts a typed amount short, with or without the cursor" (
+  drawn: money.Amount,
+  width: Columns,
+  height: Rows,
+) {
+  set_time_limit(120s)
+  (field, keys, tabs) = each(amount_fields)
+  for (amount, columns) in [(drawn, width), (money.max_amount, 40)] {
+    typed = dollars(amount)  // It's the longest way to write one.
+    var desk = Desk { app: App.new(samples.overpaid()), session: ui.Session.new((columns, height)) }
+    _ = desk.press("{keys}{"\t".repeat(tabs)}{clear}")
+    expect desk.session.focused_name() == field
+    for key in [typed[..], home, end] { expect desk.press(key).contains(" {typed} ") }
+
+    // A short screen may scroll the field away once the cursor has left it.
+    if height >= 24 { expect desk.press("\t").contains(" {typed} ") }
+  }
+}
+
+test "the refund form shows the most that can be refunded, however much that is" {
+  lines = each(1, 2, 5000)
+  var sheet = samples.biscuit()
+  sheet.policy = Policy { ..sheet.policy, deductible: 0, percent: 100, overall_limit: none }
+  sheet.invoices = [invoice.Invoice.new("Vet")]
+  for _ in 0..lines {
+    sheet.invoices[0].add(samples.item("2026-06-12", :illness, money.max_amount))
+  }
+
+  for percent in [100, 0] {
+    sheet.policy.percent = percent
+    paying.carry_out(edit sheet, :pay(0, samples.slip()))
+  }
+
+  for width in 40..=50 {
+    var desk = Desk { app: App.new(sheet), session: ui.Session.new((width, 24)) }
+    for keys in ["Ar", "\t"] {
+      expect desk.press(keys).contains("up to {dollars(money.max_amount * lines)} ")
+    }
+  }
+}

@@ -92,6 +92,8 @@ There are no open questions about the spec.
   succeeds. If the file can't be read to find out, the entry is refused, with advice to reopen it.
 - From 40 columns up, the screen drops columns sooner than cut an amount. Below 80 by 24, it may drop
   the sentences that give a line's reasons, then their amounts, and then the year's allowances.
+- From 40 columns up, a form's fields show their amounts whole. Below 52, the policy form shortens its
+  headings for that, and has room for a waiting period of six digits.
 - The invoice's discount is shown above the table's headings, where it takes no row at any size. The
   selected line's part is one more of its reasons, and the table gives way if those need over three
   rows.

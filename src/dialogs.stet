@@ -20,6 +20,7 @@ import ./repeats { Repeats }
 pub const scrollbar_width = 1
 pub const warning = Style { color: :yellow, bold: true }
 const label_width = 16
+const amount_width = 16  // For $999,999,999.99 and the cursor.
 
 // Any more would push the form off a screen of 24 rows, so they scroll.
 const max_payment_rows = 12
@@ -95,10 +96,10 @@ fn form_dialog<F>(
 }
 
 // Returns true at Enter.
-fn input(label: Str, edit value: Text, hint: Str = "") -> Bool {
+fn input(label: Str, edit value: Text, hint: Str = "", label_columns: Size = label_width) -> Bool {
   var is_entered = false
   ui.row(() => {
-    ui.label(label, style: Style { bold: ui.has_focus(label) }, width: :fixed(label_width))
+    ui.label(label, style: Style { bold: ui.has_focus(label) }, width: :fixed(label_columns))
     is_entered = ui.text_input(label, edit value, placeholder: hint)
   })
 
@@ -186,6 +187,12 @@ pub fn policy_dialog(title: Str, edit form: PolicyForm, accept: fn(Policy)) -> B
   )
 }
 
+// The columns of the policy's categories. The limits get the rest of the row.
+table CoverLayout | title_width: Size | wait_width: Size | headings: [Str; 3] {
+  wide            | label_width       | label_width      | ["Space to cover", "Days to wait", "Limit for each policy year"]
+  narrow          | 12                | 7                | ["Covered", "Days", "Yearly limit"]
+}
+
 fn policy_inputs(edit form: PolicyForm) -> Bool {
   if input("Owner", edit form.owner) { ui.focus("Pet") }
   if input("Pet", edit form.pet) { ui.focus("Start date") }
@@ -198,15 +205,19 @@ fn policy_inputs(edit form: PolicyForm) -> Bool {
   if input("Overall limit", edit form.overall_limit, "no limit") { ui.focus(Category.all[0].title) }
 
   ui.separator()
-  ui.row(style: ui.theme().muted, () => {
-    ui.label("Space to cover", width: :fixed(label_width))
-    ui.label("Days to wait", width: :fixed(label_width))
-    ui.label("Limit for each policy year")
+  var layout = CoverLayout.wide
+  ui.with_size(height: :fixed(1), (width, _) => {
+    if width < 2 * label_width + amount_width { layout = :narrow }
+    ui.row(style: ui.theme().muted, () => {
+      ui.label(layout.headings[0], width: :fixed(layout.title_width))
+      ui.label(layout.headings[1], width: :fixed(layout.wait_width))
+      ui.label(layout.headings[2])
+    })
   })
 
   var is_entered = false
   for at, edit cover in form.covers {
-    if cover_inputs(edit cover) {
+    if cover_inputs(edit cover, layout) {
       if Category.all.get(at + 1) is some(next) { ui.focus(next.title) } else { is_entered = true }
     }
   }
@@ -215,17 +226,20 @@ fn policy_inputs(edit form: PolicyForm) -> Bool {
 }
 
 // Returns true at Enter in the row's last control.
-fn cover_inputs(edit cover: CoverForm) -> Bool {
+fn cover_inputs(edit cover: CoverForm, layout: CoverLayout) -> Bool {
   (title, wait, limit) = (cover.category.title, cover.wait_field(), cover.limit_field())
   var is_entered = false
   ui.row(() => {
-    ui.row(width: :fixed(label_width), () => ui.checkbox(title, title, edit cover.is_covered))
+    ui.row(
+      width: :fixed(layout.title_width),
+      () => ui.checkbox(title, title, edit cover.is_covered),
+    )
     if ui.has_focus(title) and ui.is_pressed(:enter) {
       if cover.is_covered { ui.focus(wait) } else { is_entered = true }
     }
 
     if not cover.is_covered { return ui.label("excluded", style: ui.theme().muted) }
-    if ui.text_input(wait, edit cover.wait, placeholder: "0", width: :fixed(label_width)) {
+    if ui.text_input(wait, edit cover.wait, placeholder: "0", width: :fixed(layout.wait_width)) {
       ui.focus(limit)
     }
 
@@ -339,7 +353,13 @@ fn refund_dialog(edit app: App, edit form: RefundForm) -> Bool {
     "Record a refund from the owner",
     edit form,
     (edit typed) => {
-      if input("Amount", edit typed.amount, "up to {money.dollars(carried)}") { ui.focus("Date") }
+      // What's carried may be longer than any typed amount, so the label gives way to it.
+      hint = "up to {money.dollars(carried)}"
+      ui.with_size(height: :fixed(1), (width, _) => {
+        label_columns = (width - hint.size).clamp(0, label_width)
+        if input("Amount", edit typed.amount, hint, label_columns) { ui.focus("Date") }
+      })
+
       slip_inputs(edit typed.slip)
     },
     typed => {

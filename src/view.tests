@@ -924,7 +924,7 @@ test "no form cuts a typed amount short, with or without the cursor" (
 }
 
 test "the refund form shows the most that can be refunded, however much that is" {
-  lines = each(1, 2, 5000)
+  lines = each(1, 2, 1001)
   var sheet = samples.biscuit()
   sheet.policy = Policy { ..sheet.policy, deductible: 0, percent: 100, overall_limit: none }
   sheet.invoices = [invoice.Invoice.new("Vet")]

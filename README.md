@@ -216,6 +216,12 @@ and on the right row, is only tested.
   pays. That the explanation compares the right two, and pairs their lines, is only tested.
 - A new line never gets a number that a payment has recorded for its invoice, unless that payment is
   void.
+- No payment, refund or void takes effect, or is saved, when the file was opened by a rescue file's
+  name. That a symbolic link to one is recognized is only tested, as is that other names are accepted.
+- The possible repeats are counted exactly, and the invoice that's found is the earliest that they
+  match. Showing that in the payment form is only tested.
+- If an explanation has "Your account now", its last amount is "Overpayment now carried", and is what
+  the account carries. Printing it, when that section appears and which refunds it lists are only tested.
 
 **Dates**
 - No form gives a line a treatment date later than tomorrow, by the clock as the form is saved. That
@@ -241,16 +247,17 @@ right contents in the pet's file is only tested.
 - The other refusals of a payment, the dates of payments and refunds, the worksheet's status row, the
   account's screen, and the explanation's payments and REVISED mark. The refusals and each
   correction's lines are compared with the plain model.
+- The warning before a void, by random runs of payments and edits.
 - That neither a restart nor a second window pays an invoice again, even if the disk fails.
 - Longer runs of undo and redo, and the notices of changed payments, by random edits.
 - That a save reads back, and doesn't overwrite someone else's change. That includes a full disk, a
   power cut and two copies of the program on one file.
 - That the program does get to finish after a quit, Ctrl-C, a signal or a closed terminal, even with
   a second signal, and under simulated faults.
-- The rescue file's name, the closing message and the exit code, and that a rescue that doesn't fit
-  leaves nothing behind.
-- That the worksheet cuts no amount or reason short, on screens from 40 by 8 up, and that the
-  explanation wraps to fit.
+- The rescue file's name and notice, the closing message and the exit code, and that a rescue that
+  doesn't fit leaves nothing behind.
+- That the worksheet cuts no amount or reason short, and a form's fields no amount, on screens from 40
+  by 8 up, and that the explanation wraps to fit.
 - That the program doesn't crash, by random keys and on a worksheet of 10,000 lines.
 
 ## What's checked as it runs

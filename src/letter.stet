@@ -45,6 +45,7 @@ fn Page.amount(edit self, label: Str, amount: Usd, sign: Str = "") {
 
 pub fn write(sheet: Worksheet, at: Size) -> Text {
   claim never uses Clock  // It reads the same on any day.
+  claim before Page.account_now(_, books, _) { books == sheet.account }
 
   settled = Statement.of(sheet, at)
   var page = Page { text: "EXPLANATION OF PAYMENT\n\n" }
@@ -208,6 +209,13 @@ fn Page.part(edit self, part: Part) {
 
 // If an invoice's last payment left an overpayment, says what has become of that since.
 fn Page.account_now(edit self, books: Account, id: InvoiceId) {
+  // If there's a section at all, its last amount is the account's own.
+  claim @text == old @text
+    or (last Page.amount(_, label, amount, sign) returned _
+      and label == "Overpayment now carried"
+      and amount == books.carried()
+      and sign == "")
+
   last = books.entries.find_last_where(entry => entry.covers(id)) else return
   if books.entries[last].transfer.carried() == 0 { return }
 

@@ -91,6 +91,15 @@ fn record_if_asked(edit app: App, edit file: Storage, path: Path) {
     or any Storage.withdraw(_, _, written) returned false { written == app.sheet }
   claim app.request is none
 
+  // Nothing is recorded under a rescue file's name.
+  claim if path.name() is some(name)
+      and name.bytes.starts_with("rescue-")
+      and name.bytes.ends_with(".json") {
+    app.sheet == old app.sheet and Storage.save never called
+  }
+
+  claim before Storage.save(_, target, _) { storage.is_rescue(target) returned false }
+
   request = app.request.take() else return
   is_rescue = storage.is_rescue(path) catch e { return app.tell("NOT RECORDED: {e}") }
   if is_rescue { return app.tell(rescue_refusal) }

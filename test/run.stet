@@ -1,5 +1,6 @@
 // Runs the built program, PROGRAM, on terminals of its own, for what a fake one can't show.
 import exec
+import file_details
 import io
 import net
 import settings
@@ -129,6 +130,18 @@ fn correct_very_large_worksheet() {
   window.press("", "Surgery")
   window.press("v\x1b[F", "Line 5000, Surgery, from $999,999,999.99 to $0.00.")
   window.press("vAr50\r\r\r\x1b[F", "$4,999,999,999,900.00")
+  window.press("Av\x1b[F", "Overpayment now carried ........................ $4,999,999,999,900.00")
+}
+
+fn repeat_in_very_large_worksheet() {
+  io.save("rex.json", worksheet_json())
+  var window = Window.open("rex.json")
+  window.press("", "Unpaid")
+  window.press("\x1b[D$\r\r", "Recorded a payment of $9,999,999,999.90.")
+  window.press("\x1b[C$", "5,000 possible repeats")
+  window.press("", "The earliest match is invoice 500, Vet.")
+  window.press("\r\r", "Recorded a payment of $4,999,999,999,950.00.")
+  window.press("xAx", "Amounts have changed since.")
 }
 
 fn discount_very_large_worksheet() {
@@ -166,11 +179,24 @@ fn pay_in_two_windows() {
   if io.exists("rescue-miso.json") { panic("the refused payment was rescued") }
 }
 
+fn refuse_payment_in_rescue_file() {
+  io.save("rescue-bo.json", sample)
+  file_details.make_symlink("rescue-bo.json", "bo.json")
+  for name in ["rescue-bo.json", "bo.json"] {
+    var window = Window.open(name)
+    window.press("", "This is a rescue file.")
+    window.press("j1$", "NOT RECORDED: this is a rescue file.")
+    window.quit()
+  }
+}
+
 fn main() {
   review_very_large_worksheet()
   close_window_with_unsaved_work()
   hold_ctrl_c_with_unsaved_work()
   correct_very_large_worksheet()
   discount_very_large_worksheet()
+  repeat_in_very_large_worksheet()
   pay_in_two_windows()
+  refuse_payment_in_rescue_file()
 }

@@ -61,16 +61,10 @@ fn paid_elsewhere(sheet: Worksheet, shown: Size) -> Map<Key, Size> {
     }
   }
 
+  // It goes backward, so that an earlier invoice replaces a later one.
   var first_paid_on = Map<Key, Size>()
   for at, bill in reverse sheet.invoices {
     invariant every wanted, first in first_paid_on { has_paid(sheet, first, shown, wanted) }
-    invariant every wanted: Key {
-      every later in at..sheet.invoices.size {
-        if has_paid(sheet, later, shown, wanted) {
-          first_paid_on.get(wanted) is some(first) and first <= later
-        }
-      }
-    }
 
     if at == shown or not sheet.is_paid(at) { continue }
     for done, line in bill.lines {

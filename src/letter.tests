@@ -1,7 +1,8 @@
 import random
 import ./invoice { Invoice, Item }
 import ./model { Row, Terms, World, figure }
-import ./samples { item, reviewed, words_of }
+import ./reading { words_of }
+import ./samples { item, reviewed }
 
 const expected: [u8] = embed "../examples/biscuit-explanation.txt"
 

@@ -9,8 +9,10 @@ import unix { FakeTerminal }
 import extra/tui
 import ./category { Category }
 import ./invoice { Item }
+import ./keys { clear, ctrl_c, down, escape, left, right, save_form }
 import ./money
 import ./paying
+import ./reading { squeeze, words_of }
 import ./samples
 import ./statement
 import ./worksheet { Worksheet }
@@ -39,7 +41,7 @@ test "q quits, and the terminal is put back" {
 
 test "Ctrl-C isn't a success" {
   run_as_written()
-  Stdin.after(1s, "\x03")
+  Stdin.after(1s, ctrl_c)
   expect main() == 130
 }
 
@@ -81,7 +83,7 @@ test "a change is saved at once, even with more keys right behind it" {
 
 test "looking at a worksheet doesn't rewrite it" {
   run_as_written()
-  Stdin.after(1s, "\x1b[B\x1b[Dq")
+  Stdin.after(1s, "{down}{left}q")
   expect main() == 0 and Fs.files["biscuit.json"] == samples.biscuit_json
 }
 
@@ -165,7 +167,7 @@ test "a new worksheet asks for its policy, and is saved once it has one" {
 test "a new worksheet is kept, even with nothing but its policy" {
   run_as_written()
   io.remove("biscuit.json")
-  Stdin.after(1s, "Lee\rMiso\r2026-01-01\r100\r90\x13")
+  Stdin.after(1s, "Lee\rMiso\r2026-01-01\r100\r90{save_form}")
   Stdin.after(2s, "q")
   expect main() == 0 and storage.open("biscuit.json").1?.policy.pet == "Miso"
 }
@@ -173,7 +175,7 @@ test "a new worksheet is kept, even with nothing but its policy" {
 test "leaving a new worksheet's policy unfinished makes no file" {
   run_as_written()
   io.remove("biscuit.json")
-  Stdin.after(1s, "Lee\x1b")
+  Stdin.after(1s, "Lee{escape}")
   expect main() == 0 and not Fs.files.has("biscuit.json")
 }
 
@@ -187,7 +189,7 @@ test "an explanation is written to a file, and never over an earlier one" {
 
 test "the explanation that's written is of the invoice that's shown" {
   run_as_written()
-  Stdin.after(1s, "\x1b[Dwq")
+  Stdin.after(1s, "{left}wq")
   expect main() == 0
   expect io.read_text("explanation-biscuit-maple-vet-1042.txt").contains("Of the $158.00 charged")
 }
@@ -245,7 +247,7 @@ table Ending    | signal: unix.SignalKind? {
 
 fn end_after(delay: Duration, ending: Ending) {
   if ending.signal is some(signal) { return Signals.after(delay, signal) }
-  Stdin.after(delay, if ending == :quit { "qy" } else { "\x03" })
+  Stdin.after(delay, if ending == :quit { "qy" } else { ctrl_c })
 }
 
 // Deletes a line while the disk is full, and ends the session before the save is tried again.
@@ -363,12 +365,10 @@ fn clock_at(time_of_day: Duration) -> FakeClock {
 fn screen_of(output: [u8]) -> Text {
   var pane = tui.Pane.new(80, 24, 0)
   _ = pane.push(output)
-  pane.frame(0).text().words().list().join(" ")
+  squeeze(pane.frame(0).text())
 }
 
 fn saved_sheet() -> Worksheet { storage.open("biscuit.json").1 else panic("there's no file") }
-
-const clear = "\x15"
 
 test "a mistyped year is refused, and can be corrected" with Clock = clock_at(9h) {
   run_as_written()
@@ -402,7 +402,7 @@ test "the latest date moves on at midnight in UTC, even with the form open"
 
 test "a policy may start in the future" with Clock = clock_at(9h) {
   run_as_written()
-  Stdin.after(1s, "p\r\r{clear}2027-06-01\x13q")
+  Stdin.after(1s, "p\r\r{clear}2027-06-01{save_form}q")
   expect main() == 0 and saved_sheet().policy.start == samples.day("2027-06-01")
   expect statement.payments(saved_sheet()) == [0, 0]
 }
@@ -417,7 +417,7 @@ test "a saved line in the future is pointed out, and pays until it's deleted"
   })
 
   io.save("biscuit.json", sheet.encode())
-  Stdin.after(3s, "jjjje shot\x13")
+  Stdin.after(3s, "jjjje shot{save_form}")
   Stdin.after(5s, "\x1b")
   Stdin.after(6s, "dq")
   exit_code = main_while(() => {
@@ -488,19 +488,15 @@ test "no signal cuts the last save short, and nor does a window that's stuck in 
     and Fs.files["rescue-biscuit.json"] == after_deletion()
 }
 
-const left = "\x1b[D"
-const right = "\x1b[C"
-const save_form = "\x13"
-
 // The keys that README.md gives for finishing the sample, and those that pay its second invoice.
-const finish = "j1s65\rCheckup\r\x15Stitches\r4"
-const pay_by_check = "$\x152026-06-20\rCHK 1001\r"
+const finish = "j1s65\rCheckup\r{clear}Stitches\r4"
+const pay_by_check = "${clear}2026-06-20\rCHK 1001\r"
 
 // Starts the program, presses the keys and ends it again. Returns the screen after the keys.
 fn session(keys: Str) -> Text {
   run_as_written()
   Stdin.after(1s, keys)
-  Stdin.after(3s, "\x03")
+  Stdin.after(3s, ctrl_c)
   tasks.all(
     () => main(),
     () => {
@@ -518,7 +514,7 @@ fn saved_totals() -> (money.Usd, money.Usd) {
   (books.net_sent(), books.carried())
 }
 
-fn saved_explanation(at: Size) -> Text { samples.words_of(letter.write(saved_sheet(), at)) }
+fn saved_explanation(at: Size) -> Text { words_of(letter.write(saved_sheet(), at)) }
 
 const first_payment = "Payment on 2026-06-20 Reference: CHK 1001 Invoice paid $494.40 Maple Vet 1187 Amount sent $494.40"
 
@@ -579,7 +575,7 @@ test "a payment that failed here and was then made elsewhere isn't repeated or o
   Fs.free_bytes = 0
   Stdin.after(1s, pay_by_check)
   Stdin.after(3s, each(pay_by_check, "x"))
-  Stdin.after(5s, "\x03")
+  Stdin.after(5s, ctrl_c)
   _ = main_while(() => {
     Fs.free_bytes = 1 << 20
     pay_elsewhere()

@@ -64,11 +64,6 @@ pub fn part(id: InvoiceId, before: Total?, after: Amount) -> Part {
 
 pub fn slip() -> Slip { Slip { date: day("2026-06-20"), reference: "CHK 1001" } }
 
-// An explanation's words, without its line breaks, rules and dotted leaders.
-pub fn words_of(text: Str) -> Text {
-  text.words().filter(word => not word.trim_chars(ascii_set(".-")).is_empty()).join(" ")
-}
-
 // Steps that soon lead to corrections, overpayments, refunds and voids.
 pub type Step = pay(u8) | pay_new | toggle_mark(u8) | refund(u8) | void
 pub type Steps = List<Step> where it.size <= 16

@@ -2,17 +2,12 @@ import clock { FakeClock }
 import time { Date }
 import unicode
 import ./invoice { Item }
+import ./keys { clear, down, end, escape, home, left, page_down, right, save_form }
 import ./model { Row, Terms, World, figure }
+import ./reading { squeeze, words_of }
 import ./samples
 import ./worksheet { Worksheet }
 import ./payment
-
-const down = "\x1b[B"
-const escape = "\x1b"
-const clear = "\x15"
-const save = "\x13"
-const left = "\x1b[D"
-const right = "\x1b[C"
 
 // The program without a terminal.
 type Desk { app: App, session: ui.Session }
@@ -37,7 +32,7 @@ fn Desk.render(edit self) -> Text {
 // Returns the screen after these keys, with each run of spaces as one.
 fn Desk.press(edit self, keys: Str) -> Text {
   @session.send_keys(keys)
-  @render().lines().map(line => line.words().list().join(" ")).join("\n")
+  @render().lines().map(line => squeeze(line)).join("\n")
 }
 
 fn screen_after(keys: Str, size: (Int, Int) = (80, 24)) -> Text {
@@ -147,7 +142,7 @@ test "the panel gives the line's whole charge, and its payment after the limits"
 }
 
 test "a line that loses something at every step has all of its reasons in full" {
-  screen = screen_after("p\r\r\r{clear}1000\r\r{clear}2500{save}e\r{clear}12000{save}")
+  screen = screen_after("p\r\r\r{clear}1000\r\r{clear}2500{save_form}e\r{clear}12000{save_form}")
   expect screen.contains("$8,872.00.") and screen.contains("for all claims.")
 }
 
@@ -180,9 +175,6 @@ const scales = [1, 10, 100, 1_000_000]
 type Columns = Int where 40 <= it <= 120
 type Rows = Int where 8 <= it <= 40
 
-// The words from top to bottom, without borders or line breaks.
-fn prose(screen: Str) -> Text { screen.replace("│", " ").words().list().join(" ") }
-
 test "no screen cuts an amount or a reason short, or crowds out the table" (
   width: Columns,
   height: Rows,
@@ -200,7 +192,7 @@ test "no screen cuts an amount or a reason short, or crowds out the table" (
 
 test "from 80 by 24 up, every reason and allowance is shown" (width: Columns, height: Rows) {
   var desk = Desk.at_every_limit(each(scales), (max(width, 80), max(height, 24)))
-  shown = prose(desk.press(""))
+  shown = words_of(desk.press(""))
   settled = desk.app.statement()
   for reason in reasons.of(desk.app.sheet.policy, settled.discount(), settled.entries()[0]) {
     expect shown.contains("{dollars(reason.amount)} {reason.step.title} {reason.why}")
@@ -212,7 +204,7 @@ test "from 80 by 24 up, every reason and allowance is shown" (width: Columns, he
 }
 
 // Rules and dotted leaders may be broken anywhere.
-fn without_rules(text: Str) -> Text { prose(text.replace("-", "").replace(".", "")) }
+fn without_rules(text: Str) -> Text { words_of(text.replace("-", "").replace(".", "")) }
 
 test "v shows every word of the explanation, at any width" (width: Columns) {
   var desk = Desk.at_every_limit(each(scales), (width, 150))
@@ -251,13 +243,13 @@ test "the year's allowances are as they stand after the invoice that's shown" {
 test "what's left for the year is the lower of the two limits, if there's any" {
   var desk = Desk.new()
   overall_limit = "p\r\r\r\r\r{clear}"
-  screen = desk.press("{overall_limit}300{save}")
+  screen = desk.press("{overall_limit}300{save_form}")
   expect screen.contains("1 Leg X-rays Injury 240.00 240.00 80.00 64.00 64.00 128.00\n")
   expect screen.contains("3 Vaccinations Routine 135.00 135.00 135.00 108.00 108.00 42.00\n")
 
   // Illness has no limit of its own.
   expect desk.press("2").contains("Illness 240.00 240.00 80.00 64.00 64.00 128.00\n")
-  expect desk.press("{overall_limit}{save}")
+  expect desk.press("{overall_limit}{save_form}")
     .contains("Illness 240.00 240.00 80.00 64.00 64.00 no limit\n")
 }
 
@@ -320,19 +312,20 @@ test "a pre-existing line still pays nothing once it's edited" {
 
 test "a form stays with its line, though another is clicked behind it" {
   click_on_line_2 = "\x1b[<0;2;5M\x1b[<0;2;5m"
+  wheel_down = "\x1b[<65;2;5M"
   expect screen_after(click_on_line_2).contains("Line 2 ·")
 
   var desk = Desk.new()
   _ = desk.press("e")
-  _ = desk.press(each(click_on_line_2, "\x1b[<65;2;5M", "\x1b[6~"))  // or the wheel, or Page Down
-  _ = desk.press("{clear}Scan{save}")
+  _ = desk.press(each(click_on_line_2, wheel_down, page_down))
+  _ = desk.press("{clear}Scan{save_form}")
   expect desk.app.invoice().lines[..2].map(line => line.item.description)
     == ["Scan", "Stitches and checkup"]
 }
 
 test "a form that's refused says why, and goes to the input to mend" {
   var desk = Desk.new()
-  expect desk.press("a{save}").contains("Description can't be blank.")
+  expect desk.press("a{save_form}").contains("Description can't be blank.")
   expect desk.press("Exam\r12,50\r\r").contains("Charge must be an amount")
   expect desk.session.focused_name() == "Charge"
   expect desk.press("{clear}12.50\r{clear}2026-02-30\r").contains("Treated on must be a date")
@@ -353,8 +346,8 @@ test "every form dates a line as late as tomorrow, and no later" (minute: Minute
   treated = Date.from_day_number(minute / (24 * 60) + days_ahead)
   (keys, is_already_dated) = match each(Dating.all) {
     :typed_in_new_line => (Text("aBooster\r5\r{clear}{treated}\r"), false)
-    :offered_to_new_line => (Text("aBooster\r5{save}"), true)
-    :typed_in_edit => (Text("e{clear}Booster\r\r{clear}{treated}{save}"), false)
+    :offered_to_new_line => (Text("aBooster\r5{save_form}"), true)
+    :typed_in_edit => (Text("e{clear}Booster\r\r{clear}{treated}{save_form}"), false)
     :kept_by_edit => (Text("e{clear}Booster\r\r\r"), true)
     :kept_by_split => (Text("s5\rBooster\r\r"), true)
   }
@@ -371,7 +364,7 @@ test "every form dates a line as late as tomorrow, and no later" (minute: Minute
     expect desk.app.line()?.item.treated == treated
   } else {
     expect desk.app.dialog is not none and desk.app.sheet == before
-    expect screen.contains("Booster") and prose(screen).contains("in the future")
+    expect screen.contains("Booster") and words_of(screen).contains("in the future")
   }
 }
 
@@ -391,7 +384,7 @@ test "neither part of a pre-existing line is paid" {
 }
 
 test "a split has to leave something on both lines" {
-  expect screen_after("s{each("0", "240", "240.01")}\rPart{save}")
+  expect screen_after("s{each("0", "240", "240.01")}\rPart{save_form}")
     .contains("Split off must be more than 0 and less than $240.00.")
 }
 
@@ -422,10 +415,10 @@ test "an invoice can be deleted and brought back, unless it's the only one" {
 }
 
 test "new terms settle every invoice again" {
-  screen = screen_after("p\r\r\r{clear}0\r{clear}100%{save}")
+  screen = screen_after("p\r\r\r{clear}0\r{clear}100%{save_form}")
   expect screen.contains("at 100%") and screen.contains("Total 845.49 375.00 375.00 375.00 375.00")
   expect screen.contains("Maple Vet 1042 now pays $90.00, not $0.00.\n1 more changed too.")
-  expect screen_after("p{save}u").contains("nothing to undo")
+  expect screen_after("p{save_form}u").contains("nothing to undo")
 }
 
 test "v shows the owner's explanation, and changes nothing" {
@@ -459,7 +452,7 @@ const actions = [
   "nVet\r",
   "-{clear}99.99\r",
   "-{clear}800\r",
-  "p\r\r{clear}2026-06-12{save}",
+  "p\r\r{clear}2026-06-12{save_form}",
 ]
 
 test "no keys break the screen, and undo takes them all back" (choices: List<u8>, columns: u8) {
@@ -508,7 +501,7 @@ test "the payment form keeps its inputs in view, however many corrections there 
   }
 
   desk.app.set_policy(Policy { ..desk.app.sheet.policy, percent: 0 })
-  form = desk.press("${clear}soon{save}")
+  form = desk.press("${clear}soon{save_form}")
   for shown in [
     "Correction to Maple Vet 1187 -$494.40",
     "Overpayment carried $734.40",
@@ -518,7 +511,7 @@ test "the payment form keeps its inputs in view, however many corrections there 
     expect form.contains(shown)
   }
 
-  expect desk.press("\x1b[6~".repeat(3)).contains("Correction to Vet 30 -$8.00")
+  expect desk.press(page_down.repeat(3)).contains("Correction to Vet 30 -$8.00")
 }
 
 test "a deleted line and the one that's added after a restart are told apart" {
@@ -530,7 +523,7 @@ test "a deleted line and the one that's added after a restart are told apart" {
   expect desk.press("aBandage\r65\r{clear}2026-06-12\r$").contains("Renamed is a DRAFT")
   expect desk.press("{left}$").contains("Renamed is a DRAFT")
   expect desk.press("{right}jjjj1").contains("Changed by +$10.00")
-  expect samples.words_of(letter.write(desk.app.sheet, 1)).contains(
+  expect words_of(letter.write(desk.app.sheet, 1)).contains(
     "from $494.40 to $504.40. The difference of +$10.00 isn't settled yet. "
       + "Line 5, Checkup, from $42.00 to $0.00. Line 6, Bandage, from $0.00 to $52.00. For Dana"
   )
@@ -539,7 +532,7 @@ test "a deleted line and the one that's added after a restart are told apart" {
 test "A lists the invoices, the entries and the totals, and changes nothing" {
   var desk = Desk.paid()
   before = desk.press("{left}1j")
-  expect prose(desk.press("A")).contains(
+  expect words_of(desk.press("A")).contains(
     "Invoice Pays now Recorded Difference Maple Vet 1042 $0.00 unpaid $0.00 "
       + "Maple Vet 1187 $548.80 $494.40 +$54.40 "
       + "Entries 1. Payment on 2026-06-20, reference CHK 1001 $494.40 "
@@ -559,10 +552,10 @@ test "the account scrolls" {
 test "neither the account nor the payment form cuts an amount short" (width: Columns) {
   var desk = Desk.at_every_limit(each(scales), (width, 40))
   [status] = paying.statuses(desk.app.sheet) else panic("there's one invoice")
-  expect prose(desk.press("$")).contains("Amount sent {dollars(status.difference())} ")
+  expect words_of(desk.press("$")).contains("Amount sent {dollars(status.difference())} ")
 
   _ = desk.press(escape)
-  shown = prose(desk.press("A"))
+  shown = words_of(desk.press("A"))
   expect shown.contains(" {dollars(status.now)} ")
     and shown.contains(" +{dollars(status.difference())} ")
   expect shown.contains("Net amount sent {dollars(status.recorded else 0)} ")
@@ -600,12 +593,12 @@ test "no deletion or edit of a line brings the total below the discount" {
   expect desk.press("d").contains(
     "\nCan't delete: that would bring the total to $200.00, below the $250.00 discount.\n"
   )
-  expect prose(desk.press("e\r{clear}49.99\r\r"))
+  expect words_of(desk.press("e\r{clear}49.99\r\r"))
     .contains("Charge would bring the total to $249.99, below the $250.00")
   expect desk.session.focused_name() == "Charge"
   expect desk.app.sheet == samples.oak(discount: 250) and not desk.app.is_unsaved
 
-  expect desk.press("{clear}50{save}").contains("Total 250.00 0.00 0.00 0.00 0.00\n")
+  expect desk.press("{clear}50{save_form}").contains("Total 250.00 0.00 0.00 0.00 0.00\n")
 }
 
 test "a line can be deleted if that leaves just the discount" {
@@ -775,9 +768,9 @@ test "a possible repeat is in view at 80 by 24, however many corrections there a
   desk.app.set_policy(Policy { ..desk.app.sheet.policy, percent: 0 })
   for (keys, correction) in [
     (Text("$"), Text("Oak")),
-    ("{clear}soon{save}", "Oak"),
+    ("{clear}soon{save_form}", "Oak"),
     ("\t", "Oak"),
-    ("\x1b[6~".repeat(9), "Vet {others} "),
+    (page_down.repeat(9), "Vet {others} "),
   ] {
     form = desk.press(keys)
     for shown in [
@@ -802,7 +795,7 @@ fn Desk.void_question(edit self) -> Text {
   }
 
   question = middle.cut_text("╮").1 else panic("there's no question")
-  prose(question.cut_text("╰").0)
+  words_of(question.cut_text("╰").0)
 }
 
 // Leaves the question, and then the account.
@@ -868,9 +861,6 @@ test "no payment is voided without a warning, unless it could be recorded again 
     }
   }
 }
-
-const home = "\x1b[H"
-const end = "\x1b[F"
 
 test "the policy form shows its limits whole, wherever the cursor is" {
   limit: money.Amount = each(3000, money.max_amount)

@@ -6,6 +6,7 @@ import ./invoice { Invoice, InvoiceId, Item, Split }
 import ./money { Amount, Total, Usd }
 import ./paying
 import ./payment { PaidLine, Part }
+import ./policy { Cover }
 import ./worksheet { Worksheet }
 
 pub const biscuit_json: [u8] = embed "../examples/biscuit.json"
@@ -47,6 +48,28 @@ pub fn oak(discount: Amount = 0) -> Worksheet {
   bill.add(Item { ..item("2026-07-01", :food, 50), description: "Treats" })
   bill.set_discount(discount)
   sheet.invoices.push(bill)
+  sheet
+}
+
+// Every category has a limit, and the only line loses something at every step. A test that calls
+// this runs with amounts of several lengths, and with and without a discount.
+pub fn each_at_every_limit() -> Worksheet {
+  var sheet = biscuit()
+  unit = Usd.units(100 * each(1, 10, 100, 1_000_000))
+  sheet.policy.deductible = unit * 100
+  sheet.policy.overall_limit = unit * 200
+  sheet.policy.covers = Category.all.map(category => Cover { category, limit: unit * 300 })
+  sheet.invoices = [Invoice.new("Vet")]
+  sheet.invoices[0].add(item("2026-06-12", :injury, unit * 999))
+  sheet.invoices[0].set_discount(unit * each(0, 111))
+
+  // It may also have been paid under a lower limit, so that it has changed.
+  if each(false, true) {
+    sheet.policy.overall_limit = unit
+    paying.carry_out(edit sheet, :pay(0, slip()))
+    sheet.policy.overall_limit = unit * 200
+  }
+
   sheet
 }
 

@@ -4,41 +4,10 @@ import unicode
 import ./invoice { Item }
 import ./keys { clear, down, end, escape, home, left, page_down, right, save_form }
 import ./model { Row, Terms, World, figure }
-import ./reading { squeeze, words_of }
+import ./reading { words_of }
 import ./samples
 import ./worksheet { Worksheet }
 import ./payment
-
-// The program without a terminal.
-type Desk { app: App, session: ui.Session }
-
-fn Desk.new(size: (Int, Int) = (80, 24)) -> Desk {
-  Desk { app: App.new(samples.biscuit()), session: ui.Session.new(size) }
-}
-
-// The reviewed sample, with its second invoice paid.
-fn Desk.paid(size: (Int, Int) = (80, 24)) -> Desk {
-  Desk { app: App.new(samples.paid()), session: ui.Session.new(size) }
-}
-
-fn Desk.oak(discount: money.Amount = 0, size: (Int, Int) = (80, 24)) -> Desk {
-  Desk { app: App.new(samples.oak(discount)), session: ui.Session.new(size) }
-}
-
-fn Desk.render(edit self) -> Text {
-  @session.render((edit provider) => with ui.View = edit provider { show(edit @app) }).text()
-}
-
-// Returns the screen after these keys, with each run of spaces as one.
-fn Desk.press(edit self, keys: Str) -> Text {
-  @session.send_keys(keys)
-  @render().lines().map(line => squeeze(line)).join("\n")
-}
-
-fn screen_after(keys: Str, size: (Int, Int) = (80, 24)) -> Text {
-  var desk = Desk.new(size)
-  desk.press(keys)
-}
 
 test "the columns show each amount shrinking, and what's left for the year" {
   screen = screen_after("")
@@ -56,7 +25,7 @@ test "a wide screen has more columns, and a narrow one keeps the charge and the 
 }
 
 test "a narrow screen never cuts an amount short" {
-  var desk = Desk.new((each(50..=150), 24))
+  var desk = Desk.new(samples.biscuit(), (each(50..=150), 24))
   _ = desk.press("e\r{clear}999999999.99\r\r")
   rows = desk.press("").lines()
   expect rows[3].contains(" 999,999,999.99 ") and rows[3].contains(" 3,000.00")
@@ -95,7 +64,7 @@ test "every figure in the table agrees with a plain model" (world: World) {
   settled = world.settled()
   history = settled.flat_map(rows => rows)
   rows = settled[settled.size - 1]
-  var desk = Desk { app: App.new(world.sheet()), session: ui.Session.new((140, rows.size + 24)) }
+  var desk = Desk.new(world.sheet(), (140, rows.size + 24))
   screen = desk.press("").lines()
   for at, row in rows {
     left_for_year = expected_left(world.terms, history, row.line)
@@ -108,7 +77,7 @@ test "every figure in the table agrees with a plain model" (world: World) {
 
 test "no description moves a line's class or amounts" (drawn: Text) {
   description = each("", "\t", "\n", "\x1b", "\u{200e}", "\u{301}", "診") + drawn
-  var desk = Desk.new()
+  var desk = Desk.new(samples.biscuit())
   desk.app.set_item(Item { ..desk.app.invoice().lines[0].item, description })
   row = desk.render().lines()[3]
   expect row.ends_with(" Injury  240.00  240.00   80.00  64.00  64.00 2,936.00")
@@ -150,36 +119,11 @@ test "the explanation keeps its amounts on a narrower screen" {
   expect screen_after("v", (72, 40)).contains("-$415.50")
 }
 
-// Every category has a limit, and the first line loses something at every step.
-fn Desk.at_every_limit(scale: Int, size: (Int, Int)) -> Desk {
-  var sheet = samples.biscuit()
-  unit = Usd.units(100 * scale)
-  sheet.policy.deductible = unit * 100
-  sheet.policy.overall_limit = unit * 200
-  sheet.policy.covers = Category.all.map(category => policy.Cover { category, limit: unit * 300 })
-  sheet.invoices = [invoice.Invoice.new("Vet")]
-  sheet.invoices[0].add(samples.item("2026-06-12", :injury, unit * 999))
-  sheet.invoices[0].set_discount(unit * each(0, 111))
-
-  // It may also have been paid under a lower limit, so that it has changed.
-  if each(false, true) {
-    sheet.policy.overall_limit = unit
-    paying.carry_out(edit sheet, :pay(0, samples.slip()))
-    sheet.policy.overall_limit = unit * 200
-  }
-
-  Desk { app: App.new(sheet), session: ui.Session.new(size) }
-}
-
-const scales = [1, 10, 100, 1_000_000]
-type Columns = Int where 40 <= it <= 120
-type Rows = Int where 8 <= it <= 40
-
 test "no screen cuts an amount or a reason short, or crowds out the table" (
   width: Columns,
   height: Rows,
 ) {
-  var desk = Desk.at_every_limit(each(scales), (width, height))
+  var desk = Desk.new(samples.each_at_every_limit(), (width, height))
   charge = desk.app.invoice().lines[0].item.charge
   rows = desk.press("").lines()
   expect rows[3].starts_with("1 ") and rows[3].contains(" {money.figure(charge)} ")
@@ -191,7 +135,7 @@ test "no screen cuts an amount or a reason short, or crowds out the table" (
 }
 
 test "from 80 by 24 up, every reason and allowance is shown" (width: Columns, height: Rows) {
-  var desk = Desk.at_every_limit(each(scales), (max(width, 80), max(height, 24)))
+  var desk = Desk.new(samples.each_at_every_limit(), (max(width, 80), max(height, 24)))
   shown = words_of(desk.press(""))
   settled = desk.app.statement()
   for reason in reasons.of(desk.app.sheet.policy, settled.discount(), settled.entries()[0]) {
@@ -207,19 +151,14 @@ test "from 80 by 24 up, every reason and allowance is shown" (width: Columns, he
 fn without_rules(text: Str) -> Text { words_of(text.replace("-", "").replace(".", "")) }
 
 test "v shows every word of the explanation, at any width" (width: Columns) {
-  var desk = Desk.at_every_limit(each(scales), (width, 150))
-  margin = max(width - 80, 0) / 2  // The worksheet shows on both sides of the dialog.
+  var desk = Desk.new(samples.each_at_every_limit(), (width, 150))
   _ = desk.press("v")
-  var dialog = ""
-  for row in desk.render().lines() {
-    for char in row.char_list()[margin..].first_items(80) { dialog.push_char(char) }
-  }
-
-  expect without_rules(dialog).contains(without_rules(letter.write(desk.app.sheet, 0)))
+  expect without_rules(desk.dialog_words("For the owner"))
+    .contains(without_rules(letter.write(desk.app.sheet, 0)))
 }
 
 test "the allowances are those of the selected line's policy year" {
-  var desk = Desk.new()
+  var desk = Desk.new(samples.biscuit())
   expect desk.press("aBooster\r300\r{clear}2027-03-01\r4")
     .contains("Left: All claims $4,960.00 · Injury $3,000.00 · Dental $500.00 · Routine $110.00")
   expect desk.press("k")
@@ -241,7 +180,7 @@ test "the year's allowances are as they stand after the invoice that's shown" {
 }
 
 test "what's left for the year is the lower of the two limits, if there's any" {
-  var desk = Desk.new()
+  var desk = Desk.new(samples.biscuit())
   overall_limit = "p\r\r\r\r\r{clear}"
   screen = desk.press("{overall_limit}300{save_form}")
   expect screen.contains("1 Leg X-rays Injury 240.00 240.00 80.00 64.00 64.00 128.00\n")
@@ -261,7 +200,7 @@ test "a digit classifies the selected line, and the payment follows" {
 }
 
 test "moving a line changes the order on the screen, and no amount" {
-  var desk = Desk.new()
+  var desk = Desk.new(samples.biscuit())
   before = desk.press("")
   after = desk.press("KJJJJ")
   expect desk.app.invoice().lines.map(line => line.number) == [2, 3, 4, 1]
@@ -270,7 +209,7 @@ test "moving a line changes the order on the screen, and no amount" {
 }
 
 test "undo goes back to the invoice and the line that were changed" {
-  var desk = Desk.new()
+  var desk = Desk.new(samples.biscuit())
   expect desk.press(down + "d").contains("Deleted line 2.")
   expect desk.press(left + "u") == screen_after(down)
   expect not desk.press("U").contains("Stitches")
@@ -280,20 +219,20 @@ test "undo goes back to the invoice and the line that were changed" {
 }
 
 test "keys for a line do nothing in an empty invoice" {
-  var desk = Desk.new()
+  var desk = Desk.new(samples.biscuit())
   _ = desk.press("dddd")
   expect desk.press("d1xJK").contains("Total 0.00")
   expect desk.press("uuuu") == screen_after("")
 }
 
 test "a new line goes last, unclassified, with its neighbor's date" {
-  var desk = Desk.new((120, 24))
+  var desk = Desk.new(samples.biscuit(), (120, 24))
   expect desk.press("aQuick exam\r$1,020.5\r\r").contains("5 2026-06-12 Quick exam ? 1,020.50 0.00")
   expect desk.press("2").contains("Quick exam Illness 1,020.50 1,020.50 1,020.50 816.40")
 }
 
 test "a description that's pasted with tabs leaves the amounts in view, and reads well" {
-  var desk = Desk.new()
+  var desk = Desk.new(samples.biscuit())
   expect desk.press("a\x1b[200~4410\tExam\t1\x1b[201~\r100\r\r2")
     .contains("5 4410 Exam 1 Illness 100.00 100.00 100.00 80.00 80.00 4,748.00\n")
   expect letter.write(desk.app.sheet, 1).contains("4410 Exam 1 (2026-06-12")
@@ -315,7 +254,7 @@ test "a form stays with its line, though another is clicked behind it" {
   wheel_down = "\x1b[<65;2;5M"
   expect screen_after(click_on_line_2).contains("Line 2 ·")
 
-  var desk = Desk.new()
+  var desk = Desk.new(samples.biscuit())
   _ = desk.press("e")
   _ = desk.press(each(click_on_line_2, wheel_down, page_down))
   _ = desk.press("{clear}Scan{save_form}")
@@ -324,7 +263,7 @@ test "a form stays with its line, though another is clicked behind it" {
 }
 
 test "a form that's refused says why, and goes to the input to mend" {
-  var desk = Desk.new()
+  var desk = Desk.new(samples.biscuit())
   expect desk.press("a{save_form}").contains("Description can't be blank.")
   expect desk.press("Exam\r12,50\r\r").contains("Charge must be an amount")
   expect desk.session.focused_name() == "Charge"
@@ -352,7 +291,7 @@ test "every form dates a line as late as tomorrow, and no later" (minute: Minute
     :kept_by_split => (Text("s5\rBooster\r\r"), true)
   }
 
-  var desk = Desk.new()
+  var desk = Desk.new(samples.biscuit())
   if is_already_dated {
     desk.app.set_item(Item { ..desk.app.invoice().lines[0].item, treated })
   }
@@ -369,7 +308,7 @@ test "every form dates a line as late as tomorrow, and no later" (minute: Minute
 }
 
 test "a mixed line is split, and each part gets its own class" {
-  var desk = Desk.new()
+  var desk = Desk.new(samples.biscuit())
   expect desk.press(down + "1s65").contains("That leaves $350.50.")
   screen = desk.press("\rCheckup\r{clear}Stitches\r4")
   expect screen.contains("2 Stitches Injury 350.50 350.50 190.50 152.40 152.40")
@@ -389,13 +328,13 @@ test "a split has to leave something on both lines" {
 }
 
 test "a part of a part still names the vet's own line" {
-  var desk = Desk.new()
+  var desk = Desk.new(samples.biscuit())
   _ = desk.press("s100\rSedation\r\rs10\rSyringe\r\r")
   expect desk.app.invoice().lines[..3].all(line => line.item.split_from == "Leg X-rays")
 }
 
 test "a new invoice carries on from the year's earlier ones" {
-  var desk = Desk.new()
+  var desk = Desk.new(samples.biscuit())
   expect desk.press("nOak Vet 7\r").contains("Oak Vet 7 1 to classify ← invoice 3 of 3")
   expect desk.press("aBooster\r100\r2026-04-01\r4")
     .contains("Routine 100.00 100.00 100.00 80.00 42.00")
@@ -437,7 +376,7 @@ test "? lists the keys, and j and k move the selection" {
 }
 
 test "q asks first while a change is unsaved" {
-  var desk = Desk.new()
+  var desk = Desk.new(samples.biscuit())
   expect desk.press("dq").contains("Your changes aren't saved") and not desk.session.has_quit()
   expect not desk.press(escape).contains("aren't saved") and not desk.session.has_quit()
   _ = desk.press("qy")
@@ -456,7 +395,7 @@ const actions = [
 ]
 
 test "no keys break the screen, and undo takes them all back" (choices: List<u8>, columns: u8) {
-  var desk = Desk.new((columns + 1, 24))
+  var desk = Desk.new(samples.biscuit(), (columns + 1, 24))
   _ = desk.press("")
   for choice in choices.first_items(40) {
     if choice % 4 == 0 {
@@ -478,7 +417,7 @@ test "no keys break the screen, and undo takes them all back" (choices: List<u8>
 test "every invoice says whether it's paid, and how many have changed" {
   expect screen_after("").contains("\nUnpaid\n")
 
-  var desk = Desk.paid()
+  var desk = Desk.new(samples.paid())
   expect desk.press("").contains("\nPaid\n") and desk.press(left).contains("\nUnpaid\n")
   expect desk.press("1").contains("\nUnpaid · 1 invoice has changed\n")
   expect desk.press(right).contains("\nChanged by +$54.40 · 1 invoice has changed\n")
@@ -487,13 +426,13 @@ test "every invoice says whether it's paid, and how many have changed" {
 }
 
 test "at 80 by 24 the status takes one row, and leaves the table nine lines" {
-  var desk = Desk.paid()
+  var desk = Desk.new(samples.paid())
   screen = desk.press("aExtra\r5\r\r1".repeat(10))
   expect screen.contains("1 invoice has changed") and screen.count(" Extra Injury ") == 9
 }
 
 test "the payment form keeps its inputs in view, however many corrections there are" {
-  var desk = Desk.paid()
+  var desk = Desk.new(samples.paid())
   for number in 1..=30 {
     desk.app.add_invoice("Vet {number}")
     desk.app.add_line(samples.item("2026-07-01", :illness, 10))
@@ -515,7 +454,7 @@ test "the payment form keeps its inputs in view, however many corrections there 
 }
 
 test "a deleted line and the one that's added after a restart are told apart" {
-  var desk = Desk.paid()
+  var desk = Desk.new(samples.paid())
   expect desk.press("JJJr{clear}Renamed\r").contains("\nPaid\n")
   expect desk.press("kkd").contains("Deleted line 5.")
 
@@ -530,7 +469,7 @@ test "a deleted line and the one that's added after a restart are told apart" {
 }
 
 test "A lists the invoices, the entries and the totals, and changes nothing" {
-  var desk = Desk.paid()
+  var desk = Desk.new(samples.paid())
   before = desk.press("{left}1j")
   expect words_of(desk.press("A")).contains(
     "Invoice Pays now Recorded Difference Maple Vet 1042 $0.00 unpaid $0.00 "
@@ -544,13 +483,13 @@ test "A lists the invoices, the entries and the totals, and changes nothing" {
 }
 
 test "the account scrolls" {
-  var desk = Desk.paid((80, 10))
+  var desk = Desk.new(samples.paid(), (80, 10))
   expect not desk.press("A").contains("Net amount sent")
   expect desk.press(down.repeat(10)).contains("Net amount sent $494.40")
 }
 
 test "neither the account nor the payment form cuts an amount short" (width: Columns) {
-  var desk = Desk.at_every_limit(each(scales), (width, 40))
+  var desk = Desk.new(samples.each_at_every_limit(), (width, 40))
   [status] = paying.statuses(desk.app.sheet) else panic("there's one invoice")
   expect words_of(desk.press("$")).contains("Amount sent {dollars(status.difference())} ")
 
@@ -564,7 +503,7 @@ test "neither the account nor the payment form cuts an amount short" (width: Col
 const account_actions = ["$\r\r", "x$\r\r", "Ar1\r\r\r", "Axy"]
 
 test "no keys break the screen of a worksheet with payments" (choices: List<u8>, columns: u8) {
-  var desk = Desk.paid((columns + 1, 24))
+  var desk = Desk.new(samples.paid(), (columns + 1, 24))
   _ = desk.press("")
   for choice in choices.first_items(40) {
     if choice % 4 == 0 {
@@ -583,13 +522,13 @@ test "no keys break the screen of a worksheet with payments" (choices: List<u8>,
 }
 
 test "the payment form's amounts line up" {
-  var desk = Desk.new()
+  var desk = Desk.new(samples.biscuit())
   _ = desk.press("j1$")
   expect desk.render().count(" $504.40  │") == 2
 }
 
 test "no deletion or edit of a line brings the total below the discount" {
-  var desk = Desk.oak(discount: 250)
+  var desk = Desk.new(samples.oak(discount: 250))
   expect desk.press("d").contains(
     "\nCan't delete: that would bring the total to $200.00, below the $250.00 discount.\n"
   )
@@ -602,19 +541,19 @@ test "no deletion or edit of a line brings the total below the discount" {
 }
 
 test "a line can be deleted if that leaves just the discount" {
-  var desk = Desk.oak(discount: 200)
+  var desk = Desk.new(samples.oak(discount: 200))
   expect desk.press("d").contains("Deleted line 1.") and desk.app.invoice().discount == 200
 }
 
 test "- offers the present discount, which can be changed, undone and removed" {
   expect screen_after("?").contains("- Take a discount off the whole invoice")
 
-  var desk = Desk.oak()
+  var desk = Desk.new(samples.oak())
   expect desk.press("-50\r-").contains("Discount 50.00")
   expect desk.press("{clear}100\r").contains("Total 500.00 360.00 360.00 288.00 288.00\n")
   expect desk.press("u").contains("Total 500.00 405.00 405.00 324.00 324.00\n")
 
-  var plain = Desk.oak()
+  var plain = Desk.new(samples.oak())
   expect desk.press("-{clear}{each("", " ", "0")}\r") == plain.press("")
   expect desk.app.statement().paid() == 360
   expect letter.write(desk.app.sheet, 2) == letter.write(samples.oak(), 2)
@@ -627,13 +566,13 @@ test "a discount has to be an amount, and no more than the invoice's total" {
     ("ten", "Discount must be an amount"),
   )
 
-  var desk = Desk.oak()
+  var desk = Desk.new(samples.oak())
   expect desk.press("-{typed}\r").contains(complaint) and desk.app.sheet == samples.oak()
   expect screen_after("nEmpty\r-1\r").contains("can't be more than the $0.00 charged.")
 }
 
 test "a discount of the whole bill is each line's only reason" {
-  var desk = Desk.oak()
+  var desk = Desk.new(samples.oak())
   expect desk.press("-500\r").contains("Total 500.00 0.00 0.00 0.00 0.00\n")
   for entry in desk.app.statement().entries() {
     expect reasons.of(desk.app.sheet.policy, 500, entry).map(reason => reason.step) == [:discount]
@@ -646,7 +585,7 @@ fn Desk.discount_parts(self) -> List<Usd> {
 }
 
 test "the discount is spread afresh when a line is split or added" {
-  var desk = Desk.oak(discount: 50)
+  var desk = Desk.new(samples.oak(discount: 50))
   expect desk.press("s").contains("Split a charge of $300.00")
   _ = desk.press("100\rPadding\r\r")
   expect desk.discount_parts() == [20, 10, 15, 5] and desk.app.statement().paid() == 324
@@ -657,7 +596,7 @@ test "the discount is spread afresh when a line is split or added" {
 }
 
 test "a discount leaves more of the deductible for a later invoice" {
-  var desk = Desk { app: App.new(samples.reviewed()), session: ui.Session.new((80, 24)) }
+  var desk = Desk.new(samples.reviewed())
   screen = desk.press("{left}-15.80\r")
   expect screen.contains("$6.80 Discount This is part of the $15.80 discount.")
   expect screen.contains("$61.20 Not covered This was day 9 of the 14-day waiting period")
@@ -668,7 +607,7 @@ test "a discount leaves more of the deductible for a later invoice" {
 
 test "an invoice's discount is shown, and costs the table no row at 80 by 24" {
   discount: money.Amount = each(0, 50)
-  var desk = Desk.oak(discount)
+  var desk = Desk.new(samples.oak(discount))
   desk.app.record(:pay(2, samples.slip()))
   screen = desk.press("aExtra\r5\r\r1".repeat(10))
   expect screen.count(" Extra Injury ") == 9
@@ -681,7 +620,7 @@ test "every screen shows the whole discount, and moves no heading for it" (
   width: Columns,
   height: Rows,
 ) {
-  var desk = Desk.at_every_limit(each(scales), (width, height))
+  var desk = Desk.new(samples.each_at_every_limit(), (width, height))
   discount = desk.app.invoice().discount
   rows = desk.render().lines()
   expect rows[1].starts_with("Discount {dollars(discount)}") == (discount > 0)
@@ -737,7 +676,7 @@ test "the payment form warns of just the lines that another paid invoice has too
       }
     }
 
-    var desk = Desk { app: App.new(sheet), session: ui.Session.new((80, 24)) }
+    var desk = Desk.new(sheet)
     desk.app.turn_to(shown)
     form = desk.press("$")
     expect form.contains("Amount sent {dollars(quoted.sent)} ")
@@ -752,7 +691,7 @@ test "the payment form warns of just the lines that another paid invoice has too
 
 test "a possible repeat is in view at 80 by 24, however many corrections there are" {
   title = each(Text("Oak Vet 77"), "Oak " + "and Elm ".repeat(each(10, 200)))
-  var desk = Desk.oak()
+  var desk = Desk.new(samples.oak())
   desk.app.rename_invoice(title)
   desk.app.record(:pay(2, samples.slip()))
   others = each(1, 8, 12, 30)
@@ -786,16 +725,10 @@ test "a possible repeat is in view at 80 by 24, however many corrections there a
   }
 }
 
-// Asks to void the latest entry, and returns the question without the account that's around it.
+// Asks to void the latest entry, and returns the question.
 fn Desk.void_question(edit self) -> Text {
   _ = @press("Ax")
-  var middle = ""
-  for row in @render().lines() {
-    for char in row.char_list()[15..65] { middle.push_char(char) }
-  }
-
-  question = middle.cut_text("╮").1 else panic("there's no question")
-  words_of(question.cut_text("╰").0)
+  @dialog_words("Void the latest entry?")
 }
 
 // Leaves the question, and then the account.
@@ -806,7 +739,7 @@ fn Desk.cancel_void(edit self) {
 const void_warning = "Amounts have changed since. Recording it again would use the new ones, so don't void it if the money was really sent."
 
 test "the question before a void warns while the payment couldn't be recorded as it was" {
-  var desk = Desk.paid()
+  var desk = Desk.new(samples.paid())
   plain = desk.void_question()
   expect plain
     == "The payment of $494.40 on 2026-06-20, reference CHK 1001 will stay listed, but count for "
@@ -826,7 +759,7 @@ test "the question before a void warns while the payment couldn't be recorded as
 }
 
 test "the question warns even if it's another invoice that has changed" {
-  var desk = Desk.oak()
+  var desk = Desk.new(samples.oak())
   for at in 1..=2 { desk.app.record(:pay(at, samples.slip())) }
   expect desk.press("{left}{left}jx").contains("1 invoice has changed")
   question = desk.void_question()
@@ -850,7 +783,7 @@ test "no payment is voided without a warning, unless it could be recorded again 
   for number, step in steps {
     samples.take_step(edit sheet, number, step)
     latest = sheet.account.entries[sheet.account.latest() else continue]
-    var desk = Desk { app: App.new(sheet), session: ui.Session.new((80, 24)) }
+    var desk = Desk.new(sheet)
     has_changed = desk.press("").contains(" changed\n")
     is_warned = desk.void_question().contains(void_warning)
     if latest.transfer is :payment(made) {
@@ -864,7 +797,7 @@ test "no payment is voided without a warning, unless it could be recorded again 
 
 test "the policy form shows its limits whole, wherever the cursor is" {
   limit: money.Amount = each(3000, money.max_amount)
-  var desk = Desk.new((each(40..=80), 24)), terms = copy desk.app.sheet.policy
+  var desk = Desk.new(samples.biscuit(), (each(40..=80), 24)), terms = copy desk.app.sheet.policy
   terms.covers[0].limit = limit
   desk.app.set_policy(terms)
   _ = desk.press("p")
@@ -903,7 +836,7 @@ test "no form cuts a typed amount short, with or without the cursor" (
   (field, keys, tabs) = each(amount_fields)
   for (amount, columns) in [(drawn, width), (money.max_amount, 40)] {
     typed = dollars(amount)  // It's the longest way to write one.
-    var desk = Desk { app: App.new(samples.overpaid()), session: ui.Session.new((columns, height)) }
+    var desk = Desk.new(samples.overpaid(), (columns, height))
     _ = desk.press("{keys}{"\t".repeat(tabs)}{clear}")
     expect desk.session.focused_name() == field
     for key in [typed[..], home, end] { expect desk.press(key).contains(" {typed} ") }
@@ -928,7 +861,7 @@ test "the refund form shows the most that can be refunded, however much that is"
   }
 
   for width in 40..=50 {
-    var desk = Desk { app: App.new(sheet), session: ui.Session.new((width, 24)) }
+    var desk = Desk.new(sheet, (width, 24))
     for keys in ["Ar", "\t"] {
       expect desk.press(keys).contains("up to {dollars(money.max_amount * lines)} ")
     }

@@ -1,0 +1,43 @@
+// The dialogs that have nothing to fill in.
+import ./keys { down, escape, left }
+import ./letter
+import ./reading { words_of }
+import ./samples
+import ./view { Columns, Desk, screen_after }
+
+test "v shows the owner's explanation, and changes nothing" {
+  expect screen_after("v").contains("the policy pays $172.00 and leaves $673.49")
+  expect screen_after("vd1{escape}") == screen_after("")
+}
+
+test "v explains the invoice that's shown" {
+  screen = screen_after(left + "v")
+  expect screen.contains("Invoice: Maple Vet 1042") and screen.contains("Of the $158.00 charged")
+}
+
+test "the explanation keeps its amounts on a narrower screen" {
+  expect screen_after("v", (72, 40)).contains("-$415.50")
+}
+
+// Rules and dotted leaders may be broken anywhere.
+fn without_rules(text: Str) -> Text { words_of(text.replace("-", "").replace(".", "")) }
+
+test "v shows every word of the explanation, at any width" (width: Columns) {
+  var desk = Desk.new(samples.each_at_every_limit(), (width, 150))
+  _ = desk.press("v")
+  expect without_rules(desk.dialog_words("For the owner"))
+    .contains(without_rules(letter.write(desk.app.sheet, 0)))
+}
+
+test "? lists the keys, and j and k move the selection" {
+  expect screen_after("?").contains("Move the line up or down")
+  expect screen_after("??jjjjjk") == screen_after(down + down)
+}
+
+test "q asks first while a change is unsaved" {
+  var desk = Desk.new(samples.biscuit())
+  expect desk.press("dq").contains("Your changes aren't saved") and not desk.session.has_quit()
+  expect not desk.press(escape).contains("aren't saved") and not desk.session.has_quit()
+  _ = desk.press("qy")
+  expect desk.session.has_quit()
+}

@@ -1,4 +1,5 @@
 // The payment form, the account's screen, the refund form and the question before a void.
+import ./account_steps { AccountSteps, take_step }
 import ./invoice
 import ./keys { clear, down, escape, left, page_down, save_form }
 import ./money { dollars }
@@ -144,11 +145,11 @@ test "the question warns even if it's another invoice that has changed" {
 }
 
 test "no payment is voided without a warning, unless it could be recorded again as it was" (
-  steps: samples.Steps,
+  steps: AccountSteps,
 ) {
   var sheet = samples.overpaid()
   for number, step in steps {
-    samples.take_step(edit sheet, number, step)
+    take_step(edit sheet, number, step)
     latest = sheet.account.entries[sheet.account.latest() else continue]
     var desk = Desk.new(sheet)
     has_changed = desk.press("").contains(" changed\n")

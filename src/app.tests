@@ -1,5 +1,6 @@
 import ./samples { item, slip }
 
+// Everything that the reviewer can do to an App.
 type Action =
   | add(Category)
   | classify(Category?)

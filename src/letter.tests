@@ -1,4 +1,5 @@
 import random
+import ./account_steps { AccountSteps, take_step }
 import ./invoice { Invoice, Item }
 import ./model { Row, Terms, World, figure }
 import ./reading { words_of }
@@ -279,10 +280,10 @@ fn expected_account(sheet: Worksheet, at: Size) -> Text? {
   "This counts your whole account, later invoices included.{refunds} Overpayment now carried ${figure(carried.units)}"
 }
 
-test "no explanation ends with an overpayment that isn't the account's" (steps: samples.Steps) {
+test "no explanation ends with an overpayment that isn't the account's" (steps: AccountSteps) {
   var sheet = samples.overpaid()
   for number, step in steps {
-    samples.take_step(edit sheet, number, step)
+    take_step(edit sheet, number, step)
     for at in 0..sheet.invoices.size {
       text = words_of(write(sheet, at))
       expect text.cut_text(" Your account now ").1.map(rest => Text(rest))

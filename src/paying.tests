@@ -36,8 +36,9 @@ test "an overpayment is carried into a later year" {
   expect quote(sheet, 2).withheld() == 72 and quote(sheet, 2).sent == 8
 }
 
-type Step = pay(u8) | set_terms(Terms)
-type Steps = List<Step> where it.size <= 12
+// Only what the plain model can follow. New terms are its way to make a paid invoice change.
+type ModelStep = pay(u8) | set_terms(Terms)
+type ModelSteps = List<ModelStep> where it.size <= 12
 
 fn total(rows: [Row]) -> Int { rows.sum(row => row.paid) }
 
@@ -45,7 +46,7 @@ fn needs_class(row: Row) -> Bool {
   row.line.category is none and row.line.year() > 0 and not row.line.is_preexisting()
 }
 
-test "payments and refusals agree with a plain model" (start: World, steps: Steps) {
+test "payments and refusals agree with a plain model" (start: World, steps: ModelSteps) {
   var world = copy start
   if each(false, true) {  // Otherwise most invoices would be drafts.
     for edit bill in world.bills { bill.retain(line => line.category is not none) }

@@ -86,35 +86,3 @@ pub fn part(id: InvoiceId, before: Total?, after: Amount) -> Part {
 }
 
 pub fn slip() -> Slip { Slip { date: day("2026-06-20"), reference: "CHK 1001" } }
-
-// Steps that soon lead to corrections, overpayments, refunds and voids.
-pub type Step = pay(u8) | pay_new | toggle_mark(u8) | refund(u8) | void
-pub type Steps = List<Step> where it.size <= 16
-
-// Does nothing if the step would be refused. `number` gives an entry a date and a reference of its
-// own, though every third has no reference. The dates run backward.
-pub fn take_step(edit sheet: Worksheet, number: Size, step: Step) {
-  reference: Text? = if number % 3 == 0 { none } else { "No. {number}" }
-  own = Slip { date: day("2026-08-{(28 - number).zero_pad(2)}"), reference }
-  request: paying.Request = match step {
-    :pay(choice) => :pay(choice % sheet.invoices.size, own)
-    :pay_new => {
-      sheet.invoices.push(Invoice.new("Vet {number}"))
-      sheet.invoices[sheet.invoices.size - 1].add(item("2026-08-01", :illness, 50))
-      :pay(sheet.invoices.size - 1, own)
-    }
-    :toggle_mark(choice) => {
-      edit bill = sheet.invoices[choice % sheet.invoices.size]
-      was = copy bill.lines[0].item
-      return bill.set_item(0, Item { ..was, is_preexisting: not was.is_preexisting })
-    }
-    :refund(dollars) => {
-      amount = min(Usd.units(100 * (Int(dollars) + 1)), sheet.account.carried())
-      if amount == 0 { return }
-      :refund(amount, own)
-    }
-    :void => :void
-  }
-
-  paying.carry_out(edit sheet, request) catch :nothing_due {}
-}

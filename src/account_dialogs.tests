@@ -88,6 +88,13 @@ test "A lists the invoices, the entries and the totals, and changes nothing" {
   expect desk.press("d2u{escape}") == before
 }
 
+test "an account with no entries says so, and lists all that an unpaid invoice pays" {
+  var desk = Desk.new(samples.reviewed())
+  _ = desk.press("s240.01{escape}")
+  expect words_of(desk.press("A"))
+    .contains("Maple Vet 1187 $494.40 unpaid +$494.40 Entries Nothing has been recorded yet.")
+}
+
 test "the account scrolls" {
   var desk = Desk.new(samples.paid(), (80, 10))
   expect not desk.press("A").contains("Net amount sent")

@@ -89,6 +89,11 @@ test "a split has to leave something on both lines" {
     .contains("Split off must be more than 0 and less than $240.00.")
 }
 
+test "the split form says that an amount is too much as soon as it's typed" {
+  var desk = Desk.new(samples.reviewed())
+  expect desk.press("s240.01").contains("That's more than the charge.")
+}
+
 test "a part of a part still names the vet's own line" {
   var desk = Desk.new(samples.biscuit())
   _ = desk.press("s100\rSedation\r\rs10\rSyringe\r\r")

@@ -5,9 +5,9 @@ import ./model { Row, Terms, World, figure }
 import ./reading { words_of }
 import ./samples { item, reviewed }
 
-const expected: [u8] = embed "../examples/biscuit-explanation.txt"
-
-test "the sample's explanation" { expect write(reviewed(), 1) == expected.utf8_lossy() }
+test "the sample's explanation" {
+  expect write(reviewed(), 1) == samples.biscuit_explanation.utf8_lossy()
+}
 
 test "it's marked as a draft while a line is unclassified" {
   expect write(samples.biscuit(), 1).contains("DRAFT: with 1 line still to review")

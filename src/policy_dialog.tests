@@ -1,6 +1,8 @@
 // The policy's form.
 import ./keys { clear, end, home, save_form }
+import ./letter
 import ./money
+import ./reading { words_of }
 import ./samples
 import ./view { Desk, screen_after }
 
@@ -9,6 +11,21 @@ test "new terms settle every invoice again" {
   expect screen.contains("at 100%") and screen.contains("Total 845.49 375.00 375.00 375.00 375.00")
   expect screen.contains("Maple Vet 1042 now pays $90.00, not $0.00.\n1 more changed too.")
   expect screen_after("p{save_form}u").contains("nothing to undo")
+}
+
+test "with every limit cleared, only the deductible remains" {
+  var desk = Desk.new(samples.reviewed())
+  _ = desk.press("p")
+  for field in ["Overall limit", "Injury limit", "Dental limit", "Routine limit"] {
+    while desk.session.focused_name() != field { _ = desk.press("\t") }
+    _ = desk.press(clear)
+  }
+
+  expect desk.press(save_form).contains("\nNo limits\n") and desk.app.statement().paid() == 504.4
+  expect words_of(letter.write(desk.app.sheet, 1)).ends_with(
+    "What remains for the policy year from 2026-03-01 These amounts count this invoice and the "
+      + "earlier ones only. Deductible still due, of $250.00 $0.00"
+  )
 }
 
 test "the policy form shows its limits whole, wherever the cursor is" {

@@ -10,6 +10,7 @@ import ./policy { Cover }
 import ./worksheet { Worksheet }
 
 pub const biscuit_json: [u8] = embed "../examples/biscuit.json"
+pub const biscuit_explanation: [u8] = embed "../examples/biscuit-explanation.txt"
 
 pub fn biscuit() -> Worksheet {
   Worksheet.decode(biscuit_json) catch e { panic("{e}") }

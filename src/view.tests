@@ -1,5 +1,5 @@
 // The worksheet's screen and its keys. The table's cells are tested in columns.tests.
-import ./keys { clear, down, left, right, save_form }
+import ./keys { clear, delete, down, escape, left, right, save_form, shift_down, shift_up }
 
 // The selected line and its policy year
 
@@ -40,6 +40,14 @@ test "the allowances are those of the selected line's policy year" {
     .contains("Left: All claims $4,828.00 · Injury $2,936.00 · Dental $500.00 · Routine $42.00")
 }
 
+test "a line from before the policy has no allowances, and needs no class" {
+  var desk = Desk.new(samples.reviewed())
+  screen = desk.press("e\r\r{clear}2026-02-28\r0")
+  expect screen.contains("\nThe policy started on 2026-03-01.\n") and not screen.contains("Left:")
+  expect screen.contains("1 Leg X-rays ? ") and not screen.contains("to classify")
+  expect desk.press("$").contains("Amount sent $302.40")
+}
+
 // The title bar, the discount and the status row
 
 test "the title counts the lines to classify, with those on earlier invoices" {
@@ -68,6 +76,12 @@ test "every invoice says whether it's paid, and how many have changed" {
   expect desk.press(right).contains("\nChanged by +$54.40 · 1 invoice has changed\n")
   expect desk.press("ujx{right}").contains("\nChanged by -$72.00 · 1 invoice has changed\n")
   expect desk.press("u{right}").contains("\nPaid\n")
+}
+
+test "the status row is shortened just when it wouldn't fit" {
+  (width, count) = each((41, "1 changed"), (42, "1 invoice has changed"))
+  var desk = Desk.new(samples.paid(), (width, 24))
+  expect desk.press("{left}jx{right}").contains("\nChanged by -$72.00 · {count}\n")
 }
 
 test "at 80 by 24 the status takes one row, and leaves the table nine lines" {
@@ -151,6 +165,22 @@ test "a digit classifies the selected line, and the payment follows" {
   expect screen_after("xx") == screen_after("")
 }
 
+test "a dental line waits its 180 days and meets its limit, and other items aren't covered" {
+  var desk = Desk.new(samples.reviewed())
+  expect words_of(desk.press("aCleaning\r700\r{clear}2026-08-27\r3")).contains(
+    "$700.00 Not covered This was day 180 of the 180-day waiting period for dental care. $0.00 Paid"
+  )
+
+  covered = desk.press("e\r\r{clear}2026-08-28\r")
+  for row in ["$140.00 Your share", "$60.00 Over limit", "$500.00 Paid"] {
+    expect covered.contains(row)
+  }
+
+  expect desk.app.statement().paid() == 994.4
+  expect words_of(desk.press("6"))
+    .contains("$700.00 Not covered The policy doesn't cover other items. $0.00 Paid")
+}
+
 test "moving a line changes the order on the screen, and no amount" {
   var desk = Desk.new(samples.biscuit())
   before = desk.press("")
@@ -158,6 +188,20 @@ test "moving a line changes the order on the screen, and no amount" {
   expect desk.app.invoice().lines.map(line => line.number) == [2, 3, 4, 1]
   expect after != before and after.lines().sorted() == before.lines().sorted()
   expect desk.press("KKK") == before
+}
+
+test "Shift and an arrow move a line, Enter edits it and Delete deletes it" {
+  var desk = Desk.new(samples.reviewed())
+  before = desk.press("")
+  moved = desk.press(shift_down).lines()
+  expect moved[3].starts_with("2 Stitches ") and moved[4].starts_with("1 Leg X-rays ")
+  expect desk.press(shift_up) == before
+
+  _ = desk.press("\r")
+  expect desk.dialog_words("Edit the line").starts_with("Description Leg X-rays Charge 240.00")
+  _ = desk.press(escape)
+  expect desk.press(delete).contains("\nDeleted line 1. Press u to undo.\n")
+  expect desk.app.statement().paid() == 302.4
 }
 
 test "keys for a line do nothing in an empty invoice" {

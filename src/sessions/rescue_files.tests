@@ -72,6 +72,13 @@ test "a rescue file's notice leaves the other one in view" {
   expect opening.contains(rescue_notice) and opening.contains("1 line is dated in the future")
 }
 
+test "a rescue file writes the same explanation as the pet's own" {
+  io.save("rescue-biscuit.json", samples.reviewed().encode())
+  Env.arguments = ["rescue-biscuit.json"]
+  expect session("w").contains("Wrote explanation-biscuit-maple-vet-1187.txt")
+  expect Fs.files["explanation-biscuit-maple-vet-1187.txt"] == samples.biscuit_explanation
+}
+
 test "a rescue file with the same account can take the place of the pet's" {
   var marked = App.new(samples.reviewed())
   marked.toggle_preexisting()

@@ -1,10 +1,12 @@
 // Saving each change, and what happens while that fails.
 import io
 import tasks
+import /src/app { App }
 import /src/category { Category }
 import /src/invoice { Item }
-import /src/keys { down, left }
-import /src/main { main_while, run_main, saved_charges, saved_sheet }
+import /src/keys { ctrl_c, down, left }
+import /src/main { main_while, run_main, saved_charges, saved_sheet, screen_now }
+import /src/reading { words_of }
 import /src/samples
 
 with main
@@ -62,6 +64,21 @@ test "someone else's change isn't overwritten, and the unsaved work is rescued" 
   expect main_while(() => Fs.files["biscuit.json"] = copy "theirs".bytes) == 1
   expect Fs.files["biscuit.json"] == "theirs"
   expect io.read_text("rescue-biscuit.json").contains(`"is_preexisting": true`)
+}
+
+test "the account's own screen says that another window has changed the file" {
+  run_as_written()
+  io.save("biscuit.json", samples.reviewed().encode())
+  Stdin.after(3s, "JA")
+  Stdin.after(5s, ctrl_c)
+  _ = main_while(() => {
+    var other = App.new(samples.reviewed())
+    other.toggle_preexisting()
+    io.save("biscuit.json", other.sheet.encode())
+    _ = tasks.sleep(2s)
+    expect words_of(screen_now())
+      .contains("NOT SAVED: something else has changed the file. r refund · x void")
+  })
 }
 
 test "a change that was refused here, and then made in another window, is kept" {

@@ -1,10 +1,10 @@
 // The invoice table, as it's drawn.
-import ./dialogs { scrollbar_width }
 import ./invoice { Item }
 import ./keys { clear, save_form }
 import ./model { Row, Terms, World, figure }
 import ./samples
 import ./view { Desk, screen_after }
+import ./widgets { scrollbar_width }
 
 test "the columns show each amount shrinking, and what's left for the year" {
   screen = screen_after("")

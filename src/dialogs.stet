@@ -16,9 +16,8 @@ import ./paying
 import ./payment { Payment }
 import ./policy { Policy }
 import ./repeats { Repeats }
+import ./widgets { scrollbar_width, warning }
 
-pub const scrollbar_width = 1
-pub const warning = Style { color: :yellow, bold: true }
 const label_width = 16
 const amount_width = 16  // For $999,999,999.99 and the cursor.
 
@@ -315,12 +314,7 @@ fn account_dialog(edit app: App) -> Bool {
     )
 
     // These are also on the worksheet, but this covers them.
-    if app.save_problem is some(problem) {
-      ui.text("NOT SAVED: {problem}", style: ui.theme().error)
-    }
-
-    if not app.notice.is_empty() { ui.text(app.notice, style: warning) }
-
+    widgets.messages(app, ui.theme().error)
     ui.label("r refund · x void · Esc close · ↑ ↓ PgUp PgDn scroll", style: ui.theme().muted)
     if ui.is_pressed(:char('r')) { offer_refund(edit app) }
     if ui.is_pressed(:char('x')) { offer_void(edit app) }

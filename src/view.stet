@@ -4,7 +4,7 @@ import extra/tui { Run, Style }
 import ./app { App }
 import ./category { Category }
 import ./columns { Column, Placed }
-import ./dialogs { scrollbar_width, warning }
+import ./dialogs
 import ./forms { DiscountForm, LineForm, PolicyForm, SplitForm, TitleForm }
 import ./ledger { Entry }
 import ./letter
@@ -13,6 +13,7 @@ import ./paying
 import ./policy { Policy }
 import ./reasons
 import ./statement { Statement }
+import ./widgets { scrollbar_width, warning }
 
 const bold = Style { bold: true }
 const dim = Style { dim: true }
@@ -154,15 +155,10 @@ fn payment_status(app: App) {
 }
 
 fn footer(app: App) {
-  if app.save_problem is some(problem) {
-    ui.text("NOT SAVED: {problem}", style: Style { color: :red, bold: true })
-  }
-
+  widgets.messages(app, Style { color: :red, bold: true })
   if app.notice.is_empty() {
     classes = Category.all.map(category => (Text("{Int(category) + 1}"), Text(category.name)))
     key_hints(classes + [("x", "pre-existing")])
-  } else {
-    ui.text(app.notice, style: warning)
   }
 
   key_hints([

@@ -2,6 +2,7 @@
 import time { Date }
 import ./account
 import ./category { Category }
+import ./dates
 import ./forms { DiscountForm, LineForm, PolicyForm, RefundForm, SlipForm, SplitForm, TitleForm }
 import ./invoice { Invoice, Item, Line, LineNumber, Split }
 import ./money { Amount, Usd, dollars }
@@ -140,7 +141,7 @@ fn App.report_changed_payments(edit self, before: [Usd]) {
 pub fn App.report_future_lines(edit self, today: Date) {
   places = @sheet.invoices.flat_map(
     bill => bill.lines
-      .filter(line => invoice.is_in_future(line.item.treated, today))
+      .filter(line => dates.is_in_future(line.item.treated, today))
       .map(line => Text("line {line.number} of {bill.title}"))
   )
 

@@ -6,6 +6,7 @@ import ./account { Entry }
 import ./account_rows
 import ./app { App, rescue_refusal }
 import ./category { Category }
+import ./dates
 import ./forms {
   CoverForm, DiscountForm, LineForm, PolicyForm, Problem, RefundForm, SlipForm, SplitForm,
   TitleForm,
@@ -116,7 +117,7 @@ fn line_dialog(edit app: App, edit form: LineForm) -> Bool {
       input("Treated on", edit typed.treated, "YYYY-MM-DD")
     },
     typed => {
-      item = typed.read(time.date(Clock.now()))
+      item = typed.read(dates.today())
       if is_new { return app.add_line(item) }
       if forms.why_too_low(app.invoice(), app.line_at, item.charge) is some(message) {
         fail Problem { field: "Charge", message }
@@ -150,7 +151,7 @@ fn split_dialog(edit app: App, edit form: SplitForm) -> Bool {
     },
     typed => {
       treated = app.invoice().lines[app.line_at].item.treated
-      app.split_line(typed.read(treated, time.date(Clock.now())))
+      app.split_line(typed.read(treated, dates.today()))
     },
   )
 }
@@ -256,7 +257,7 @@ pub fn offer_payment(edit app: App) {
   }
 
   repeated = repeats.find(app.sheet, app.invoice_at)
-  app.dialog = :payment(Frozen.of(quoted), repeated, SlipForm.blank(time.date(Clock.now())))
+  app.dialog = :payment(Frozen.of(quoted), repeated, SlipForm.blank(dates.today()))
 }
 
 fn slip_inputs(edit form: SlipForm) -> Bool {
@@ -297,7 +298,7 @@ fn payment_dialog(edit app: App, quoted: Payment, repeated: Repeats?, edit form:
       ui.separator()
       slip_inputs(edit typed)
     },
-    typed => app.request = :pay(app.invoice_at, typed.read(time.date(Clock.now()))),
+    typed => app.request = :pay(app.invoice_at, typed.read(dates.today())),
   )
 }
 
@@ -338,7 +339,7 @@ fn offer_refund(edit app: App) {
     return app.tell("There's nothing to refund, since no overpayment is carried.")
   }
 
-  app.dialog = :refund(RefundForm { slip: SlipForm.blank(time.date(Clock.now())) })
+  app.dialog = :refund(RefundForm { slip: SlipForm.blank(dates.today()) })
 }
 
 fn refund_dialog(edit app: App, edit form: RefundForm) -> Bool {
@@ -357,7 +358,7 @@ fn refund_dialog(edit app: App, edit form: RefundForm) -> Bool {
       slip_inputs(edit typed.slip)
     },
     typed => {
-      (amount, slip) = typed.read(carried, time.date(Clock.now()))
+      (amount, slip) = typed.read(carried, dates.today())
       app.request = :refund(amount, slip)
     },
   )

@@ -3,6 +3,7 @@ import time { Date }
 import unicode
 import ./account { Slip }
 import ./category { Category }
+import ./dates
 import ./invoice { Invoice, Item, Split }
 import ./money { Amount, Total }
 import ./policy { Cover, Days, Percent, Policy }
@@ -69,7 +70,7 @@ pub fn LineForm.read(self, today: Date) -> Item {
   description = read_text("Description", @description)
   charge = read_amount("Charge", @charge)
   treated = read_date("Treated on", @treated)
-  if invoice.is_in_future(treated, today) {
+  if dates.is_in_future(treated, today) {
     fail Problem { field: "Treated on", message: "is in the future." }
   }
 
@@ -101,7 +102,7 @@ pub fn SplitForm.of(item: Item) -> SplitForm {
 pub fn SplitForm.read(self, treated: Date, today: Date) -> Split {
   claim if succeeds { 0 < result.amount < @whole }
 
-  if invoice.is_in_future(treated, today) {
+  if dates.is_in_future(treated, today) {
     fail Problem {
       field: "Split off",
       message: "would be dated {treated}, which is in the future. Correct the line's date first.",
@@ -158,7 +159,7 @@ pub fn SlipForm.read(self, today: Date) -> Slip {
   claim if succeeds { result.date.day_number() <= today.day_number() + 1 }
 
   date = read_date("Date", @date)
-  if invoice.is_in_future(date, today) {
+  if dates.is_in_future(date, today) {
     fail Problem { field: "Date", message: "is in the future." }
   }
 

@@ -19,9 +19,6 @@ pub spec fn is_treated_alike(a: Item, b: Item) -> Bool {
   a.treated == b.treated and a.category == b.category and a.is_preexisting == b.is_preexisting
 }
 
-// `today` is in UTC. Tomorrow doesn't count as the future, since it may be the reviewer's today.
-pub fn is_in_future(date: Date, today: Date) -> Bool { date.day_number() - today.day_number() > 1 }
-
 pub type LineNumber = Int where it >= 1
 
 // A line keeps its number wherever it's moved.

@@ -7,11 +7,11 @@ import screen_io { ScreenIo }
 import sockets
 import tasks
 import terminal
-import time
 import unix
 import extra/term_ui as ui
 import ./account { Account }
 import ./app { App, rescue_refusal }
+import ./dates
 import ./forms { PolicyForm }
 import ./letter
 import ./storage { Storage }
@@ -221,7 +221,7 @@ fn review(path: Path) -> ui.Ending {
   first: Screen = if found is some(sheet) {
     var app = App.new(sheet)
     if is_rescue { app.mark_as_rescue() }
-    app.report_future_lines(time.date(Clock.now()))
+    app.report_future_lines(dates.today())
     :worksheet(app)
   } else {
     :setup(PolicyForm.blank(), is_rescue)

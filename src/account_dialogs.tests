@@ -1,10 +1,7 @@
-// The payment form, the account's screen, the refund form and the question before a void.
 import ./account_steps { AccountSteps, take_step }
 import ./invoice
 import ./keys { clear, down, escape, left, page_down, save_form }
 import ./money { dollars }
-import ./paying
-import ./payment
 import ./policy { Policy }
 import ./reading { words_of }
 import ./samples

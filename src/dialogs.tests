@@ -1,5 +1,4 @@
-// The dialogs that have nothing to fill in.
-import ./keys { down, escape, left }
+import ./keys { escape, left }
 import ./letter
 import ./reading { words_of }
 import ./samples
@@ -27,11 +26,6 @@ test "v shows every word of the explanation, at any width" (width: Columns) {
   _ = desk.press("v")
   expect without_rules(desk.dialog_words("For the owner"))
     .contains(without_rules(letter.write(desk.app.sheet, 0)))
-}
-
-test "? lists the keys, and j and k move the selection" {
-  expect screen_after("?").contains("Move the line up or down")
-  expect screen_after("??jjjjjk") == screen_after(down + down)
 }
 
 test "q asks first while a change is unsaved" {

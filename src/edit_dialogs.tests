@@ -1,4 +1,3 @@
-// The forms for a line, a split, an invoice's title and its discount.
 import clock { FakeClock }
 import time { Date }
 import ./invoice { Item }

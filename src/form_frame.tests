@@ -1,4 +1,3 @@
-// What all the forms have in common.
 import ./keys { clear, end, escape, home, page_down, save_form }
 import ./money { dollars }
 import ./samples

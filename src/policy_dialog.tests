@@ -1,4 +1,3 @@
-// The policy's form.
 import ./keys { clear, end, home, save_form }
 import ./letter
 import ./money

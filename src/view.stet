@@ -1,6 +1,7 @@
 // What the screen shows, and what each key does.
 import extra/term_ui as ui
 import extra/tui { Run, Style }
+import ./account_dialogs
 import ./app { App }
 import ./category { Category }
 import ./columns { Column, Placed }
@@ -11,6 +12,7 @@ import ./letter
 import ./money { Usd, dollars }
 import ./paying
 import ./policy { Policy }
+import ./policy_dialog
 import ./reasons
 import ./statement { Statement }
 import ./widgets { scrollbar_width, warning }
@@ -35,7 +37,7 @@ pub fn show_screen(edit screen: Screen) {
     :worksheet(app) => show(edit app)
     :setup(form, is_rescue) => {
       var accepted: Policy? = none
-      if dialogs.policy_dialog("A new worksheet's policy", edit form, terms => accepted = terms) {
+      if policy_dialog.show("A new worksheet's policy", edit form, terms => accepted = terms) {
         terms = accepted else return ui.quit()
         var app = App.start(terms)
         if is_rescue { app.mark_as_rescue() }
@@ -120,7 +122,7 @@ fn invoice_keys(edit app: App) {
     app.dialog = :discount(DiscountForm.of(app.invoice().discount))
   }
 
-  if is_typed('$') { dialogs.offer_payment(edit app) }
+  if is_typed('$') { account_dialogs.offer_payment(edit app) }
   if is_typed('w') { app.wants_explanation_file = true }
   if is_typed('v') {
     rows = letter.write(app.sheet, app.invoice_at).lines().map(row => Text(row))

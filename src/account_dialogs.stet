@@ -12,10 +12,10 @@ import ./payment { Payment }
 import ./repeats { Repeats }
 import ./widgets { scrollbar_width, warning }
 
-// Any more would push the form off a screen of 24 rows, so they scroll.
-const max_payment_rows = 12
-const max_rows_with_warning = 14
-
+// Any more rows would push the payment form off a screen of 24. Its parts scroll instead, and share
+// the top of the form with the warning of repeats, if there is one.
+const max_top_rows = 14
+const max_part_rows = 12
 const max_warning_rows = 4  // It names an invoice, whose title can be of any length.
 
 // Opens the payment form for the invoice that's shown, or says why it can't be paid.
@@ -41,7 +41,7 @@ fn offer_refund(edit app: App) {
 fn offer_void(edit app: App) {
   if app.is_rescue { return app.tell(rescue_refusal) }
   at = app.sheet.account.latest() else return app.tell("There's nothing to void.")
-  app.dialog = :void(app.sheet.account.entries[at])
+  app.dialog = :void(app.sheet.account.entries[at], paying.is_risky_to_void(app.sheet, at))
 }
 
 fn slip_inputs(edit form: SlipForm) -> Bool {
@@ -67,13 +67,13 @@ pub fn payment_dialog(
     "Record a payment",
     edit form,
     (edit typed) => {
-      ui.column(height: :at_most(max_rows_with_warning), () => {
+      ui.column(height: :at_most(max_top_rows), () => {
         if repeated is some(found) { repeat_warning(found) }
         ui.scroll_list(
           "parts",
           quoted.parts.size,
           takes_focus: false,
-          height: :at_most(max_payment_rows),
+          height: :at_most(max_part_rows),
           at => account_rows.of_part(quoted.parts[at]).show(),
         )
       })
@@ -144,15 +144,14 @@ pub fn refund_dialog(edit app: App, edit form: RefundForm) -> Bool {
   )
 }
 
-pub fn void_dialog(edit app: App, entry: Entry) -> Bool {
+pub fn void_dialog(edit app: App, entry: Entry, is_risky: Bool) -> Bool {
   var is_finished = false
   ui.dialog("void", "Void the latest entry?", () => {
     ui.text(
       "The {entry.transfer.phrase()} {entry.slip.phrase()} will stay listed, but count for nothing. "
         + "This can't be undone."
     )
-    if entry.transfer is :payment(_)
-        and paying.statuses(app.sheet).any(status => status.has_changed()) {
+    if is_risky {
       ui.text(
         "Amounts have changed since. Recording it again would use the new ones, so don't void it if "
           + "the money was really sent.",

@@ -27,7 +27,7 @@ pub type Dialog =
   | payment(Frozen<Payment>, Repeats?, SlipForm)
   | account
   | refund(RefundForm)
-  | void(account.Entry)
+  | void(account.Entry, is_risky: Bool)
   | letter(Frozen<List<Text>>)
   | help
   | quit_unsaved

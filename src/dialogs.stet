@@ -34,7 +34,8 @@ pub fn show(edit app: App) {
     :payment(quoted, repeated, form) => payment_dialog(edit app, quoted, repeated, edit form)
     :account => account_dialog(edit app)
     :refund(form) => over_account(edit app, (edit under) => refund_dialog(edit under, edit form))
-    :void(entry) => over_account(edit app, (edit under) => void_dialog(edit under, entry))
+    :void(entry, is_risky) =>
+      over_account(edit app, (edit under) => void_dialog(edit under, entry, is_risky))
     :letter(rows) => letter_dialog(edit app, rows)
     :help => help.show()
     :quit_unsaved => quit_dialog()

@@ -31,6 +31,13 @@ pub fn statuses(sheet: Worksheet) -> List<Status> {
   })
 }
 
+// Whether voiding the entry at this position needs a warning. While any invoice has changed, a
+// payment that's recorded again would use the new amounts, and not those that were sent.
+pub fn is_risky_to_void(sheet: Worksheet, at: Size) -> Bool {
+  sheet.account.entries[at].transfer is :payment(_)
+    and statuses(sheet).any(status => status.has_changed())
+}
+
 // What each of an invoice's lines pays, in order of line number.
 pub fn paid_lines(entries: [ledger.Entry]) -> List<PaidLine> {
   var lines = entries.map(entry => PaidLine {

@@ -2,7 +2,7 @@
 import extra/term_ui as ui
 import ./account { Entry }
 import ./account_rows
-import ./app { App, rescue_refusal }
+import ./app { App }
 import ./dates
 import ./form_frame { form_dialog, input, label_width }
 import ./forms { RefundForm, SlipForm }
@@ -10,6 +10,7 @@ import ./money
 import ./paying
 import ./payment { Payment }
 import ./repeats { Repeats }
+import ./rescue
 import ./widgets { scrollbar_width, warning }
 
 // Any more rows would push the payment form off a screen of 24. Its parts scroll instead, and share
@@ -18,9 +19,23 @@ const max_top_rows = 14
 const max_part_rows = 12
 const max_warning_rows = 4  // It names an invoice, whose title can be of any length.
 
-// Opens the payment form for the invoice that's shown, or says why it can't be paid.
-pub fn offer_payment(edit app: App) {
-  if app.is_rescue { return app.tell(rescue_refusal) }
+pub type Offer = payment | refund | void
+
+// Opens the dialog for a payment, a refund or a void, or says why there can't be one.
+pub fn offer(edit app: App, wanted: Offer) {
+  // This saves the reviewer from filling in a form for nothing. It's `record_if_asked` in main.stet
+  // that keeps the rule.
+  if app.file_kind == :rescue { return app.tell(rescue.refusal) }
+
+  match wanted {
+    :payment => offer_payment(edit app)
+    :refund => offer_refund(edit app)
+    :void => offer_void(edit app)
+  }
+}
+
+// It's for the invoice that's shown.
+fn offer_payment(edit app: App) {
   quoted = paying.quote(app.sheet, app.invoice_at) catch refusal {
     return app.tell(refusal.message())
   }
@@ -30,7 +45,6 @@ pub fn offer_payment(edit app: App) {
 }
 
 fn offer_refund(edit app: App) {
-  if app.is_rescue { return app.tell(rescue_refusal) }
   if app.sheet.account.carried() == 0 {
     return app.tell("There's nothing to refund, since no overpayment is carried.")
   }
@@ -39,7 +53,6 @@ fn offer_refund(edit app: App) {
 }
 
 fn offer_void(edit app: App) {
-  if app.is_rescue { return app.tell(rescue_refusal) }
   at = app.sheet.account.latest() else return app.tell("There's nothing to void.")
   app.dialog = :void(app.sheet.account.entries[at], paying.is_risky_to_void(app.sheet, at))
 }
@@ -106,8 +119,8 @@ pub fn account_dialog(edit app: App) -> Bool {
     // These are also on the worksheet, but this covers them.
     widgets.messages(app, ui.theme().error)
     ui.label("r refund · x void · Esc close · ↑ ↓ PgUp PgDn scroll", style: ui.theme().muted)
-    if ui.is_pressed(:char('r')) { offer_refund(edit app) }
-    if ui.is_pressed(:char('x')) { offer_void(edit app) }
+    if ui.is_pressed(:char('r')) { offer(edit app, :refund) }
+    if ui.is_pressed(:char('x')) { offer(edit app, :void) }
     is_closed = ui.is_pressed(:escape) or ui.is_pressed(:char('A')) or ui.is_pressed(:char('q'))
   })
 

@@ -10,6 +10,7 @@ import ./paying { Request }
 import ./payment { Payment }
 import ./policy { Policy }
 import ./repeats { Repeats }
+import ./rescue { FileKind }
 import ./statement { Statement }
 import ./worksheet { Change, Worksheet }
 
@@ -32,8 +33,6 @@ pub type Dialog =
   | help
   | quit_unsaved
 
-pub const rescue_refusal = "NOT RECORDED: this is a rescue file. Use the pet's own file."
-
 pub type App {
   pub readonly sheet: Worksheet,
   pub readonly invoice_at: Size,
@@ -41,7 +40,7 @@ pub type App {
   pub notice: Text = "",  // It's shown until the next key.
   pub readonly is_unsaved: Bool = false,
   pub readonly save_problem: Text? = none,
-  pub readonly is_rescue: Bool = false,  // Whether the file had a rescue file's name when opened.
+  pub readonly file_kind: FileKind,  // As it was when the file was opened.
   pub wants_explanation_file: Bool = false,
   pub request: Request? = none,  // It's only carried out if the result can be saved.
   pub dialog: Dialog? = none,
@@ -73,14 +72,17 @@ pub type App {
   }
 
 // Opens at the latest invoice.
-pub fn App.new(take sheet: Worksheet) -> App { App { invoice_at: sheet.invoices.size - 1, sheet } }
+pub fn App.new(take sheet: Worksheet, file_kind: FileKind) -> App {
+  notice: Text = if file_kind == :rescue { rescue.notice } else { "" }
+  App { invoice_at: sheet.invoices.size - 1, sheet, notice, file_kind }
+}
 
-// Begins a worksheet that has no file yet.
-pub fn App.start(take policy: Policy) -> App {
+// Begins a worksheet that hasn't been saved yet.
+pub fn App.start(take policy: Policy, file_kind: FileKind) -> App {
   claim result.is_unsaved
 
   sheet = Worksheet { policy, invoices: [Invoice.new("First invoice")] }
-  App { sheet, invoice_at: 0, is_unsaved: true }
+  App { ..App.new(sheet, file_kind), is_unsaved: true }
 }
 
 pub fn App.invoice(self) -> read Invoice { @sheet.invoices[@invoice_at] }
@@ -102,11 +104,6 @@ pub fn App.turn_to(edit self, at: Int) {
 pub fn App.mark_saved(edit self) { (@is_unsaved, @save_problem) = (false, none) }
 
 pub fn App.mark_not_saved(edit self, take problem: Text) { @save_problem = problem }
-
-pub fn App.mark_as_rescue(edit self) {
-  @is_rescue = true
-  @tell("This is a rescue file. Use the pet's own file for payments, refunds and voids.")
-}
 
 // Every edit of the worksheet goes through here. It returns the edit that undoes this one.
 fn App.perform(edit self, step: Edit) -> Frozen<Edit> {

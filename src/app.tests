@@ -54,7 +54,9 @@ fn App.act(edit self, step: Int, action: Action) {
 }
 
 test "undo and redo agree with a plain list of versions" (actions: Actions) {
-  var app = App.new(samples.biscuit()), versions: List<Worksheet> = [samples.biscuit()], at = 0
+  var app = App.new(samples.biscuit(), :own)
+  var versions: List<Worksheet> = [samples.biscuit()]
+  var at = 0
   for step, action in actions {
     app.act(step, action)
     if action == :undo {
@@ -84,7 +86,7 @@ fn paid_by_title(sheet: Worksheet) -> Map<Text, Usd> {
 test "a notice tells of every payment that changes, but for the edited invoice's" (
   actions: Actions,
 ) {
-  var app = App.new(samples.biscuit())
+  var app = App.new(samples.biscuit(), :own)
   for step, action in actions {
     before = copy app.sheet
     app.act(step, action)
@@ -117,7 +119,7 @@ test "the notice counts the future lines of every invoice, and names the first a
     ("2062-06-11", ""),
   )
 
-  var app = App.new(sheet)
+  var app = App.new(sheet, :own)
   app.report_future_lines(samples.day(today))
   expect app.notice == expected and not app.is_unsaved
 }
@@ -125,7 +127,7 @@ test "the notice counts the future lines of every invoice, and names the first a
 test "whatever is done, entries are only added or marked void, and the account adds up" (
   actions: Actions,
 ) {
-  var app = App.new(samples.paid())
+  var app = App.new(samples.paid(), :own)
   for step, action in actions {
     var kept = copy app.sheet.account.entries
     app.act(step, action)
@@ -150,7 +152,7 @@ test "whatever is done, entries are only added or marked void, and the account a
 }
 
 test "a new line is never taken for one that was recorded" (actions: Actions) {
-  var app = App.new(samples.paid())
+  var app = App.new(samples.paid(), :own)
   for step, action in actions {
     app.act(step, action)
     for at, bill in app.sheet.invoices {
@@ -165,7 +167,7 @@ test "a new line is never taken for one that was recorded" (actions: Actions) {
 }
 
 test "a line's number stays reserved after a correction, in case that's voided" {
-  var app = App.new(samples.paid())
+  var app = App.new(samples.paid(), :own)
   for action in [Action.select(2), :remove, :pay, each(Action.add(:injury), :split), :void] {
     app.act(0, action)
   }
@@ -174,7 +176,7 @@ test "a line's number stays reserved after a correction, in case that's voided" 
 }
 
 test "a payment stays with its invoice, which can't be deleted" {
-  var app = App.new(samples.paid())
+  var app = App.new(samples.paid(), :own)
   app.add_invoice("Maple Vet 1187")
   app.turn_to(0)
   app.remove_invoice()

@@ -10,10 +10,11 @@ import terminal
 import unix
 import extra/term_ui as ui
 import ./account { Account }
-import ./app { App, rescue_refusal }
+import ./app { App }
 import ./dates
 import ./forms { PolicyForm }
 import ./letter
+import ./rescue
 import ./storage { Storage }
 import ./view { Screen }
 import ./worksheet { Worksheet }
@@ -24,7 +25,7 @@ claim never uses App.mark_saved except [save]
 // There's no way to write a file that skips storage's checks against overwriting.
 claim never uses files except [
   storage.open,
-  storage.is_rescue,
+  storage.kind_of,
   Storage.save,
   Storage.withdraw,
   storage.save_explanation,
@@ -98,11 +99,14 @@ fn record_if_asked(edit app: App, edit file: Storage, path: Path) {
     app.sheet == old app.sheet and Storage.save never called
   }
 
-  claim before Storage.save(_, target, _) { storage.is_rescue(target) returned false }
+  claim before Storage.save(_, target, _) { storage.kind_of(target) returned :own }
 
   request = app.request.take() else return
-  is_rescue = storage.is_rescue(path) catch e { return app.tell("NOT RECORDED: {e}") }
-  if is_rescue { return app.tell(rescue_refusal) }
+
+  // `app.file_kind` only decides whether a form opens. The rule needs a fresh answer for the path
+  // that's about to be saved, since a link may have been pointed elsewhere since it was opened.
+  file_kind = storage.kind_of(path) catch e { return app.tell("NOT RECORDED: {e}") }
+  if file_kind == :rescue { return app.tell(rescue.refusal) }
 
   var tried = copy app
   tried.record(request) catch refusal { return app.tell(refusal.message()) }
@@ -214,17 +218,16 @@ fn review(path: Path) -> ui.Ending {
     if left.screen is :worksheet(app) and app.is_unsaved { was_kept(app.sheet) }
   }
 
-  ((opened, found), is_rescue) = (storage.open(path), storage.is_rescue(path)) catch e {
+  ((opened, found), file_kind) = (storage.open(path), storage.kind_of(path)) catch e {
     fail Failure { message: "can't read the worksheet: {e}" }
   }
 
   first: Screen = if found is some(sheet) {
-    var app = App.new(sheet)
-    if is_rescue { app.mark_as_rescue() }
+    var app = App.new(sheet, file_kind)
     app.report_future_lines(dates.today())
     :worksheet(app)
   } else {
-    :setup(PolicyForm.blank(), is_rescue)
+    :setup(PolicyForm.blank(), file_kind)
   }
 
   var state = State { screen: first, file: opened }

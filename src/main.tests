@@ -12,11 +12,11 @@ fn each_request() -> paying.Request {
 
 // Whether the request, however it came to be made, changes the file that the path leads to.
 fn is_recorded(request: paying.Request, path: Path) -> Bool {
-  var app = App.new(samples.overpaid()), file = storage.open(path).0
+  var app = App.new(samples.overpaid(), :own), file = storage.open(path).0
   app.request = request
   record_if_asked(edit app, edit file, path)
   expect storage.open(path).1 == app.sheet and not app.is_unsaved
-  expect (app.notice == rescue_refusal) == (app.sheet == samples.overpaid())
+  expect (app.notice == rescue.refusal) == (app.sheet == samples.overpaid())
   app.sheet != samples.overpaid()
 }
 
@@ -92,7 +92,7 @@ test "of windows that pay at once, only one is told that it paid, whatever fails
   io.save("biscuit.json", samples.reviewed().encode())
   opened = storage.open("biscuit.json").0
   apps = simulate(only: [:error], () => tasks.map([opened, opened, opened], own => {
-    var app = App.new(samples.reviewed()), file = copy own
+    var app = App.new(samples.reviewed(), :own), file = copy own
     app.request = :pay(1, samples.slip())
     record_if_asked(edit app, edit file, "biscuit.json")
     app

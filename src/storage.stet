@@ -2,6 +2,7 @@
 import file_details
 import io
 import sha256
+import ./rescue { FileKind }
 import ./worksheet { Worksheet }
 
 // How long to wait for another program's save. It's short, since the screen is frozen meanwhile,
@@ -106,13 +107,13 @@ pub fn save_rescue(name: Str, sheet: Worksheet) -> Text {
 
 fn is_rescue_name(name: [u8]) -> Bool { name.starts_with("rescue-") and name.ends_with(".json") }
 
-// Whether a file has a rescue file's name. A save follows symbolic links, so this does too.
-pub fn is_rescue(path: Path) -> Bool {
+// Tells a rescue file by its name. A save follows symbolic links, so this does too.
+pub fn kind_of(path: Path) -> FileKind {
   claim never uses files except [files.read]
 
-  if path.name() is some(name) and is_rescue_name(name.bytes) { return true }
-  if file_details.metadata(path, follow: false)?.kind != :link { return false }
+  if path.name() is some(name) and is_rescue_name(name.bytes) { return :rescue }
+  if file_details.metadata(path, follow: false)?.kind != :link { return :own }
 
-  real = io.real_path(path) catch io.Error { reason: :missing, .. } { return false }
-  real.cut_last('/').1 is some(real_name) and is_rescue_name(real_name)
+  real = io.real_path(path) catch io.Error { reason: :missing, .. } { return :own }
+  if real.cut_last('/').1 is some(name) and is_rescue_name(name) { :rescue } else { :own }
 }

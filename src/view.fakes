@@ -6,7 +6,7 @@ import ./worksheet { Worksheet }
 pub type Desk { pub app: App, pub session: ui.Session }
 
 pub fn Desk.new(take sheet: Worksheet, size: (Int, Int) = (80, 24)) -> Desk {
-  Desk { app: App.new(sheet), session: ui.Session.new(size) }
+  Desk { app: App.new(sheet, :own), session: ui.Session.new(size) }
 }
 
 pub fn Desk.render(edit self) -> Text {

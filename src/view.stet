@@ -14,6 +14,7 @@ import ./paying
 import ./policy { Policy }
 import ./policy_dialog
 import ./reasons
+import ./rescue { FileKind }
 import ./statement { Statement }
 import ./widgets { scrollbar_width, warning }
 
@@ -30,18 +31,16 @@ const panel_gap = 2
 const min_why_width = 20  // It's wider than any amount.
 
 // A new worksheet begins with its policy.
-pub type Screen = setup(PolicyForm, is_rescue: Bool) | worksheet(App)
+pub type Screen = setup(PolicyForm, FileKind) | worksheet(App)
 
 pub fn show_screen(edit screen: Screen) {
   match edit screen {
     :worksheet(app) => show(edit app)
-    :setup(form, is_rescue) => {
+    :setup(form, file_kind) => {
       var accepted: Policy? = none
       if policy_dialog.show("A new worksheet's policy", edit form, terms => accepted = terms) {
         terms = accepted else return ui.quit()
-        var app = App.start(terms)
-        if is_rescue { app.mark_as_rescue() }
-        screen = :worksheet(app)
+        screen = :worksheet(App.start(terms, file_kind))
       }
     }
   }
@@ -122,7 +121,7 @@ fn invoice_keys(edit app: App) {
     app.dialog = :discount(DiscountForm.of(app.invoice().discount))
   }
 
-  if is_typed('$') { account_dialogs.offer_payment(edit app) }
+  if is_typed('$') { account_dialogs.offer(edit app, :payment) }
   if is_typed('w') { app.wants_explanation_file = true }
   if is_typed('v') {
     rows = letter.write(app.sheet, app.invoice_at).lines().map(row => Text(row))

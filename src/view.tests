@@ -95,7 +95,7 @@ test "a deleted line and the one that's added after a restart are told apart" {
   expect desk.press("JJJr{clear}Renamed\r").contains("\nPaid\n")
   expect desk.press("kkd").contains("Deleted line 5.")
 
-  desk.app = App.new(Worksheet.decode(desk.app.sheet.encode()))
+  desk.app = App.new(Worksheet.decode(desk.app.sheet.encode()), :own)
   expect desk.press("aBandage\r65\r{clear}2026-06-12\r$").contains("Renamed is a DRAFT")
   expect desk.press("{left}$").contains("Renamed is a DRAFT")
   expect desk.press("{right}jjjj1").contains("Changed by +$10.00")

@@ -1,9 +1,10 @@
 // Opening a rescue file, and whether it may take the place of the pet's own.
 import io
-import /src/app { App, rescue_refusal }
+import /src/app { App }
 import /src/keys { left, right, save_form }
 import /src/main { clock_at, finish, main_while, pay_by_check, saved_sheet, session }
 import /src/paying
+import /src/rescue
 import /src/samples
 import /src/storage
 import /src/worksheet { Worksheet }
@@ -46,7 +47,7 @@ test "it's the file's own name that stops a refund or a void, and not its folder
   carrying = copy Fs.files["biscuit.json"]
   Fs.files["rescue-biscuit.2.json"] = carrying
   Env.arguments = ["rescue-biscuit.2.json"]
-  expect session("Ar").contains(rescue_refusal) and session("Ax").contains(rescue_refusal)
+  expect session("Ar").contains(rescue.refusal) and session("Ax").contains(rescue.refusal)
   expect Fs.files["rescue-biscuit.2.json"] == carrying
 
   Fs.files["rescue-dogs/biscuit.json"] = carrying
@@ -60,7 +61,7 @@ test "a new worksheet with a rescue file's name can't be paid either" {
   expect session("Lee\rMiso\r2026-01-01\r100\r90{save_form}").contains(rescue_notice)
   io.remove("rescue-miso.json")
   expect session("Lee\rMiso\r2026-01-01\r100\r90{save_form}aCut\r500\r2026-02-01\r1$")
-    .contains(rescue_refusal)
+    .contains(rescue.refusal)
 }
 
 test "a rescue file's notice leaves the other one in view" {
@@ -80,7 +81,7 @@ test "a rescue file writes the same explanation as the pet's own" {
 }
 
 test "a rescue file with the same account can take the place of the pet's" {
-  var marked = App.new(samples.reviewed())
+  var marked = App.new(samples.reviewed(), :own)
   marked.toggle_preexisting()
   message = rescue_after(marked.sheet)
   expect message.contains("your work is in rescue-biscuit.json")

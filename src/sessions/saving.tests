@@ -72,7 +72,7 @@ test "the account's own screen says that another window has changed the file" {
   Stdin.after(3s, "JA")
   Stdin.after(5s, ctrl_c)
   _ = main_while(() => {
-    var other = App.new(samples.reviewed())
+    var other = App.new(samples.reviewed(), :own)
     other.toggle_preexisting()
     io.save("biscuit.json", other.sheet.encode())
     _ = tasks.sleep(2s)

@@ -136,8 +136,9 @@ test "a discount has to be an amount, and no more than the invoice's total" {
 test "a discount of the whole bill is each line's only reason" {
   var desk = Desk.new(samples.oak())
   expect desk.press("-500\r").contains("Total 500.00 0.00 0.00 0.00 0.00\n")
-  for entry in desk.app.statement().entries() {
-    expect reasons.of(desk.app.sheet.policy, 500, entry).map(reason => reason.step) == [:discount]
+  settled = desk.app.statement()
+  for entry in settled.entries() {
+    expect reasons.of(settled, entry).map(reason => reason.step) == [:discount]
   }
 }
 

@@ -8,7 +8,6 @@ import ./ledger { Entry }
 import ./money { Usd, dollars }
 import ./paying
 import ./payment { PaidLine, Part }
-import ./policy { Policy }
 import ./reasons { Step }
 import ./statement { Statement }
 import ./worksheet { Worksheet }
@@ -55,8 +54,7 @@ pub fn write(sheet: Worksheet, at: Size) -> Text {
   page.paragraph("Invoice: {sheet.invoices[at].title}")
   page.summary(settled)
   page.heading("Each charge, in the order that it was settled")
-  discount = settled.discount()
-  for entry in settled.entries() { page.itemize(sheet.policy, discount, entry) }
+  for entry in settled.entries() { page.itemize(settled, entry) }
   page.totals(settled)
   page.allowances(settled)
   if recorded is some(last) {
@@ -95,7 +93,7 @@ fn Page.summary(edit self, settled: Statement) {
     "Of the {dollars(charged)} charged, the policy pays {dollars(paid)} and leaves {dollars(unpaid)} unpaid."
   )
 
-  discount = settled.discount()
+  discount = settled.discount
   if discount > 0 {
     @blank()
     @paragraph(
@@ -114,13 +112,13 @@ fn Page.summary(edit self, settled: Statement) {
   )
 }
 
-fn Page.itemize(edit self, terms: Policy, whole_discount: Usd, entry: Entry) {
+fn Page.itemize(edit self, settled: Statement, entry: Entry) {
   item = entry.line.item
   kind = item.category.map(category => ", {category.phrase}") else ""
   @paragraph("{item.description} ({item.treated}{kind})")
   if item.split_from is some(whole) { @paragraph("Billed as part of \"{whole}\".", indent: 2) }
   @amount("Charged", item.charge)
-  for reason in reasons.of(terms, whole_discount, entry) {
+  for reason in reasons.of(settled, entry) {
     @amount(reason.step.title, reason.amount, "-")
     @paragraph(reason.why, indent: 4)
   }

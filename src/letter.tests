@@ -2,6 +2,7 @@ import random
 import ./account_steps { AccountSteps, take_step }
 import ./invoice { Invoice, Item }
 import ./model { Row, Terms, World, figure }
+import ./policy { Policy }
 import ./reading { words_of }
 import ./samples { item, reviewed }
 

@@ -3,8 +3,9 @@ import time
 import ./invoice { Item }
 import ./ledger { Entry }
 import ./money { Amount, Usd, dollars }
-import ./policy { Exclusion, Policy }
-import ./pricing { Portions }
+import ./policy { Cover, Exclusion, Policy }
+import ./pricing { Allowance, Portions }
+import ./statement { Statement }
 
 // The steps at which an amount can be left unpaid, in the order that they apply.
 pub table Step  | title: Str    | total_title: Str {
@@ -64,34 +65,43 @@ fn limit_reached(left: Usd?, limit: Usd?, name: Str) -> Text {
   "{dollars(rest)} was left of the {dollars(most)} yearly {name}."
 }
 
-fn why(terms: Policy, whole_discount: Usd, entry: Entry, step: Step) -> Text {
-  // At 80 columns, this fits on one row whatever the amounts are.
-  if step == :discount {
-    return "This is part of the {dollars(whole_discount)} discount."
-  }
+// The terms of a line's category, and what was left of them before it.
+fn cover_of(entry: Entry) -> (Cover, Allowance) {
+  (:covered(cover, _), some(left)) = (entry.standing, entry.allowance)
+    else panic("only a covered line reaches the deductible and the limits")
+  (cover, left)
+}
 
-  cover = match entry.standing {
-    :excluded(exclusion) => return why_excluded(terms, entry.line.item, exclusion)
-    :covered(found, _) => found
-  }
-
-  left = entry.allowance else panic("a covered line has an allowance")
+fn why(statement: Statement, entry: Entry, step: Step) -> Text {
+  terms = statement.books.terms
   match step {
-    :discount => never
-    :excluded => panic("nothing is excluded from a covered line")
-    :deductible =>
+    // At 80 columns, this fits on one row whatever the amounts are.
+    :discount => "This is part of the {dollars(statement.discount)} discount."
+    :excluded => {
+      :excluded(exclusion) = entry.standing else panic("nothing is excluded from a covered line")
+      why_excluded(terms, entry.line.item, exclusion)
+    }
+    :deductible => {
+      (_, left) = cover_of(entry)
       "{dollars(left.deductible)} of the {dollars(terms.deductible)} for the year was still due."
+    }
     :owner_share => {
       base = dollars(entry.portions.after_deductible())
       "The policy repays {terms.percent}% of {base}, which is {dollars(entry.portions.after_percent())}."
     }
-    :over_category => limit_reached(left.category, cover.limit, "limit for {cover.category.phrase}")
-    :over_overall => limit_reached(left.overall, terms.overall_limit, "limit for all claims")
+    :over_category => {
+      (cover, left) = cover_of(entry)
+      limit_reached(left.category, cover.limit, "limit for {cover.category.phrase}")
+    }
+    :over_overall => {
+      (_, left) = cover_of(entry)
+      limit_reached(left.overall, terms.overall_limit, "limit for all claims")
+    }
   }
 }
 
-// Gives a reason for every cent of a line that wasn't paid.
-pub fn of(terms: Policy, whole_discount: Usd, entry: Entry) -> List<Reason> {
+// Gives a reason for every cent that wasn't paid of one of a statement's lines.
+pub fn of(statement: Statement, entry: Entry) -> List<Reason> {
   claim result.sum(reason => reason.amount) == entry.portions.whole() - entry.portions.paid
   claim every reason in result {
     reason.amount > 0 and reason.amount == reason.step.amount(entry.portions)
@@ -106,6 +116,6 @@ pub fn of(terms: Policy, whole_discount: Usd, entry: Entry) -> List<Reason> {
   Step.all.filter(step => step.amount(entry.portions) > 0).map(step => Reason {
     step,
     amount: step.amount(entry.portions),
-    why: why(terms, whole_discount, entry, step),
+    why: why(statement, entry, step),
   })
 }

@@ -1,14 +1,16 @@
 import ./category { Category }
-import ./invoice { Line }
-import ./ledger { Ledger }
-import ./samples { item }
+import ./invoice { Invoice }
+import ./samples { invoice_of, item }
+import ./worksheet { Worksheet }
 
-// The reasons for the last of these lines, under Biscuit's policy.
-fn explained(items: [Item]) -> List<Text> {
-  var books = Ledger.new(samples.biscuit().policy)
-  for at, each_item in items { books.settle(Line { number: at + 1, item: each_item }) }
-  of(books.terms, 0, books.entries[items.size - 1]).map(reason => "{reason.amount} {reason.why}")
+// The reasons for the first line of the last of these invoices, under Biscuit's policy.
+fn reasons_after(invoices: List<Invoice>) -> List<Text> {
+  statement = Statement.of(Worksheet { ..samples.biscuit(), invoices }, invoices.size - 1)
+  of(statement, statement.entries()[0]).map(reason => "{reason.amount} {reason.why}")
 }
+
+// The reasons for the last of these lines. Each has its own invoice, so they're settled in order.
+fn explained(items: [Item]) -> List<Text> { reasons_after(items.map(only => invoice_of([only]))) }
 
 test "each exclusion has its own words" {
   expect explained([item("2026-02-01", :injury, 10)])
@@ -54,8 +56,7 @@ test "a line's part of the discount is its first reason, and names the whole dis
     (Category.injury, "45.00 $250.00 of the $250.00 for the year was still due."),
   )
 
-  var books = Ledger.new(samples.biscuit().policy)
-  books.settle(Line { number: 1, item: item("2026-06-01", category, 50) }, discount: 5)
-  expect of(books.terms, 20, books.entries[0]).map(reason => "{reason.amount} {reason.why}")
-    == ["5.00 This is part of the $20.00 discount.", next]
+  var bill = invoice_of([item("2026-06-01", category, 50), item("2026-06-02", :food, 150)])
+  bill.set_discount(20)
+  expect reasons_after([bill]) == ["5.00 This is part of the $20.00 discount.", next]
 }

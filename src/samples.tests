@@ -80,6 +80,12 @@ pub fn item(treated: Str, category: Category?, charge: Amount) -> Item {
   Item { treated: day(treated), description: "Treatment", charge, category }
 }
 
+pub fn invoice_of(items: [Item]) -> Invoice {
+  var bill = Invoice.new("Vet")
+  for each_item in items { bill.add(each_item) }
+  bill
+}
+
 // A payment's part for an invoice of one line.
 pub fn part(id: InvoiceId, before: Total?, after: Amount) -> Part {
   line = PaidLine { number: 1, description: "Treatment", paid: after }

@@ -104,8 +104,9 @@ pub proof fn account_is_ignored(a: Worksheet, b: Worksheet) {
 }
 
 // `books` ends with this invoice, whose entries begin at `first`.
-pub type Statement { pub readonly books: Ledger, first: Size }
+pub type Statement { pub readonly books: Ledger, first: Size, pub readonly discount: Amount }
   claim @first <= @books.entries.size
+  claim @discount == @books.entries[@first..].sum(entry => entry.portions.discount)
 
 pub fn Statement.of(sheet: Worksheet, at: Size) -> Statement {
   require at < sheet.invoices.size
@@ -114,7 +115,8 @@ pub fn Statement.of(sheet: Worksheet, at: Size) -> Statement {
   claim result.entries().map(entry => as_queued(entry)) == spread(sheet.invoices[at])
 
   books = settle(sheet.policy, sheet.invoices[..at + 1])
-  Statement { first: books.entries.size - sheet.invoices[at].lines.size, books }
+  bill = sheet.invoices[at]
+  Statement { first: books.entries.size - bill.lines.size, books, discount: bill.discount }
 }
 
 // The invoice's entries, in the order that they were settled.
@@ -156,17 +158,11 @@ pub proof fn whole_invoice_is_charged(sheet: Worksheet, at: Size) {
   }
 }
 
-pub fn Statement.discount(self) -> Usd {
-  claim result == @entries().sum(entry => entry.portions.discount)
-
-  @total(entry => entry.portions.discount)
-}
-
 // The discount that's shown is the invoice's own.
 pub proof fn whole_discount_is_taken(sheet: Worksheet, at: Size) {
   require at < sheet.invoices.size
   claim if Statement.of(sheet, at) returns settled {
-    settled.discount() == sheet.invoices[at].discount
+    settled.discount == sheet.invoices[at].discount
   }
 }
 

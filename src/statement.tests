@@ -1,12 +1,6 @@
 import ./invoice { Item, Split }
 import ./model { World }
-import ./samples { item }
-
-fn invoice_of(items: [Item]) -> Invoice {
-  var result = Invoice.new("Vet")
-  for each_item in items { result.add(each_item) }
-  result
-}
+import ./samples { invoice_of, item }
 
 fn sheet_of(take invoices: List<Invoice>) -> Worksheet {
   Worksheet { ..samples.biscuit(), invoices }

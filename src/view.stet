@@ -221,7 +221,7 @@ fn cell_style(column: Column, entry: Entry) -> Style {
 
 // The discount goes in the upper row, which is blank as far as the Charge column and so has room.
 fn table_headings(statement: Statement, layout: [Placed]) {
-  discount = statement.discount()
+  discount = statement.discount
   label: Text = if discount > 0 { "Discount {dollars(discount)}" } else { "" }
   upper = layout.map(slot => slot.fit(slot.column.heading(statement)[0])).join(" ")
   words = upper.trim_start()
@@ -255,7 +255,7 @@ fn invoice_table(edit app: App, statement: Statement, layout: [Placed]) {
 fn line_panel(statement: Statement, entry: Entry, width: Size, max_height: Int) {
   item = entry.line.item
   heading = "Line {entry.line.number} · {item.treated} · {dollars(item.charge)} · "
-  explained = reasons.of(statement.books.terms, statement.discount(), entry)
+  explained = reasons.of(statement, entry)
   (inner_width, rows_for_reasons) = (width - border_width, max_height - border_height - 1)
   if heading.char_count() > inner_width or explained.size > rows_for_reasons { return }
 

@@ -22,6 +22,7 @@ const bold = Style { bold: true }
 const dim = Style { dim: true }
 
 const min_table_height = 5  // The headings, two lines and the total.
+const one_line_table_height = 4
 
 // The panel's border takes two rows. With its padding, it takes four columns.
 const border_height = 2
@@ -54,12 +55,9 @@ fn show(edit app: App) {
     if app.line() is some(line) {
       entry = statement.entry(line)
       summary = letter.wrap(year_summary(statement, entry), width)
-      spare_rows = height - min_table_height - summary.size
-
-      // A discount can be a fifth reason, and at 80 by 24 all five have to fit with their
-      // sentences.
-      line_panel(statement, entry, width, spare_rows + Int(entry.portions.discount > 0))
-      if spare_rows >= 0 { ui.text(summary.join("\n")) }
+      room = height - summary.size
+      line_panel(statement, entry, width, room - table_height_above_panel(entry))
+      if room >= min_table_height { ui.text(summary.join("\n")) }
     }
   })
 
@@ -67,6 +65,12 @@ fn show(edit app: App) {
   footer(app)
   handle_keys(edit app)
   dialogs.show(edit app)
+}
+
+// The rows that the selected line's panel has to leave for the table. A discount can be a fifth
+// reason, and at 80 by 24 all five only fit with their sentences if the table gives up a line.
+fn table_height_above_panel(entry: Entry) -> Size {
+  if entry.portions.discount > 0 { one_line_table_height } else { min_table_height }
 }
 
 fn is_typed(key: Char) -> Bool { ui.is_pressed(:char(key)) }

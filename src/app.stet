@@ -180,21 +180,14 @@ pub fn App.redo(edit self) {
   @past.push(@perform(forward))
 }
 
-// Edits the invoice that's shown, and then selects a line of it.
-fn App.edit_invoice(edit self, line_at: Size, change: fn(edit Invoice)) {
+// Puts an edited copy in the place of the invoice that's shown, and then selects a line of it.
+fn App.replace_invoice(edit self, line_at: Size, take edited: Invoice) {
   claim @invoice_at == old @invoice_at and @sheet.policy == old @sheet.policy
   claim @sheet.invoices.size == old @sheet.invoices.size
   claim every at, other in @sheet.invoices {
     at == @invoice_at or other == (old @sheet).invoices[at]
   }
 
-  var edited = copy @invoice()
-  change(edit edited)
-  @replace_invoice(line_at, edited)
-}
-
-// An edit that has a `proved require` calls this itself, since a closure couldn't prove that.
-fn App.replace_invoice(edit self, line_at: Size, take edited: Invoice) {
   if edited == @invoice() { return }
   @change(:set_invoice(@invoice_at, edited), Selection { invoice_at: @invoice_at, line_at })
 }
@@ -209,8 +202,9 @@ pub fn App.add_line(edit self, item: Item) {
   claim @line() is some(added)
     and not (old @sheet).account.line_numbers((old self).invoice().id).has(added.number)
 
-  reserved = @reserved_numbers()
-  @edit_invoice(@invoice().lines.size, (edit edited) => edited.add(item, reserved))
+  var edited = copy @invoice()
+  edited.add(item, @reserved_numbers())
+  @replace_invoice(@invoice().lines.size, edited)
 }
 
 // Whether the line that was selected now has this item, and the invoice's other lines are as they
@@ -242,8 +236,9 @@ pub fn App.split_line(edit self, split: Split) {
       and not (old @sheet).account.line_numbers((old self).invoice().id).has(part.number)
   }
 
-  (at, reserved) = (@line_at, @reserved_numbers())
-  @edit_invoice(at + 1, (edit edited) => edited.split_line(at, split, reserved))
+  var edited = copy @invoice()
+  edited.split_line(@line_at, split, @reserved_numbers())
+  @replace_invoice(@line_at + 1, edited)
 }
 
 pub fn App.classify(edit self, category: Category?) {
@@ -282,7 +277,9 @@ pub fn App.move_line(edit self, rows: Int) {
 
   (from, to) = (@line_at, @line_at + rows)
   if not 0 <= to < @invoice().lines.size { return }
-  @edit_invoice(to, (edit edited) => edited.swap_lines(from, to))
+  var edited = copy @invoice()
+  edited.swap_lines(from, to)
+  @replace_invoice(to, edited)
 }
 
 pub fn App.remove_line(edit self) {
@@ -317,7 +314,9 @@ pub fn App.add_invoice(edit self, title: Str) {
 pub fn App.rename_invoice(edit self, title: Str) {
   claim @invoice().title == title and @invoice().lines == (old self).invoice().lines
 
-  @edit_invoice(@line_at, (edit edited) => edited.title = title)
+  var edited = copy @invoice()
+  edited.title = title
+  @replace_invoice(@line_at, edited)
 }
 
 pub fn App.set_discount(edit self, discount: Amount) {

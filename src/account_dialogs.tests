@@ -104,7 +104,7 @@ test "the refund form shows the most that can be refunded, however much that is"
   sheet.policy = Policy { ..sheet.policy, deductible: 0, percent: 100, overall_limit: none }
   sheet.invoices = [invoice.Invoice.new("Vet")]
   for _ in 0..lines {
-    sheet.invoices[0].add(samples.item("2026-06-12", :illness, money.max_amount))
+    samples.add_item(edit sheet.invoices[0], samples.item("2026-06-12", :illness, money.max_amount))
   }
 
   for percent in [100, 0] {

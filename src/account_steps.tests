@@ -4,7 +4,7 @@ import ./account { Slip }
 import ./invoice { Invoice, Item }
 import ./money { Usd }
 import ./paying
-import ./samples { day, item }
+import ./samples { add_item, day, item }
 import ./worksheet { Worksheet }
 
 pub type AccountStep = pay(u8) | pay_new | toggle_mark(u8) | refund(u8) | void
@@ -19,7 +19,7 @@ pub fn take_step(edit sheet: Worksheet, number: Size, step: AccountStep) {
     :pay(choice) => :pay(choice % sheet.invoices.size, own)
     :pay_new => {
       sheet.invoices.push(Invoice.new("Vet {number}"))
-      sheet.invoices[sheet.invoices.size - 1].add(item("2026-08-01", :illness, 50))
+      add_item(edit sheet.invoices[sheet.invoices.size - 1], item("2026-08-01", :illness, 50))
       :pay(sheet.invoices.size - 1, own)
     }
     :toggle_mark(choice) => {

@@ -1,4 +1,4 @@
-import ./samples { item, slip }
+import ./samples { add_item, item, slip }
 
 // Everything that the reviewer can do to an App.
 type Action =
@@ -109,7 +109,7 @@ test "a notice tells of every payment that changes, but for the edited invoice's
 test "the notice counts the future lines of every invoice, and names the first as it's shown" {
   var sheet = samples.biscuit()
   for treated in ["2027-01-09", "2062-06-12", "2027-01-10"] {
-    for edit bill in sheet.invoices { bill.add(item(treated, none, 1)) }
+    for edit bill in sheet.invoices { add_item(edit bill, item(treated, none, 1)) }
   }
 
   sheet.invoices[0].swap_lines(1, 4)

@@ -1,13 +1,12 @@
 import ./invoice { Item }
 import ./model { World }
 import ./money { Usd, max_amount }
-import ./samples { item }
+import ./samples { invoice_of, item }
 import ./statement
 
 // The parts of a discount, in the order that the items were added.
 fn parts_for(discount: Amount, items: [Item]) -> List<Amount> {
-  var bill = Invoice.new("Vet")
-  for each_item in items { bill.add(each_item) }
+  var bill = invoice_of(items)
   bill.set_discount(discount)
   spread(bill).sorted_by(each_one => each_one.line.number).map(each_one => each_one.part)
 }

@@ -78,7 +78,7 @@ fn Invoice.unused_number(self, reserved: Set<LineNumber>) -> LineNumber {
   number
 }
 
-pub fn Invoice.add(edit self, take item: Item, reserved: Set<LineNumber> = Set()) {
+pub fn Invoice.add(edit self, take item: Item, reserved: Set<LineNumber>) {
   number = @unused_number(reserved)
   @lines.push(Line { number, item })
 }
@@ -99,7 +99,7 @@ pub fn Invoice.remove_line(edit self, at: Size) {
 pub data Split { amount: Amount, new_description: Text, rest_description: Text }
 
 // The new line goes just below. It keeps the date and the class until the reviewer changes them.
-pub fn Invoice.split_line(edit self, at: Size, split: Split, reserved: Set<LineNumber> = Set()) {
+pub fn Invoice.split_line(edit self, at: Size, split: Split, reserved: Set<LineNumber>) {
   require at < @lines.size, split.amount <= @lines[at].item.charge
   claim @lines.sum(line => line.item.charge) == (old @lines).sum(line => line.item.charge)
   claim @lines.size == old @lines.size + 1 and @lines[at + 1].item.charge == split.amount

@@ -124,7 +124,7 @@ pub fn Ledger.allowance(self, year: Year, cover: Cover) -> Allowance {
 }
 
 // `discount` is the line's part of its invoice's discount.
-pub fn Ledger.settle(edit self, line: Line, discount: Amount = 0) {
+pub fn Ledger.settle(edit self, line: Line, discount: Amount) {
   require discount <= line.item.charge
   claim identical(@terms, old @terms)
   claim @entries.size == old @entries.size + 1 and @entries[..old @entries.size] == old @entries

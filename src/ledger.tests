@@ -5,7 +5,10 @@ import ./samples { item }
 // 3,000 for injuries, 150 for routine care and 5,000 overall.
 fn settled(items: [Item]) -> List<Portions> {
   var ledger = Ledger.new(samples.biscuit().policy)
-  for at, each_item in items { ledger.settle(Line { number: at + 1, item: each_item }) }
+  for at, each_item in items {
+    ledger.settle(Line { number: at + 1, item: each_item }, discount: 0)
+  }
+
   ledger.entries.map(entry => entry.portions)
 }
 

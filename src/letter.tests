@@ -4,7 +4,7 @@ import ./invoice { Invoice, Item }
 import ./model { Row, Terms, World, figure }
 import ./policy { Policy }
 import ./reading { words_of }
-import ./samples { item, reviewed }
+import ./samples { add_item, item, reviewed }
 
 test "the sample's explanation" {
   expect write(reviewed(), 1) == samples.biscuit_explanation.utf8_lossy()
@@ -14,14 +14,14 @@ test "it's marked as a draft while a line is unclassified" {
   expect write(samples.biscuit(), 1).contains("DRAFT: with 1 line still to review")
 
   var sheet = reviewed()
-  sheet.invoices[0].add(item("2026-05-01", none, 100))
+  add_item(edit sheet.invoices[0], item("2026-05-01", none, 100))
   expect write(sheet, 1).contains("DRAFT")
 }
 
 test "an invoice that spans a renewal shows both years" {
   var sheet = reviewed()
-  sheet.invoices[1].add(item("2027-03-01", :injury, 100))
-  sheet.invoices[1].add(item("2026-01-01", :injury, 100))
+  add_item(edit sheet.invoices[1], item("2027-03-01", :injury, 100))
+  add_item(edit sheet.invoices[1], item("2026-01-01", :injury, 100))
   text = write(sheet, 1)
   expect text.count("What remains") == 2 and text.contains("policy year from 2027-03-01")
   expect text.contains("still due, of $250.00 ............................. $150.00")
@@ -29,7 +29,11 @@ test "an invoice that spans a renewal shows both years" {
 
 test "a description can't send codes to the terminal" {
   var sheet = reviewed()
-  sheet.invoices[1].add(Item { ..item("2026-06-12", :food, 1), description: "\x1b[2JTreats" })
+  add_item(edit sheet.invoices[1], Item {
+    ..item("2026-06-12", :food, 1),
+    description: "\x1b[2JTreats",
+  })
+
   expect not write(sheet, 1).contains("\x1b")
 }
 
@@ -55,7 +59,7 @@ test "the printed amounts add up, however the lines are arranged" (
 ) {
   var bill = Invoice.new("Vet"), rng = random.new(seed)
   for drawn in items {
-    bill.add(Item { ..drawn, description: "Care", split_from: none })
+    add_item(edit bill, Item { ..drawn, description: "Care", split_from: none })
   }
 
   bill.set_discount(min(each(0, coupon), bill.charged()))

@@ -4,7 +4,7 @@ import ./category { Category }
 import ./invoice { Invoice, Item }
 import ./money { Amount, Usd }
 import ./policy { Cover, Percent, Policy }
-import ./samples { item }
+import ./samples { add_item, item }
 import ./worksheet { Worksheet }
 
 // Few days and small amounts, so that lines often tie and limits often run out. The policy starts
@@ -53,7 +53,7 @@ fn Terms.policy(self) -> Policy {
 pub fn World.sheet(self) -> Worksheet {
   invoices = List.filled_by(@bills.size, at => {
     var built = Invoice.new("Vet")
-    for line in @bills[at] { built.add(line.item()) }
+    for line in @bills[at] { add_item(edit built, line.item()) }
     built.set_discount(cents(@discount(at)))
     built
   })

@@ -1,6 +1,6 @@
 import ./invoice { Invoice }
 import ./model { Row, Terms, World }
-import ./samples { item, reviewed, slip }
+import ./samples { add_item, item, reviewed, slip }
 
 fn pay(take sheet: Worksheet, at: Size) -> Worksheet {
   carry_out(edit sheet, :pay(at, slip()))
@@ -13,7 +13,7 @@ test "a draft only stops a payment that would pay or correct it" {
 
   // This line makes the paid invoice a draft, but doesn't change what it pays.
   var sheet = pay(reviewed(), 1)
-  sheet.invoices[1].add(item("2026-06-12", none, 65))
+  add_item(edit sheet.invoices[1], item("2026-06-12", none, 65))
   expect quote(sheet, 0).parts.size == 1
   sheet.invoices[1].remove_line(0)
   expect quote(sheet, each(0, 1)) fails :draft("Maple Vet 1187", 1)
@@ -32,7 +32,7 @@ test "an overpayment is carried into a later year" {
   sheet.invoices[0].remove_line(1)
   sheet = pay(sheet, 1)
   sheet.invoices.push(Invoice.new("Next year"))
-  sheet.invoices[2].add(item("2027-03-01", :injury, 350))
+  add_item(edit sheet.invoices[2], item("2027-03-01", :injury, 350))
   expect quote(sheet, 2).withheld() == 72 and quote(sheet, 2).sent == 8
 }
 

@@ -34,7 +34,7 @@ test "the payment form warns of just the lines that another paid invoice has too
 
   for at, visit in visits {
     edit bill = sheet.invoices[at]
-    for line in visit.lines { bill.add(alike_item(line)) }
+    for line in visit.lines { samples.add_item(edit bill, alike_item(line)) }
     if visit.has_discount { bill.set_discount(min(10, bill.charged())) }
   }
 

@@ -20,7 +20,8 @@ pub fn biscuit() -> Worksheet {
 pub fn reviewed() -> Worksheet {
   var sheet = biscuit()
   edit bill = sheet.invoices[1]
-  bill.split_line(1, Split { amount: 65, new_description: "Checkup", rest_description: "Stitches" })
+  checkup = Split { amount: 65, new_description: "Checkup", rest_description: "Stitches" }
+  bill.split_line(1, checkup, reserved: Set())
   bill.set_item(1, Item { ..bill.lines[1].item, category: :injury })
   bill.set_item(2, Item { ..bill.lines[2].item, category: :routine })
   sheet
@@ -44,9 +45,9 @@ pub fn overpaid() -> Worksheet {
 // The reviewed sample with a third invoice, which pays $360.00 if it has no discount.
 pub fn oak(discount: Amount = 0) -> Worksheet {
   var sheet = reviewed(), bill = Invoice.new("Oak Vet 77")
-  bill.add(Item { ..item("2026-07-01", :injury, 300), description: "Splint" })
-  bill.add(Item { ..item("2026-07-01", :illness, 150), description: "Ear drops" })
-  bill.add(Item { ..item("2026-07-01", :food, 50), description: "Treats" })
+  add_item(edit bill, Item { ..item("2026-07-01", :injury, 300), description: "Splint" })
+  add_item(edit bill, Item { ..item("2026-07-01", :illness, 150), description: "Ear drops" })
+  add_item(edit bill, Item { ..item("2026-07-01", :food, 50), description: "Treats" })
   bill.set_discount(discount)
   sheet.invoices.push(bill)
   sheet
@@ -61,7 +62,7 @@ pub fn each_at_every_limit() -> Worksheet {
   sheet.policy.overall_limit = unit * 200
   sheet.policy.covers = Category.all.map(category => Cover { category, limit: unit * 300 })
   sheet.invoices = [Invoice.new("Vet")]
-  sheet.invoices[0].add(item("2026-06-12", :injury, unit * 999))
+  add_item(edit sheet.invoices[0], item("2026-06-12", :injury, unit * 999))
   sheet.invoices[0].set_discount(unit * each(0, 111))
 
   // It may also have been paid under a lower limit, so that it has changed.
@@ -80,9 +81,12 @@ pub fn item(treated: Str, category: Category?, charge: Amount) -> Item {
   Item { treated: day(treated), description: "Treatment", charge, category }
 }
 
+// Adds a line where there are no recorded lines whose numbers have to be avoided.
+pub fn add_item(edit bill: Invoice, take added: Item) { bill.add(added, reserved: Set()) }
+
 pub fn invoice_of(items: [Item]) -> Invoice {
   var bill = Invoice.new("Vet")
-  for each_item in items { bill.add(each_item) }
+  for each_item in items { add_item(edit bill, each_item) }
   bill
 }
 

@@ -40,11 +40,8 @@ test "a split can move the payment by two cents, as the deductible shifts to oth
   var sheet = sheet_of([bill])
   sheet.policy.deductible = 100
   before = Statement.of(sheet, 0).paid()
-  sheet.invoices[0].split_line(0, Split {
-    amount: 34.77,
-    new_description: "Part",
-    rest_description: "Rest",
-  })
+  split = Split { amount: 34.77, new_description: "Part", rest_description: "Rest" }
+  sheet.invoices[0].split_line(0, split, reserved: Set())
 
   expect before == 105.72 and Statement.of(sheet, 0).paid() == 105.74
 }

@@ -36,7 +36,7 @@ test "an explanation doesn't charge a deductible that another window has since t
   Stdin.after(4s, "qy")
   _ = main_while(() => {
     var sheet = samples.biscuit()
-    sheet.invoices[0].add(samples.item("2026-04-01", :injury, 160))
+    samples.add_item(edit sheet.invoices[0], samples.item("2026-04-01", :injury, 160))
     Fs.files["biscuit.json"] = sheet.encode().into_bytes()
   })
 

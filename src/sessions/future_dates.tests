@@ -50,7 +50,7 @@ test "a policy may start in the future" {
 test "a saved line in the future is pointed out, and pays until it's deleted" {
   run_as_written()
   var sheet = samples.biscuit()
-  sheet.invoices[1].add(Item {
+  samples.add_item(edit sheet.invoices[1], Item {
     ..samples.item("2062-06-12", :routine, 500),
     description: "Booster",
   })

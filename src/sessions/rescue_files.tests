@@ -66,7 +66,7 @@ test "a new worksheet with a rescue file's name can't be paid either" {
 
 test "a rescue file's notice leaves the other one in view" {
   var sheet = samples.biscuit()
-  sheet.invoices[1].add(samples.item("2062-06-12", :routine, 500))
+  samples.add_item(edit sheet.invoices[1], samples.item("2062-06-12", :routine, 500))
   io.save("rescue-biscuit.json", sheet.encode())
   Env.arguments = ["rescue-biscuit.json"]
   opening = session("")

@@ -91,7 +91,7 @@ pub fn App.line(self) -> read Line? { @invoice().lines.get(@line_at) }
 
 // It's worked out afresh for each frame, so the screen can't show a stale amount.
 pub fn App.statement(self) -> Statement {
-  claim is_permutation(result.entries().map(entry => entry.line), @invoice().lines)
+  claim is_permutation(result.settlements().map(settlement => settlement.line), @invoice().lines)
 
   Statement.of(@sheet, @invoice_at)
 }

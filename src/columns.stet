@@ -1,7 +1,7 @@
 // The invoice table: its columns, what's in each cell, and which columns fit on the screen.
 import printf
 import unicode
-import ./ledger { Entry }
+import ./ledger { Settlement }
 import ./money { Usd }
 import ./pricing { Portions }
 import ./statement { Statement }
@@ -54,10 +54,10 @@ pub fn Column.heading(self, statement: Statement) -> [Text; 2] {
   }
 }
 
-fn Column.amount(self, entry: Entry) -> Usd {
+fn Column.amount(self, settlement: Settlement) -> Usd {
   require @has_total
-  spec charge = entry.line.item.charge
-  spec parts = entry.portions
+  spec charge = settlement.line.item.charge
+  spec parts = settlement.portions
   spec spent = charge - parts.discount
 
   // Each column starts from the line's real charge, and takes off one more step. Covered takes off
@@ -74,9 +74,9 @@ fn Column.amount(self, entry: Entry) -> Usd {
     }
   }
 
-  portions = entry.portions
+  portions = settlement.portions
   match self {
-    :charge => entry.line.item.charge
+    :charge => settlement.line.item.charge
     :covered => portions.covered()
     :after_deductible => portions.after_deductible()
     :after_percent => portions.after_percent()
@@ -98,19 +98,19 @@ pub fn Column.has_shrunk(self, portions: Portions) -> Bool {
 }
 
 // The most that could still be paid in this line's category and year, after the whole invoice.
-fn allowance_left(statement: Statement, entry: Entry) -> Text {
-  year = entry.year else return "-"
-  category = entry.line.item.category else return "-"
+fn allowance_left(statement: Statement, settlement: Settlement) -> Text {
+  year = settlement.year else return "-"
+  category = settlement.line.item.category else return "-"
   cover = statement.books.terms.cover(category) else return "-"
   money.figure(statement.left_for(year, cover) else return "no limit")
 }
 
-pub fn Column.cell(self, statement: Statement, entry: Entry) -> Text {
-  claim if self == :charge { result == money.figure(entry.line.item.charge) }
-  claim if @has_total { result == money.figure(@amount(entry)) }
-  claim if self == :left and entry.year is some(year) {
+pub fn Column.cell(self, statement: Statement, settlement: Settlement) -> Text {
+  claim if self == :charge { result == money.figure(settlement.line.item.charge) }
+  claim if @has_total { result == money.figure(@amount(settlement)) }
+  claim if self == :left and settlement.year is some(year) {
     every cover in statement.books.terms.covers {
-      if entry.line.item.category == cover.category {
+      if settlement.line.item.category == cover.category {
         if statement.left_for(year, cover) is some(left) {
           result == money.figure(left)
         } else {
@@ -120,28 +120,29 @@ pub fn Column.cell(self, statement: Statement, entry: Entry) -> Text {
     }
   }
 
-  item = entry.line.item
+  item = settlement.line.item
   match self {
-    :number => "{entry.line.number}"
+    :number => "{settlement.line.number}"
     :treated => "{item.treated}"
     :description => item.description
     :category if item.is_preexisting => "Pre-ex."
     :category => item.category?.title else "?"
-    :left => allowance_left(statement, entry)
-    else => money.figure(@amount(entry))
+    :left => allowance_left(statement, settlement)
+    else => money.figure(@amount(settlement))
   }
 }
 
 pub fn Column.total(self, statement: Statement) -> Text {
   claim if @has_total {
     any sum: Usd {
-      sum == statement.entries().sum(entry => @amount(entry)) and result == money.figure(sum)
+      sum == statement.settlements().sum(settlement => @amount(settlement))
+        and result == money.figure(sum)
     }
   }
 
   if self == :description { return "Total" }
   if not @has_total { return "" }
-  money.figure(statement.total(entry => @amount(entry)))
+  money.figure(statement.total(settlement => @amount(settlement)))
 }
 
 fn Column.natural_width(self, statement: Statement) -> Size {
@@ -151,7 +152,9 @@ fn Column.natural_width(self, statement: Statement) -> Size {
 
   // No amount is wider than its total.
   if not @has_total {
-    for entry in statement.entries() { width = max(width, @cell(statement, entry).size) }
+    for settlement in statement.settlements() {
+      width = max(width, @cell(statement, settlement).size)
+    }
   }
 
   // Leave room for any class, so that the table keeps still as lines are classified.

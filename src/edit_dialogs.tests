@@ -137,8 +137,8 @@ test "a discount of the whole bill is each line's only reason" {
   var desk = Desk.new(samples.oak())
   expect desk.press("-500\r").contains("Total 500.00 0.00 0.00 0.00 0.00\n")
   settled = desk.app.statement()
-  for entry in settled.entries() {
-    expect reasons.of(settled, entry).map(reason => reason.step) == [:discount]
+  for settlement in settled.settlements() {
+    expect reasons.of(settled, settlement).map(reason => reason.step) == [:discount]
   }
 }
 
@@ -172,7 +172,7 @@ test "a line can be deleted if that leaves just the discount" {
 
 fn Desk.discount_parts(self) -> List<Usd> {
   settled = @app.statement()
-  @app.invoice().lines.map(line => settled.entry(line).portions.discount)
+  @app.invoice().lines.map(line => settled.settlement(line).portions.discount)
 }
 
 test "the discount is spread afresh when a line is split or added" {

@@ -9,7 +9,7 @@ fn settled(items: [Item]) -> List<Portions> {
     ledger.settle(Line { number: at + 1, item: each_item }, discount: 0)
   }
 
-  ledger.entries.map(entry => entry.portions)
+  ledger.settlements.map(settlement => settlement.portions)
 }
 
 test "the deductible is shared among lines, and taken once" {
@@ -52,7 +52,7 @@ test "a discount comes off before exclusions and the deductible" {
     ledger.settle(Line { number: at + 1, item: item("2026-06-01", category, 200) }, discount: 20)
   }
 
-  expect ledger.entries.map(entry => entry.portions) == [
+  expect ledger.settlements.map(settlement => settlement.portions) == [
     Portions { discount: 20, excluded: 180 },
     Portions { discount: 20, deductible: 180 },
     Portions { discount: 20, deductible: 70, owner_share: 22, paid: 88 },

@@ -4,7 +4,7 @@ import unicode
 import unicode/wrapping
 import ./account { Account }
 import ./invoice { InvoiceId }
-import ./ledger { Entry }
+import ./ledger { Settlement }
 import ./money { Usd, dollars }
 import ./paying
 import ./payment { PaidLine, Part }
@@ -54,7 +54,7 @@ pub fn write(sheet: Worksheet, at: Size) -> Text {
   page.paragraph("Invoice: {sheet.invoices[at].title}")
   page.summary(settled)
   page.heading("Each charge, in the order that it was settled")
-  for entry in settled.entries() { page.itemize(settled, entry) }
+  for settlement in settled.settlements() { page.itemize(settled, settlement) }
   page.totals(settled)
   page.allowances(settled)
   if recorded is some(last) {
@@ -112,18 +112,18 @@ fn Page.summary(edit self, settled: Statement) {
   )
 }
 
-fn Page.itemize(edit self, settled: Statement, entry: Entry) {
-  item = entry.line.item
+fn Page.itemize(edit self, settled: Statement, settlement: Settlement) {
+  item = settlement.line.item
   kind = item.category.map(category => ", {category.phrase}") else ""
   @paragraph("{item.description} ({item.treated}{kind})")
   if item.split_from is some(whole) { @paragraph("Billed as part of \"{whole}\".", indent: 2) }
   @amount("Charged", item.charge)
-  for reason in reasons.of(settled, entry) {
+  for reason in reasons.of(settled, settlement) {
     @amount(reason.step.title, reason.amount, "-")
     @paragraph(reason.why, indent: 4)
   }
 
-  @amount("Paid", entry.portions.paid)
+  @amount("Paid", settlement.portions.paid)
   @blank()
 }
 
@@ -131,7 +131,7 @@ fn Page.totals(edit self, settled: Statement) {
   @heading("The whole invoice")
   @amount("Charged", settled.charged())
   for step in Step.all {
-    amount = settled.total(entry => step.amount(entry.portions))
+    amount = settled.total(settlement => step.amount(settlement.portions))
     if amount > 0 { @amount(step.total_title, amount, "-") }
   }
 
@@ -141,8 +141,8 @@ fn Page.totals(edit self, settled: Statement) {
 // Covers each policy year in which the invoice has a treatment.
 fn Page.allowances(edit self, settled: Statement) {
   terms = settled.books.terms
-  for entries in settled.entries().chunks_by(entry => entry.year) {
-    first = entries[0]
+  for settlements in settled.settlements().chunks_by(settlement => settlement.year) {
+    first = settlements[0]
     (some(year), some(start)) =
       (first.year, terms.year_start(first.line.item.treated)) else continue
     @heading("What remains for the policy year from {start}")
@@ -171,7 +171,7 @@ fn Page.revision(edit self, last: Part, settled: Statement) {
     "REVISED: this invoice's payment has changed from {dollars(last.after)} to "
       + "{dollars(settled.paid())}. The difference of {difference} isn't settled yet."
   )
-  @line_changes(last.lines, paying.paid_lines(settled.entries()), indent: 2)
+  @line_changes(last.lines, paying.paid_lines(settled.settlements()), indent: 2)
   @blank()
 }
 

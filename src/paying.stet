@@ -4,7 +4,7 @@ part proofs/paying
 
 import ./account { Slip }
 import ./invoice { InvoiceId }
-import ./ledger { Ledger }
+import ./ledger { Ledger, Settlement }
 import ./money { Amount, Total, Usd }
 import ./payment { PaidLine, Part, Payment }
 import ./statement { Statement }
@@ -39,11 +39,11 @@ pub fn is_risky_to_void(sheet: Worksheet, at: Size) -> Bool {
 }
 
 // What each of an invoice's lines pays, in order of line number.
-pub fn paid_lines(entries: [ledger.Entry]) -> List<PaidLine> {
-  var lines = entries.map(entry => PaidLine {
-    number: entry.line.number,
-    description: entry.line.item.description,
-    paid: entry.portions.paid,
+pub fn paid_lines(settlements: [Settlement]) -> List<PaidLine> {
+  var lines = settlements.map(settlement => PaidLine {
+    number: settlement.line.number,
+    description: settlement.line.item.description,
+    paid: settlement.portions.paid,
   })
 
   lines.sort_by_int(line => line.number)
@@ -163,7 +163,7 @@ fn part_for(sheet: Worksheet, at: Size, status: Status, books: Ledger) -> Part {
     title: bill.title,
     before: status.recorded,
     after: status.now,
-    lines: paid_lines(books.entries[first..first + bill.lines.size]),
+    lines: paid_lines(books.settlements[first..first + bill.lines.size]),
   }
 }
 

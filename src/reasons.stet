@@ -1,7 +1,7 @@
 // Why each unpaid amount wasn't paid, in words for the pet's owner.
 import time
 import ./invoice { Item }
-import ./ledger { Entry }
+import ./ledger { Settlement }
 import ./money { Amount, Usd, dollars }
 import ./policy { Cover, Exclusion, Policy }
 import ./pricing { Allowance, Portions }
@@ -66,56 +66,58 @@ fn limit_reached(left: Usd?, limit: Usd?, name: Str) -> Text {
 }
 
 // The terms of a line's category, and what was left of them before it.
-fn cover_of(entry: Entry) -> (Cover, Allowance) {
-  (:covered(cover, _), some(left)) = (entry.standing, entry.allowance)
+fn cover_of(settlement: Settlement) -> (Cover, Allowance) {
+  (:covered(cover, _), some(left)) = (settlement.standing, settlement.allowance)
     else panic("only a covered line reaches the deductible and the limits")
   (cover, left)
 }
 
-fn why(statement: Statement, entry: Entry, step: Step) -> Text {
+fn why(statement: Statement, settlement: Settlement, step: Step) -> Text {
   terms = statement.books.terms
   match step {
     // At 80 columns, this fits on one row whatever the amounts are.
     :discount => "This is part of the {dollars(statement.discount)} discount."
     :excluded => {
-      :excluded(exclusion) = entry.standing else panic("nothing is excluded from a covered line")
-      why_excluded(terms, entry.line.item, exclusion)
+      :excluded(exclusion) =
+        settlement.standing else panic("nothing is excluded from a covered line")
+      why_excluded(terms, settlement.line.item, exclusion)
     }
     :deductible => {
-      (_, left) = cover_of(entry)
+      (_, left) = cover_of(settlement)
       "{dollars(left.deductible)} of the {dollars(terms.deductible)} for the year was still due."
     }
     :owner_share => {
-      base = dollars(entry.portions.after_deductible())
-      "The policy repays {terms.percent}% of {base}, which is {dollars(entry.portions.after_percent())}."
+      base = dollars(settlement.portions.after_deductible())
+      "The policy repays {terms.percent}% of {base}, which is {dollars(settlement.portions.after_percent())}."
     }
     :over_category => {
-      (cover, left) = cover_of(entry)
+      (cover, left) = cover_of(settlement)
       limit_reached(left.category, cover.limit, "limit for {cover.category.phrase}")
     }
     :over_overall => {
-      (_, left) = cover_of(entry)
+      (_, left) = cover_of(settlement)
       limit_reached(left.overall, terms.overall_limit, "limit for all claims")
     }
   }
 }
 
 // Gives a reason for every cent that wasn't paid of one of a statement's lines.
-pub fn of(statement: Statement, entry: Entry) -> List<Reason> {
-  claim result.sum(reason => reason.amount) == entry.portions.whole() - entry.portions.paid
+pub fn of(statement: Statement, settlement: Settlement) -> List<Reason> {
+  claim result.sum(reason => reason.amount)
+    == settlement.portions.whole() - settlement.portions.paid
   claim every reason in result {
-    reason.amount > 0 and reason.amount == reason.step.amount(entry.portions)
+    reason.amount > 0 and reason.amount == reason.step.amount(settlement.portions)
   }
 
-  prove Step.all.sum(step => step.amount(entry.portions))
-    == entry.portions.whole() - entry.portions.paid
+  prove Step.all.sum(step => step.amount(settlement.portions))
+    == settlement.portions.whole() - settlement.portions.paid
   prove Step.all
-      .filter(step => step.amount(entry.portions) > 0)
-      .sum(step => step.amount(entry.portions))
-    == Step.all.sum(step => step.amount(entry.portions))
-  Step.all.filter(step => step.amount(entry.portions) > 0).map(step => Reason {
+      .filter(step => step.amount(settlement.portions) > 0)
+      .sum(step => step.amount(settlement.portions))
+    == Step.all.sum(step => step.amount(settlement.portions))
+  Step.all.filter(step => step.amount(settlement.portions) > 0).map(step => Reason {
     step,
-    amount: step.amount(entry.portions),
-    why: why(statement, entry, step),
+    amount: step.amount(settlement.portions),
+    why: why(statement, settlement, step),
   })
 }

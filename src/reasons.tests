@@ -6,7 +6,7 @@ import ./worksheet { Worksheet }
 // The reasons for the first line of the last of these invoices, under Biscuit's policy.
 fn reasons_after(invoices: List<Invoice>) -> List<Text> {
   statement = Statement.of(Worksheet { ..samples.biscuit(), invoices }, invoices.size - 1)
-  of(statement, statement.entries()[0]).map(reason => "{reason.amount} {reason.why}")
+  of(statement, statement.settlements()[0]).map(reason => "{reason.amount} {reason.why}")
 }
 
 // The reasons for the last of these lines. Each has its own invoice, so they're settled in order.

@@ -3,21 +3,21 @@ part proofs/statement
 
 import ./discount { Discounted, spread }
 import ./invoice { Invoice, Line }
-import ./ledger { Entry, Ledger }
+import ./ledger { Settlement, Ledger }
 import ./money { Amount, Usd }
 import ./policy { Cover, Policy, Year }
 import ./worksheet { Worksheet }
 
 fn queue(invoices: [Invoice]) -> List<Discounted> { invoices.flat_map(current => spread(current)) }
 
-spec fn as_queued(entry: Entry) -> Discounted {
-  Discounted { line: entry.line, part: entry.portions.discount }
+spec fn as_queued(settlement: Settlement) -> Discounted {
+  Discounted { line: settlement.line, part: settlement.portions.discount }
 }
 
 fn settle_lines(terms: Policy, lines: [Discounted]) -> Ledger {
   claim result.terms == terms
-  claim result.entries.size == lines.size
-  claim every at, entry in result.entries { as_queued(entry) == lines[at] }
+  claim result.settlements.size == lines.size
+  claim every at, settlement in result.settlements { as_queued(settlement) == lines[at] }
 
   var books = Ledger.new(terms)
   for next in lines { books.settle(next.line, next.part) }
@@ -28,7 +28,7 @@ fn settle_lines(terms: Policy, lines: [Discounted]) -> Ledger {
 pub fn settle(terms: Policy, invoices: [Invoice]) -> Ledger {
   claim never uses Clock  // It pays the same on any day.
   claim result.terms == terms
-  claim result.entries.map(entry => as_queued(entry)) == queue(invoices)
+  claim result.settlements.map(settlement => as_queued(settlement)) == queue(invoices)
   claim identical(result, settle_lines(terms, queue(invoices)))
 
   settle_lines(terms, queue(invoices))
@@ -42,7 +42,7 @@ pub proof fn arrangement_is_ignored(terms: Policy, a: [Invoice], b: [Invoice]) {
   }
 
   claim if settle(terms, a) returns before {
-    if settle(terms, b) returns after { before.entries == after.entries }
+    if settle(terms, b) returns after { before.settlements == after.settlements }
   }
 
   // Each invoice sorts and discounts its lines the same way, so the ledger is given the same queue.
@@ -59,32 +59,32 @@ pub fn payments(sheet: Worksheet) -> List<Usd> {
   claim result.size == sheet.invoices.size
   claim every at, amount in result {
     if Statement.of(sheet, at) returns settled {
-      amount == settled.entries().sum(entry => entry.portions.paid)
+      amount == settled.settlements().sum(settlement => settlement.portions.paid)
     }
   }
 
   claim settle(sheet.policy, sheet.invoices) returns _
   claim every at, amount in result {
-    amount == paid_by(settle(sheet.policy, sheet.invoices).entries, sheet.invoices, at)
+    amount == paid_by(settle(sheet.policy, sheet.invoices).settlements, sheet.invoices, at)
   }
 
   books = settle(sheet.policy, sheet.invoices)
   var amounts = List<Usd>(), first = 0
   for at, current in sheet.invoices {
-    invariant amounts.size == at and first == first_entry(sheet.invoices, at)
+    invariant amounts.size == at and first == first_settlement(sheet.invoices, at)
     invariant every earlier, amount in amounts {
-      amount == paid_by(books.entries, sheet.invoices, earlier)
+      amount == paid_by(books.settlements, sheet.invoices, earlier)
     }
 
     invariant every earlier, amount in amounts {
       if Statement.of(sheet, earlier) returns settled {
-        amount == settled.entries().sum(entry => entry.portions.paid)
+        amount == settled.settlements().sum(settlement => settlement.portions.paid)
       }
     }
 
     end = first + current.lines.size
     proof statement_is_part_of_ledger(sheet, at, books)
-    amounts.push(books.entries[first..end].sum(entry => entry.portions.paid))
+    amounts.push(books.settlements[first..end].sum(settlement => settlement.portions.paid))
     first = end
   }
 
@@ -103,46 +103,49 @@ pub proof fn account_is_ignored(a: Worksheet, b: Worksheet) {
   arrangement_is_ignored(a.policy, a.invoices, b.invoices)
 }
 
-// `books` ends with this invoice, whose entries begin at `first`.
+// `books` ends with this invoice, whose settlements begin at `first`.
 pub type Statement { pub readonly books: Ledger, first: Size, pub readonly discount: Amount }
-  claim @first <= @books.entries.size
-  claim @discount == @books.entries[@first..].sum(entry => entry.portions.discount)
+  claim @first <= @books.settlements.size
+  claim @discount == @books.settlements[@first..].sum(settlement => settlement.portions.discount)
 
 pub fn Statement.of(sheet: Worksheet, at: Size) -> Statement {
   require at < sheet.invoices.size
   claim identical(result.books, settle(sheet.policy, sheet.invoices[..at + 1]))
-  claim result.entries().map(entry => entry.line) == sheet.invoices[at].in_settlement_order()
-  claim result.entries().map(entry => as_queued(entry)) == spread(sheet.invoices[at])
+  claim result.settlements().map(settlement => settlement.line)
+    == sheet.invoices[at].in_settlement_order()
+  claim result.settlements().map(settlement => as_queued(settlement)) == spread(sheet.invoices[at])
 
   books = settle(sheet.policy, sheet.invoices[..at + 1])
   bill = sheet.invoices[at]
-  Statement { first: books.entries.size - bill.lines.size, books, discount: bill.discount }
+  Statement { first: books.settlements.size - bill.lines.size, books, discount: bill.discount }
 }
 
-// The invoice's entries, in the order that they were settled.
-pub fn Statement.entries(self) -> [Entry] { @books.entries[@first..] }
+// The invoice's settlements, in the order that they were settled.
+pub fn Statement.settlements(self) -> [Settlement] { @books.settlements[@first..] }
 
-pub fn Statement.entry(self, line: Line) -> read Entry {
-  claim @entries().has(result) and result.line.number == line.number
+pub fn Statement.settlement(self, line: Line) -> read Settlement {
+  claim @settlements().has(result) and result.line.number == line.number
 
-  @entries().first_where(entry => entry.line.number == line.number)
+  @settlements().first_where(settlement => settlement.line.number == line.number)
     else panic("every line of the invoice is settled")
 }
 
 // A row of the table never shows another line's settlement.
-pub proof fn each_line_finds_its_entry(sheet: Worksheet, at: Size, line: Line) {
+pub proof fn each_line_finds_its_settlement(sheet: Worksheet, at: Size, line: Line) {
   require at < sheet.invoices.size, sheet.invoices[at].lines.has(line)
   claim if Statement.of(sheet, at) returns settled {
-    settled.entry(line) returns _ and settled.entry(line).line == line
+    settled.settlement(line) returns _ and settled.settlement(line).line == line
   }
 }
 
-pub fn Statement.total(self, part: fn(Entry) -> Usd) -> Usd { @entries().sum(entry => part(entry)) }
+pub fn Statement.total(self, part: fn(Settlement) -> Usd) -> Usd {
+  @settlements().sum(settlement => part(settlement))
+}
 
 pub fn Statement.charged(self) -> Usd {
-  claim result == @entries().sum(entry => entry.line.item.charge)
+  claim result == @settlements().sum(settlement => settlement.line.item.charge)
 
-  @total(entry => entry.line.item.charge)
+  @total(settlement => settlement.line.item.charge)
 }
 
 // The total that's shown as charged is the invoice's own.
@@ -153,7 +156,7 @@ pub proof fn whole_invoice_is_charged(sheet: Worksheet, at: Size) {
   }
 
   if Statement.of(sheet, at) returns settled {
-    spec lines = settled.entries().map(entry => entry.line)
+    spec lines = settled.settlements().map(settlement => settlement.line)
     permutation_sum(lines, sheet.invoices[at].lines, line => line.item.charge.units)
   }
 }
@@ -167,25 +170,26 @@ pub proof fn whole_discount_is_taken(sheet: Worksheet, at: Size) {
 }
 
 pub fn Statement.paid(self) -> Usd {
-  claim result == @entries().sum(entry => entry.portions.paid)
+  claim result == @settlements().sum(settlement => settlement.portions.paid)
 
-  @total(entry => entry.portions.paid)
+  @total(settlement => settlement.portions.paid)
 }
 
 pub fn Statement.unpaid(self) -> Usd {
   claim result
-    == @entries().sum(entry => entry.line.item.charge)
-      - @entries().sum(entry => entry.portions.paid)
+    == @settlements().sum(settlement => settlement.line.item.charge)
+      - @settlements().sum(settlement => settlement.portions.paid)
 
-  @total(entry => entry.portions.unpaid())
+  @total(settlement => settlement.portions.unpaid())
 }
 
 // The lines that still need a class. Those on earlier invoices count, since classifying one can use
 // up a deductible or a limit before this invoice gets to it.
 pub fn Statement.pending_count(self) -> Size {
-  claim result == @books.entries.count(entry => @books.terms.needs_class(entry.line.item))
+  claim result
+    == @books.settlements.count(settlement => @books.terms.needs_class(settlement.line.item))
 
-  @books.entries.count(entry => entry.standing == :excluded(:unclassified))
+  @books.settlements.count(settlement => settlement.standing == :excluded(:unclassified))
 }
 
 // The DRAFT mark goes by this count.
@@ -199,7 +203,7 @@ pub proof fn every_unreviewed_line_is_pending(sheet: Worksheet, at: Size) {
 
   if Statement.of(sheet, at) returns settled {
     queue_keeps_count(sheet.invoices[..at + 1], line => sheet.policy.needs_class(line.item))
-    spec lines = settled.books.entries.map(entry => as_queued(entry))
+    spec lines = settled.books.settlements.map(settlement => as_queued(settlement))
     prove settled.pending_count() == lines.count(next => sheet.policy.needs_class(next.line.item))
   }
 }
@@ -208,8 +212,8 @@ pub proof fn every_unreviewed_line_is_pending(sheet: Worksheet, at: Size) {
 // limit.
 pub fn Statement.left_for(self, year: Year, cover: Cover) -> Amount? {
   spec overall = @books.terms.overall_limit
-  spec paid_for_category = ledger.paid_for(@books.entries, year, cover.category)
-  spec paid_for_all = ledger.paid_in(@books.entries, year)
+  spec paid_for_category = ledger.paid_for(@books.settlements, year, cover.category)
+  spec paid_for_all = ledger.paid_in(@books.settlements, year)
   claim (result is none) == (cover.limit is none and overall is none)
 
   // The money is there, so paying it would pass neither limit.
@@ -242,7 +246,7 @@ pub fn Statement.balances(self, year: Year) -> List<Balance> {
     == Int(terms.overall_limit is not none) + terms.covers.count(cover => cover.limit is not none)
   claim if terms.overall_limit is some(limit) {
     any balance in result {
-      balance.is_of("All claims", limit, ledger.paid_in(@books.entries, year))
+      balance.is_of("All claims", limit, ledger.paid_in(@books.settlements, year))
     }
   }
 
@@ -252,7 +256,7 @@ pub fn Statement.balances(self, year: Year) -> List<Balance> {
         balance.is_of(
           cover.category.title,
           limit,
-          ledger.paid_for(@books.entries, year, cover.category),
+          ledger.paid_for(@books.settlements, year, cover.category),
         )
       }
     }
@@ -276,16 +280,16 @@ pub fn Statement.balances(self, year: Year) -> List<Balance> {
 // rules hold of all the explanations together, and no two can take the same deductible.
 pub proof fn statements_follow_on(sheet: Worksheet, at: Size) {
   require at + 1 < sheet.invoices.size
-  claim if Statement.of(sheet, 0) returns first { first.books.entries == first.entries() }
+  claim if Statement.of(sheet, 0) returns first { first.books.settlements == first.settlements() }
   claim if Statement.of(sheet, at) returns earlier {
     if Statement.of(sheet, at + 1) returns next {
-      next.books.entries == earlier.books.entries + next.entries()
+      next.books.settlements == earlier.books.settlements + next.settlements()
     }
   }
 
   if Statement.of(sheet, at) returns earlier {
     if Statement.of(sheet, at + 1) returns next {
-      ledger.later_lines_are_ignored(earlier.books, next.books, earlier.books.entries.size)
+      ledger.later_lines_are_ignored(earlier.books, next.books, earlier.books.settlements.size)
     }
   }
 }
@@ -295,6 +299,6 @@ pub proof fn later_invoices_are_ignored(a: Worksheet, b: Worksheet, at: Size) {
   require at < a.invoices.size, at < b.invoices.size
   require identical(a.policy, b.policy), identical(a.invoices[..at + 1], b.invoices[..at + 1])
   claim if Statement.of(a, at) returns before {
-    if Statement.of(b, at) returns after { before.entries() == after.entries() }
+    if Statement.of(b, at) returns after { before.settlements() == after.settlements() }
   }
 }

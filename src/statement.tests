@@ -9,7 +9,7 @@ fn sheet_of(take invoices: List<Invoice>) -> Worksheet {
 test "within an invoice, the earliest treatment bears the deductible" {
   bill = invoice_of([item("2026-06-02", :injury, 300), item("2026-06-01", :illness, 300)])
   statement = Statement.of(sheet_of([bill]), 0)
-  expect bill.lines.map(line => statement.entry(line).portions.deductible) == [0, 250]
+  expect bill.lines.map(line => statement.settlement(line).portions.deductible) == [0, 250]
 }
 
 test "a late invoice for an earlier visit doesn't take the deductible again" {

@@ -7,7 +7,7 @@ import ./category { Category }
 import ./columns { Column, Placed }
 import ./dialogs
 import ./forms { DiscountForm, LineForm, PolicyForm, SplitForm, TitleForm }
-import ./ledger { Entry }
+import ./ledger { Settlement }
 import ./letter
 import ./money { Usd, dollars }
 import ./paying
@@ -53,10 +53,10 @@ fn show(edit app: App) {
   ui.with_size((width, height) => {
     invoice_table(edit app, statement, columns.layout(statement, width - scrollbar_width))
     if app.line() is some(line) {
-      entry = statement.entry(line)
-      summary = letter.wrap(year_summary(statement, entry), width)
+      settlement = statement.settlement(line)
+      summary = letter.wrap(year_summary(statement, settlement), width)
       room = height - summary.size
-      line_panel(statement, entry, width, room - table_height_above_panel(entry))
+      line_panel(statement, settlement, width, room - table_height_above_panel(settlement))
       if room >= min_table_height { ui.text(summary.join("\n")) }
     }
   })
@@ -69,8 +69,8 @@ fn show(edit app: App) {
 
 // The rows that the selected line's panel has to leave for the table. A discount can be a fifth
 // reason, and at 80 by 24 all five only fit with their sentences if the table gives up a line.
-fn table_height_above_panel(entry: Entry) -> Size {
-  if entry.portions.discount > 0 { one_line_table_height } else { min_table_height }
+fn table_height_above_panel(settlement: Settlement) -> Size {
+  if settlement.portions.discount > 0 { one_line_table_height } else { min_table_height }
 }
 
 fn is_typed(key: Char) -> Bool { ui.is_pressed(:char(key)) }
@@ -213,11 +213,14 @@ fn table_row(layout: [Placed], cell: fn(Column) -> Run) {
   ui.styled_text(runs, wraps: false)
 }
 
-fn cell_style(column: Column, entry: Entry) -> Style {
+fn cell_style(column: Column, settlement: Settlement) -> Style {
   match column {
-    :category if entry.standing == :excluded(:unclassified) => Style { color: :red, bold: true }
-    :paid if not column.has_shrunk(entry.portions) => Style { color: :green, bold: true }
-    _ if column.has_shrunk(entry.portions) => Style { color: :yellow, bold: column == :paid }
+    :category if settlement.standing == :excluded(:unclassified) => Style {
+      color: :red,
+      bold: true,
+    }
+    :paid if not column.has_shrunk(settlement.portions) => Style { color: :green, bold: true }
+    _ if column.has_shrunk(settlement.portions) => Style { color: :yellow, bold: column == :paid }
     :number | :covered | :after_deductible | :after_percent => dim
     else => Style {}
   }
@@ -244,10 +247,10 @@ fn invoice_table(edit app: App, statement: Statement, layout: [Placed]) {
   }
 
   app.line_at = ui.list("lines", lines.size, app.line_at, at => {
-    entry = statement.entry(lines[at])
+    settlement = statement.settlement(lines[at])
     table_row(layout, column => Run {
-      text: column.cell(statement, entry),
-      style: if at == app.line_at { Style {} } else { cell_style(column, entry) },
+      text: column.cell(statement, settlement),
+      style: if at == app.line_at { Style {} } else { cell_style(column, settlement) },
     })
   })
 
@@ -256,10 +259,10 @@ fn invoice_table(edit app: App, statement: Statement, layout: [Placed]) {
 
 // Accounts for the selected line's whole charge. Sooner than cut anything short, it leaves out the
 // sentences that say why, and then the whole panel.
-fn line_panel(statement: Statement, entry: Entry, width: Size, max_height: Int) {
-  item = entry.line.item
-  heading = "Line {entry.line.number} · {item.treated} · {dollars(item.charge)} · "
-  explained = reasons.of(statement, entry)
+fn line_panel(statement: Statement, settlement: Settlement, width: Size, max_height: Int) {
+  item = settlement.line.item
+  heading = "Line {settlement.line.number} · {item.treated} · {dollars(item.charge)} · "
+  explained = reasons.of(statement, settlement)
   (inner_width, rows_for_reasons) = (width - border_width, max_height - border_height - 1)
   if heading.char_count() > inner_width or explained.size > rows_for_reasons { return }
 
@@ -275,7 +278,13 @@ fn line_panel(statement: Statement, entry: Entry, width: Size, max_height: Int) 
       amount_row(reason.amount, amount_width, Style { color: :yellow }, reason.step.title, why)
     }
 
-    amount_row(entry.portions.paid, amount_width, Style { color: :green, bold: true }, "Paid", "")
+    amount_row(
+      settlement.portions.paid,
+      amount_width,
+      Style { color: :green, bold: true },
+      "Paid",
+      "",
+    )
 
     // Few lines need more rows than this, so the table above keeps still as the selection moves.
     used_rows = if says_why { full_rows } else { explained.size }
@@ -292,9 +301,9 @@ fn amount_row(amount: Usd, width: Size, style: Style, title: Str, why: Str) {
 }
 
 // What remains in the selected line's policy year.
-fn year_summary(statement: Statement, entry: Entry) -> Text {
+fn year_summary(statement: Statement, settlement: Settlement) -> Text {
   terms = statement.books.terms
-  (some(year), some(start)) = (entry.year, terms.year_start(entry.line.item.treated))
+  (some(year), some(start)) = (settlement.year, terms.year_start(settlement.line.item.treated))
     else return "The policy started on {terms.start}."
 
   due = "{dollars(statement.books.deductible_due(year))} of the {dollars(terms.deductible)}"

@@ -130,7 +130,7 @@ test "from 80 by 24 up, every reason and allowance is shown" (width: Columns, he
   var desk = Desk.new(samples.each_at_every_limit(), (max(width, 80), max(height, 24)))
   shown = words_of(desk.press(""))
   settled = desk.app.statement()
-  for reason in reasons.of(settled, settled.entries()[0]) {
+  for reason in reasons.of(settled, settled.settlements()[0]) {
     expect shown.contains("{dollars(reason.amount)} {reason.step.title} {reason.why}")
   }
 

@@ -1,20 +1,20 @@
 // Lemmas that only the proofs in statement.stet use.
 part of statement
 
-// Where an invoice's entries begin in the ledger.
-spec fn first_entry(invoices: [Invoice], at: Int) -> Int {
+// Where an invoice's settlements begin in the ledger.
+spec fn first_settlement(invoices: [Invoice], at: Int) -> Int {
   require 0 <= at <= invoices.size
 
   invoices[..at].sum(current => current.lines.size)
 }
 
 // What an invoice's part of the whole worksheet's ledger pays.
-spec fn paid_by(entries: [Entry], invoices: [Invoice], at: Int) -> Usd {
+spec fn paid_by(settlements: [Settlement], invoices: [Invoice], at: Int) -> Usd {
   require 0 <= at < invoices.size
 
-  (first, end) = (first_entry(invoices, at), first_entry(invoices, at + 1))
-  if 0 <= first <= end <= entries.size {
-    entries[first..end].sum(entry => entry.portions.paid)
+  (first, end) = (first_settlement(invoices, at), first_settlement(invoices, at + 1))
+  if 0 <= first <= end <= settlements.size {
+    settlements[first..end].sum(settlement => settlement.portions.paid)
   } else {
     0
   }
@@ -45,12 +45,14 @@ proof fn queue_keeps_count(invoices: [Invoice], counts: fn(Line) -> Bool) {
 proof fn statement_is_part_of_ledger(sheet: Worksheet, at: Size, books: Ledger) {
   require at < sheet.invoices.size, identical(books.terms, sheet.policy)
   require every current in sheet.invoices { spread(current) returns _ }
-  require books.entries.map(entry => as_queued(entry))
+  require books.settlements.map(settlement => as_queued(settlement))
     == sheet.invoices.flat_map(current => spread(current))
-  claim first_entry(sheet.invoices, at + 1) <= books.entries.size
+  claim first_settlement(sheet.invoices, at + 1) <= books.settlements.size
   claim if Statement.of(sheet, at) returns settled {
-    settled.entries()
-      == books.entries[first_entry(sheet.invoices, at)..first_entry(sheet.invoices, at + 1)]
+    settled.settlements()
+      == books.settlements[
+        first_settlement(sheet.invoices, at)..first_settlement(sheet.invoices, at + 1)
+      ]
   }
 
   // The statement's ledger was given the first part of the same queue.

@@ -72,15 +72,15 @@ fn of_entry(number: Int, entry: Entry) -> List<Row> {
 }
 
 pub fn of_worksheet(sheet: Worksheet) -> List<Row> {
-  books = sheet.account
+  account = sheet.account
   blank = Row { words: " " }
   var rows = of_invoices(sheet) + [blank, Row { words: "Entries", is_bold: true }]
-  if books.entries.is_empty() { rows.push(Row { words: "Nothing has been recorded yet." }) }
-  for at, entry in books.entries { rows.append(of_entry(at + 1, entry)) }
+  if account.entries.is_empty() { rows.push(Row { words: "Nothing has been recorded yet." }) }
+  for at, entry in account.entries { rows.append(of_entry(at + 1, entry)) }
 
   rows + [
     blank,
-    Row { words: "Net amount sent", figures: dollars(books.net_sent()), is_bold: true },
-    Row { words: "Overpayment carried", figures: dollars(books.carried()), is_bold: true },
+    Row { words: "Net amount sent", figures: dollars(account.net_sent()), is_bold: true },
+    Row { words: "Overpayment carried", figures: dollars(account.carried()), is_bold: true },
   ]
 }

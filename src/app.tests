@@ -132,18 +132,18 @@ test "whatever is done, entries are only added or marked void, and the account a
     var kept = copy app.sheet.account.entries
     app.act(step, action)
 
-    books = app.sheet.account
+    account = app.sheet.account
     if action == :void and kept.find_last_where(entry => not entry.is_void) is some(at) {
       kept[at].is_void = true
     }
 
-    expect books.entries[..kept.size] == kept
-    expect books.entries.size <= kept.size + Int(action is :pay | :refund)
+    expect account.entries[..kept.size] == kept
+    expect account.entries.size <= kept.size + Int(action is :pay | :refund)
 
     paid = paying.statuses(app.sheet).filter(status => status.recorded is not none)
-    expect books.net_sent() - books.carried() == paid.sum(status => status.recorded else 0)
-    if action == :pay and books.entries.size > kept.size {
-      expect books.net_sent() - books.carried() == paid.sum(status => status.now)
+    expect account.net_sent() - account.carried() == paid.sum(status => status.recorded else 0)
+    if action == :pay and account.entries.size > kept.size {
+      expect account.net_sent() - account.carried() == paid.sum(status => status.now)
       expect app.record(:pay(app.invoice_at, slip())) fails :nothing_due
     }
   }

@@ -47,7 +47,7 @@ pub fn Column.heading(self, statement: Statement) -> [Text; 2] {
     :charge => ["", "Charge"]
     :covered => ["", "Covered"]
     :after_deductible => ["After", "deduct."]
-    :after_percent => ["Repaid", "at {statement.books.terms.percent}%"]
+    :after_percent => ["Repaid", "at {statement.ledger.terms.percent}%"]
     :paid => ["", "Paid"]
     :unpaid => ["", "Unpaid"]
     :left => ["Left for", "the year"]
@@ -101,7 +101,7 @@ pub fn Column.has_shrunk(self, portions: Portions) -> Bool {
 fn allowance_left(statement: Statement, settlement: Settlement) -> Text {
   year = settlement.year else return "-"
   category = settlement.line.item.category else return "-"
-  cover = statement.books.terms.cover(category) else return "-"
+  cover = statement.ledger.terms.cover(category) else return "-"
   money.figure(statement.left_for(year, cover) else return "no limit")
 }
 
@@ -109,7 +109,7 @@ pub fn Column.cell(self, statement: Statement, settlement: Settlement) -> Text {
   claim if self == :charge { result == money.figure(settlement.line.item.charge) }
   claim if @has_total { result == money.figure(@amount(settlement)) }
   claim if self == :left and settlement.year is some(year) {
-    every cover in statement.books.terms.covers {
+    every cover in statement.ledger.terms.covers {
       if settlement.line.item.category == cover.category {
         if statement.left_for(year, cover) is some(left) {
           result == money.figure(left)

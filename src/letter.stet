@@ -44,7 +44,7 @@ fn Page.amount(edit self, label: Str, amount: Usd, sign: Str = "") {
 
 pub fn write(sheet: Worksheet, at: Size) -> Text {
   claim never uses Clock  // It reads the same on any day.
-  claim before Page.account_now(_, books, _) { books == sheet.account }
+  claim before Page.account_now(_, account, _) { account == sheet.account }
 
   settled = Statement.of(sheet, at)
   var page = Page { text: "EXPLANATION OF PAYMENT\n\n" }
@@ -102,7 +102,7 @@ fn Page.summary(edit self, settled: Statement) {
     )
   }
 
-  terms = settled.books.terms
+  terms = settled.ledger.terms
   turn = if discount > 0 { "next" } else { "first" }
   @blank()
   @paragraph(
@@ -140,7 +140,7 @@ fn Page.totals(edit self, settled: Statement) {
 
 // Covers each policy year in which the invoice has a treatment.
 fn Page.allowances(edit self, settled: Statement) {
-  terms = settled.books.terms
+  terms = settled.ledger.terms
   for settlements in settled.settlements().chunks_by(settlement => settlement.year) {
     first = settlements[0]
     (some(year), some(start)) =
@@ -149,7 +149,7 @@ fn Page.allowances(edit self, settled: Statement) {
     @paragraph("These amounts count this invoice and the earlier ones only.")
     @amount(
       "Deductible still due, of {dollars(terms.deductible)}",
-      settled.books.deductible_due(year),
+      settled.ledger.deductible_due(year),
     )
     for balance in settled.balances(year) {
       @amount("{balance.title}, of a limit of {dollars(balance.limit)}", balance.left)
@@ -176,9 +176,9 @@ fn Page.revision(edit self, last: Part, settled: Statement) {
 }
 
 // Lists each payment that paid or corrected an invoice, just as it was recorded.
-fn Page.payments(edit self, books: Account, id: InvoiceId) {
+fn Page.payments(edit self, account: Account, id: InvoiceId) {
   var earlier_lines: [PaidLine] = []
-  for entry in books.entries {
+  for entry in account.entries {
     :payment(made) = entry.transfer else continue
     if not entry.covers(id) { continue }
 
@@ -206,25 +206,25 @@ fn Page.part(edit self, part: Part) {
 }
 
 // If an invoice's last payment left an overpayment, says what has become of that since.
-fn Page.account_now(edit self, books: Account, id: InvoiceId) {
+fn Page.account_now(edit self, account: Account, id: InvoiceId) {
   // If there's a section at all, its last amount is the account's own.
   claim @text == old @text
     or (last Page.amount(_, label, amount, sign) returned _
       and label == "Overpayment now carried"
-      and amount == books.carried()
+      and amount == account.carried()
       and sign == "")
 
-  last = books.entries.find_last_where(entry => entry.covers(id)) else return
-  if books.entries[last].transfer.carried() == 0 { return }
+  last = account.entries.find_last_where(entry => entry.covers(id)) else return
+  if account.entries[last].transfer.carried() == 0 { return }
 
   @heading("Your account now")
   @paragraph("This counts your whole account, later invoices included.")
-  for entry in books.entries[last + 1..] {
+  for entry in account.entries[last + 1..] {
     if not entry.is_void and entry.transfer is :refund(refund) {
       @amount("Refund on {entry.slip.date}", refund.amount)
       if entry.slip.reference is some(reference) { @paragraph("Reference: {reference}", indent: 4) }
     }
   }
 
-  @amount("Overpayment now carried", books.carried())
+  @amount("Overpayment now carried", account.carried())
 }

@@ -140,7 +140,7 @@ pub fn quote(sheet: Worksheet, shown: Size) -> Payment {
   pending = settled.pending_count()
   if pending > 0 { fail Refusal.draft(sheet.invoices[last].title, pending) }
 
-  parts = due.map(at => part_for(sheet, at, all[at], settled.books))
+  parts = due.map(at => part_for(sheet, at, all[at], settled.ledger))
 
   // The parts come to the differences that the loop added up.
   prove parts.sum(part => part.after - (part.before else 0))
@@ -154,8 +154,8 @@ fn id_for(sheet: Worksheet, at: Size) -> InvoiceId {
   sheet.recorded(at)?.invoice else (sheet.account.entries.size + 1)
 }
 
-// `books` has settled the worksheet at least as far as this invoice.
-fn part_for(sheet: Worksheet, at: Size, status: Status, books: Ledger) -> Part {
+// `ledger` has settled the worksheet at least as far as this invoice.
+fn part_for(sheet: Worksheet, at: Size, status: Status, ledger: Ledger) -> Part {
   bill = sheet.invoices[at]
   first = sheet.invoices[..at].sum(earlier => earlier.lines.size)
   Part {
@@ -163,7 +163,7 @@ fn part_for(sheet: Worksheet, at: Size, status: Status, books: Ledger) -> Part {
     title: bill.title,
     before: status.recorded,
     after: status.now,
-    lines: paid_lines(books.settlements[first..first + bill.lines.size]),
+    lines: paid_lines(ledger.settlements[first..first + bill.lines.size]),
   }
 }
 
@@ -199,17 +199,17 @@ fn add_payment(edit sheet: Worksheet, shown: Size, slip: Slip) {
   spec parts = made.parts
 
   // The entry and the invoice's id refer to each other, so they go in together.
-  var invoices = copy sheet.invoices, books = copy sheet.account
-  books.add_payment(slip, made)
+  var invoices = copy sheet.invoices, account = copy sheet.account
+  account.add_payment(slip, made)
   if not sheet.is_paid(shown) { invoices[shown].id = id_for(sheet, shown) }
   prove every at, status in statuses(was) {
-    books.recorded(invoices[at].id)?.after
+    account.recorded(invoices[at].id)?.after
       == if at == shown or was.is_paid(at) { some(status.now) } else { none }
   } by {
     invoice_finds_its_part(parts, was, statuses(was), shown, at)
   }
 
-  sheet = Worksheet { ..sheet, invoices, account: books }
+  sheet = Worksheet { ..sheet, invoices, account }
   proof statement.account_is_ignored(was, sheet)
   proof account_adds_up(sheet)
 }

@@ -73,7 +73,7 @@ fn cover_of(settlement: Settlement) -> (Cover, Allowance) {
 }
 
 fn why(statement: Statement, settlement: Settlement, step: Step) -> Text {
-  terms = statement.books.terms
+  terms = statement.ledger.terms
   match step {
     // At 80 columns, this fits on one row whatever the amounts are.
     :discount => "This is part of the {dollars(statement.discount)} discount."

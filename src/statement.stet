@@ -3,7 +3,7 @@ part proofs/statement
 
 import ./discount { Discounted, spread }
 import ./invoice { Invoice, Line }
-import ./ledger { Settlement, Ledger }
+import ./ledger { Ledger, Settlement, later_lines_are_ignored, paid_for, paid_in }
 import ./money { Amount, Usd }
 import ./policy { Cover, Policy, Year }
 import ./worksheet { Worksheet }
@@ -19,9 +19,9 @@ fn settle_lines(terms: Policy, lines: [Discounted]) -> Ledger {
   claim result.settlements.size == lines.size
   claim every at, settlement in result.settlements { as_queued(settlement) == lines[at] }
 
-  var books = Ledger.new(terms)
-  for next in lines { books.settle(next.line, next.part) }
-  books
+  var ledger = Ledger.new(terms)
+  for next in lines { ledger.settle(next.line, next.part) }
+  ledger
 }
 
 // Settles every line once, an invoice at a time.
@@ -68,12 +68,12 @@ pub fn payments(sheet: Worksheet) -> List<Usd> {
     amount == paid_by(settle(sheet.policy, sheet.invoices).settlements, sheet.invoices, at)
   }
 
-  books = settle(sheet.policy, sheet.invoices)
+  ledger = settle(sheet.policy, sheet.invoices)
   var amounts = List<Usd>(), first = 0
   for at, current in sheet.invoices {
     invariant amounts.size == at and first == first_settlement(sheet.invoices, at)
     invariant every earlier, amount in amounts {
-      amount == paid_by(books.settlements, sheet.invoices, earlier)
+      amount == paid_by(ledger.settlements, sheet.invoices, earlier)
     }
 
     invariant every earlier, amount in amounts {
@@ -83,8 +83,8 @@ pub fn payments(sheet: Worksheet) -> List<Usd> {
     }
 
     end = first + current.lines.size
-    proof statement_is_part_of_ledger(sheet, at, books)
-    amounts.push(books.settlements[first..end].sum(settlement => settlement.portions.paid))
+    proof statement_is_part_of_ledger(sheet, at, ledger)
+    amounts.push(ledger.settlements[first..end].sum(settlement => settlement.portions.paid))
     first = end
   }
 
@@ -103,25 +103,25 @@ pub proof fn account_is_ignored(a: Worksheet, b: Worksheet) {
   arrangement_is_ignored(a.policy, a.invoices, b.invoices)
 }
 
-// `books` ends with this invoice, whose settlements begin at `first`.
-pub type Statement { pub readonly books: Ledger, first: Size, pub readonly discount: Amount }
-  claim @first <= @books.settlements.size
-  claim @discount == @books.settlements[@first..].sum(settlement => settlement.portions.discount)
+// `ledger` ends with this invoice, whose settlements begin at `first`.
+pub type Statement { pub readonly ledger: Ledger, first: Size, pub readonly discount: Amount }
+  claim @first <= @ledger.settlements.size
+  claim @discount == @ledger.settlements[@first..].sum(settlement => settlement.portions.discount)
 
 pub fn Statement.of(sheet: Worksheet, at: Size) -> Statement {
   require at < sheet.invoices.size
-  claim identical(result.books, settle(sheet.policy, sheet.invoices[..at + 1]))
+  claim identical(result.ledger, settle(sheet.policy, sheet.invoices[..at + 1]))
   claim result.settlements().map(settlement => settlement.line)
     == sheet.invoices[at].in_settlement_order()
   claim result.settlements().map(settlement => as_queued(settlement)) == spread(sheet.invoices[at])
 
-  books = settle(sheet.policy, sheet.invoices[..at + 1])
+  ledger = settle(sheet.policy, sheet.invoices[..at + 1])
   bill = sheet.invoices[at]
-  Statement { first: books.settlements.size - bill.lines.size, books, discount: bill.discount }
+  Statement { first: ledger.settlements.size - bill.lines.size, ledger, discount: bill.discount }
 }
 
 // The invoice's settlements, in the order that they were settled.
-pub fn Statement.settlements(self) -> [Settlement] { @books.settlements[@first..] }
+pub fn Statement.settlements(self) -> [Settlement] { @ledger.settlements[@first..] }
 
 pub fn Statement.settlement(self, line: Line) -> read Settlement {
   claim @settlements().has(result) and result.line.number == line.number
@@ -187,9 +187,9 @@ pub fn Statement.unpaid(self) -> Usd {
 // up a deductible or a limit before this invoice gets to it.
 pub fn Statement.pending_count(self) -> Size {
   claim result
-    == @books.settlements.count(settlement => @books.terms.needs_class(settlement.line.item))
+    == @ledger.settlements.count(settlement => @ledger.terms.needs_class(settlement.line.item))
 
-  @books.settlements.count(settlement => settlement.standing == :excluded(:unclassified))
+  @ledger.settlements.count(settlement => settlement.standing == :excluded(:unclassified))
 }
 
 // The DRAFT mark goes by this count.
@@ -203,7 +203,7 @@ pub proof fn every_unreviewed_line_is_pending(sheet: Worksheet, at: Size) {
 
   if Statement.of(sheet, at) returns settled {
     queue_keeps_count(sheet.invoices[..at + 1], line => sheet.policy.needs_class(line.item))
-    spec lines = settled.books.settlements.map(settlement => as_queued(settlement))
+    spec lines = settled.ledger.settlements.map(settlement => as_queued(settlement))
     prove settled.pending_count() == lines.count(next => sheet.policy.needs_class(next.line.item))
   }
 }
@@ -211,9 +211,9 @@ pub proof fn every_unreviewed_line_is_pending(sheet: Worksheet, at: Size) {
 // The most that a category could still be paid in a year, after this invoice, or none if there's no
 // limit.
 pub fn Statement.left_for(self, year: Year, cover: Cover) -> Amount? {
-  spec overall = @books.terms.overall_limit
-  spec paid_for_category = ledger.paid_for(@books.settlements, year, cover.category)
-  spec paid_for_all = ledger.paid_in(@books.settlements, year)
+  spec overall = @ledger.terms.overall_limit
+  spec paid_for_category = paid_for(@ledger.settlements, year, cover.category)
+  spec paid_for_all = paid_in(@ledger.settlements, year)
   claim (result is none) == (cover.limit is none and overall is none)
 
   // The money is there, so paying it would pass neither limit.
@@ -228,7 +228,7 @@ pub fn Statement.left_for(self, year: Year, cover: Cover) -> Amount? {
       or (overall is some(most) and paid_for_all + left == most)
   }
 
-  left = @books.allowance(year, cover)
+  left = @ledger.allowance(year, cover)
   [left.category, left.overall].filter_map(limit => limit).min()
 }
 
@@ -241,12 +241,12 @@ spec fn Balance.is_of(self, title: Str, limit: Usd, spent: Usd) -> Bool {
 
 // Lists the policy's limits as they stand after this invoice.
 pub fn Statement.balances(self, year: Year) -> List<Balance> {
-  spec terms = @books.terms
+  spec terms = @ledger.terms
   claim result.size
     == Int(terms.overall_limit is not none) + terms.covers.count(cover => cover.limit is not none)
   claim if terms.overall_limit is some(limit) {
     any balance in result {
-      balance.is_of("All claims", limit, ledger.paid_in(@books.settlements, year))
+      balance.is_of("All claims", limit, paid_in(@ledger.settlements, year))
     }
   }
 
@@ -256,19 +256,19 @@ pub fn Statement.balances(self, year: Year) -> List<Balance> {
         balance.is_of(
           cover.category.title,
           limit,
-          ledger.paid_for(@books.settlements, year, cover.category),
+          paid_for(@ledger.settlements, year, cover.category),
         )
       }
     }
   }
 
   var balances = List<Balance>()
-  if @books.terms.overall_limit is some(limit) and @books.overall_left(year) is some(left) {
+  if @ledger.terms.overall_limit is some(limit) and @ledger.overall_left(year) is some(left) {
     balances.push(Balance { title: "All claims", limit, left })
   }
 
-  for cover in @books.terms.covers {
-    if cover.limit is some(limit) and @books.category_left(year, cover) is some(left) {
+  for cover in @ledger.terms.covers {
+    if cover.limit is some(limit) and @ledger.category_left(year, cover) is some(left) {
       balances.push(Balance { title: cover.category.title, limit, left })
     }
   }
@@ -280,16 +280,16 @@ pub fn Statement.balances(self, year: Year) -> List<Balance> {
 // rules hold of all the explanations together, and no two can take the same deductible.
 pub proof fn statements_follow_on(sheet: Worksheet, at: Size) {
   require at + 1 < sheet.invoices.size
-  claim if Statement.of(sheet, 0) returns first { first.books.settlements == first.settlements() }
+  claim if Statement.of(sheet, 0) returns first { first.ledger.settlements == first.settlements() }
   claim if Statement.of(sheet, at) returns earlier {
     if Statement.of(sheet, at + 1) returns next {
-      next.books.settlements == earlier.books.settlements + next.settlements()
+      next.ledger.settlements == earlier.ledger.settlements + next.settlements()
     }
   }
 
   if Statement.of(sheet, at) returns earlier {
     if Statement.of(sheet, at + 1) returns next {
-      ledger.later_lines_are_ignored(earlier.books, next.books, earlier.books.settlements.size)
+      later_lines_are_ignored(earlier.ledger, next.ledger, earlier.ledger.settlements.size)
     }
   }
 }

@@ -302,11 +302,11 @@ fn amount_row(amount: Usd, width: Size, style: Style, title: Str, why: Str) {
 
 // What remains in the selected line's policy year.
 fn year_summary(statement: Statement, settlement: Settlement) -> Text {
-  terms = statement.books.terms
+  terms = statement.ledger.terms
   (some(year), some(start)) = (settlement.year, terms.year_start(settlement.line.item.treated))
     else return "The policy started on {terms.start}."
 
-  due = "{dollars(statement.books.deductible_due(year))} of the {dollars(terms.deductible)}"
+  due = "{dollars(statement.ledger.deductible_due(year))} of the {dollars(terms.deductible)}"
   limits = statement.balances(year).map(balance => "{balance.title} {dollars(balance.left)}")
   left = if limits.is_empty() { "No limits" } else { "Left: {limits.join(" · ")}" }
   "Policy year from {start} · {due} deductible still due\n{left}"

@@ -25,9 +25,9 @@ fn have_own_ids(invoices: [Invoice], entry_count: Size) -> Bool {
   }
 }
 
-fn have_all_paid(invoices: [Invoice], books: Account) -> Bool {
+fn have_all_paid(invoices: [Invoice], account: Account) -> Bool {
   ids = Set.of(invoices.filter_map(bill => bill.id))
-  books.entries.all(entry => entry.parts().all(part => ids.has(part.invoice)))
+  account.entries.all(entry => entry.parts().all(part => ids.has(part.invoice)))
 }
 
 pub Worksheet is Json { is_saved = true }

@@ -43,14 +43,14 @@ test "a file's discount can be from nothing up to its invoice's total" {
 // Both invoices are paid, and there's an overpayment, a void refund and another that counts.
 fn with_account() -> Worksheet {
   Worksheet { policy, invoices, .. } = samples.biscuit()
-  var books = Account.new(), paid = copy invoices
-  books.add_payment(slip(), Payment.of([part(1, none, 494.4)], 0))
-  books.add_payment(slip(), Payment.of([part(2, none, 40), part(1, 494.4, 422.4)], 0))
-  books.add_refund(slip(), 5)
-  books.void_latest()
-  books.add_refund(slip(), 12)
+  var account = Account.new(), paid = copy invoices
+  account.add_payment(slip(), Payment.of([part(1, none, 494.4)], 0))
+  account.add_payment(slip(), Payment.of([part(2, none, 40), part(1, 494.4, 422.4)], 0))
+  account.add_refund(slip(), 5)
+  account.void_latest()
+  account.add_refund(slip(), 12)
   (paid[0].id, paid[1].id) = (2, 1)
-  Worksheet { policy, invoices: paid, account: books }
+  Worksheet { policy, invoices: paid, account }
 }
 
 test "an account reads back, but not if any one of its amounts is changed" {

@@ -42,15 +42,15 @@ proof fn queue_keeps_count(invoices: [Invoice], counts: fn(Line) -> Bool) {
 }
 
 // An invoice's own statement agrees with its part of the whole worksheet's ledger.
-proof fn statement_is_part_of_ledger(sheet: Worksheet, at: Size, books: Ledger) {
-  require at < sheet.invoices.size, identical(books.terms, sheet.policy)
+proof fn statement_is_part_of_ledger(sheet: Worksheet, at: Size, ledger: Ledger) {
+  require at < sheet.invoices.size, identical(ledger.terms, sheet.policy)
   require every current in sheet.invoices { spread(current) returns _ }
-  require books.settlements.map(settlement => as_queued(settlement))
+  require ledger.settlements.map(settlement => as_queued(settlement))
     == sheet.invoices.flat_map(current => spread(current))
-  claim first_settlement(sheet.invoices, at + 1) <= books.settlements.size
+  claim first_settlement(sheet.invoices, at + 1) <= ledger.settlements.size
   claim if Statement.of(sheet, at) returns settled {
     settled.settlements()
-      == books.settlements[
+      == ledger.settlements[
         first_settlement(sheet.invoices, at)..first_settlement(sheet.invoices, at + 1)
       ]
   }
@@ -60,6 +60,6 @@ proof fn statement_is_part_of_ledger(sheet: Worksheet, at: Size, books: Ledger) 
   prove sheet.invoices == sheet.invoices[..at + 1] + sheet.invoices[at + 1..]
   queue_has_every_line(sheet.invoices[..at + 1])
   if Statement.of(sheet, at) returns settled {
-    ledger.later_lines_are_ignored(settled.books, books, done.size)
+    later_lines_are_ignored(settled.ledger, ledger, done.size)
   }
 }

@@ -225,15 +225,15 @@ pub fn App.set_item(edit self, item: Item) {
   @replace_invoice(@line_at, edited)
 }
 
-// Selects the new part, ready to be classified.
+// Selects the new piece, ready to be classified.
 pub fn App.split_line(edit self, split: Split) {
   claim @invoice().lines.sum(line => line.item.charge)
     == (old self).invoice().lines.sum(line => line.item.charge)
   claim if (old self).line() is some(whole) {
-    @line() is some(part)
-      and part.item.charge == split.amount
-      and invoice.is_treated_alike(part.item, whole.item)
-      and not (old @sheet).account.line_numbers((old self).invoice().id).has(part.number)
+    @line() is some(piece)
+      and piece.item.charge == split.amount
+      and invoice.is_treated_alike(piece.item, whole.item)
+      and not (old @sheet).account.line_numbers((old self).invoice().id).has(piece.number)
   }
 
   var edited = copy @invoice()

@@ -57,19 +57,19 @@ pub fn Column.heading(self, statement: Statement) -> [Text; 2] {
 fn Column.amount(self, settlement: Settlement) -> Usd {
   require @has_total
   spec charge = settlement.line.item.charge
-  spec parts = settlement.portions
-  spec spent = charge - parts.discount
+  spec given = settlement.portions
+  spec spent = charge - given.discount
 
   // Each column starts from the line's real charge, and takes off one more step. Covered takes off
   // the discount too.
-  claim if parts.whole() == charge {
+  claim if given.whole() == charge {
     match self {
       :charge => result == charge
-      :covered => result == spent - parts.excluded
-      :after_deductible => result == spent - parts.excluded - parts.deductible
-      :after_percent => result == spent - parts.excluded - parts.deductible - parts.owner_share
-      :paid => result == parts.paid
-      :unpaid => result == charge - parts.paid
+      :covered => result == spent - given.excluded
+      :after_deductible => result == spent - given.excluded - given.deductible
+      :after_percent => result == spent - given.excluded - given.deductible - given.owner_share
+      :paid => result == given.paid
+      :unpaid => result == charge - given.paid
       :number | :treated | :description | :category | :left => false
     }
   }

@@ -39,7 +39,7 @@ pub fn split_dialog(edit app: App, edit form: SplitForm) -> Bool {
       }
 
       is_entered = input("The rest is", edit typed.rest_description)
-      rest = money.parse(typed.amount).map(part => typed.whole - part) else typed.whole
+      rest = money.parse(typed.amount).map(piece => typed.whole - piece) else typed.whole
       ui.label(
         if rest >= 0 {
           "That leaves {money.dollars(rest)}."

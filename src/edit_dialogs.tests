@@ -68,7 +68,7 @@ test "every form dates a line as late as tomorrow, and no later" (minute: Minute
   }
 }
 
-test "a mixed line is split, and each part gets its own class" {
+test "a mixed line is split, and each piece gets its own class" {
   var desk = Desk.new(samples.biscuit())
   expect desk.press(down + "1s65").contains("That leaves $350.50.")
   screen = desk.press("\rCheckup\r{clear}Stitches\r4")
@@ -77,7 +77,7 @@ test "a mixed line is split, and each part gets its own class" {
   expect screen.contains("Total 845.49 790.50 630.50 504.40 494.40")
 }
 
-test "neither part of a pre-existing line is paid" {
+test "neither piece of a pre-existing line is paid" {
   screen = screen_after("xs100\rSedation\r\r")
   expect screen.contains("1 Leg X-rays Pre-ex. 140.00 0.00 0.00 0.00 0.00")
   expect screen.contains("5 Sedation Pre-ex. 100.00 0.00 0.00 0.00 0.00")
@@ -93,7 +93,7 @@ test "the split form says that an amount is too much as soon as it's typed" {
   expect desk.press("s240.01").contains("That's more than the charge.")
 }
 
-test "a part of a part still names the vet's own line" {
+test "a piece of a piece still names the vet's own line" {
   var desk = Desk.new(samples.biscuit())
   _ = desk.press("s100\rSedation\r\rs10\rSyringe\r\r")
   expect desk.app.invoice().lines[..3].all(line => line.item.split_from == "Leg X-rays")
@@ -170,7 +170,7 @@ test "a line can be deleted if that leaves just the discount" {
   expect desk.press("d").contains("Deleted line 1.") and desk.app.invoice().discount == 200
 }
 
-fn Desk.discount_parts(self) -> List<Usd> {
+fn Desk.line_discounts(self) -> List<Usd> {
   settled = @app.statement()
   @app.invoice().lines.map(line => settled.settlement(line).portions.discount)
 }
@@ -179,9 +179,9 @@ test "the discount is spread afresh when a line is split or added" {
   var desk = Desk.new(samples.oak(discount: 50))
   expect desk.press("s").contains("Split a charge of $300.00")
   _ = desk.press("100\rPadding\r\r")
-  expect desk.discount_parts() == [20, 10, 15, 5] and desk.app.statement().paid() == 324
+  expect desk.line_discounts() == [20, 10, 15, 5] and desk.app.statement().paid() == 324
 
   _ = desk.press("uaSurgery\r500\r\r")
-  expect desk.discount_parts() == [15, 7.5, 2.5, 25]
+  expect desk.line_discounts() == [15, 7.5, 2.5, 25]
   expect desk.press("1").contains(" 722.00 722.00\n")
 }

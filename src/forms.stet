@@ -98,7 +98,7 @@ pub fn SplitForm.of(item: Item) -> SplitForm {
   SplitForm { whole: item.charge, rest_description: item.description }
 }
 
-// `treated` is the line's date, which the new part would get too.
+// `treated` is the line's date, which the new piece would get too.
 pub fn SplitForm.read(self, treated: Date, today: Date) -> Split {
   claim if succeeds { 0 < result.amount < @whole }
 

@@ -11,7 +11,7 @@ pub data Item {
   charge: Amount,
   category: Category? = none,  // It's none until the line is classified.
   is_preexisting: Bool = false,
-  split_from: Text? = none,  // What the vet's invoice calls the line that this is a part of.
+  split_from: Text? = none,  // What the vet's invoice calls the line that this was split from.
 }
 
 // Whether two items agree on all that decides if they're covered, and in which policy year.
@@ -113,10 +113,10 @@ pub fn Invoice.split_line(edit self, at: Size, split: Split, reserved: Set<LineN
   whole = copy @lines[at].item
   split_from = whole.split_from else whole.description
   rest = whole.charge - split.amount
-  part = Item { ..whole, description: split.new_description, charge: split.amount, split_from }
+  piece = Item { ..whole, description: split.new_description, charge: split.amount, split_from }
   number = @unused_number(reserved)
   @lines[at].item = Item { ..whole, description: split.rest_description, charge: rest, split_from }
-  @lines.insert(at + 1, Line { number, item: part })
+  @lines.insert(at + 1, Line { number, item: piece })
 }
 
 pub fn Invoice.swap_lines(edit self, a: Size, b: Size) {

@@ -136,7 +136,7 @@ pub fn Ledger.allowance(self, year: Year, cover: Cover) -> Allowance {
   }
 }
 
-// `discount` is the line's part of its invoice's discount.
+// `discount` is the line's own, and not its whole invoice's.
 pub fn Ledger.settle(edit self, line: Line, discount: Amount) {
   require discount <= line.item.charge
   claim identical(@terms, old @terms)

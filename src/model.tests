@@ -87,18 +87,18 @@ pub fn Terms.category_left(self, rows: [Row], year: Int, category: Category) -> 
   (try @limit) - alike.sum(row => row.paid)
 }
 
-// Rounds each line's part down, and then hands out one cent at a time to the line that's furthest
-// below its proportion.
-fn parts_of(discount: Int, bill: [Drawn]) -> List<Int> {
+// Rounds each line's discount down, and then hands out one cent at a time to the line that's
+// furthest below its proportion.
+fn discounts_of(discount: Int, bill: [Drawn]) -> List<Int> {
   if discount == 0 { return bill.map(_ => 0) }
   total = bill.sum(line => line.cents)
-  var parts = bill.map(line => discount * line.cents / total)
-  while parts.sum() < discount {
+  var discounts = bill.map(line => discount * line.cents / total)
+  while discounts.sum() < discount {
     neediest = List
       .filled_by(bill.size, at => at)
       .sorted_by(
         at => (
-          parts[at] * total - discount * bill[at].cents,
+          discounts[at] * total - discount * bill[at].cents,
           bill[at].day % days.size,
           bill[at].category.map(category => Int(category)) else -1,
           -bill[at].cents,
@@ -106,10 +106,10 @@ fn parts_of(discount: Int, bill: [Drawn]) -> List<Int> {
         )
       )
 
-    parts[neediest[0]] += 1
+    discounts[neediest[0]] += 1
   }
 
-  parts
+  discounts
 }
 
 // Gives each invoice's rows, in their order on the screen. It walks through the calendar and the
@@ -117,8 +117,8 @@ fn parts_of(discount: Int, bill: [Drawn]) -> List<Int> {
 pub fn World.settled(self) -> List<List<Row>> {
   var history = List<Row>(), invoices = List<List<Row>>()
   for place, bill in @bills {
-    parts = parts_of(@discount(place), bill)
-    var rows = List.filled_by(bill.size, at => Row { line: bill[at], discount: parts[at] })
+    discounts = discounts_of(@discount(place), bill)
+    var rows = List.filled_by(bill.size, at => Row { line: bill[at], discount: discounts[at] })
     for day in 1..days.size {
       for category in covered {
         if category == :illness and day < 3 { continue }
@@ -131,7 +131,7 @@ pub fn World.settled(self) -> List<List<Row>> {
           )
         for at in due.sorted_by(at => -bill[at].cents) {
           line = bill[at]
-          spent = line.cents - parts[at]
+          spent = line.cents - discounts[at]
           taken = min(spent, @terms.deductible_due(history, line.year()))
           repaid = ((spent - taken) * @terms.percent + 50) / 100
           within_category =
@@ -139,7 +139,7 @@ pub fn World.settled(self) -> List<List<Row>> {
           paid = min(within_category, @terms.overall_left(history, line.year()) else repaid)
           rows[at] = Row {
             line,
-            discount: parts[at],
+            discount: discounts[at],
             covered: spent,
             taken,
             repaid,

@@ -50,7 +50,7 @@ test "when both limits hold money back, each says what was left of it" {
 
 test "a free line needs no reason" { expect explained([item("2026-06-01", :food, 0)]).is_empty() }
 
-test "a line's part of the discount is its first reason, and names the whole discount" {
+test "a line's discount is its first reason, and names the whole invoice's" {
   (category, next) = each(
     (Category.food, "45.00 The policy doesn't cover food."),
     (Category.injury, "45.00 $250.00 of the $250.00 for the year was still due."),

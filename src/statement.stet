@@ -11,7 +11,7 @@ import ./worksheet { Worksheet }
 fn queue(invoices: [Invoice]) -> List<Discounted> { invoices.flat_map(current => spread(current)) }
 
 spec fn as_queued(settlement: Settlement) -> Discounted {
-  Discounted { line: settlement.line, part: settlement.portions.discount }
+  Discounted { line: settlement.line, discount: settlement.portions.discount }
 }
 
 fn settle_lines(terms: Policy, lines: [Discounted]) -> Ledger {
@@ -20,7 +20,7 @@ fn settle_lines(terms: Policy, lines: [Discounted]) -> Ledger {
   claim every at, settlement in result.settlements { as_queued(settlement) == lines[at] }
 
   var ledger = Ledger.new(terms)
-  for next in lines { ledger.settle(next.line, next.part) }
+  for next in lines { ledger.settle(next.line, next.discount) }
   ledger
 }
 
@@ -83,7 +83,7 @@ pub fn payments(sheet: Worksheet) -> List<Usd> {
     }
 
     end = first + current.lines.size
-    proof statement_is_part_of_ledger(sheet, at, ledger)
+    proof statement_agrees_with_ledger(sheet, at, ledger)
     amounts.push(ledger.settlements[first..end].sum(settlement => settlement.portions.paid))
     first = end
   }
@@ -138,8 +138,8 @@ pub proof fn each_line_finds_its_settlement(sheet: Worksheet, at: Size, line: Li
   }
 }
 
-pub fn Statement.total(self, part: fn(Settlement) -> Usd) -> Usd {
-  @settlements().sum(settlement => part(settlement))
+pub fn Statement.total(self, amount: fn(Settlement) -> Usd) -> Usd {
+  @settlements().sum(settlement => amount(settlement))
 }
 
 pub fn Statement.charged(self) -> Usd {

@@ -8,7 +8,7 @@ spec fn first_settlement(invoices: [Invoice], at: Int) -> Int {
   invoices[..at].sum(current => current.lines.size)
 }
 
-// What an invoice's part of the whole worksheet's ledger pays.
+// What an invoice's lines pay in the whole worksheet's ledger.
 spec fn paid_by(settlements: [Settlement], invoices: [Invoice], at: Int) -> Usd {
   require 0 <= at < invoices.size
 
@@ -41,8 +41,8 @@ proof fn queue_keeps_count(invoices: [Invoice], counts: fn(Line) -> Bool) {
   }
 }
 
-// An invoice's own statement agrees with its part of the whole worksheet's ledger.
-proof fn statement_is_part_of_ledger(sheet: Worksheet, at: Size, ledger: Ledger) {
+// An invoice's own statement agrees with its lines in the whole worksheet's ledger.
+proof fn statement_agrees_with_ledger(sheet: Worksheet, at: Size, ledger: Ledger) {
   require at < sheet.invoices.size, identical(ledger.terms, sheet.policy)
   require every current in sheet.invoices { spread(current) returns _ }
   require ledger.settlements.map(settlement => as_queued(settlement))
@@ -55,7 +55,7 @@ proof fn statement_is_part_of_ledger(sheet: Worksheet, at: Size, ledger: Ledger)
       ]
   }
 
-  // The statement's ledger was given the first part of the same queue.
+  // The statement's ledger was given the start of the same queue.
   spec done = sheet.invoices[..at + 1].flat_map(current => spread(current))
   prove sheet.invoices == sheet.invoices[..at + 1] + sheet.invoices[at + 1..]
   queue_has_every_line(sheet.invoices[..at + 1])

@@ -2,10 +2,10 @@
 import extra/term_ui as ui
 import extra/tui { Style }
 import ./account { Entry }
-import ./letter
 import ./money { dollars }
 import ./paying
 import ./payment { Part, Payment }
+import ./plain_text
 import ./worksheet { Worksheet }
 
 const gap = 2
@@ -27,7 +27,7 @@ pub fn Row.show_within(self, width: Int) {
   if 2 * @indent + min_words_width + gap + @figures.size <= width { return @show() }
   style = Style { bold: @is_bold }
   ui.text(@words, style)
-  ui.text(letter.wrap(@figures, width).join("\n"), style, align: :right)
+  ui.text(plain_text.wrap(@figures, width).join("\n"), style, align: :right)
 }
 
 pub fn of_part(part: Part) -> Row {

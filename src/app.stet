@@ -29,7 +29,7 @@ pub type Dialog =
   | account
   | refund(RefundForm)
   | void(account.Entry, is_risky: Bool)
-  | letter(Frozen<List<Text>>)
+  | explanation(Frozen<List<Text>>)
   | help
   | quit_unsaved
 

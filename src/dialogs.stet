@@ -36,7 +36,7 @@ pub fn show(edit app: App) {
     :refund(form) => over_account(edit app, (edit under) => refund_dialog(edit under, edit form))
     :void(entry, is_risky) =>
       over_account(edit app, (edit under) => void_dialog(edit under, entry, is_risky))
-    :letter(rows) => letter_dialog(edit app, rows)
+    :explanation(rows) => explanation_dialog(edit app, rows)
     :help => help.show()
     :quit_unsaved => quit_dialog()
   }
@@ -44,9 +44,9 @@ pub fn show(edit app: App) {
   if not is_finished { app.dialog = open }
 }
 
-fn letter_dialog(edit app: App, rows: [Text]) -> Bool {
+fn explanation_dialog(edit app: App, rows: [Text]) -> Bool {
   var is_finished = false
-  ui.dialog("letter", "For the owner", width: :fixed(80), height: :fill, () => {
+  ui.dialog("explanation", "For the owner", width: :fixed(80), height: :fill, () => {
     ui.scroll_list("rows", rows.size, at => ui.text(rows[at]))
     ui.label("↑ ↓ PgUp PgDn scroll · w write to a file · Esc close", style: ui.theme().muted)
     is_finished = ui.is_pressed(:escape) or ui.is_pressed(:char('v')) or ui.is_pressed(:char('q'))

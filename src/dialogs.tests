@@ -1,5 +1,5 @@
+import ./explanation
 import ./keys { escape, left }
-import ./letter
 import ./reading { words_of }
 import ./samples
 import ./view { Columns, Desk, screen_after }
@@ -25,7 +25,7 @@ test "v shows every word of the explanation, at any width" (width: Columns) {
   var desk = Desk.new(samples.each_at_every_limit(), (width, 150))
   _ = desk.press("v")
   expect without_rules(desk.dialog_words("For the owner"))
-    .contains(without_rules(letter.write(desk.app.sheet, 0)))
+    .contains(without_rules(explanation.write(desk.app.sheet, 0)))
 }
 
 test "q asks first while a change is unsaved" {

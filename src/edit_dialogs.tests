@@ -1,8 +1,8 @@
 import clock { FakeClock }
 import time { Date }
+import ./explanation
 import ./invoice { Item }
 import ./keys { clear, down, left, save_form }
-import ./letter
 import ./money { Usd }
 import ./reading { words_of }
 import ./reasons
@@ -19,7 +19,7 @@ test "a description that's pasted with tabs leaves the amounts in view, and read
   var desk = Desk.new(samples.biscuit())
   expect desk.press("a\x1b[200~4410\tExam\t1\x1b[201~\r100\r\r2")
     .contains("5 4410 Exam 1 Illness 100.00 100.00 100.00 80.00 80.00 4,748.00\n")
-  expect letter.write(desk.app.sheet, 1).contains("4410 Exam 1 (2026-06-12")
+  expect explanation.write(desk.app.sheet, 1).contains("4410 Exam 1 (2026-06-12")
 }
 
 test "editing a line keeps its class, and a new date can move it to another policy year" {
@@ -118,7 +118,7 @@ test "- offers the present discount, which can be changed, undone and removed" {
   var plain = Desk.new(samples.oak())
   expect desk.press("-{clear}{each("", " ", "0")}\r") == plain.press("")
   expect desk.app.statement().paid() == 360
-  expect letter.write(desk.app.sheet, 2) == letter.write(samples.oak(), 2)
+  expect explanation.write(desk.app.sheet, 2) == explanation.write(samples.oak(), 2)
 }
 
 test "a discount has to be an amount, and no more than the invoice's total" {

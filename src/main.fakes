@@ -81,4 +81,4 @@ pub fn saved_totals() -> (Usd, Usd) {
   (account.net_sent(), account.carried())
 }
 
-pub fn saved_explanation(at: Size) -> Text { words_of(letter.write(saved_sheet(), at)) }
+pub fn saved_explanation(at: Size) -> Text { words_of(explanation.write(saved_sheet(), at)) }

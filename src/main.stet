@@ -12,8 +12,9 @@ import extra/term_ui as ui
 import ./account { Account }
 import ./app { App }
 import ./dates
+import ./explanation
 import ./forms { PolicyForm }
-import ./letter
+import ./plain_text
 import ./rescue
 import ./storage { Storage }
 import ./view { Screen }
@@ -127,7 +128,7 @@ fn write_explanation_if_asked(edit app: App, path: Path) {
   // The owner is only told what's on record. An explanation of any other worksheet could take a
   // deductible, or use a limit, that the saved one gives to another invoice.
   claim before storage.save_explanation(_, written) {
-    written == letter.write(old app.sheet, old app.invoice_at)
+    written == explanation.write(old app.sheet, old app.invoice_at)
       and any storage.open(_) returned saved { saved.1 == old app.sheet }
   }
 
@@ -140,8 +141,8 @@ fn write_explanation_if_asked(edit app: App, path: Path) {
     return app.tell("Couldn't write the explanation: the saved worksheet differs from this one.")
   }
 
-  text = letter.write(app.sheet, app.invoice_at)
-  file_name = storage.save_explanation(letter.name(app.sheet, app.invoice_at), text) catch e {
+  text = explanation.write(app.sheet, app.invoice_at)
+  file_name = storage.save_explanation(explanation.name(app.sheet, app.invoice_at), text) catch e {
     return app.tell("Couldn't write the explanation: {e}")
   }
 
@@ -156,7 +157,7 @@ fn save_or_rescue(edit app: App, edit file: Storage, path: Path) {
   claim before storage.save_rescue(_, _) { Storage.save failed _ }
 
   save(edit app, edit file, path) catch e {
-    file_name = storage.save_rescue(letter.slug(app.sheet.policy.pet), app.sheet) catch _ {
+    file_name = storage.save_rescue(plain_text.slug(app.sheet.policy.pet), app.sheet) catch _ {
       Console.print(app.sheet.encode())
       fail Failure { message: "can't save the worksheet, so it's printed above: {e}" }
     }

@@ -111,7 +111,7 @@ test "an entry or a void is recorded just when the file hasn't a rescue file's n
   run_as_written()
   start = each("rescue-", "rescue_", "Rescue-", "a-rescue-")
   end = each(".json", ".json.bak", "json")
-  name = "{start}{letter.slug(drawn)}x{end}"
+  name = "{start}{plain_text.slug(drawn)}x{end}"
   folder = each("dogs", "rescue-dogs.json")
   Fs.files["{folder}/{name}"] = samples.overpaid().encode().into_bytes()
   expect is_recorded(each_request(), "./{folder}/{name}") != (start == "rescue-" and end == ".json")

@@ -1,5 +1,5 @@
+import ./explanation
 import ./keys { clear, end, home, save_form }
-import ./letter
 import ./money
 import ./reading { words_of }
 import ./samples
@@ -21,7 +21,7 @@ test "with every limit cleared, only the deductible remains" {
   }
 
   expect desk.press(save_form).contains("\nNo limits\n") and desk.app.statement().paid() == 504.4
-  expect words_of(letter.write(desk.app.sheet, 1)).ends_with(
+  expect words_of(explanation.write(desk.app.sheet, 1)).ends_with(
     "What remains for the policy year from 2026-03-01 These amounts count this invoice and the "
       + "earlier ones only. Deductible still due, of $250.00 $0.00"
   )

@@ -6,11 +6,12 @@ import ./app { App }
 import ./category { Category }
 import ./columns { Column, Placed }
 import ./dialogs
+import ./explanation
 import ./forms { DiscountForm, LineForm, PolicyForm, SplitForm, TitleForm }
 import ./ledger { Settlement }
-import ./letter
 import ./money { Usd, dollars }
 import ./paying
+import ./plain_text
 import ./policy { Policy }
 import ./policy_dialog
 import ./reasons
@@ -54,7 +55,7 @@ fn show(edit app: App) {
     invoice_table(edit app, statement, columns.layout(statement, width - scrollbar_width))
     if app.line() is some(line) {
       settlement = statement.settlement(line)
-      summary = letter.wrap(year_summary(statement, settlement), width)
+      summary = plain_text.wrap(year_summary(statement, settlement), width)
       room = height - summary.size
       line_panel(statement, settlement, width, room - table_height_above_panel(settlement))
       if room >= min_table_height { ui.text(summary.join("\n")) }
@@ -128,8 +129,8 @@ fn invoice_keys(edit app: App) {
   if is_typed('$') { account_dialogs.offer(edit app, :payment) }
   if is_typed('w') { app.wants_explanation_file = true }
   if is_typed('v') {
-    rows = letter.write(app.sheet, app.invoice_at).lines().map(row => Text(row))
-    app.dialog = :letter(Frozen.of(rows))
+    rows = explanation.write(app.sheet, app.invoice_at).lines().map(row => Text(row))
+    app.dialog = :explanation(Frozen.of(rows))
   }
 }
 
@@ -268,7 +269,7 @@ fn line_panel(statement: Statement, settlement: Settlement, width: Size, max_hei
 
   amount_width = dollars(item.charge).size
   why_width = inner_width - amount_width - step_title_width - 2 * panel_gap
-  whys = explained.map(reason => letter.wrap(reason.why, why_width))
+  whys = explained.map(reason => plain_text.wrap(reason.why, why_width))
   full_rows = whys.sum(rows => rows.size)
   says_why = why_width >= min_why_width and full_rows <= rows_for_reasons
 

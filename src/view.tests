@@ -99,7 +99,7 @@ test "a deleted line and the one that's added after a restart are told apart" {
   expect desk.press("aBandage\r65\r{clear}2026-06-12\r$").contains("Renamed is a DRAFT")
   expect desk.press("{left}$").contains("Renamed is a DRAFT")
   expect desk.press("{right}jjjj1").contains("Changed by +$10.00")
-  expect words_of(letter.write(desk.app.sheet, 1)).contains(
+  expect words_of(explanation.write(desk.app.sheet, 1)).contains(
     "from $494.40 to $504.40. The difference of +$10.00 isn't settled yet. "
       + "Line 5, Checkup, from $42.00 to $0.00. Line 6, Bandage, from $0.00 to $52.00. For Dana"
   )

@@ -1,24 +1,17 @@
 // The itemized explanation of one invoice, for the pet's owner.
 import printf
-import unicode
-import unicode/wrapping
 import ./account { Account }
 import ./invoice { InvoiceId }
 import ./ledger { Settlement }
 import ./money { Usd, dollars }
 import ./paying
 import ./payment { PaidLine, Part }
+import ./plain_text { slug, wrap }
 import ./reasons { Step }
 import ./statement { Statement }
 import ./worksheet { Worksheet }
 
 const width = 72
-const max_name_bytes = 100  // Well within what file systems allow.
-
-// Breaks text into rows, but never inside a word or an amount.
-pub fn wrap(text: Str, columns: Int) -> List<Text> {
-  wrapping.at_spaces(text, F64(columns), word => F64(unicode.display_width(word)))
-}
 
 type Page { text: Text = "" }
 
@@ -68,13 +61,6 @@ pub fn write(sheet: Worksheet, at: Size) -> Text {
 // Such as "biscuit-maple-vet-1187", to go in a file's name.
 pub fn name(sheet: Worksheet, at: Size) -> Text {
   slug("{sheet.policy.pet} {sheet.invoices[at].title}")
-}
-
-// Makes any text safe to go in a file's name.
-pub fn slug(text: Str) -> Text {
-  subject = unicode.lower(text)
-  words = unicode.split_where(subject, char => not unicode.is_letter(char) and not char.is_digit())
-  words.filter(word => not word.is_empty()).join("-").first_bytes(max_name_bytes)
 }
 
 fn Page.summary(edit self, settled: Statement) {

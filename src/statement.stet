@@ -117,7 +117,15 @@ pub fn Statement.of(sheet: Worksheet, at: Size) -> Statement {
 
   ledger = settle(sheet.policy, sheet.invoices[..at + 1])
   bill = sheet.invoices[at]
-  Statement { first: ledger.settlements.size - bill.lines.size, ledger, discount: bill.discount }
+  first = ledger.settlements.size - bill.lines.size
+
+  // The last settlements are this invoice's, so their discounts add up to its own.
+  spec queued = ledger.settlements[first..].map(settlement => as_queued(settlement))
+  prove queued == spread(bill)
+  prove queued.sum(next => next.discount) == bill.discount
+  prove ledger.settlements[first..].sum(settlement => settlement.portions.discount)
+    == queued.sum(next => next.discount)
+  Statement { ledger, first, discount: bill.discount }
 }
 
 // The invoice's settlements, in the order that they were settled.
